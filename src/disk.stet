@@ -1,0 +1,51 @@
+// The simulated disk. It keeps whole blocks, and counts the requests that it's sent.
+
+// The contents of one block.
+pub type Page = List<u8>
+
+// Consecutive blocks on the disk.
+pub data Run { start: Size, count: Size }
+
+pub fn Run.end(self) -> Int { @start + @count }
+
+// The requests that went in one direction, and the blocks that they carried.
+pub data Traffic { requests: Size = 0, blocks: Size = 0 }
+
+pub fn Traffic.add_request(edit self, blocks: Size) {
+  @requests += 1
+  @blocks += blocks
+}
+
+// Memory is only taken for the blocks up to the last one written, so a huge disk costs nothing
+// until it fills. As on a real disk, a block keeps its bytes after its file is deleted.
+pub type Disk {
+  blocks: List<Page> = [],
+  pub readonly reads: Traffic = Traffic {},
+  pub readonly writes: Traffic = Traffic {},
+}
+
+pub fn Disk.new() -> Disk { Disk {} }
+
+// Reads a run of blocks that have been written, in one request, and lends their pages to `receive`.
+pub fn Disk.read<R: Owned>(edit self, run: Run, receive: fn([Page]) -> R) -> R {
+  @reads.add_request(run.count)
+  receive(@blocks[run.start..run.end()])
+}
+
+// A page on its way to a block of the disk.
+pub data BlockWrite { block: Size, page: Page }
+
+// Writes the pages in disk order, with one request for each run of neighboring blocks. The pages
+// are moved to the disk, and not copied.
+pub fn Disk.write(edit self, take batch: List<BlockWrite>) {
+  if not batch.is_sorted_by(write => write.block) { batch.sort_by_int(write => write.block) }
+  if batch.last() is some(last) { @blocks.grow_to(last.block + 1, []) }
+
+  var run_end: Int? = none
+  for write in take batch {
+    if run_end != write.block { @writes.requests += 1 }
+    run_end = write.block + 1
+    @writes.blocks += 1
+    @blocks[write.block] = take write.page
+  }
+}

@@ -1,0 +1,34 @@
+// Each page holds its own block's number.
+fn numbered(blocks: [u8]) -> List<BlockWrite> {
+  blocks.map(block => BlockWrite { block, page: [block] })
+}
+
+test "neighboring blocks share a request, in whatever order they're given" {
+  var disk = Disk.new()
+  disk.write(numbered([7, 1, 0, 8, 2, 5]))
+  expect disk.writes == Traffic { requests: 3, blocks: 6 }
+
+  expect disk.read(Run { start: 0, count: 3 }, pages => pages.list()) == [[0], [1], [2]]
+  expect disk.reads == Traffic { requests: 1, blocks: 3 }
+}
+
+test "an empty batch sends no request" {
+  var disk = Disk.new()
+  disk.write([])
+  expect disk.writes == Traffic {}
+}
+
+test "a later write replaces only its own blocks" {
+  var disk = Disk.new()
+  disk.write(numbered([0, 1, 2]))
+  disk.write([BlockWrite { block: 1, page: [9] }])
+  expect disk.read(Run { start: 0, count: 3 }, pages => pages.list()) == [[0], [9], [2]]
+}
+
+test "a batch takes one request for each block that doesn't follow another" (numbers: List<u8>) {
+  blocks = Set.of(numbers).keys()
+  var disk = Disk.new()
+  disk.write(numbered(blocks))
+  expect disk.writes.requests == blocks.count(block => block == 0 or not blocks.has(block - 1))
+  expect blocks.all(block => disk.blocks[block] == [block])
+}
