@@ -1,4 +1,159 @@
 // A file layer that holds new writes in memory, and chooses their positions on a simulated disk
 // only when it flushes them.
+//
+//     var volume = Volume(Options { disk_blocks: 1000 })
+//     log = volume.create()
+//     volume.append(log, "hello")
+//     volume.flush_all()
 
 pub module
+
+import idmap { Id, IdMap }
+import ./src/blocks { Geometry }
+import ./src/disk { BlockWrite, Disk }
+import ./src/file { File }
+import ./src/layout
+import ./src/space { Space }
+
+// A block's size in bytes, which is a power of two.
+pub type BlockSize = blocks.BlockSize
+
+// Where a stretch of a file is on the disk.
+pub type Extent = layout.Extent
+
+pub data Options { disk_blocks: Size, block_size: BlockSize = 4096 }
+
+// Refers to a file until it's deleted, and to nothing afterward. Use it only with the volume that
+// it came from.
+pub type FileId { id: Id<File> }
+
+pub FileId is Equal
+
+// A call that fails has changed nothing.
+pub type Error = no_such_file | bad_offset(Int) | no_space(Shortage)
+
+// The new blocks that a write needed, and those that were neither used nor reserved.
+pub data Shortage { needed: Size, available: Size }
+
+Error is Shown {
+  fn text(self) -> Text {
+    match self {
+      :no_such_file => "the file has been deleted"
+      :bad_offset(offset) => "the bytes at offset {offset} are outside the range of a file"
+      :no_space(shortage) => {
+        "the write needs {shortage.needed.with_noun("block", "blocks")}, and the disk has "
+          + "{shortage.available} left"
+      }
+    }
+  }
+}
+
+// A simulated disk, its files, and the writes that are waiting for it.
+pub type Volume { geometry: Geometry, files: IdMap<File>, space: Space, disk: Disk }
+
+pub fn Volume.new(options: Options) -> Volume {
+  Volume {
+    geometry: Geometry.new(options.block_size),
+    files: IdMap.new(),
+    space: Space.new(options.disk_blocks),
+    disk: Disk.new(),
+  }
+}
+
+// Makes an empty file, which takes no space on the disk.
+pub fn Volume.create(edit self) -> FileId { FileId { id: @files.add(File.new()) } }
+
+// Frees a file's blocks. Whatever it had waiting is dropped without being written.
+pub fn Volume.delete(edit self, file: FileId) fails Error {
+  removed = @files.remove(file.id) else fail :no_such_file
+  (take removed.layout).release(edit @space)
+}
+
+// Accepts all of the bytes, or none. Once it has, there's sure to be room for them on the disk.
+// Writing past the end of the file leaves a hole, which reads as zeros and takes no blocks.
+pub fn Volume.write(edit self, file: FileId, offset: Int, bytes: [u8]) fails Error {
+  edit target = @files.get(file.id) else fail :no_such_file
+  if offset < 0 or offset > Int.max_value() - bytes.size { fail :bad_offset(offset) }
+  if bytes.is_empty() { return }
+
+  (first, end) = @geometry.blocks_of(offset, bytes.size)
+  if end - first == 1 and target.update_page(@geometry, offset, bytes) { return }
+
+  needed = target.new_blocks(first, end)
+  available = @space.available()
+  if needed > available { fail :no_space(Shortage { needed, available }) }
+  target.layout.reserve(edit @space, needed)
+  @store(file.id, offset, bytes)
+}
+
+// Writes at the end of the file.
+pub fn Volume.append(edit self, file: FileId, bytes: [u8]) fails Error {
+  @write(file, @size(file), bytes)
+}
+
+// Copies an accepted write into pages.
+fn Volume.store(edit self, id: Id<File>, offset: Int, bytes: [u8]) {
+  var done = 0
+  while done < bytes.size {
+    at = offset + done
+    size = min(@geometry.block_size() - @geometry.within_block(at), bytes.size - done)
+    piece = bytes[done..done + size]
+    if not @files.at(id).update_page(@geometry, at, piece) {
+      @files.at(id).add_page(edit @disk, @geometry, at, piece)
+    }
+
+    done += size
+  }
+}
+
+// Returns the latest bytes from `offset` on. There are fewer than `size` if the file ends first.
+pub fn Volume.read(edit self, file: FileId, offset: Int, size: Size) -> List<u8> fails Error {
+  var bytes = List.filled(@readable(file, offset, size), u8(0))
+  _ = @read_into(file, offset, edit bytes)
+  bytes
+}
+
+// Like `read`, but fills the start of the caller's buffer, and returns how many bytes it filled.
+pub fn Volume.read_into(edit self, file: FileId, offset: Int, edit buffer: [u8]) -> Size
+    fails Error {
+  size = @readable(file, offset, buffer.size)
+  if size > 0 {
+    @files.at(file.id).read(edit @disk, @geometry, offset, edit buffer[..size])
+  }
+
+  size
+}
+
+fn Volume.readable(self, file: FileId, offset: Int, wanted: Size) -> Size fails Error {
+  size = @size(file)
+  if offset < 0 { fail :bad_offset(offset) }
+  if offset < size { min(size - offset, wanted) } else { 0 }
+}
+
+// Places and writes whatever one file has waiting.
+pub fn Volume.flush(edit self, file: FileId) fails Error {
+  edit target = @files.get(file.id) else fail :no_such_file
+  var batch = List<BlockWrite>()
+  target.flush(edit @space, edit batch)
+  @disk.write(batch)
+}
+
+// Flushes every file. Those that land next to each other share a request.
+pub fn Volume.flush_all(edit self) {
+  var batch = List<BlockWrite>()
+  @files.each((_, edit file) => file.flush(edit @space, edit batch))
+  @disk.write(batch)
+}
+
+// The file's size in bytes, including what's waiting.
+pub fn Volume.size(self, file: FileId) -> Int fails Error {
+  (@files.get(file.id) else fail :no_such_file).size
+}
+
+// Lists where the file's flushed blocks are, in the file's order.
+pub fn Volume.extents(self, file: FileId) -> List<Extent> fails Error {
+  (@files.get(file.id) else fail :no_such_file).layout.list()
+}
+
+// The blocks that are neither used nor reserved.
+pub fn Volume.available_blocks(self) -> Size { @space.available() }

@@ -1,0 +1,138 @@
+// Blocks of four bytes keep the cases short.
+fn small(disk_blocks: Size = 100) -> Volume { Volume(Options { disk_blocks, block_size: 4 }) }
+
+// Shows a zero as a dot.
+fn Volume.text(edit self, file: FileId) -> Text {
+  @read(file, 0, 1000).map(byte => if byte == 0 { u8('.') } else { byte }).into_text_lossy()
+}
+
+test "files that grow in turns each get one extent, and share one request" {
+  var volume = small()
+  (a, b) = (volume.create(), volume.create())
+  for _ in 0..6 {
+    volume.append(a, "aa")
+    volume.append(b, "bb")
+  }
+
+  expect volume.extents(a) == [] and volume.available_blocks() == 94
+  volume.flush_all()
+  expect volume.extents(a) == [Extent { file_block: 0, disk_block: 0, blocks: 3 }]
+  expect volume.extents(b) == [Extent { file_block: 0, disk_block: 3, blocks: 3 }]
+  expect volume.disk.writes.requests == 1
+}
+
+test "a read sees the latest bytes, before and after a flush" {
+  var volume = small()
+  file = volume.create()
+  volume.append(file, "hello world")
+  volume.flush(file)
+  volume.write(file, 3, "P! W")
+  volume.write(file, 17, "?")
+  expect volume.text(file) == "helP! World......?"
+  volume.flush(file)
+  expect volume.text(file) == "helP! World......?"
+}
+
+test "a read stops at the end of the file" {
+  var volume = small(), buffer = [u8('-'); 5]
+  file = volume.create()
+  volume.append(file, "abcdef")
+  expect volume.read_into(file, 3, edit buffer) == 3 and buffer[..] == "def--".bytes
+  expect volume.read(file, each(6, 7, Int.max_value()), 1 << 56) == []
+}
+
+test "a write that doesn't fit is refused whole, though the disk is still empty" {
+  var volume = small(disk_blocks: 3)
+  (a, b) = (volume.create(), volume.create())
+  volume.append(a, "aaaaa")
+  expect volume.append(b, "bbbbb") fails :no_space(Shortage { needed: 2, available: 1 })
+  expect volume.size(b) == 0 and volume.available_blocks() == 1
+}
+
+test "a full disk still accepts writes to the blocks that a file has" {
+  var volume = small(disk_blocks: 2)
+  file = volume.create()
+  volume.append(file, "aaaaa")
+  if each(true, false) { volume.flush(file) }
+  volume.write(file, 2, "bbbbbb")
+  volume.flush(file)
+  expect volume.text(file) == "aabbbbbb"
+}
+
+test "an accepted write is placed even if the free space is in crumbs" {
+  var volume = small(disk_blocks: 6)
+  files = List.filled_by(6, _ => volume.create())
+  for file in files { volume.append(file, "old!") }
+  volume.flush_all()
+  for i in 0..6 by 2 { volume.delete(files[i]) }
+
+  file = volume.create()
+  volume.append(file, "0123456789")
+  volume.flush_all()
+  expect volume.extents(file).size == 3 and volume.text(file) == "0123456789"
+}
+
+test "a file deleted before any flush causes no writes, and its reservation comes back" {
+  var volume = small()
+  file = volume.create()
+  volume.append(file, "temporary")
+  volume.delete(file)
+  volume.flush_all()
+  expect volume.disk.writes.requests == 0 and volume.available_blocks() == 100
+}
+
+test "a reused block doesn't show the deleted file's bytes" {
+  var volume = small(disk_blocks: 1)
+  secret = volume.create()
+  volume.append(secret, "1234")
+  volume.flush(secret)
+  volume.delete(secret)
+
+  file = volume.create()
+  volume.write(file, 1, "a")
+  volume.flush(file)
+  volume.write(file, 3, "b")
+  expect volume.text(file) == ".a.b"
+}
+
+test "a deleted file's id doesn't lead to the next file" {
+  var volume = small()
+  file = volume.create()
+  volume.delete(file)
+  expect volume.create() != file
+  expect volume.write(file, 0, "a") fails :no_such_file
+  expect volume.append(file, "") fails :no_such_file
+  expect volume.read(file, 0, 1) fails :no_such_file
+  expect volume.extents(file) fails :no_such_file
+  expect volume.flush(file) fails :no_such_file
+  expect volume.delete(file) fails :no_such_file
+}
+
+test "an empty write doesn't extend a file" {
+  var volume = small(disk_blocks: 0)
+  file = volume.create()
+  volume.write(file, 50, "")
+  expect volume.size(file) == 0
+}
+
+test "a file can reach the largest offset, and no further" {
+  var volume = Volume(Options { disk_blocks: 1 << 56, block_size: each(1, 2, 4096) })
+  file = volume.create()
+  last = Int.max_value() - 3
+  expect volume.write(file, -1, "a") fails :bad_offset(-1)
+  expect volume.read(file, -1, 1) fails :bad_offset(-1)
+  expect volume.write(file, last, "abcd") fails :bad_offset(last)
+
+  volume.write(file, last, "abc")
+  volume.flush(file)
+  volume.write(file, last + 2, "C")
+  expect volume.read(file, last - 1, 9) == [0, 'a', 'b', 'C']
+  expect volume.append(file, "d") fails :bad_offset(Int.max_value())
+}
+
+test "each error says what went wrong" {
+  shortage = Error.no_space(Shortage { needed: 1, available: 0 })
+  expect "{shortage}" == "the write needs 1 block, and the disk has 0 left"
+  expect "{Error.bad_offset(-1)}" == "the bytes at offset -1 are outside the range of a file"
+  expect "{Error.no_such_file}" == "the file has been deleted"
+}
