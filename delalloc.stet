@@ -14,6 +14,7 @@ import ./src/disk { BlockWrite, Disk }
 import ./src/file { File }
 import ./src/layout
 import ./src/space { Space }
+import ./src/waiting { WaitingFiles }
 
 // A block's size in bytes, which is a power of two.
 pub type BlockSize = blocks.BlockSize
@@ -21,7 +22,13 @@ pub type BlockSize = blocks.BlockSize
 // Where a stretch of a file is on the disk.
 pub type Extent = layout.Extent
 
-pub data Options { disk_blocks: Size, block_size: BlockSize = 4096 }
+pub data Options {
+  disk_blocks: Size,
+  block_size: BlockSize = 4096,
+
+  // The memory for waiting data. A changed block takes a whole block's worth of it.
+  cache_bytes: Size = 64 << 20,
+} where cache_bytes >= block_size
 
 // Refers to a file until it's deleted, and to nothing afterward. Use it only with the volume that
 // it came from.
@@ -49,12 +56,23 @@ Error is Shown {
 }
 
 // A simulated disk, its files, and the writes that are waiting for it.
-pub type Volume { geometry: Geometry, files: IdMap<File>, space: Space, disk: Disk }
+pub type Volume {
+  geometry: Geometry,
+  cache_blocks: Size,
+  files: IdMap<File>,
+  waiting: WaitingFiles,
+  pub readonly waiting_blocks: Size,  // The blocks that are in memory, for all files.
+  space: Space,
+  disk: Disk,
+}
 
 pub fn Volume.new(options: Options) -> Volume {
   Volume {
     geometry: Geometry.new(options.block_size),
+    cache_blocks: options.cache_bytes / options.block_size,
     files: IdMap.new(),
+    waiting: WaitingFiles.new(),
+    waiting_blocks: 0,
     space: Space.new(options.disk_blocks),
     disk: Disk.new(),
   }
@@ -66,6 +84,8 @@ pub fn Volume.create(edit self) -> FileId { FileId { id: @files.add(File.new()) 
 // Frees a file's blocks. Whatever it had waiting is dropped without being written.
 pub fn Volume.delete(edit self, file: FileId) fails Error {
   removed = @files.remove(file.id) else fail :no_such_file
+  @waiting.remove(file.id)
+  @waiting_blocks -= removed.waiting_blocks()
   (take removed.layout).release(edit @space)
 }
 
@@ -91,19 +111,28 @@ pub fn Volume.append(edit self, file: FileId, bytes: [u8]) fails Error {
   @write(file, @size(file), bytes)
 }
 
-// Copies an accepted write into pages.
+// Copies an accepted write into pages. It makes room for one page at a time, so a write can be
+// larger than the cache.
 fn Volume.store(edit self, id: Id<File>, offset: Int, bytes: [u8]) {
   var done = 0
   while done < bytes.size {
     at = offset + done
     size = min(@geometry.block_size() - @geometry.within_block(at), bytes.size - done)
     piece = bytes[done..done + size]
-    if not @files.at(id).update_page(@geometry, at, piece) {
-      @files.at(id).add_page(edit @disk, @geometry, at, piece)
-    }
-
+    if not @files.at(id).update_page(@geometry, at, piece) { @add_page(id, at, piece) }
     done += size
   }
+}
+
+fn Volume.add_page(edit self, id: Id<File>, offset: Int, bytes: [u8]) {
+  if @waiting_blocks == @cache_blocks {
+    @flush_files([@waiting.oldest() else panic("a full cache has a waiting file")])
+  }
+
+  edit file = @files.at(id)
+  if file.waiting_blocks() == 0 { @waiting.add(id) }
+  file.add_page(edit @disk, @geometry, offset, bytes)
+  @waiting_blocks += 1
 }
 
 // Returns the latest bytes from `offset` on. There are fewer than `size` if the file ends first.
@@ -132,18 +161,28 @@ fn Volume.readable(self, file: FileId, offset: Int, wanted: Size) -> Size fails 
 
 // Places and writes whatever one file has waiting.
 pub fn Volume.flush(edit self, file: FileId) fails Error {
-  edit target = @files.get(file.id) else fail :no_such_file
+  if not @files.has(file.id) { fail :no_such_file }
+  @flush_files([file.id])
+}
+
+// Flushes every waiting file, oldest first.
+pub fn Volume.flush_all(edit self) { @flush_files(@waiting.list()) }
+
+// Places the files in the order given, and writes them as one batch, so that those which land next
+// to each other share a request.
+fn Volume.flush_files(edit self, ids: [Id<File>]) {
   var batch = List<BlockWrite>()
-  target.flush(edit @space, edit batch)
+  for id in ids {
+    @files.at(id).flush(edit @space, edit batch)
+    @waiting.remove(id)
+  }
+
+  @waiting_blocks -= batch.size
   @disk.write(batch)
 }
 
-// Flushes every file. Those that land next to each other share a request.
-pub fn Volume.flush_all(edit self) {
-  var batch = List<BlockWrite>()
-  @files.each((_, edit file) => file.flush(edit @space, edit batch))
-  @disk.write(batch)
-}
+// Lists the files that have data in memory, in the order that they'd be flushed.
+pub fn Volume.waiting_files(self) -> List<FileId> { @waiting.list().map(id => FileId { id }) }
 
 // The file's size in bytes, including what's waiting.
 pub fn Volume.size(self, file: FileId) -> Int fails Error {

@@ -1,5 +1,7 @@
 // Blocks of four bytes keep the cases short.
-fn small(disk_blocks: Size = 100) -> Volume { Volume(Options { disk_blocks, block_size: 4 }) }
+fn small(disk_blocks: Size = 100, cache_blocks: Size = 100) -> Volume {
+  Volume(Options { disk_blocks, block_size: 4, cache_bytes: cache_blocks * 4 })
+}
 
 // Shows a zero as a dot.
 fn Volume.text(edit self, file: FileId) -> Text {
@@ -135,4 +137,53 @@ test "each error says what went wrong" {
   expect "{shortage}" == "the write needs 1 block, and the disk has 0 left"
   expect "{Error.bad_offset(-1)}" == "the bytes at offset -1 are outside the range of a file"
   expect "{Error.no_such_file}" == "the file has been deleted"
+}
+
+test "memory pressure flushes the file that has waited longest, and no other" {
+  var volume = small(cache_blocks: 4)
+  (young, oldest, middle) = (volume.create(), volume.create(), volume.create())
+  volume.append(oldest, "oooo")
+  volume.append(middle, "mmmm")
+  volume.append(oldest, "o")  // This doesn't make it any younger.
+  volume.append(young, "yyyy")
+  expect volume.waiting_files() == [oldest, middle, young] and volume.disk.writes.requests == 0
+
+  volume.append(young, "y")
+  expect volume.waiting_files() == [middle, young] and volume.waiting_blocks == 3
+  expect volume.extents(oldest) == [Extent { file_block: 0, disk_block: 0, blocks: 2 }]
+
+  volume.append(oldest, "o")
+  expect volume.waiting_files() == [middle, young, oldest]
+}
+
+test "deleting a waiting file makes room in memory" {
+  var volume = small(cache_blocks: 2)
+  (kept, temporary) = (volume.create(), volume.create())
+  volume.append(kept, "kkkk")
+  volume.append(temporary, "tttt")
+  volume.delete(temporary)
+  volume.append(kept, "kkkk")
+  expect volume.waiting_files() == [kept] and volume.disk.writes.requests == 0
+}
+
+test "a write larger than the cache goes in a run that fits all of it" {
+  var volume = small(cache_blocks: 2)
+  (gap, fence, file) = (volume.create(), volume.create(), volume.create())
+  volume.append(gap, "12345678")
+  volume.append(fence, "|")
+  volume.flush_all()
+  volume.delete(gap)
+
+  volume.append(file, "abcdefghijklmnopqrstuvwxyz")
+  expect volume.waiting_blocks == 1 and volume.text(file) == "abcdefghijklmnopqrstuvwxyz"
+  volume.flush_all()
+  expect volume.extents(file) == [Extent { file_block: 0, disk_block: 3, blocks: 7 }]
+}
+
+test "a refused write doesn't push other files out of memory" {
+  var volume = small(disk_blocks: 3, cache_blocks: 1)
+  (a, b) = (volume.create(), volume.create())
+  volume.append(a, "a")
+  expect volume.append(b, "bbbbbbbbb") fails :no_space(_)
+  expect volume.waiting_files() == [a]
 }
