@@ -28,7 +28,10 @@ pub data Options {
 
   // The memory for waiting data. A changed block takes a whole block's worth of it.
   cache_bytes: Size = 64 << 20,
-} where cache_bytes >= block_size
+
+  // How long a file may wait, from its first unflushed write.
+  max_age: Duration = 30s,
+} where cache_bytes >= block_size and max_age > 0s
 
 // Refers to a file until it's deleted, and to nothing afterward. Use it only with the volume that
 // it came from.
@@ -59,6 +62,7 @@ Error is Shown {
 pub type Volume {
   geometry: Geometry,
   cache_blocks: Size,
+  max_age: Duration,
   files: IdMap<File>,
   waiting: WaitingFiles,
   pub readonly waiting_blocks: Size,  // The blocks that are in memory, for all files.
@@ -70,6 +74,7 @@ pub fn Volume.new(options: Options) -> Volume {
   Volume {
     geometry: Geometry.new(options.block_size),
     cache_blocks: options.cache_bytes / options.block_size,
+    max_age: options.max_age,
     files: IdMap.new(),
     waiting: WaitingFiles.new(),
     waiting_blocks: 0,
@@ -167,6 +172,15 @@ pub fn Volume.flush(edit self, file: FileId) fails Error {
 
 // Flushes every waiting file, oldest first.
 pub fn Volume.flush_all(edit self) { @flush_files(@waiting.list()) }
+
+// Lets time pass, and flushes the files that have reached `max_age`, oldest first. A volume has no
+// other clock, so call this regularly with the time since the last call.
+pub fn Volume.advance(edit self, elapsed: Duration) {
+  require elapsed >= 0s
+
+  @waiting.advance(elapsed)
+  @flush_files(@waiting.as_old_as(@max_age))
+}
 
 // Places the files in the order given, and writes them as one batch, so that those which land next
 // to each other share a request.

@@ -187,3 +187,39 @@ test "a refused write doesn't push other files out of memory" {
   expect volume.append(b, "bbbbbbbbb") fails :no_space(_)
   expect volume.waiting_files() == [a]
 }
+
+test "a file is flushed as it reaches the age limit, counted from its first waiting write" {
+  var volume = small()
+  (early, late) = (volume.create(), volume.create())
+  volume.advance(1h)  // An empty file isn't waiting.
+  volume.append(early, "e")
+  volume.advance(10s)
+  volume.append(late, "l")
+  volume.append(early, "eeee")
+
+  volume.advance(20s - 1us)
+  expect volume.waiting_files() == [early, late]
+  volume.advance(1us)
+  expect volume.waiting_files() == [late]
+
+  volume.append(early, "e")
+  volume.advance(10s)
+  expect volume.waiting_files() == [early]
+}
+
+test "files that come of age together share a request" {
+  var volume = small()
+  for _ in 0..50 { volume.append(volume.create(), "tiny") }
+  volume.advance(30s)
+  expect volume.disk.writes.requests == 1 and volume.disk.writes.blocks == 50
+}
+
+test "files still age after the longest times" {
+  var volume = small()
+  for _ in 0..20 { volume.advance(Duration.from_seconds(Int.max_value())) }
+  volume.append(volume.create(), "a")
+  volume.advance(29s)
+  expect volume.waiting_blocks == 1
+  volume.advance(1s)
+  expect volume.waiting_blocks == 0
+}

@@ -4,11 +4,16 @@ import idmap { Id }
 import sorted { SortedMap }
 import ./file { File }
 
+type Waiter { file: Id<File>, since: i128 }
+
 // Each file takes a numbered ticket as it joins, and the lowest ticket is the oldest.
 pub type WaitingFiles {
-  by_ticket: SortedMap<Int, Id<File>> = SortedMap.new(),
+  by_ticket: SortedMap<Int, Waiter> = SortedMap.new(),
   tickets: Map<Id<File>, Int> = Map(),
   next_ticket: Int = 0,
+
+  // In microseconds. A Duration would stop at its limit, and files would then never grow older.
+  now: i128 = 0,
 }
 
 pub fn WaitingFiles.new() -> WaitingFiles { WaitingFiles {} }
@@ -18,7 +23,7 @@ pub fn WaitingFiles.add(edit self, file: Id<File>) {
   require not @tickets.has(file)
 
   @tickets[file] = @next_ticket
-  _ = @by_ticket.put(@next_ticket, file)
+  _ = @by_ticket.put(@next_ticket, Waiter { file, since: @now })
   @next_ticket += 1
 }
 
@@ -27,7 +32,26 @@ pub fn WaitingFiles.remove(edit self, file: Id<File>) {
   if @tickets.swap_remove(file) is some(ticket) { _ = @by_ticket.remove(ticket) }
 }
 
-pub fn WaitingFiles.oldest(self) -> Id<File>? { (try @by_ticket.first()).value }
+pub fn WaitingFiles.oldest(self) -> Id<File>? { (try @by_ticket.first()).value.file }
 
 // Lists the files, oldest first.
-pub fn WaitingFiles.list(self) -> List<Id<File>> { @by_ticket.values() }
+pub fn WaitingFiles.list(self) -> List<Id<File>> {
+  @by_ticket.iter().map((_, waiter) => waiter.file)
+}
+
+pub fn WaitingFiles.advance(edit self, elapsed: Duration) {
+  require elapsed >= 0s
+
+  @now += elapsed.micros()
+}
+
+// Lists the files that have waited for at least `age`, oldest first.
+pub fn WaitingFiles.as_old_as(self, age: Duration) -> List<Id<File>> {
+  var files = List<Id<File>>()
+  for entry in @by_ticket.iter() {
+    if @now - entry.value.since < age.micros() { break }
+    files.push(entry.value.file)
+  }
+
+  files
+}
