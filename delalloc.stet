@@ -12,6 +12,7 @@ import idmap { Id, IdMap }
 import ./src/blocks { Geometry }
 import ./src/disk { BlockWrite, Disk }
 import ./src/file { File }
+import ./src/immediate { Immediate }
 import ./src/layout
 import ./src/space { Space }
 import ./src/waiting { WaitingFiles }
@@ -68,6 +69,7 @@ pub type Volume {
   pub readonly waiting_blocks: Size,  // The blocks that are in memory, for all files.
   space: Space,
   disk: Disk,
+  immediate: Immediate,
 }
 
 pub fn Volume.new(options: Options) -> Volume {
@@ -80,6 +82,7 @@ pub fn Volume.new(options: Options) -> Volume {
     waiting_blocks: 0,
     space: Space.new(options.disk_blocks),
     disk: Disk.new(),
+    immediate: Immediate.new(options.disk_blocks),
   }
 }
 
@@ -92,6 +95,7 @@ pub fn Volume.delete(edit self, file: FileId) fails Error {
   @waiting.remove(file.id)
   @waiting_blocks -= removed.waiting_blocks()
   (take removed.layout).release(edit @space)
+  @immediate.delete(take removed.immediate_layout)
 }
 
 // Accepts all of the bytes, or none. Once it has, there's sure to be room for them on the disk.
@@ -102,12 +106,16 @@ pub fn Volume.write(edit self, file: FileId, offset: Int, bytes: [u8]) fails Err
   if bytes.is_empty() { return }
 
   (first, end) = @geometry.blocks_of(offset, bytes.size)
-  if end - first == 1 and target.update_page(@geometry, offset, bytes) { return }
+  if end - first == 1 and target.update_page(@geometry, offset, bytes) {
+    @immediate.rewrite_block()
+    return
+  }
 
   needed = target.new_blocks(first, end)
   available = @space.available()
   if needed > available { fail :no_space(Shortage { needed, available }) }
   target.layout.reserve(edit @space, needed)
+  @immediate.write(edit target.immediate_layout, first, end, needed)
   @store(file.id, offset, bytes)
 }
 
@@ -210,3 +218,41 @@ pub fn Volume.extents(self, file: FileId) -> List<Extent> fails Error {
 
 // The blocks that are neither used nor reserved.
 pub fn Volume.available_blocks(self) -> Size { @space.available() }
+
+// What one way of placing blocks has cost.
+pub data Cost {
+  extents: Size,         // In the files that exist now.
+  write_requests: Size,  // Since the volume was made.
+  blocks_written: Size,
+}
+
+// Data that's still waiting hasn't added to `delayed` yet, so flush it for a fair comparison.
+pub data Stats {
+  delayed: Cost,
+  immediate: Cost,      // If each write had been placed and sent as it arrived.
+  read_requests: Size,  // For reads, and for writes to part of a block that was on the disk.
+  blocks_read: Size,
+}
+
+// This is negative in the rare case that waiting made the layout worse.
+pub fn Stats.extents_saved(self) -> Int { @immediate.extents - @delayed.extents }
+
+pub fn Stats.requests_saved(self) -> Int { @immediate.write_requests - @delayed.write_requests }
+
+// Compares this volume with immediate placement. It takes time for each file.
+pub fn Volume.stats(self) -> Stats {
+  Stats {
+    delayed: Cost {
+      extents: @files.values.sum(file => Int(file.layout.extent_count())),
+      write_requests: @disk.writes.requests,
+      blocks_written: @disk.writes.blocks,
+    },
+    immediate: Cost {
+      extents: @files.values.sum(file => Int(file.immediate_layout.extent_count())),
+      write_requests: @immediate.writes.requests,
+      blocks_written: @immediate.writes.blocks,
+    },
+    read_requests: @disk.reads.requests,
+    blocks_read: @disk.reads.blocks,
+  }
+}

@@ -10,7 +10,8 @@ import ./space { Space }
 pub type File {
   pub readonly size: Int = 0,
   pub layout: Layout = Layout.new(),
-  pages: Map<Int, Page> = Map(),  // Keyed by their block in the file.
+  pub immediate_layout: Layout = Layout.new(),  // Where it would be without the delay.
+  pages: Map<Int, Page> = Map(),                // Keyed by their block in the file.
 }
 
 pub fn File.new() -> File { File {} }
