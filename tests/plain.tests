@@ -1,0 +1,167 @@
+// A slow, plain version of the package, which shares none of its code. It keeps each file as one
+// list of bytes, and the disk as a flag for each block.
+
+pub const block_size = 4
+
+// Where each of a file's blocks is on the disk.
+pub type Positions = Map<Int, Int>
+
+pub data PlainDisk { used: List<Bool>, requests: Int = 0, blocks_written: Int = 0 }
+
+// Lists the free runs as (start, count).
+fn PlainDisk.free_runs(self) -> List<(Int, Int)> {
+  var runs = List<(Int, Int)>()
+  for block, is_used in @used {
+    if is_used { continue }
+    if block == 0 or @used[block - 1] { runs.push((block, 0)) }
+    runs[runs.size - 1].1 += 1
+  }
+
+  runs
+}
+
+// Gives a position to each of `blocks` that lacks one. The file has `total` blocks in all.
+fn PlainDisk.place(edit self, edit positions: Positions, blocks: [Int], total: Int) {
+  for block in blocks.sorted() {
+    if positions.has(block) { continue }
+    var count = 1
+    while blocks.has(block + count) and not positions.has(block + count) { count += 1 }
+
+    goal = positions.keys().filter(other => other < block).max().map(other => positions[other] + 1)
+    runs = @free_runs().sorted_by(run => run.1)
+    run = runs.first_where(run => run.0 == goal and run.1 >= count)
+      else runs.first_where(run => run.1 >= total - positions.size)
+      else runs[runs.size - 1]
+
+    for i in 0..min(count, run.1) {
+      positions[block + i] = run.0 + i
+      @used[run.0 + i] = true
+    }
+  }
+}
+
+// Counts the stretches of a list that go up by one.
+fn count_runs(numbers: [Int]) -> Int {
+  var count = 0
+  for i, number in numbers {
+    if i == 0 or number != numbers[i - 1] + 1 { count += 1 }
+  }
+
+  count
+}
+
+fn PlainDisk.send(edit self, blocks: [Int]) {
+  @requests += count_runs(blocks)
+  @blocks_written += blocks.size
+}
+
+pub fn count_extents(positions: Positions) -> Int {
+  positions.count((block, position) => positions.get(block - 1) != position - 1)
+}
+
+pub data PlainFile {
+  bytes: List<u8> = [],
+  written: Set<Int> = Set(),
+  waiting: Set<Int> = Set(),
+  age: Duration = 0s,
+  delayed: Positions = Map(),
+  immediate: Positions = Map(),
+}
+
+// Files are known by a number that the test chooses.
+pub data PlainVolume {
+  cache_blocks: Int,
+  max_age: Duration,
+  delayed: PlainDisk,
+  immediate: PlainDisk,
+  files: Map<Int, PlainFile> = Map(),
+  queue: List<Int> = [],
+  read_requests: Int = 0,
+  blocks_read: Int = 0,
+}
+
+pub fn PlainVolume.new(disk_blocks: Size, cache_blocks: Int, max_age: Duration) -> PlainVolume {
+  disk = PlainDisk { used: List.filled(disk_blocks, false) }
+  PlainVolume { cache_blocks, max_age, delayed: disk, immediate: disk }
+}
+
+pub fn PlainVolume.available(self) -> Int {
+  @delayed.used.size - @files.values().sum(file => Int(file.written.size))
+}
+
+pub fn PlainVolume.waiting_blocks(self) -> Int {
+  @files.values().sum(file => Int(file.waiting.size))
+}
+
+fn blocks_of(offset: Int, size: Int) -> List<Int> {
+  Set.of(List.filled_by(size, i => (offset + i) / block_size)).keys()
+}
+
+pub fn PlainVolume.needed(self, name: Int, offset: Int, size: Int) -> Int {
+  blocks_of(offset, size).count(block => not @files[name].written.has(block))
+}
+
+pub fn PlainVolume.write(edit self, name: Int, offset: Int, bytes: [u8]) {
+  blocks = blocks_of(offset, bytes.size)
+  edit file = @files[name]
+  file.written.extend(blocks)
+  for i, byte in bytes {
+    file.bytes.grow_to(offset + i + 1, 0)
+    file.bytes[offset + i] = byte
+  }
+
+  @immediate.place(edit file.immediate, blocks, file.written.size)
+  @immediate.send(blocks.map(block => file.immediate[block]))
+
+  for block in blocks {
+    if @files[name].waiting.has(block) { continue }
+    if @waiting_blocks() == @cache_blocks { @flush([@queue[0]]) }
+    if not @queue.has(name) {
+      @queue.push(name)
+      @files[name].age = 0s
+    }
+
+    is_whole = offset <= block * block_size and (block + 1) * block_size <= offset + bytes.size
+    if not is_whole { @count_reads(name, [block]) }
+    @files[name].waiting.add(block)
+  }
+}
+
+pub fn PlainVolume.read(edit self, name: Int, offset: Int, size: Int) -> List<u8> {
+  all = @files[name].bytes
+  bytes = all[min(offset, all.size)..min(offset + size, all.size)].list()
+  @count_reads(name, blocks_of(offset, bytes.size))
+  bytes
+}
+
+fn PlainVolume.count_reads(edit self, name: Int, blocks: [Int]) {
+  file = @files[name]
+  stored = file.delayed.filter((block, _) => blocks.has(block) and not file.waiting.has(block))
+  @read_requests += count_extents(stored)
+  @blocks_read += stored.size
+}
+
+pub fn PlainVolume.flush(edit self, names: [Int]) {
+  var sent = List<Int>()
+  for name in names {
+    edit file = @files[name]
+    @delayed.place(edit file.delayed, file.waiting.keys(), file.written.size)
+    for block in file.waiting { sent.push(file.delayed[block]) }
+    file.waiting = Set()
+  }
+
+  @delayed.send(sent.sorted())
+  @queue.retain(name => not names.has(name))
+}
+
+pub fn PlainVolume.advance(edit self, elapsed: Duration) {
+  for name in @queue { @files[name].age += elapsed }
+  @flush(@queue.filter(name => @files[name].age >= @max_age))
+}
+
+pub fn PlainVolume.delete(edit self, name: Int) {
+  for _, position in @files[name].delayed { @delayed.used[position] = false }
+  for _, position in @files[name].immediate { @immediate.used[position] = false }
+  @files.swap_remove(name)
+  @queue.retain(other => other != name)
+}
