@@ -17,6 +17,10 @@ pub fn Geometry.block_of(self, offset: Int) -> Int { offset >> @shift }
 // How far into its block a byte of the file is.
 pub fn Geometry.within_block(self, offset: Int) -> Size { offset & (@block_size() - 1) }
 
+pub fn Geometry.is_in_one_block(self, offset: Int, size: Size) -> Bool {
+  size <= @block_size() - @within_block(offset)
+}
+
 // The first block that `size` bytes touch, and the one after the last.
 pub fn Geometry.blocks_of(self, offset: Int, size: Size) -> (Int, Int) {
   require size > 0

@@ -35,6 +35,8 @@ pub fn File.new_blocks(self, first: Int, end: Int) -> Size {
 
 // Writes bytes that lie in one block, if that block is waiting in memory, and says whether it was.
 pub fn File.update_page(edit self, geometry: Geometry, offset: Int, bytes: [u8]) -> Bool {
+  require geometry.is_in_one_block(offset, bytes.size)
+
   edit page = @pages.get(geometry.block_of(offset)) else return false
   at = geometry.within_block(offset)
   page[at..at + bytes.size].copy_from(bytes)
@@ -45,6 +47,8 @@ pub fn File.update_page(edit self, geometry: Geometry, offset: Int, bytes: [u8])
 // Writes bytes that lie in one block, which has no page yet. The disk is only read if it has the
 // rest of that block.
 pub fn File.add_page(edit self, edit disk: Disk, geometry: Geometry, offset: Int, bytes: [u8]) {
+  require geometry.is_in_one_block(offset, bytes.size)
+
   block = geometry.block_of(offset)
   @size = max(@size, offset + bytes.size)
   if bytes.size == geometry.block_size() {
