@@ -17,6 +17,10 @@ import ./src/layout
 import ./src/space { Space }
 import ./src/waiting { WaitingFiles }
 
+// A full cache is flushed until an eighth of it is free. If it only made room for one page, a
+// stream of small files would go out in one request each.
+const pressure_divisor = 8
+
 // A block's size in bytes, which is a power of two.
 pub type BlockSize = blocks.BlockSize
 
@@ -139,7 +143,7 @@ fn Volume.store(edit self, id: Id<File>, offset: Int, bytes: [u8]) {
 
 fn Volume.add_page(edit self, id: Id<File>, offset: Int, bytes: [u8]) {
   if @waiting_blocks == @cache_blocks {
-    @flush_files([@waiting.oldest() else panic("a full cache has a waiting file")])
+    @flush_files(@waiting.oldest_holding(@cache_blocks.ceil_div(pressure_divisor), @files))
   }
 
   edit file = @files.at(id)

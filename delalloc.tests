@@ -156,6 +156,13 @@ test "memory pressure flushes the file that has waited longest, and no other" {
   expect volume.waiting_files() == [middle, young, oldest]
 }
 
+test "memory pressure frees an eighth of the cache, so small files share a request" {
+  var volume = small(cache_blocks: 40)
+  files = List.filled_by(41, _ => volume.create())
+  for file in files { volume.append(file, "tiny") }
+  expect volume.waiting_files() == files[5..] and volume.disk.writes.requests == 1
+}
+
 test "deleting a waiting file makes room in memory" {
   var volume = small(cache_blocks: 2)
   (kept, temporary) = (volume.create(), volume.create())

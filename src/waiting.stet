@@ -1,6 +1,6 @@
 // The files that have pages in memory, in the order that they began to wait.
 
-import idmap { Id }
+import idmap { Id, IdMap }
 import sorted { SortedMap }
 import ./file { File }
 
@@ -32,11 +32,21 @@ pub fn WaitingFiles.remove(edit self, file: Id<File>) {
   if @tickets.swap_remove(file) is some(ticket) { _ = @by_ticket.remove(ticket) }
 }
 
-pub fn WaitingFiles.oldest(self) -> Id<File>? { (try @by_ticket.first()).value.file }
-
 // Lists the files, oldest first.
 pub fn WaitingFiles.list(self) -> List<Id<File>> {
   @by_ticket.iter().map((_, waiter) => waiter.file)
+}
+
+// Lists the fewest files, oldest first, that have at least `blocks` blocks in memory between them.
+pub fn WaitingFiles.oldest_holding(self, blocks: Size, files: IdMap<File>) -> List<Id<File>> {
+  var chosen = List<Id<File>>(), held = 0
+  for entry in @by_ticket.iter() {
+    if held >= blocks { break }
+    chosen.push(entry.value.file)
+    held += files.at(entry.value.file).waiting_blocks()
+  }
+
+  chosen
 }
 
 pub fn WaitingFiles.advance(edit self, elapsed: Duration) {

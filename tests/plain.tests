@@ -115,7 +115,7 @@ pub fn PlainVolume.write(edit self, name: Int, offset: Int, bytes: [u8]) {
 
   for block in blocks {
     if @files[name].waiting.has(block) { continue }
-    if @waiting_blocks() == @cache_blocks { @flush([@queue[0]]) }
+    if @waiting_blocks() == @cache_blocks { @relieve_pressure() }
     if not @queue.has(name) {
       @queue.push(name)
       @files[name].age = 0s
@@ -125,6 +125,16 @@ pub fn PlainVolume.write(edit self, name: Int, offset: Int, bytes: [u8]) {
     if not is_whole { @count_reads(name, [block]) }
     @files[name].waiting.add(block)
   }
+}
+
+// Flushes the oldest files, until an eighth of the cache is free.
+fn PlainVolume.relieve_pressure(edit self) {
+  var count = 1
+  while @queue[..count].sum(name => Int(@files[name].waiting.size)) * 8 < @cache_blocks {
+    count += 1
+  }
+
+  @flush(@queue[..count].list())
 }
 
 pub fn PlainVolume.read(edit self, name: Int, offset: Int, size: Int) -> List<u8> {
