@@ -74,7 +74,7 @@ pub type Volume {
   space: Space,
   disk: Disk,
   immediate: Immediate,
-}
+} where waiting_blocks <= cache_blocks
 
 pub fn Volume.new(options: Options) -> Volume {
   Volume {
@@ -91,10 +91,17 @@ pub fn Volume.new(options: Options) -> Volume {
 }
 
 // Makes an empty file, which takes no space on the disk.
-pub fn Volume.create(edit self) -> FileId { FileId { id: @files.add(File.new()) } }
+pub fn Volume.create(edit self) -> FileId {
+  claim identical(@disk, old @disk)
+
+  FileId { id: @files.add(File.new()) }
+}
 
 // Frees a file's blocks. Whatever it had waiting is dropped without being written.
 pub fn Volume.delete(edit self, file: FileId) fails Error {
+  claim identical(@disk, old @disk)
+  claim if fails { identical(self, old self) }
+
   removed = @files.remove(file.id) else fail :no_such_file
   @waiting.remove(file.id)
   @waiting_blocks -= removed.waiting_blocks()
@@ -105,6 +112,9 @@ pub fn Volume.delete(edit self, file: FileId) fails Error {
 // Accepts all of the bytes, or none. Once it has, there's sure to be room for them on the disk.
 // Writing past the end of the file leaves a hole, which reads as zeros and takes no blocks.
 pub fn Volume.write(edit self, file: FileId, offset: Int, bytes: [u8]) fails Error {
+  claim if fails { identical(self, old self) }
+  claim if fails :no_space(shortage) { shortage.needed > (old self).available_blocks() }
+
   edit target = @files.get(file.id) else fail :no_such_file
   if offset < 0 or offset > Int.max_value() - bytes.size { fail :bad_offset(offset) }
   if bytes.is_empty() { return }
@@ -125,6 +135,8 @@ pub fn Volume.write(edit self, file: FileId, offset: Int, bytes: [u8]) fails Err
 
 // Writes at the end of the file.
 pub fn Volume.append(edit self, file: FileId, bytes: [u8]) fails Error {
+  claim if fails { identical(self, old self) }
+
   @write(file, @size(file), bytes)
 }
 
@@ -197,6 +209,9 @@ pub fn Volume.advance(edit self, elapsed: Duration) {
 // Places the files in the order given, and writes them as one batch, so that those which land next
 // to each other share a request.
 fn Volume.flush_files(edit self, ids: [Id<File>]) {
+  // A flush needs no space beyond what was reserved.
+  claim @space.available() == (old @space).available()
+
   var batch = List<BlockWrite>()
   for id in ids {
     @files.at(id).flush(edit @space, edit batch)
@@ -238,7 +253,7 @@ pub data Stats {
   blocks_read: Size,
 }
 
-// This is negative in the rare case that waiting made the layout worse.
+// This can be negative, since waiting doesn't improve every layout.
 pub fn Stats.extents_saved(self) -> Int { @immediate.extents - @delayed.extents }
 
 pub fn Stats.requests_saved(self) -> Int { @immediate.write_requests - @delayed.write_requests }

@@ -65,6 +65,8 @@ pub type Space {
   pub readonly free: Size,          // The blocks that no file has been placed in.
   pub readonly reserved: Size = 0,  // How many of those have been promised.
 }
+  // No more is ever promised than is free.
+  claim @reserved <= @free
 
 pub fn Space.new(blocks: Size) -> Space {
   var runs = FreeRuns {}
@@ -92,6 +94,10 @@ pub fn Space.cancel(edit self, blocks: Size) {
 // and the rest then stay reserved.
 pub fn Space.allocate(edit self, request: Request) -> Run {
   require request.count <= @reserved
+
+  // Placing blocks uses up their reservation, and takes nothing that a later write could have had.
+  claim result.count <= request.count
+  claim @reserved == old @reserved - result.count and @available() == (old self).available()
 
   source = @runs.choose(request) else panic("reserved blocks are always free")
   taken = Run { start: source.start, count: min(request.count, source.count) }
