@@ -9,13 +9,30 @@ type FreeRuns {
   count_by_end: SortedMap<Int, Size> = SortedMap.new(),
   by_count: SortedMap<(Int, Int), ()> = SortedMap.new(),  // The keys are (count, end).
 }
+  // The two maps hold the same runs.
+  claim @count_by_end.is_valid() and @by_count.is_valid()
+  claim every entry in @count_by_end.entries() { @by_count.has((entry.value, entry.key)) }
+  claim every entry in @by_count.entries() { @count_by_end.get(entry.key.1) == entry.key.0 }
+  claim every entry in @count_by_end.entries() { entry.value > 0 }
+
+spec fn FreeRuns.total(self) -> Int { @count_by_end.entries().sum(entry => entry.value) }
+
+spec fn FreeRuns.has(self, run: Run) -> Bool {
+  @count_by_end.get(run.start + run.count) == run.count
+}
 
 fn FreeRuns.add(edit self, run: Run) {
-  _ = @count_by_end.put(run.end(), run.count)
+  require run.count > 0
+  claim @total() == (old self).total() + run.count
+
+  if @count_by_end.put(run.end(), run.count) is not none { panic("a block is only freed once") }
   _ = @by_count.put((run.count, run.end()), ())
 }
 
 fn FreeRuns.remove(edit self, run: Run) {
+  proved require @has(run)
+  claim @total() == (old self).total() - run.count
+
   _ = @count_by_end.remove(run.end())
   _ = @by_count.remove((run.count, run.end()))
 }
@@ -53,6 +70,8 @@ pub data Request {
 // hold all of it, which saves the large runs for large files. If none will, the largest run leaves
 // it in the fewest pieces.
 fn FreeRuns.choose(self, request: Request) -> Run? {
+  claim if result is some(run) { @has(run) } else { @total() == 0 }
+
   if request.goal is some(goal) and @starting_at(goal) is some(run) and run.count >= request.count {
     return run
   }
@@ -67,6 +86,7 @@ pub type Space {
 }
   // No more is ever promised than is free.
   claim @reserved <= @free
+  claim @free == @runs.total()
 
 pub fn Space.new(blocks: Size) -> Space {
   var runs = FreeRuns {}
@@ -96,10 +116,12 @@ pub fn Space.allocate(edit self, request: Request) -> Run {
   require request.count <= @reserved
 
   // Placing blocks uses up their reservation, and takes nothing that a later write could have had.
-  claim result.count <= request.count
+  claim 1 <= result.count <= request.count
   claim @reserved == old @reserved - result.count and @available() == (old self).available()
 
-  source = @runs.choose(request) else panic("reserved blocks are always free")
+  chosen = @runs.choose(request)
+  prove chosen is not none
+  source = chosen else panic("reserved blocks are always free")
   taken = Run { start: source.start, count: min(request.count, source.count) }
   @runs.remove(source)
   if taken.count < source.count {
