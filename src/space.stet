@@ -120,7 +120,7 @@ pub fn Space.allocate(edit self, request: Request) -> Run {
   claim @reserved == old @reserved - result.count and @available() == (old self).available()
 
   chosen = @runs.choose(request)
-  prove chosen is not none
+  prove chosen is not none  // This is why a flush can't run out of space.
   source = chosen else panic("reserved blocks are always free")
   taken = Run { start: source.start, count: min(request.count, source.count) }
   @runs.remove(source)
