@@ -16,3 +16,15 @@
    has waited longest is flushed first.
 6. No write stays in memory once it has reached the age that I set.
 7. The statistics are what the disk really did, and what immediate placement really would have done.
+
+## Other rules
+- A write past the end of a file leaves a hole, which reads as zeros and takes no blocks.
+- An empty write changes nothing, even past the end of the file.
+- A file can be as long as the largest Int. Files have ids and no names, and can't be shortened.
+- The disk holds only file data. Sizes and extents are kept in memory, and cost no blocks or requests.
+- Writing to part of a block that's only on the disk reads that block at once. Such reads are counted
+  in `read_requests`, but not in the comparison with immediate placement.
+- Reads aren't cached, and a block leaves memory when it's flushed.
+- Extents are counted for the files that exist now, and requests since the volume was made.
+- Time only passes in `advance`, so a write is dated at the last call of it.
+- A `FileId` means nothing to another volume, where it may refer to some other file.
