@@ -2,69 +2,175 @@
 
 import delalloc { Cost, FileId, Options, Shortage, Volume }
 import random
-import ./plain { PlainDisk, PlainVolume, Positions, block_size, count_extents }
+import ./plain { PlainDisk, PlainFile, PlainVolume, Positions, count_extents }
 
-const file_count = 4
 const max_age = 5s
 
-type Name = Int where 0 <= it < file_count
-type Offset = Int where 0 <= it <= 60
+// Offsets and lengths are drawn in quarters of a block, so that they suit every block size.
+type Quarters = Int where 0 <= it <= 60
 type Length = Int where 0 <= it <= 24
 type Seconds = Int where 0 <= it <= 6
 type DiskBlocks = Int where 0 <= it <= 48
 type CacheBlocks = Int where 1 <= it <= 20
 
-type Step =
-  | write(Name, Offset, Length)
-  | append(Name, Length)
-  | read(Name, Offset, Length)
-  | flush(Name)
-  | flush_all
-  | advance(Seconds)
-  | recreate(Name)
+// Picks one of the files, counting round if there are fewer.
+type Pick = Int where 0 <= it < 24
 
-type Pair { real: Volume, plain: PlainVolume, ids: List<FileId>, last_byte: u8 = 0 }
+type Offset =
+  | after_start(Quarters)
+  | around_4_gib(Quarters)
+  | before_limit(Quarters)
+  | negative(Quarters)
+  | lowest
 
-fn Pair.new(disk_blocks: DiskBlocks, cache_blocks: CacheBlocks) -> Pair {
+type Call =
+  | write(Offset, Length)
+  | append(Length)
+  | read(Offset, Length)
+  | read_into(Offset, Length)
+  | flush
+  | delete
+
+type Step = on_file(Pick, Call) | on_deleted(Pick, Call) | create | flush_all | advance(Seconds)
+
+// A file's name in the plain version is its position in `ids`.
+type Pair { real: Volume, plain: PlainVolume, ids: List<FileId> = [], last_byte: u8 = 0 }
+
+fn Pair.new(disk_blocks: DiskBlocks, block_size: Int, cache_blocks: CacheBlocks) -> Pair {
   // The spare bytes aren't enough for another page.
   cache_bytes = cache_blocks * block_size + block_size - 1
-  var real = Volume(Options { disk_blocks, block_size, cache_bytes, max_age })
-  var model = PlainVolume(disk_blocks, cache_blocks, max_age)
-  ids = List.filled_by(file_count, _ => real.create())
-  for name in 0..file_count { model.files[name] = plain.PlainFile {} }
-  Pair { real, plain: model, ids }
+  var pair = Pair {
+    real: Volume(Options { disk_blocks, block_size, cache_bytes, max_age }),
+    plain: PlainVolume(disk_blocks, block_size, cache_blocks, max_age),
+  }
+
+  for _ in 0..4 { pair.create() }
+  pair
+}
+
+fn Pair.create(edit self) {
+  id = @real.create()
+  expect not @ids.has(id)
+  @plain.files[@ids.size] = PlainFile {}
+  @ids.push(id)
+}
+
+// The quarters fall on a block's first, second, middle and last bytes.
+fn Pair.in_bytes(self, quarters: Int) -> Int {
+  size = @plain.block_size
+  quarters / 4 * size + [0, 1, size / 2, size - 1][quarters % 4]
+}
+
+fn Pair.locate(self, offset: Offset) -> Int {
+  match offset {
+    :after_start(quarters) => @in_bytes(quarters)
+    :around_4_gib(quarters) => (1 << 32) - @in_bytes(24) + @in_bytes(quarters)
+    :before_limit(quarters) => Int.max_value() - @in_bytes(quarters)
+    :negative(quarters) => -1 - @in_bytes(quarters)
+    :lowest => Int.min_value()
+  }
 }
 
 // Each byte differs from those written just before it, and from the zeros in a hole.
 fn Pair.fresh_bytes(edit self, length: Length) -> List<u8> {
-  List.filled_by(length, _ => {
+  List.filled_by(@in_bytes(length), _ => {
     @last_byte = @last_byte % 255 + 1
     @last_byte
   })
 }
 
-fn Pair.write(edit self, name: Name, offset: Int, length: Length) {
+// Without an offset, this appends.
+fn Pair.send(edit self, id: FileId, offset: Int?, bytes: [u8]) {
+  if offset is some(at) { @real.write(id, at, bytes) } else { @real.append(id, bytes) }
+}
+
+fn Pair.write(edit self, name: Int, offset: Int?, length: Length) {
   bytes = @fresh_bytes(length)
-  (needed, available) = (@plain.needed(name, offset, length), @plain.available())
+  at = offset else @plain.files[name].size
+  if at < 0 or at.checked_add(bytes.size) is none {
+    expect @send(@ids[name], offset, bytes) fails :bad_offset(at)
+    return
+  }
+
+  (needed, available) = (@plain.needed(name, at, bytes.size), @plain.available())
   if needed > available {
-    expect @real.write(@ids[name], offset, bytes) fails :no_space(Shortage { needed, available })
+    expect @send(@ids[name], offset, bytes) fails :no_space(Shortage { needed, available })
   } else {
-    @real.write(@ids[name], offset, bytes)
-    @plain.write(name, offset, bytes)
+    @send(@ids[name], offset, bytes)
+    @plain.write(name, at, bytes)
+  }
+}
+
+fn Pair.read(edit self, name: Int, offset: Int, size: Size) {
+  if offset < 0 {
+    expect @real.read(@ids[name], offset, size) fails :bad_offset(offset)
+  } else {
+    expect @real.read(@ids[name], offset, size) == @plain.read(name, offset, size)
+  }
+}
+
+// The buffer doesn't start as zeros, so a hole that's skipped shows, and so does a write too far.
+fn Pair.read_into(edit self, name: Int, offset: Int, size: Size) {
+  var buffer = List.filled(size, u8('?')), expected = List<u8>()
+  if offset < 0 {
+    expect @real.read_into(@ids[name], offset, edit buffer) fails :bad_offset(offset)
+  } else {
+    expected = @plain.read(name, offset, size)
+    expect @real.read_into(@ids[name], offset, edit buffer) == expected.size
+  }
+
+  expected.grow_to(size, '?')
+  expect buffer == expected
+}
+
+fn Pair.call(edit self, name: Int, call: Call) {
+  match call {
+    :write(offset, length) => @write(name, @locate(offset), length)
+    :append(length) => @write(name, none, length)
+    :read(offset, length) => @read(name, @locate(offset), @in_bytes(length))
+    :read_into(offset, length) => @read_into(name, @locate(offset), @in_bytes(length))
+    :flush => {
+      @real.flush(@ids[name])
+      @plain.flush([name])
+    }
+    :delete => {
+      @real.delete(@ids[name])
+      @plain.delete(name)
+    }
+  }
+}
+
+// A deleted file's id is refused, whatever else is wrong with the call.
+fn Pair.call_deleted(edit self, id: FileId, call: Call) {
+  expect @real.size(id) fails :no_such_file
+  expect @real.extents(id) fails :no_such_file
+  match call {
+    :write(offset, length) => {
+      expect @send(id, @locate(offset), @fresh_bytes(length)) fails :no_such_file
+    }
+    :append(length) => expect @send(id, none, @fresh_bytes(length)) fails :no_such_file
+    :read(offset, length) => expect @real.read(id, @locate(offset), length) fails :no_such_file
+    :read_into(offset, length) => {
+      var buffer = List.filled(length, u8('?'))
+      expect @real.read_into(id, @locate(offset), edit buffer) fails :no_such_file
+      expect buffer.all(byte => byte == '?')
+    }
+    :flush => expect @real.flush(id) fails :no_such_file
+    :delete => expect @real.delete(id) fails :no_such_file
   }
 }
 
 fn Pair.run(edit self, step: Step) {
   match step {
-    :write(name, offset, length) => @write(name, offset, length)
-    :append(name, length) => @write(name, @plain.files[name].bytes.size, length)
-    :read(name, offset, length) => {
-      expect @real.read(@ids[name], offset, length) == @plain.read(name, offset, length)
+    :on_file(pick, call) => {
+      if @plain.files.is_empty() { @create() }
+      @call(@plain.files.keys()[pick % @plain.files.size], call)
     }
-    :flush(name) => {
-      @real.flush(@ids[name])
-      @plain.flush([name])
+    :on_deleted(pick, call) => {
+      deleted = List.filled_by(@ids.size, name => name).filter(name => not @plain.files.has(name))
+      if not deleted.is_empty() { @call_deleted(@ids[deleted[pick % deleted.size]], call) }
     }
+    :create => @create()
     :flush_all => {
       @real.flush_all()
       @plain.flush(copy @plain.queue)
@@ -72,12 +178,6 @@ fn Pair.run(edit self, step: Step) {
     :advance(seconds) => {
       @real.advance(seconds * 1s)
       @plain.advance(seconds * 1s)
-    }
-    :recreate(name) => {
-      @real.delete(@ids[name])
-      @plain.delete(name)
-      @ids[name] = @real.create()
-      @plain.files[name] = plain.PlainFile {}
     }
   }
 
@@ -90,6 +190,21 @@ fn cost_of(disk: PlainDisk, layouts: [Positions]) -> Cost {
     write_requests: disk.requests,
     blocks_written: disk.blocks_written,
   }
+}
+
+// What to read back, as (offset, size). That's all of a file, apart from the middle of a long hole.
+fn Pair.stretches(self, file: PlainFile) -> List<(Int, Int)> {
+  (block_size, margin) = (@plain.block_size, 16)
+  var stretches: List<(Int, Int)> = [(0, 1)]
+  for block in file.written.keys().sorted() {
+    start = max(block - margin, 0) * block_size
+    (last_start, last_size) = stretches[stretches.size - 1]
+    if start - last_start > last_size { stretches.push((start, 0)) }
+    edit last = stretches[stretches.size - 1]
+    last.1 = block * block_size - last.0 + block_size + 1
+  }
+
+  stretches
 }
 
 fn Pair.compare(self) {
@@ -106,7 +221,10 @@ fn Pair.compare(self) {
   // Reading changes the counts, so the contents are checked on a copy.
   var reader = copy @real, owned = Set<Int>()
   for name, file in @plain.files {
-    expect reader.read(@ids[name], 0, file.bytes.size + 1) == file.bytes
+    expect reader.size(@ids[name]) == file.size
+    for (offset, size) in @stretches(file) {
+      expect reader.read(@ids[name], offset, size) == file.bytes(offset, size)
+    }
 
     var positions = Positions()
     for extent in @real.extents(@ids[name]) {
@@ -122,33 +240,78 @@ fn Pair.compare(self) {
   }
 }
 
+table BlockSize | bytes: Int {
+  one           | 1
+  two           | 2
+  four          | 4
+  sixty_four    | 64
+}
+
 test "a volume agrees with the plain version" (
   disk: DiskBlocks,
+  block_size: BlockSize,
   cache: CacheBlocks,
   steps: List<Step>,
 ) {
-  var pair = Pair(disk, cache)
+  set_time_limit(120s)
+  var pair = Pair(disk, block_size.bytes, cache)
   for step in steps { pair.run(step) }
   pair.run(:flush_all)
 }
 
-fn random_step(edit rng: random.Rng) -> Step {
-  (name, offset, length) = (rng.below(file_count), rng.below(61), rng.below(25))
+fn random_offset(edit rng: random.Rng) -> Offset {
+  quarters = rng.below(61)
   match rng.below(20) {
-    0..=6 => :write(name, offset, length / 2)
-    7..=10 => :append(name, length)
-    11..=13 => :read(name, offset, length)
-    14 => :flush(name)
-    15 => :flush_all
-    16..=17 => :advance(rng.below(4))
-    else => :recreate(name)
+    0 => :negative(quarters)
+    1..=2 => :around_4_gib(quarters)
+    3..=4 => :before_limit(quarters / 2)
+    else => :after_start(quarters)
   }
 }
 
+fn random_call(edit rng: random.Rng) -> Call {
+  (offset, length) = (random_offset(edit rng), rng.below(25))
+  match rng.below(18) {
+    0..=6 => :write(offset, length / 2)
+    7..=10 => :append(length)
+    11..=12 => :read(offset, length)
+    13..=14 => :read_into(offset, length)
+    15 => :flush
+    else => :delete
+  }
+}
+
+// It keeps the number of files near `file_count`.
+fn Pair.run_random(edit self, steps: Int, file_count: Int, seed: u64) {
+  var rng = random.new(seed)
+  for _ in 0..steps {
+    while @plain.files.size < file_count { @run(:create) }
+    @run(match rng.below(22) {
+      0 => :flush_all
+      1..=2 => :advance(rng.below(4))
+      3 => :on_deleted(rng.below(24), random_call(edit rng))
+      else => :on_file(rng.below(24), random_call(edit rng))
+    })
+  }
+
+  @run(:flush_all)
+}
+
 // A generated list is seldom long enough to break the free space into pieces.
-test "it still agrees once the disk has aged" (disk: DiskBlocks, cache: CacheBlocks, seed: u64) {
+test "it still agrees once the disk has aged" (
+  disk: DiskBlocks,
+  block_size: BlockSize,
+  cache: CacheBlocks,
+  seed: u64,
+) {
   set_time_limit(120s)
-  var pair = Pair(disk, cache), rng = random.new(seed)
-  for _ in 0..200 { pair.run(random_step(edit rng)) }
-  pair.run(:flush_all)
+  var pair = Pair(disk, block_size.bytes, cache)
+  pair.run_random(200, file_count: 4, seed: seed)
+}
+
+test "it agrees with many files, and with blocks of the default size" {
+  set_time_limit(120s)
+  (block_size, file_count) = each((4, 24), (4096, 4))
+  var pair = Pair(48, block_size, each(1, 9, 20))
+  pair.run_random(200, file_count: file_count, seed: each(1, 2, 3))
 }

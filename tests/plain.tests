@@ -1,7 +1,5 @@
-// A slow, plain version of the package, which shares none of its code. It keeps each file as one
-// list of bytes, and the disk as a flag for each block.
-
-pub const block_size = 4
+// A slow, plain version of the package, which shares none of its code. It keeps each file as the
+// list of its writes, and the disk as a flag for each block.
 
 // Where each of a file's blocks is on the disk.
 pub type Positions = Map<Int, Int>
@@ -60,7 +58,8 @@ pub fn count_extents(positions: Positions) -> Int {
 }
 
 pub data PlainFile {
-  bytes: List<u8> = [],
+  size: Int = 0,
+  writes: List<(Int, List<u8>)> = [],  // Each has its offset, and the latest is last.
   written: Set<Int> = Set(),
   waiting: Set<Int> = Set(),
   age: Duration = 0s,
@@ -68,8 +67,22 @@ pub data PlainFile {
   immediate: Positions = Map(),
 }
 
+// Plays the writes back over zeros.
+pub fn PlainFile.bytes(self, offset: Int, wanted: Int) -> List<u8> {
+  var out = List.filled(min(wanted, max(@size - offset, 0)), u8(0))
+  for (start, bytes) in @writes {
+    (from, to) = (max(start, offset), min(start + bytes.size, offset + out.size))
+    if from < to {
+      out[from - offset..to - offset].copy_from(bytes[from - start..to - start])
+    }
+  }
+
+  out
+}
+
 // Files are known by a number that the test chooses.
 pub data PlainVolume {
+  block_size: Int,
   cache_blocks: Int,
   max_age: Duration,
   delayed: PlainDisk,
@@ -80,9 +93,14 @@ pub data PlainVolume {
   blocks_read: Int = 0,
 }
 
-pub fn PlainVolume.new(disk_blocks: Size, cache_blocks: Int, max_age: Duration) -> PlainVolume {
+pub fn PlainVolume.new(
+  disk_blocks: Size,
+  block_size: Int,
+  cache_blocks: Int,
+  max_age: Duration,
+) -> PlainVolume {
   disk = PlainDisk { used: List.filled(disk_blocks, false) }
-  PlainVolume { cache_blocks, max_age, delayed: disk, immediate: disk }
+  PlainVolume { block_size, cache_blocks, max_age, delayed: disk, immediate: disk }
 }
 
 pub fn PlainVolume.available(self) -> Int {
@@ -93,22 +111,25 @@ pub fn PlainVolume.waiting_blocks(self) -> Int {
   @files.values().sum(file => Int(file.waiting.size))
 }
 
-fn blocks_of(offset: Int, size: Int) -> List<Int> {
-  Set.of(List.filled_by(size, i => (offset + i) / block_size)).keys()
+fn PlainVolume.blocks_of(self, offset: Int, size: Int) -> List<Int> {
+  var blocks = List<Int>()
+  for byte in offset..offset + size {
+    if blocks.last() != byte / @block_size { blocks.push(byte / @block_size) }
+  }
+
+  blocks
 }
 
 pub fn PlainVolume.needed(self, name: Int, offset: Int, size: Int) -> Int {
-  blocks_of(offset, size).count(block => not @files[name].written.has(block))
+  @blocks_of(offset, size).count(block => not @files[name].written.has(block))
 }
 
 pub fn PlainVolume.write(edit self, name: Int, offset: Int, bytes: [u8]) {
-  blocks = blocks_of(offset, bytes.size)
+  blocks = @blocks_of(offset, bytes.size)
   edit file = @files[name]
   file.written.extend(blocks)
-  for i, byte in bytes {
-    file.bytes.grow_to(offset + i + 1, 0)
-    file.bytes[offset + i] = byte
-  }
+  file.writes.push((offset, bytes.list()))
+  if bytes.size > 0 { file.size = max(file.size, offset + bytes.size) }
 
   @immediate.place(edit file.immediate, blocks, file.written.size)
   @immediate.send(blocks.map(block => file.immediate[block]))
@@ -121,7 +142,8 @@ pub fn PlainVolume.write(edit self, name: Int, offset: Int, bytes: [u8]) {
       @files[name].age = 0s
     }
 
-    is_whole = offset <= block * block_size and (block + 1) * block_size <= offset + bytes.size
+    start = block * @block_size
+    is_whole = offset <= start and @block_size <= offset + bytes.size - start
     if not is_whole { @count_reads(name, [block]) }
     @files[name].waiting.add(block)
   }
@@ -138,9 +160,8 @@ fn PlainVolume.relieve_pressure(edit self) {
 }
 
 pub fn PlainVolume.read(edit self, name: Int, offset: Int, size: Int) -> List<u8> {
-  all = @files[name].bytes
-  bytes = all[min(offset, all.size)..min(offset + size, all.size)].list()
-  @count_reads(name, blocks_of(offset, bytes.size))
+  bytes = @files[name].bytes(offset, size)
+  @count_reads(name, @blocks_of(offset, bytes.size))
   bytes
 }
 
