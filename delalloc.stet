@@ -8,14 +8,11 @@
 
 pub module
 
-import idmap { Id, IdMap }
+import idmap { Id }
 import ./src/blocks { Geometry }
-import ./src/disk { BlockWrite, Disk }
 import ./src/file { File }
-import ./src/immediate { Immediate }
 import ./src/layout
-import ./src/space { Space }
-import ./src/waiting { WaitingFiles }
+import ./src/store { Store }
 
 // A full cache is flushed until an eighth of it is free. If it only made room for one page, a
 // stream of small files would go out in one request each.
@@ -65,48 +62,34 @@ Error is Shown {
 
 // A simulated disk, its files, and the writes that are waiting for it.
 pub type Volume {
-  geometry: Geometry,
+  store: Store,
   cache_blocks: Size,
   max_age: Duration,
-  files: IdMap<File>,
-  waiting: WaitingFiles,
   pub readonly waiting_blocks: Size,  // The blocks that are in memory, for all files.
-  space: Space,
-  disk: Disk,
-  immediate: Immediate,
 } where waiting_blocks <= cache_blocks
 
 pub fn Volume.new(options: Options) -> Volume {
   Volume {
-    geometry: Geometry.new(options.block_size),
+    store: Store.new(Geometry.new(options.block_size), options.disk_blocks),
     cache_blocks: options.cache_bytes / options.block_size,
     max_age: options.max_age,
-    files: IdMap.new(),
-    waiting: WaitingFiles.new(),
     waiting_blocks: 0,
-    space: Space.new(options.disk_blocks),
-    disk: Disk.new(),
-    immediate: Immediate.new(options.disk_blocks),
   }
 }
 
 // Makes an empty file, which takes no space on the disk.
 pub fn Volume.create(edit self) -> FileId {
-  claim identical(@disk, old @disk)
+  claim identical(@store.disk, old @store.disk)
 
-  FileId { id: @files.add(File.new()) }
+  FileId { id: @store.create() }
 }
 
 // Frees a file's blocks. Whatever it had waiting is dropped without being written.
 pub fn Volume.delete(edit self, file: FileId) fails Error {
-  claim identical(@disk, old @disk)
+  claim identical(@store.disk, old @store.disk)
   claim if fails { identical(self, old self) }
 
-  removed = @files.remove(file.id) else fail :no_such_file
-  @waiting.remove(file.id)
-  @waiting_blocks -= removed.waiting_blocks()
-  (take removed.layout).release(edit @space)
-  @immediate.delete(take removed.immediate_layout)
+  @waiting_blocks -= @store.delete(file.id) else fail :no_such_file
 }
 
 // Accepts all of the bytes, or none. Once it has, there's sure to be room for them on the disk.
@@ -115,22 +98,19 @@ pub fn Volume.write(edit self, file: FileId, offset: Int, bytes: [u8]) fails Err
   claim if fails { identical(self, old self) }
   claim if fails :no_space(shortage) { shortage.needed > (old self).available_blocks() }
 
-  edit target = @files.get(file.id) else fail :no_such_file
+  if not @store.files.has(file.id) { fail :no_such_file }
   if offset < 0 or offset > Int.max_value() - bytes.size { fail :bad_offset(offset) }
   if bytes.is_empty() { return }
 
-  (first, end) = @geometry.blocks_of(offset, bytes.size)
-  if end - first == 1 and target.update_page(@geometry, offset, bytes) {
-    @immediate.rewrite_block()
-    return
-  }
+  (first, end) = @store.geometry.blocks_of(offset, bytes.size)
+  if end - first == 1 and @store.rewrite_page(file.id, offset, bytes) { return }
 
-  needed = target.new_blocks(first, end)
-  available = @space.available()
+  needed = @store.files.at(file.id).new_blocks(first, end)
+  available = @store.space.available()
   if needed > available { fail :no_space(Shortage { needed, available }) }
-  target.layout.reserve(edit @space, needed)
-  @immediate.write(edit target.immediate_layout, first, end, needed)
-  @store(file.id, offset, bytes)
+  @store.accept(file.id, first, end, needed)
+  @waiting_blocks =
+    copy_to_pages(edit @store, @waiting_blocks, @cache_blocks, file.id, offset, bytes)
 }
 
 // Writes at the end of the file.
@@ -140,28 +120,36 @@ pub fn Volume.append(edit self, file: FileId, bytes: [u8]) fails Error {
   @write(file, @size(file), bytes)
 }
 
-// Copies an accepted write into pages. It makes room for one page at a time, so a write can be
-// larger than the cache.
-fn Volume.store(edit self, id: Id<File>, offset: Int, bytes: [u8]) {
-  var done = 0
+// Copies an accepted write into pages, and returns how many are then in memory. It makes room for
+// one page at a time, so a write can be larger than the cache.
+fn copy_to_pages(
+  edit store: Store,
+  in_memory: Size,
+  cache_blocks: Size,
+  id: Id<File>,
+  offset: Int,
+  bytes: [u8],
+) -> Size {
+  var done = 0, pages = in_memory
   while done < bytes.size {
     at = offset + done
-    size = min(@geometry.block_size() - @geometry.within_block(at), bytes.size - done)
+    size = min(store.geometry.block_size() - store.geometry.within_block(at), bytes.size - done)
     piece = bytes[done..done + size]
-    if not @files.at(id).update_page(@geometry, at, piece) { @add_page(id, at, piece) }
+    if not store.update_page(id, at, piece) {
+      if pages == cache_blocks { pages -= relieve_pressure(edit store, cache_blocks) }
+      store.add_page(id, at, piece)
+      pages += 1
+    }
+
     done += size
   }
+
+  pages
 }
 
-fn Volume.add_page(edit self, id: Id<File>, offset: Int, bytes: [u8]) {
-  if @waiting_blocks == @cache_blocks {
-    @flush_files(@waiting.oldest_holding(@cache_blocks.ceil_div(pressure_divisor), @files))
-  }
-
-  edit file = @files.at(id)
-  if file.waiting_blocks() == 0 { @waiting.add(id) }
-  file.add_page(edit @disk, @geometry, offset, bytes)
-  @waiting_blocks += 1
+// Flushes the oldest files in a full cache, and returns how many pages that freed.
+fn relieve_pressure(edit store: Store, cache_blocks: Size) -> Size {
+  store.flush(store.waiting.oldest_holding(cache_blocks.ceil_div(pressure_divisor), store.files))
 }
 
 // Returns the latest bytes from `offset` on. There are fewer than `size` if the file ends first.
@@ -175,10 +163,7 @@ pub fn Volume.read(edit self, file: FileId, offset: Int, size: Size) -> List<u8>
 pub fn Volume.read_into(edit self, file: FileId, offset: Int, edit buffer: [u8]) -> Size
     fails Error {
   size = @readable(file, offset, buffer.size)
-  if size > 0 {
-    @files.at(file.id).read(edit @disk, @geometry, offset, edit buffer[..size])
-  }
-
+  if size > 0 { @store.read(file.id, offset, edit buffer[..size]) }
   size
 }
 
@@ -190,53 +175,39 @@ fn Volume.readable(self, file: FileId, offset: Int, wanted: Size) -> Size fails 
 
 // Places and writes whatever one file has waiting.
 pub fn Volume.flush(edit self, file: FileId) fails Error {
-  if not @files.has(file.id) { fail :no_such_file }
+  if not @store.files.has(file.id) { fail :no_such_file }
   @flush_files([file.id])
 }
 
 // Flushes every waiting file, oldest first.
-pub fn Volume.flush_all(edit self) { @flush_files(@waiting.list()) }
+pub fn Volume.flush_all(edit self) { @flush_files(@store.waiting.list()) }
 
 // Lets time pass, and flushes the files that have reached `max_age`, oldest first. A volume has no
 // other clock, so call this regularly with the time since the last call.
 pub fn Volume.advance(edit self, elapsed: Duration) {
   require elapsed >= 0s
 
-  @waiting.advance(elapsed)
-  @flush_files(@waiting.as_old_as(@max_age))
+  @store.advance(elapsed)
+  @flush_files(@store.waiting.as_old_as(@max_age))
 }
 
-// Places the files in the order given, and writes them as one batch, so that those which land next
-// to each other share a request.
-fn Volume.flush_files(edit self, ids: [Id<File>]) {
-  // A flush needs no space beyond what was reserved.
-  claim @space.available() == (old @space).available()
-
-  var batch = List<BlockWrite>()
-  for id in ids {
-    @files.at(id).flush(edit @space, edit batch)
-    @waiting.remove(id)
-  }
-
-  @waiting_blocks -= batch.size
-  @disk.write(batch)
-}
+fn Volume.flush_files(edit self, ids: [Id<File>]) { @waiting_blocks -= @store.flush(ids) }
 
 // Lists the files that have data in memory, in the order that they'd be flushed.
-pub fn Volume.waiting_files(self) -> List<FileId> { @waiting.list().map(id => FileId { id }) }
+pub fn Volume.waiting_files(self) -> List<FileId> { @store.waiting.list().map(id => FileId { id }) }
 
 // The file's size in bytes, including what's waiting.
 pub fn Volume.size(self, file: FileId) -> Int fails Error {
-  (@files.get(file.id) else fail :no_such_file).size
+  (@store.files.get(file.id) else fail :no_such_file).size
 }
 
 // Lists where the file's flushed blocks are, in the file's order.
 pub fn Volume.extents(self, file: FileId) -> List<Extent> fails Error {
-  (@files.get(file.id) else fail :no_such_file).layout.list()
+  (@store.files.get(file.id) else fail :no_such_file).layout.list()
 }
 
 // The blocks that are neither used nor reserved.
-pub fn Volume.available_blocks(self) -> Size { @space.available() }
+pub fn Volume.available_blocks(self) -> Size { @store.space.available() }
 
 // What one way of placing blocks has cost.
 pub data Cost {
@@ -262,16 +233,16 @@ pub fn Stats.requests_saved(self) -> Int { @immediate.write_requests - @delayed.
 pub fn Volume.stats(self) -> Stats {
   Stats {
     delayed: Cost {
-      extents: @files.values.sum(file => Int(file.layout.extent_count())),
-      write_requests: @disk.writes.requests,
-      blocks_written: @disk.writes.blocks,
+      extents: @store.files.values.sum(file => Int(file.layout.extent_count())),
+      write_requests: @store.disk.writes.requests,
+      blocks_written: @store.disk.writes.blocks,
     },
     immediate: Cost {
-      extents: @files.values.sum(file => Int(file.immediate_layout.extent_count())),
-      write_requests: @immediate.writes.requests,
-      blocks_written: @immediate.writes.blocks,
+      extents: @store.files.values.sum(file => Int(file.immediate_layout.extent_count())),
+      write_requests: @store.immediate.writes.requests,
+      blocks_written: @store.immediate.writes.blocks,
     },
-    read_requests: @disk.reads.requests,
-    blocks_read: @disk.reads.blocks,
+    read_requests: @store.disk.reads.requests,
+    blocks_read: @store.disk.reads.blocks,
   }
 }

@@ -20,7 +20,7 @@ test "files that grow in turns each get one extent, and share one request" {
   volume.flush_all()
   expect volume.extents(a) == [Extent { file_block: 0, disk_block: 0, blocks: 3 }]
   expect volume.extents(b) == [Extent { file_block: 0, disk_block: 3, blocks: 3 }]
-  expect volume.disk.writes.requests == 1
+  expect volume.store.disk.writes.requests == 1
 }
 
 test "a read sees the latest bytes, before and after a flush" {
@@ -80,7 +80,7 @@ test "a file deleted before any flush causes no writes, and its reservation come
   volume.append(file, "temporary")
   volume.delete(file)
   volume.flush_all()
-  expect volume.disk.writes.requests == 0 and volume.available_blocks() == 100
+  expect volume.store.disk.writes.requests == 0 and volume.available_blocks() == 100
 }
 
 test "a reused block doesn't show the deleted file's bytes" {
@@ -146,7 +146,8 @@ test "memory pressure flushes the file that has waited longest, and no other" {
   volume.append(middle, "mmmm")
   volume.append(oldest, "o")  // This doesn't make it any younger.
   volume.append(young, "yyyy")
-  expect volume.waiting_files() == [oldest, middle, young] and volume.disk.writes.requests == 0
+  expect volume.waiting_files() == [oldest, middle, young]
+    and volume.store.disk.writes.requests == 0
 
   volume.append(young, "y")
   expect volume.waiting_files() == [middle, young] and volume.waiting_blocks == 3
@@ -160,7 +161,7 @@ test "memory pressure frees an eighth of the cache, so small files share a reque
   var volume = small(cache_blocks: 40)
   files = List.filled_by(41, _ => volume.create())
   for file in files { volume.append(file, "tiny") }
-  expect volume.waiting_files() == files[5..] and volume.disk.writes.requests == 1
+  expect volume.waiting_files() == files[5..] and volume.store.disk.writes.requests == 1
 }
 
 test "deleting a waiting file makes room in memory" {
@@ -170,7 +171,7 @@ test "deleting a waiting file makes room in memory" {
   volume.append(temporary, "tttt")
   volume.delete(temporary)
   volume.append(kept, "kkkk")
-  expect volume.waiting_files() == [kept] and volume.disk.writes.requests == 0
+  expect volume.waiting_files() == [kept] and volume.store.disk.writes.requests == 0
 }
 
 test "a write larger than the cache goes in a run that fits all of it" {
@@ -218,7 +219,7 @@ test "files that come of age together share a request" {
   var volume = small()
   for _ in 0..50 { volume.append(volume.create(), "tiny") }
   volume.advance(30s)
-  expect volume.disk.writes.requests == 1 and volume.disk.writes.blocks == 50
+  expect volume.store.disk.writes.requests == 1 and volume.store.disk.writes.blocks == 50
 }
 
 test "files still age after the longest times" {
