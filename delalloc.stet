@@ -67,8 +67,21 @@ pub type Volume {
   max_age: Duration,
   pub readonly waiting_blocks: Size,  // The blocks that are in memory, for all files.
 } where waiting_blocks <= cache_blocks
+  // The count that's limited is of the pages that the files really hold.
+  claim @waiting_blocks == @store.pages() and @cache_blocks >= 1
+  // Nothing in memory has reached the age limit.
+  claim @max_age > 0s and is_all_younger(@store, @max_age)
+
+spec fn is_all_younger(store: Store, limit: Duration) -> Bool {
+  every id: Id<File> {
+    if store.waiting.has(id) { store.waiting.age(id) < limit.micros() }
+  }
+}
 
 pub fn Volume.new(options: Options) -> Volume {
+  claim result.cache_blocks * options.block_size <= options.cache_bytes
+  claim result.max_age == options.max_age
+
   Volume {
     store: Store.new(Geometry.new(options.block_size), options.disk_blocks),
     cache_blocks: options.cache_bytes / options.block_size,
@@ -97,6 +110,7 @@ pub fn Volume.delete(edit self, file: FileId) fails Error {
 pub fn Volume.write(edit self, file: FileId, offset: Int, bytes: [u8]) fails Error {
   claim if fails { identical(self, old self) }
   claim if fails :no_space(shortage) { shortage.needed > (old self).available_blocks() }
+  claim @store.waiting.has_only_lost_oldest(old @store.waiting)
 
   if not @store.files.has(file.id) { fail :no_such_file }
   if offset < 0 or offset > Int.max_value() - bytes.size { fail :bad_offset(offset) }
@@ -130,8 +144,26 @@ fn copy_to_pages(
   offset: Int,
   bytes: [u8],
 ) -> Size {
+  proved require in_memory == store.pages() and in_memory <= cache_blocks and cache_blocks >= 1
+  proved require store.files.has(id)
+  claim result == store.pages() and result <= cache_blocks
+  claim store.waiting.has_only_lost_oldest(old store.waiting)
+  claim every other: Id<File> {
+    if store.waiting.has(other) {
+      store.waiting.has_kept(old store.waiting, other) or store.waiting.age(other) == 0
+    }
+  }
+
   var done = 0, pages = in_memory
   while done < bytes.size {
+    invariant pages == store.pages() and pages <= cache_blocks and store.files.has(id)
+    invariant store.waiting.has_only_lost_oldest(old store.waiting)
+    invariant every other: Id<File> {
+      if store.waiting.has(other) {
+        store.waiting.has_kept(old store.waiting, other) or store.waiting.age(other) == 0
+      }
+    }
+
     at = offset + done
     size = min(store.geometry.block_size() - store.geometry.within_block(at), bytes.size - done)
     piece = bytes[done..done + size]
@@ -149,6 +181,18 @@ fn copy_to_pages(
 
 // Flushes the oldest files in a full cache, and returns how many pages that freed.
 fn relieve_pressure(edit store: Store, cache_blocks: Size) -> Size {
+  proved require store.pages() == cache_blocks
+  claim store.pages() == cache_blocks - result and result * pressure_divisor >= cache_blocks
+  claim store.waiting.has_only_lost_oldest(old store.waiting)
+  claim every id: Id<File> {
+    if store.waiting.has(id) { store.waiting.has_kept(old store.waiting, id) }
+  }
+
+  claim every id: Id<File> { store.files.has(id) == (old store.files).has(id) }
+  claim every id: Id<File> {
+    not store.waiting.has(id) or identical(store.files.get(id), (old store.files).get(id))
+  }
+
   store.flush(store.waiting.oldest_holding(cache_blocks.ceil_div(pressure_divisor), store.files))
 }
 
@@ -175,23 +219,40 @@ fn Volume.readable(self, file: FileId, offset: Int, wanted: Size) -> Size fails 
 
 // Places and writes whatever one file has waiting.
 pub fn Volume.flush(edit self, file: FileId) fails Error {
+  claim every id: Id<File> {
+    @store.waiting.has(id) == (id != file.id and (old @store.waiting).has(id))
+  }
+
   if not @store.files.has(file.id) { fail :no_such_file }
-  @flush_files([file.id])
+  @waiting_blocks -= @store.flush([file.id])
 }
 
 // Flushes every waiting file, oldest first.
-pub fn Volume.flush_all(edit self) { @flush_files(@store.waiting.list()) }
+pub fn Volume.flush_all(edit self) {
+  claim @waiting_blocks == 0
+
+  @waiting_blocks -= @store.flush(@store.waiting.list())
+}
 
 // Lets time pass, and flushes the files that have reached `max_age`, oldest first. A volume has no
 // other clock, so call this regularly with the time since the last call.
 pub fn Volume.advance(edit self, elapsed: Duration) {
   require elapsed >= 0s
 
-  @store.advance(elapsed)
-  @flush_files(@store.waiting.as_old_as(@max_age))
-}
+  // Every waiting file grows older by just that much, and it stays if it's still young enough.
+  spec before = old @store.waiting
+  claim every id: Id<File> {
+    age = before.age(id) + elapsed.micros()
+    if before.has(id) and age < @max_age.micros() {
+      @store.waiting.has(id) and @store.waiting.age(id) == age
+    } else {
+      not @store.waiting.has(id)
+    }
+  }
 
-fn Volume.flush_files(edit self, ids: [Id<File>]) { @waiting_blocks -= @store.flush(ids) }
+  @store.advance(elapsed)
+  @waiting_blocks -= @store.flush(@store.waiting.as_old_as(@max_age))
+}
 
 // Lists the files that have data in memory, in the order that they'd be flushed.
 pub fn Volume.waiting_files(self) -> List<FileId> { @store.waiting.list().map(id => FileId { id }) }

@@ -38,6 +38,9 @@ pub data BlockWrite { block: Size, page: Page }
 // Writes the pages in disk order, with one request for each run of neighboring blocks. The pages
 // are moved to the disk, and not copied.
 pub fn Disk.write(edit self, take batch: List<BlockWrite>) {
+  claim @writes.blocks == old @writes.blocks + batch.size
+  claim if batch.is_empty() { @writes == old @writes }
+
   if not batch.is_sorted_by(write => write.block) { batch.sort_by_int(write => write.block) }
   if batch.last() is some(last) { @blocks.grow_to(last.block + 1, []) }
 

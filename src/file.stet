@@ -18,6 +18,8 @@ pub fn File.new() -> File { File {} }
 
 pub fn File.waiting_blocks(self) -> Size { @pages.size }
 
+pub spec fn File.has_page(self, block: Int) -> Bool { @pages.has(block) }
+
 // Counts the blocks in a range that the file has no space for yet.
 pub fn File.new_blocks(self, first: Int, end: Int) -> Size {
   var count = 0, at = first
@@ -36,6 +38,9 @@ pub fn File.new_blocks(self, first: Int, end: Int) -> Size {
 // Writes bytes that lie in one block, if that block is waiting in memory, and says whether it was.
 pub fn File.update_page(edit self, geometry: Geometry, offset: Int, bytes: [u8]) -> Bool {
   require geometry.is_in_one_block(offset, bytes.size)
+  claim result == (old self).has_page(geometry.block_of(offset))
+  claim @waiting_blocks() == (old self).waiting_blocks()
+  claim if not result { identical(self, old self) }
 
   edit page = @pages.get(geometry.block_of(offset)) else return false
   at = geometry.within_block(offset)
@@ -48,6 +53,9 @@ pub fn File.update_page(edit self, geometry: Geometry, offset: Int, bytes: [u8])
 // rest of that block.
 pub fn File.add_page(edit self, edit disk: Disk, geometry: Geometry, offset: Int, bytes: [u8]) {
   require geometry.is_in_one_block(offset, bytes.size)
+  proved require not @has_page(geometry.block_of(offset))
+  claim @waiting_blocks() == (old self).waiting_blocks() + 1
+  claim disk.writes == old disk.writes
 
   block = geometry.block_of(offset)
   @size = max(@size, offset + bytes.size)
@@ -68,6 +76,8 @@ pub fn File.add_page(edit self, edit disk: Disk, geometry: Geometry, offset: Int
 
 // Gives each waiting page a position, and moves it to the batch.
 pub fn File.flush(edit self, edit space: Space, edit batch: List<BlockWrite>) {
+  claim @waiting_blocks() == 0 and batch.size == old batch.size + (old self).waiting_blocks()
+
   var pages = replace(edit @pages, Map()).into_list()
   if not pages.is_sorted_by(entry => entry.0) { pages.sort_by_int(entry => entry.0) }
 

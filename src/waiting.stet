@@ -17,6 +17,36 @@ pub type WaitingFiles {
 }
   claim @by_ticket.is_valid()
   claim every entry in @by_ticket.entries() { entry.key < @next_ticket }
+  // The two maps hold the same files.
+  claim every entry in @by_ticket.entries() { @tickets.get(entry.value.file) == entry.key }
+  claim every file, ticket in @tickets {
+    @by_ticket.get(ticket) is some(waiter) and waiter.file == file
+  }
+  // A lower ticket has waited at least as long.
+  claim every entry in @by_ticket.entries() { entry.value.since <= @now }
+  claim every a in @by_ticket.entries() {
+    every b in @by_ticket.entries() {
+      if a.key <= b.key { a.value.since <= b.value.since }
+    }
+  }
+
+pub spec fn WaitingFiles.has(self, file: Id<File>) -> Bool { @tickets.has(file) }
+
+// A waiting file's ticket.
+pub spec fn WaitingFiles.ticket(self, file: Id<File>) -> Int { @tickets.get(file) else 0 }
+
+// How long a waiting file has waited, in microseconds.
+pub spec fn WaitingFiles.age(self, file: Id<File>) -> Int {
+  if @by_ticket.get(@ticket(file)) is some(waiter) { @now - waiter.since } else { 0 }
+}
+
+// Whether a file is waiting in both queues, with the same ticket and age.
+pub spec fn WaitingFiles.has_kept(self, before: WaitingFiles, file: Id<File>) -> Bool {
+  before.has(file)
+    and @has(file)
+    and @ticket(file) == before.ticket(file)
+    and @age(file) == before.age(file)
+}
 
 // Whether these are the first files in the queue, in its order.
 spec fn WaitingFiles.starts_with(self, files: [Id<File>]) -> Bool {
@@ -24,13 +54,36 @@ spec fn WaitingFiles.starts_with(self, files: [Id<File>]) -> Bool {
     and every i, file in files { file == @by_ticket.entries()[i].value.file }
 }
 
-pub fn WaitingFiles.new() -> WaitingFiles { WaitingFiles {} }
+// Whether the files that have been flushed since `before` were the oldest. Each file has either
+// kept its place and its age, or was ahead of all those that are waiting now.
+pub spec fn WaitingFiles.has_only_lost_oldest(self, before: WaitingFiles) -> Bool {
+  before.next_ticket <= @next_ticket and every file: Id<File> {
+    if before.has(file) and not @has_kept(before, file) {
+      every other: Id<File> {
+        if @has(other) { before.ticket(file) < @ticket(other) }
+      }
+    }
+  }
+}
+
+pub fn WaitingFiles.new() -> WaitingFiles {
+  claim every file: Id<File> { not result.has(file) }
+
+  WaitingFiles {}
+}
 
 // Adds a file as the youngest.
 pub fn WaitingFiles.add(edit self, file: Id<File>) {
   require not @tickets.has(file)
   claim @by_ticket.entries().map(entry => entry.value.file)
     == (old @by_ticket).entries().map(entry => entry.value.file) + [file]
+  claim @has(file) and @age(file) == 0
+  claim every other: Id<File> { other == file or @has(other) == (old self).has(other) }
+  claim every other: Id<File> {
+    if (old self).has(other) {
+      @has_kept(old self, other) and @ticket(other) < @ticket(file)
+    }
+  }
 
   @tickets[file] = @next_ticket
   _ = @by_ticket.put(@next_ticket, Waiter { file, since: @now })
@@ -39,18 +92,47 @@ pub fn WaitingFiles.add(edit self, file: Id<File>) {
 
 // Takes a file out, if it's waiting.
 pub fn WaitingFiles.remove(edit self, file: Id<File>) {
+  claim every other: Id<File> { @has(other) == (other != file and (old self).has(other)) }
+  claim every other: Id<File> {
+    if @has(other) { @has_kept(old self, other) }
+  }
+
   if @tickets.swap_remove(file) is some(ticket) { _ = @by_ticket.remove(ticket) }
 }
 
 // Lists the files, oldest first.
 pub fn WaitingFiles.list(self) -> List<Id<File>> {
+  claim every file: Id<File> { result.has(file) == @has(file) }
+
   @by_ticket.iter().map((_, waiter) => waiter.file)
+}
+
+// How many pages some files have between them.
+pub spec fn pages_of(ids: [Id<File>], files: IdMap<File>) -> Int {
+  ids.sum(id => if files.get(id) is some(file) { file.waiting_blocks() } else { 0 })
 }
 
 // Lists the fewest files, oldest first, that have at least `blocks` blocks in memory between them.
 pub fn WaitingFiles.oldest_holding(self, blocks: Size, files: IdMap<File>) -> List<Id<File>> {
+  proved require every file: Id<File> {
+    if @has(file) { files.has(file) }
+  }
+
   // No file is passed over for a younger one.
   claim @starts_with(result)
+  claim result.all_distinct(file => file) and every file in result { @has(file) }
+  claim every file in result {
+    every other: Id<File> {
+      if @has(other) and @ticket(other) < @ticket(file) { result.has(other) }
+    }
+  }
+
+  // It takes enough files, if there are enough, and no more.
+  claim pages_of(result, files) >= blocks or every file: Id<File> {
+    if @has(file) { result.has(file) }
+  }
+
+  claim result.is_empty() or pages_of(result[..result.size - 1], files) < blocks
 
   var chosen = List<Id<File>>(), held = 0
   for entry in @by_ticket.iter() {
@@ -64,12 +146,23 @@ pub fn WaitingFiles.oldest_holding(self, blocks: Size, files: IdMap<File>) -> Li
 
 pub fn WaitingFiles.advance(edit self, elapsed: Duration) {
   require elapsed >= 0s
+  claim every file: Id<File> {
+    @has(file) == (old self).has(file) and @ticket(file) == (old self).ticket(file)
+  }
+
+  claim every file: Id<File> {
+    if @has(file) { @age(file) == (old self).age(file) + elapsed.micros() }
+  }
 
   @now += elapsed.micros()
 }
 
 // Lists the files that have waited for at least `age`, oldest first.
 pub fn WaitingFiles.as_old_as(self, age: Duration) -> List<Id<File>> {
+  claim every file: Id<File> {
+    result.has(file) == (@has(file) and @age(file) >= age.micros())
+  }
+
   claim @starts_with(result)
 
   var files = List<Id<File>>()
