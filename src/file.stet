@@ -24,6 +24,8 @@ pub spec fn File.has_page(self, block: Int) -> Bool { @pages.has(block) }
 pub fn File.new_blocks(self, first: Int, end: Int) -> Size {
   var count = 0, at = first
   while at < end {
+    decreases end - at
+
     span = @layout.span(at, end)
     if span is :hole(size) {
       for block in at..at + size { count += Int(not @pages.has(block)) }
@@ -83,6 +85,8 @@ pub fn File.flush(edit self, edit space: Space, edit batch: List<BlockWrite>) {
 
   var next = 0, range_end = 0
   while next < pages.size {
+    decreases pages.size - next
+
     // Neighboring blocks are placed together, which is the point of waiting.
     if next == range_end {
       range_end += 1
@@ -117,6 +121,8 @@ pub fn File.read(self, edit disk: Disk, geometry: Geometry, offset: Int, edit ou
     var next_waiting = block + 1
     while next_waiting < end and not @pages.has(next_waiting) { next_waiting += 1 }
     while block < next_waiting {
+      decreases next_waiting - block
+
       span = @layout.span(block, next_waiting)
       match span {
         :placed(run) => disk.read(run, stored => {

@@ -17,6 +17,8 @@ pub fn Immediate.write(edit self, edit layout: Layout, first: Int, end: Int, new
   layout.reserve(edit @space, new_blocks)
   var block = first, run_end: Int? = none
   while block < end {
+    decreases end - block
+
     run = layout.place(edit @space, block, end)
     if run_end != run.start { @writes.requests += 1 }
     @writes.blocks += run.count

@@ -10,6 +10,47 @@ pub type Layout {
   extents: SortedMap<Int, Run> = SortedMap.new(),  // Keyed by their first block in the file.
   pub readonly reserved: Size = 0,
 }
+  claim @extents.is_valid()
+  claim every extent in @extents.entries() {
+    extent.key >= 0
+      and extent.value.count > 0
+      and extent.key + extent.value.count <= Int.max_value()
+  }
+  // No block of the file is in two extents.
+  claim every a in @extents.entries() {
+    every b in @extents.entries() {
+      if a.key < b.key { a.key + a.value.count <= b.key }
+    }
+  }
+
+spec fn covers(extent: Entry<Int, Run>, block: Int) -> Bool {
+  extent.key <= block < extent.key + extent.value.count
+}
+
+// Where a block of the file is on the disk, if it has been placed.
+pub spec fn Layout.position(self, block: Int) -> Int? {
+  opaque
+
+  claim every extent in @extents.entries() {
+    if covers(extent, block) { result == extent.value.start + block - extent.key }
+  }
+
+  claim if result is not none {
+    any extent in @extents.entries() { covers(extent, block) }
+  }
+
+  found = @extents.entries().first_where(extent => covers(extent, block)) else return none
+  found.value.start + block - found.key
+}
+
+// Whether the blocks from `first` on are in a run, in its order.
+pub spec fn Layout.has_run(self, first: Int, run: Run) -> Bool {
+  every block in first..first + run.count { @position(block) == run.start + block - first }
+}
+
+pub spec fn Layout.has_hole(self, first: Int, count: Int) -> Bool {
+  every block in first..first + count { @position(block) is none }
+}
 
 // Consecutive blocks of a file, which are either in one run or have no position.
 pub type Span = placed(Run) | hole(Int)
@@ -21,13 +62,22 @@ pub fn Span.count(self) -> Int {
   }
 }
 
-pub fn Layout.new() -> Layout { Layout {} }
+pub fn Layout.new() -> Layout {
+  claim every block: Int { result.position(block) is none }
+
+  Layout {}
+}
 
 pub fn Layout.extent_count(self) -> Size { @extents.size }
 
 // The last extent that starts at or before a block. Files mostly grow at their end, so that's tried
 // without a search.
 fn Layout.extent_up_to(self, block: Int) -> Entry<Int, Run>? {
+  claim if result is some(found) { found.key <= block and @extents.entries().has(found) }
+  claim every extent in @extents.entries() {
+    if extent.key <= block { result is some(found) and extent.key <= found.key }
+  }
+
   last = try @extents.last()
   if last.key <= block { return last }
   try @extents.iter().at_most(block).descending().next()
@@ -36,6 +86,11 @@ fn Layout.extent_up_to(self, block: Int) -> Entry<Int, Run>? {
 // Returns the longest span that begins at `first` and stays below `end`.
 pub fn Layout.span(self, first: Int, end: Int) -> Span {
   require 0 <= first < end
+  claim 1 <= result.count() <= end - first
+  claim match result {
+    :placed(run) => @has_run(first, run)
+    :hole(count) => @has_hole(first, count)
+  }
 
   if @extent_up_to(first) is some(extent) and first - extent.key < extent.value.count {
     skipped = first - extent.key
@@ -48,6 +103,8 @@ pub fn Layout.span(self, first: Int, end: Int) -> Span {
 }
 
 pub fn Layout.reserve(edit self, edit space: Space, blocks: Size) {
+  claim every block: Int { @position(block) == (old self).position(block) }
+
   space.reserve(blocks)
   @reserved += blocks
 }
@@ -56,6 +113,13 @@ pub fn Layout.reserve(edit self, edit space: Space, blocks: Size) {
 // no position yet, they're given one out of the file's reservation.
 pub fn Layout.place(edit self, edit space: Space, first: Int, end: Int) -> Run {
   require 0 <= first < end
+  claim 1 <= result.count <= end - first and @has_run(first, result)
+
+  // A block that has a position keeps it, and no other block is given one.
+  claim every block: Int {
+    @position(block) == (old self).position(block)
+      or (first <= block < first + result.count and (old self).position(block) is none)
+  }
 
   match @span(first, end) {
     :placed(run) => run
@@ -72,20 +136,68 @@ pub fn Layout.place(edit self, edit space: Space, first: Int, end: Int) -> Run {
 
 // Records a new run, joined to the extents on either side where the disk allows.
 fn Layout.add_extent(edit self, first: Int, run: Run, previous: Entry<Int, Run>?) {
+  proved require first >= 0 and run.count > 0 and first + run.count <= Int.max_value()
+  proved require @has_hole(first, run.count)
+  proved require if previous is some(extent) { @extents.entries().has(extent) }
+  claim @has_run(first, run)
+  claim every block: Int {
+    first <= block < first + run.count or @position(block) == (old self).position(block)
+  }
+
   var joined = run
   end = first + run.count
   if @extents.get(end) is some(next) and next.start == run.end() {
     joined.count += next.count
-    _ = @extents.remove(end)
+    @remove_extent(end)
   }
 
   if previous is some(extent)
       and extent.key + extent.value.count == first
       and extent.value.end() == run.start {
-    _ = @extents.put(extent.key, Run { ..extent.value, count: extent.value.count + joined.count })
+    @put_extent(extent.key, Run { ..extent.value, count: extent.value.count + joined.count })
   } else {
-    _ = @extents.put(first, joined)
+    @put_extent(first, joined)
   }
+}
+
+// The length of the extent that starts at a block, if one does.
+spec fn Layout.blocks_at(self, first: Int) -> Int {
+  if @extents.get(first) is some(run) { run.count } else { 0 }
+}
+
+fn Layout.remove_extent(edit self, first: Int) {
+  spec count = (old self).blocks_at(first)
+
+  claim @has_hole(first, count)
+  claim every block: Int {
+    first <= block < first + count or @position(block) == (old self).position(block)
+  }
+
+  claim every extent in (old @extents).entries() {
+    extent.key == first or @extents.get(extent.key) == extent.value
+  }
+
+  _ = @extents.remove(first)
+}
+
+// Adds an extent, or lengthens one, over a hole.
+fn Layout.put_extent(edit self, first: Int, run: Run) {
+  spec kept = (old self).blocks_at(first)
+
+  proved require first >= 0 and kept < run.count and first + run.count <= Int.max_value()
+  proved require @has_hole(first + kept, run.count - kept)
+  claim @has_run(first, run)
+  claim every block: Int {
+    first <= block < first + run.count or @position(block) == (old self).position(block)
+  }
+
+  prove every other in @extents.entries() {
+    other.key == first or other.key + other.value.count <= first or first + run.count <= other.key
+  } by {
+    prove @position(max(other.key, first + kept)) is none or other.key >= first + run.count
+  }
+
+  _ = @extents.put(first, run)
 }
 
 // Gives back all of the file's blocks, and its reservation.
