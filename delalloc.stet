@@ -13,6 +13,7 @@ import ./src/blocks { Geometry }
 import ./src/file { File }
 import ./src/layout
 import ./src/store { Store }
+import ./src/waiting { follows_in_turn }
 
 // A full cache is flushed until an eighth of it is free. If it only made room for one page, a
 // stream of small files would go out in one request each.
@@ -71,6 +72,24 @@ pub type Volume {
   claim @waiting_blocks == @store.pages() and @cache_blocks >= 1
   // Nothing in memory has reached the age limit.
   claim @max_age > 0s and is_all_younger(@store, @max_age)
+  // Every block that has space has been written, so none is set aside for nothing.
+  claim every id: Id<File> {
+    every block: Int { not @store.is_expecting(id, block) }
+  }
+
+// The blocks that a write touches for the first time.
+spec fn Volume.new_blocks(self, file: FileId, offset: Int, size: Int) -> Int {
+  if size > 0
+      and 0 <= offset <= Int.max_value() - size
+      and @store.files.get(file.id) is some(target) {
+    target.layout.lacking(
+      @store.geometry.block_of(offset),
+      @store.geometry.block_of(offset + size - 1) + 1,
+    )
+  } else {
+    0
+  }
+}
 
 spec fn is_all_younger(store: Store, limit: Duration) -> Bool {
   every id: Id<File> {
@@ -79,6 +98,9 @@ spec fn is_all_younger(store: Store, limit: Duration) -> Bool {
 }
 
 pub fn Volume.new(options: Options) -> Volume {
+  claim result.available_blocks() == options.disk_blocks
+    and result.store.space.size == options.disk_blocks
+  claim result.store.geometry.block_size() == options.block_size
   claim result.cache_blocks * options.block_size <= options.cache_bytes
   claim result.max_age == options.max_age
 
@@ -99,6 +121,12 @@ pub fn Volume.create(edit self) -> FileId {
 
 // Frees a file's blocks. Whatever it had waiting is dropped without being written.
 pub fn Volume.delete(edit self, file: FileId) fails Error {
+  claim if (old @store.files).get(file.id) is some(removed) {
+    succeeds and @available_blocks() == (old self).available_blocks() + removed.layout.total()
+  } else {
+    fails :no_such_file
+  }
+
   claim identical(@store.disk, old @store.disk)
   claim if fails { identical(self, old self) }
 
@@ -108,9 +136,25 @@ pub fn Volume.delete(edit self, file: FileId) fails Error {
 // Accepts all of the bytes, or none. Once it has, there's sure to be room for them on the disk.
 // Writing past the end of the file leaves a hole, which reads as zeros and takes no blocks.
 pub fn Volume.write(edit self, file: FileId, offset: Int, bytes: [u8]) fails Error {
+  spec new = (old self).new_blocks(file, offset, bytes.size)
+  spec room = (old self).available_blocks()
+
   claim if fails { identical(self, old self) }
-  claim if fails :no_space(shortage) { shortage.needed > (old self).available_blocks() }
-  claim @store.waiting.has_only_lost_oldest(old @store.waiting)
+
+  // It's refused for space just when it has more new blocks than are available.
+  claim if not (old @store.files).has(file.id) {
+    fails :no_such_file
+  } else if offset < 0 or offset + bytes.size > Int.max_value() {
+    fails :bad_offset(offset)
+  } else {
+    succeeds == (new <= room)
+      and if fails problem {
+        problem is :no_space(shortage) and shortage.needed == new and shortage.available == room
+      }
+  }
+
+  claim if succeeds { @available_blocks() == room - new }
+  claim @store.waiting.follows(old @store.waiting)
 
   if not @store.files.has(file.id) { fail :no_such_file }
   if offset < 0 or offset > Int.max_value() - bytes.size { fail :bad_offset(offset) }
@@ -144,53 +188,85 @@ fn copy_to_pages(
   offset: Int,
   bytes: [u8],
 ) -> Size {
-  proved require in_memory == store.pages() and in_memory <= cache_blocks and cache_blocks >= 1
-  proved require store.files.has(id)
-  claim result == store.pages() and result <= cache_blocks
-  claim store.waiting.has_only_lost_oldest(old store.waiting)
-  claim every other: Id<File> {
-    if store.waiting.has(other) {
-      store.waiting.has_kept(old store.waiting, other) or store.waiting.age(other) == 0
-    }
-  }
+  spec first = (old store.geometry).block_of(offset)
+  spec last = (old store.geometry).block_of(offset + bytes.size - 1)
 
+  proved require in_memory == store.pages() and in_memory <= cache_blocks and cache_blocks >= 1
+  proved require offset >= 0 and bytes.size > 0 and offset + bytes.size <= Int.max_value()
+  proved require every block in first..last + 1 { store.has_space(id, block) }
+  proved require store.expects_only(id, first, last + 1)
+  claim result == store.pages() and result <= cache_blocks
+  claim store.has_same_space(old store) and store.expects_only(id, 0, 0)
+  claim store.waiting.follows(old store.waiting)
+
+  geometry = store.geometry
   var done = 0, pages = in_memory
+  spec var next = first
   while done < bytes.size {
-    invariant pages == store.pages() and pages <= cache_blocks and store.files.has(id)
-    invariant store.waiting.has_only_lost_oldest(old store.waiting)
-    invariant every other: Id<File> {
-      if store.waiting.has(other) {
-        store.waiting.has_kept(old store.waiting, other) or store.waiting.age(other) == 0
-      }
+    invariant 0 <= done <= bytes.size and first <= next
+    invariant if done < bytes.size {
+      next == geometry.block_of(offset + done) and next <= last
+    } else {
+      next == last + 1
     }
+
+    invariant pages == store.pages() and pages <= cache_blocks
+    invariant store.has_same_space(old store) and store.expects_only(id, next, last + 1)
+    invariant store.waiting.follows(old store.waiting)
 
     at = offset + done
-    size = min(store.geometry.block_size() - store.geometry.within_block(at), bytes.size - done)
-    piece = bytes[done..done + size]
-    if not store.update_page(id, at, piece) {
-      if pages == cache_blocks { pages -= relieve_pressure(edit store, cache_blocks) }
-      store.add_page(id, at, piece)
-      pages += 1
-    }
-
+    size = min(geometry.block_size() - geometry.within_block(at), bytes.size - done)
+    spec before = store
+    pages = copy_to_page(edit store, pages, cache_blocks, id, at, bytes[done..done + size])
+    proof follows_in_turn(old store.waiting, before.waiting, store.waiting)
+    prove geometry.start_of(next + 1) == geometry.start_of(next) + geometry.block_size()
     done += size
+    spec next += 1
   }
 
   pages
+}
+
+// Copies the part of a write that lies in one block.
+fn copy_to_page(
+  edit store: Store,
+  in_memory: Size,
+  cache_blocks: Size,
+  id: Id<File>,
+  offset: Int,
+  bytes: [u8],
+) -> Size {
+  spec block = (old store.geometry).block_of(offset)
+
+  proved require in_memory == store.pages() and in_memory <= cache_blocks and cache_blocks >= 1
+  proved require 0 <= offset < Int.max_value() and store.has_space(id, block)
+  claim result == store.pages() and result <= cache_blocks
+  claim store.has_same_space(old store) and store.expects_no_more(old store)
+  claim not store.is_expecting(id, block)
+  claim store.waiting.follows(old store.waiting)
+
+  if store.update_page(id, offset, bytes) { return in_memory }
+  var pages = in_memory
+  if pages == cache_blocks { pages -= relieve_pressure(edit store, cache_blocks) }
+  spec relieved = store.waiting
+  store.add_page(id, offset, bytes)
+  proof follows_in_turn(old store.waiting, relieved, store.waiting)
+  pages + 1
 }
 
 // Flushes the oldest files in a full cache, and returns how many pages that freed.
 fn relieve_pressure(edit store: Store, cache_blocks: Size) -> Size {
   proved require store.pages() == cache_blocks
   claim store.pages() == cache_blocks - result and result * pressure_divisor >= cache_blocks
-  claim store.waiting.has_only_lost_oldest(old store.waiting)
-  claim every id: Id<File> {
-    if store.waiting.has(id) { store.waiting.has_kept(old store.waiting, id) }
+  claim store.waiting.follows(old store.waiting) by {
+    unfold store.waiting.follows(old store.waiting)
   }
 
-  claim every id: Id<File> { store.files.has(id) == (old store.files).has(id) }
+  claim store.has_same_space(old store) and store.expects_no_more(old store)
   claim every id: Id<File> {
-    not store.waiting.has(id) or identical(store.files.get(id), (old store.files).get(id))
+    every block: Int {
+      if store.has_page(id, block) { (old store).has_page(id, block) }
+    }
   }
 
   store.flush(store.waiting.oldest_holding(cache_blocks.ceil_div(pressure_divisor), store.files))

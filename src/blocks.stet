@@ -6,16 +6,44 @@ pub type BlockSize = Int where 1 <= it <= 1 << 48 and it.is_power_of_two()
 pub type Geometry { shift: Int } where 0 <= shift <= 48
 
 pub fn Geometry.new(block_size: BlockSize) -> Geometry {
+  claim result.block_size() == block_size
+
   Geometry { shift: u64(block_size).trailing_zeros() }
 }
 
 pub fn Geometry.block_size(self) -> Size { 1 << @shift }
 
+// The offset of a block's first byte.
+pub spec fn Geometry.start_of(self, block: Int) -> Int {
+  opaque
+  block * @block_size()
+}
+
+pub proof fn blocks_follow_each_other(geometry: Geometry, a: Int, b: Int) {
+  about geometry.start_of(a), geometry.start_of(b)
+  claim if a < b {
+    geometry.start_of(a) + geometry.block_size() <= geometry.start_of(b)
+  }
+
+  claim if a + 1 == b {
+    geometry.start_of(a) + geometry.block_size() == geometry.start_of(b)
+  }
+}
+
 // The block that holds a byte of the file.
-pub fn Geometry.block_of(self, offset: Int) -> Int { offset >> @shift }
+pub fn Geometry.block_of(self, offset: Int) -> Int {
+  claim @start_of(result) <= offset < @start_of(result) + @block_size()
+  claim if offset >= 0 { 0 <= result <= offset }
+
+  offset >> @shift
+}
 
 // How far into its block a byte of the file is.
-pub fn Geometry.within_block(self, offset: Int) -> Size { offset & (@block_size() - 1) }
+pub fn Geometry.within_block(self, offset: Int) -> Size {
+  claim result == offset - @start_of(@block_of(offset)) and result < @block_size()
+
+  offset & (@block_size() - 1)
+}
 
 pub fn Geometry.is_in_one_block(self, offset: Int, size: Size) -> Bool {
   size <= @block_size() - @within_block(offset)
@@ -24,6 +52,9 @@ pub fn Geometry.is_in_one_block(self, offset: Int, size: Size) -> Bool {
 // The first block that `size` bytes touch, and the one after the last.
 pub fn Geometry.blocks_of(self, offset: Int, size: Size) -> (Int, Int) {
   require size > 0
+  proved require offset >= 0 and offset + size <= Int.max_value()
+  claim result.0 == @block_of(offset) and result.1 == @block_of(offset + size - 1) + 1
+  claim 0 <= result.0 < result.1
 
   (@block_of(offset), @block_of(offset + size - 1) + 1)
 }

@@ -3,13 +3,14 @@ type Rig {
   file: File = File.new(),
   disk: Disk = Disk.new(),
   space: Space = Space.new(100),
+  immediate: Immediate = Immediate.new(100),
   geometry: Geometry = Geometry.new(4),
 }
 
 fn Rig.write(edit self, offset: Int, bytes: Str) {
   if @file.update_page(@geometry, offset, bytes) { return }
   needed = @file.new_blocks(offset / 4, offset / 4 + 1)
-  @file.layout.reserve(edit @space, needed)
+  @file.accept(edit @space, edit @immediate, offset / 4, offset / 4 + 1, needed)
   @file.add_page(edit @disk, @geometry, offset, bytes)
 }
 

@@ -2,22 +2,44 @@
 // It uses the real allocator on free space of its own, and keeps no data.
 
 import ./disk { Traffic }
-import ./layout { Layout }
+import ./layout { Layout, reserved_is_for_blocks }
 import ./space { Space }
 
 // It has the same blocks in use as the volume has used or reserved, so it has room for any write
 // that the volume accepts.
-pub type Immediate { space: Space, pub readonly writes: Traffic = Traffic {} }
+pub type Immediate { pub readonly space: Space, pub readonly writes: Traffic = Traffic {} }
+  claim @space.reserved == 0
 
 pub fn Immediate.new(disk_blocks: Size) -> Immediate { Immediate { space: Space.new(disk_blocks) } }
 
 // Counts a write to a range of a file's blocks, of which `new_blocks` are written for the first
 // time. It takes a request for each extent that it touches.
 pub fn Immediate.write(edit self, edit layout: Layout, first: Int, end: Int, new_blocks: Size) {
-  layout.reserve(edit @space, new_blocks)
+  proved require 0 <= first < end and layout.reserved == 0
+  proved require new_blocks == layout.lacking(first, end) and new_blocks <= @space.available()
+  claim every block: Int {
+    layout.has_space(block) == (first <= block < end or (old layout).has_space(block))
+  }
+
+  claim layout.reserved == 0 and layout.total() == (old layout).total() + new_blocks
+  claim @space.available() == (old @space).available() - new_blocks
+
+  proof reserved_is_for_blocks(layout)
+  layout.reserve(edit @space, first, end, new_blocks)
   var block = first, run_end: Int? = none
   while block < end {
     decreases end - block
+    invariant first <= block <= end and @space.reserved == layout.reserved
+    invariant every each: Int {
+      layout.has_space(each) == (first <= each < end or (old layout).has_space(each))
+    }
+
+    invariant every each: Int {
+      if layout.has_space(each) and not block <= each < end { layout.position(each) is not none }
+    }
+
+    invariant layout.total() == (old layout).total() + new_blocks
+    invariant @space.available() == (old @space).available() - new_blocks
 
     run = layout.place(edit @space, block, end)
     if run_end != run.start { @writes.requests += 1 }
@@ -25,9 +47,16 @@ pub fn Immediate.write(edit self, edit layout: Layout, first: Int, end: Int, new
     run_end = run.end()
     block += run.count
   }
+
+  proof reserved_is_for_blocks(layout)
 }
 
 // Counts a write inside one block that has been written before. It needn't look the block up.
 pub fn Immediate.rewrite_block(edit self) { @writes.add_request(1) }
 
-pub fn Immediate.delete(edit self, take layout: Layout) { layout.release(edit @space) }
+pub fn Immediate.delete(edit self, take layout: Layout) {
+  proved require layout.reserved == 0
+  claim @space.available() == (old @space).available() + layout.total()
+
+  layout.release(edit @space)
+}

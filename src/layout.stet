@@ -9,6 +9,7 @@ import ./space { Request, Space }
 pub type Layout {
   extents: SortedMap<Int, Run> = SortedMap.new(),  // Keyed by their first block in the file.
   pub readonly reserved: Size = 0,
+  promised: ProofOnly<SpecSet<Int>> = proof_only(SpecSet<Int>()),  // The blocks that it's for.
 }
   claim @extents.is_valid()
   claim every extent in @extents.entries() {
@@ -16,31 +17,98 @@ pub type Layout {
       and extent.value.count > 0
       and extent.key + extent.value.count <= Int.max_value()
   }
-  // No block of the file is in two extents.
-  claim every a in @extents.entries() {
-    every b in @extents.entries() {
-      if a.key < b.key { a.key + a.value.count <= b.key }
+  claim are_apart(@extents.entries())
+  // The reservation is for just so many blocks, none of which has a position yet.
+  claim @reserved == @promised.size()
+  claim every block: Int {
+    if @promised.has(block) { position_in(@extents.entries(), block) is none }
+  }
+
+// Whether no block of the file is in two extents.
+spec fn are_apart(extents: [Entry<Int, Run>]) -> Bool {
+  every a in extents {
+    every b in extents {
+      a == b or a.key + a.value.count <= b.key or b.key + b.value.count <= a.key
     }
   }
+}
 
 spec fn covers(extent: Entry<Int, Run>, block: Int) -> Bool {
   extent.key <= block < extent.key + extent.value.count
 }
 
-// Where a block of the file is on the disk, if it has been placed.
-pub spec fn Layout.position(self, block: Int) -> Int? {
+spec fn position_in(extents: [Entry<Int, Run>], block: Int) -> Int? {
   opaque
 
-  claim every extent in @extents.entries() {
-    if covers(extent, block) { result == extent.value.start + block - extent.key }
+  claim if are_apart(extents) {
+    every extent in extents {
+      if covers(extent, block) { result == extent.value.start + block - extent.key }
+    }
   }
 
   claim if result is not none {
-    any extent in @extents.entries() { covers(extent, block) }
+    any extent in extents { covers(extent, block) }
   }
 
-  found = @extents.entries().first_where(extent => covers(extent, block)) else return none
+  found = extents.first_where(extent => covers(extent, block)) else return none
   found.value.start + block - found.key
+}
+
+// Where a block of the file is on the disk, if it has been placed.
+pub spec fn Layout.position(self, block: Int) -> Int? { position_in(@extents.entries(), block) }
+
+// Whether a block of the file has space on the disk, either placed or reserved.
+pub spec fn Layout.has_space(self, block: Int) -> Bool {
+  @position(block) is not none or @promised.has(block)
+}
+
+// How many blocks in a range have no space.
+pub spec fn Layout.lacking(self, first: Int, end: Int) -> Int {
+  range_list(first, end).count(block => not @has_space(block))
+}
+
+pub spec fn Layout.placed(self) -> Int { @extents.entries().sum(extent => extent.value.count) }
+
+// The blocks that are placed or reserved.
+pub spec fn Layout.total(self) -> Int { @placed() + @reserved }
+
+spec fn Layout.promised_with(self, first: Int, end: Int) -> SpecSet<Int> {
+  require first >= 0 and end <= Int.max_value()
+  decreases end - first
+  claim result.size() == @promised.size() + @lacking(first, end)
+  claim every block: Int {
+    result.has(block)
+      == (@promised.has(block) or (first <= block < end and @position(block) is none))
+  }
+
+  if end <= first { return @promised }
+  rest = @promised_with(first, end - 1)
+  if @has_space(end - 1) { rest } else { rest.with_key(end - 1) }
+}
+
+spec fn without_range(blocks: SpecSet<Int>, first: Int, count: Int) -> SpecSet<Int> {
+  require first >= 0 and count >= 0 and first + count <= Int.max_value()
+  require every block in first..first + count { blocks.has(block) }
+  decreases count
+  claim result.size() == blocks.size() - count
+  claim every block: Int {
+    result.has(block) == (blocks.has(block) and not first <= block < first + count)
+  }
+
+  if count == 0 {
+    blocks
+  } else {
+    without_range(blocks, first, count - 1).without(first + count - 1)
+  }
+}
+
+// There's a reservation only while some block is waiting for its position.
+pub proof fn reserved_is_for_blocks(layout: Layout) {
+  claim (layout.reserved == 0) == every block: Int {
+    if layout.has_space(block) { layout.position(block) is not none }
+  }
+
+  if layout.promised.size() > 0 { prove layout.has_space(layout.promised.keys()[0]) }
 }
 
 // Whether the blocks from `first` on are in a run, in its order.
@@ -63,7 +131,8 @@ pub fn Span.count(self) -> Int {
 }
 
 pub fn Layout.new() -> Layout {
-  claim every block: Int { result.position(block) is none }
+  claim every block: Int { not result.has_space(block) }
+  claim result.placed() == 0 and result.reserved == 0
 
   Layout {}
 }
@@ -102,10 +171,22 @@ pub fn Layout.span(self, first: Int, end: Int) -> Span {
   :hole(min(next.key, end) - first)
 }
 
-pub fn Layout.reserve(edit self, edit space: Space, blocks: Size) {
+// Reserves space for the blocks in a range that have none, of which there are `blocks`.
+pub fn Layout.reserve(edit self, edit space: Space, first: Int, end: Int, blocks: Size) {
+  proved require first >= 0 and blocks == @lacking(first, end)
+  proved require blocks <= space.available() and @reserved <= space.reserved
   claim every block: Int { @position(block) == (old self).position(block) }
+  claim every block: Int {
+    @has_space(block) == (first <= block < end or (old self).has_space(block))
+  }
+
+  claim @reserved == old @reserved + blocks and space.reserved == old space.reserved + blocks
+  claim @placed() == (old self).placed()
+    and space.free == old space.free
+    and space.size == old space.size
 
   space.reserve(blocks)
+  @promised = proof_only((old self).promised_with(first, end))
   @reserved += blocks
 }
 
@@ -113,6 +194,12 @@ pub fn Layout.reserve(edit self, edit space: Space, blocks: Size) {
 // no position yet, they're given one out of the file's reservation.
 pub fn Layout.place(edit self, edit space: Space, first: Int, end: Int) -> Run {
   require 0 <= first < end
+  proved require every block in first..end { @has_space(block) }
+  proved require @reserved <= space.reserved
+  claim every block: Int { @has_space(block) == (old self).has_space(block) }
+  claim @total() == (old self).total() and space.available() == (old space).available()
+  claim space.reserved - @reserved == old space.reserved - old @reserved
+    and space.size == old space.size
   claim 1 <= result.count <= end - first and @has_run(first, result)
 
   // A block that has a position keeps it, and no other block is given one.
@@ -124,10 +211,12 @@ pub fn Layout.place(edit self, edit space: Space, first: Int, end: Int) -> Run {
   match @span(first, end) {
     :placed(run) => run
     :hole(count) => {
+      prove count <= @reserved by { prove without_range(@promised, first, count).size() >= 0 }
       previous = @extent_up_to(first)
       goal = previous.map(extent => Size(extent.value.end()))
       run = space.allocate(Request { count, expected: @reserved, goal })
       @reserved -= run.count
+      @promised = proof_only(without_range(@promised, first, run.count))
       @add_extent(first, run, previous)
       run
     }
@@ -137,7 +226,10 @@ pub fn Layout.place(edit self, edit space: Space, first: Int, end: Int) -> Run {
 // Records a new run, joined to the extents on either side where the disk allows.
 fn Layout.add_extent(edit self, first: Int, run: Run, previous: Entry<Int, Run>?) {
   proved require first >= 0 and run.count > 0 and first + run.count <= Int.max_value()
-  proved require @has_hole(first, run.count)
+  proved require every block in first..first + run.count { not @has_space(block) }
+  claim @placed() == (old self).placed() + run.count
+    and @reserved == old @reserved
+    and identical(@promised, old @promised)
   proved require if previous is some(extent) { @extents.entries().has(extent) }
   claim @has_run(first, run)
   claim every block: Int {
@@ -149,6 +241,11 @@ fn Layout.add_extent(edit self, first: Int, run: Run, previous: Entry<Int, Run>?
   if @extents.get(end) is some(next) and next.start == run.end() {
     joined.count += next.count
     @remove_extent(end)
+  }
+
+  prove @blocks_at(first) == 0 by { prove @position(first) is none }
+  prove if previous is some(extent) and extent.key < first {
+    @blocks_at(extent.key) == extent.value.count
   }
 
   if previous is some(extent)
@@ -168,6 +265,9 @@ spec fn Layout.blocks_at(self, first: Int) -> Int {
 fn Layout.remove_extent(edit self, first: Int) {
   spec count = (old self).blocks_at(first)
 
+  claim @placed() == (old self).placed() - count
+    and @reserved == old @reserved
+    and identical(@promised, old @promised)
   claim @has_hole(first, count)
   claim every block: Int {
     first <= block < first + count or @position(block) == (old self).position(block)
@@ -185,7 +285,10 @@ fn Layout.put_extent(edit self, first: Int, run: Run) {
   spec kept = (old self).blocks_at(first)
 
   proved require first >= 0 and kept < run.count and first + run.count <= Int.max_value()
-  proved require @has_hole(first + kept, run.count - kept)
+  proved require every block in first + kept..first + run.count { not @has_space(block) }
+  claim @placed() == (old self).placed() + run.count - kept
+    and @reserved == old @reserved
+    and identical(@promised, old @promised)
   claim @has_run(first, run)
   claim every block: Int {
     first <= block < first + run.count or @position(block) == (old self).position(block)
@@ -202,6 +305,11 @@ fn Layout.put_extent(edit self, first: Int, run: Run) {
 
 // Gives back all of the file's blocks, and its reservation.
 pub fn Layout.release(take self, edit space: Space) {
+  proved require @reserved <= space.reserved
+  claim space.reserved == old space.reserved - @reserved
+    and space.free == old space.free + @placed()
+  claim space.size == old space.size
+
   space.cancel(@reserved)
   for extent in @extents.iter() { space.release(extent.value) }
 }

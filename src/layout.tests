@@ -1,5 +1,5 @@
 fn Layout.add(edit self, edit space: Space, first: Int, count: Size) -> Run {
-  @reserve(edit space, count)
+  @reserve(edit space, first, first + count, count)
   @place(edit space, first, first + count)
 }
 
@@ -41,7 +41,7 @@ test "releasing a file returns its blocks and its reservation" {
   var space = Space.new(100), layout = Layout.new()
   _ = layout.add(edit space, 0, 4)
   _ = layout.add(edit space, 9, 4)
-  layout.reserve(edit space, 5)
+  layout.reserve(edit space, 20, 25, 5)
   expect space.available() == 87
   layout.release(edit space)
   expect space.available() == 100 and space.reserved == 0

@@ -81,17 +81,21 @@ fn FreeRuns.choose(self, request: Request) -> Run? {
 
 pub type Space {
   runs: FreeRuns,
-  pub readonly free: Size,          // The blocks that no file has been placed in.
-  pub readonly reserved: Size = 0,  // How many of those have been promised.
+  pub readonly size: ProofOnly<Size>,  // All of the disk's blocks.
+  pub readonly free: Size,             // The blocks that no file has been placed in.
+  pub readonly reserved: Size = 0,     // How many of those have been promised.
 }
   // No more is ever promised than is free.
   claim @reserved <= @free
   claim @free == @runs.total()
+  claim every method { @size == old @size }
 
 pub fn Space.new(blocks: Size) -> Space {
+  claim result.size == blocks and result.free == blocks and result.reserved == 0
+
   var runs = FreeRuns {}
   if blocks > 0 { runs.add(Run { start: 0, count: blocks }) }
-  Space { runs, free: blocks }
+  Space { runs, size: proof_only(blocks), free: blocks }
 }
 
 // The blocks that can still be reserved.
@@ -99,6 +103,7 @@ pub fn Space.available(self) -> Size { @free - @reserved }
 
 pub fn Space.reserve(edit self, blocks: Size) {
   require blocks <= @available()
+  proved require blocks <= @available()
 
   @reserved += blocks
 }
@@ -106,6 +111,7 @@ pub fn Space.reserve(edit self, blocks: Size) {
 // Gives up reserved blocks that won't be placed after all.
 pub fn Space.cancel(edit self, blocks: Size) {
   require blocks <= @reserved
+  proved require blocks <= @reserved
 
   @reserved -= blocks
 }
@@ -114,6 +120,7 @@ pub fn Space.cancel(edit self, blocks: Size) {
 // and the rest then stay reserved.
 pub fn Space.allocate(edit self, request: Request) -> Run {
   require request.count <= @reserved
+  proved require request.count <= @reserved
 
   // Placing blocks uses up their reservation, and takes nothing that a later write could have had.
   claim 1 <= result.count <= request.count
@@ -136,6 +143,7 @@ pub fn Space.allocate(edit self, request: Request) -> Run {
 // Frees blocks that were allocated.
 pub fn Space.release(edit self, run: Run) {
   require run.count > 0
+  claim @free == old @free + run.count and @reserved == old @reserved
 
   var joined = run
   if @runs.ending_at(run.start) is some(before) {

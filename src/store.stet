@@ -23,6 +23,57 @@ pub type Store {
   claim every id: Id<File> {
     @waiting.has(id) == (@files.has(id) and @files.at(id).waiting_blocks() > 0)
   }
+  // What's reserved is what the files have reserved, and the rest of the disk is placed or
+  // available.
+  claim @space.reserved == @files.values.sum(file => file.layout.reserved)
+  claim @space.available() == @space.size - @files.values.sum(file => file.layout.total())
+  // So immediate placement has room for any write that's accepted.
+  claim @immediate.space.available() == @space.available()
+  claim every method {
+    identical(@geometry, old @geometry) and @space.size == old @space.size
+  }
+
+// Whether a block of a file has space on the disk, either placed or reserved.
+pub spec fn Store.has_space(self, id: Id<File>, block: Int) -> Bool {
+  @files.get(id) is some(file) and file.layout.has_space(block)
+}
+
+// Whether a block belongs to a write that has been accepted, and has yet to be stored.
+pub spec fn Store.is_expecting(self, id: Id<File>, block: Int) -> Bool {
+  @files.get(id) is some(file) and file.is_expecting(block)
+}
+
+// Whether the same files exist, and have space for the same blocks.
+pub spec fn Store.has_same_space(self, before: Store) -> Bool {
+  identical(@geometry, before.geometry)
+    and @space.size == before.space.size
+    and @space.available() == before.space.available()
+    and every id: Id<File> {
+      @files.has(id) == before.files.has(id)
+        and every block: Int { @has_space(id, block) == before.has_space(id, block) }
+    }
+}
+
+pub spec fn Store.has_page(self, id: Id<File>, block: Int) -> Bool {
+  @files.get(id) is some(file) and file.has_page(block)
+}
+
+// Whether all the blocks that have yet to be stored are in one range of one file.
+pub spec fn Store.expects_only(self, id: Id<File>, first: Int, end: Int) -> Bool {
+  every other: Id<File> {
+    every block: Int {
+      if @is_expecting(other, block) { other == id and first <= block < end }
+    }
+  }
+}
+
+pub spec fn Store.expects_no_more(self, before: Store) -> Bool {
+  every id: Id<File> {
+    every block: Int {
+      if @is_expecting(id, block) { before.is_expecting(id, block) }
+    }
+  }
+}
 
 // The pages that the files really hold.
 pub spec fn Store.pages(self) -> Int { @files.values.sum(file => file.waiting_blocks()) }
@@ -37,6 +88,9 @@ proof fn no_pages_unless_waiting(store: Store) {
 }
 
 pub fn Store.new(geometry: Geometry, disk_blocks: Size) -> Store {
+  claim result.space.size == disk_blocks
+    and result.space.available() == disk_blocks
+    and identical(result.geometry, geometry)
   claim result.pages() == 0 and every id: Id<File> { not result.files.has(id) }
 
   Store {
@@ -50,6 +104,12 @@ pub fn Store.new(geometry: Geometry, disk_blocks: Size) -> Store {
 }
 
 pub fn Store.create(edit self) -> Id<File> {
+  claim not (old @files).has(result) and @files.has(result) and @files.at(result).size == 0
+  claim every block: Int { not @has_space(result, block) }
+  claim every id: Id<File> {
+    id == result or identical(@files.get(id), (old @files).get(id))
+  }
+
   claim @pages() == (old self).pages()
 
   @files.add(File.new())
@@ -57,6 +117,15 @@ pub fn Store.create(edit self) -> Id<File> {
 
 // Returns how many pages the file had, or none if there's no such file.
 pub fn Store.delete(edit self, id: Id<File>) -> Size? {
+  claim not @files.has(id)
+  claim every other: Id<File> {
+    other == id or identical(@files.get(other), (old @files).get(other))
+  }
+
+  claim if (old @files).get(id) is some(file) {
+    @space.available() == (old @space).available() + file.layout.total()
+  }
+
   claim (result is not none) == (old @files).has(id)
   claim if result is some(pages) {
     @pages() == (old self).pages() - pages
@@ -75,22 +144,38 @@ pub fn Store.delete(edit self, id: Id<File>) -> Size? {
   removed = try @files.remove(id)
   pages = removed.waiting_blocks()
   @waiting.remove(id)
-  (take removed.layout).release(edit @space)
-  @immediate.delete(take removed.immediate_layout)
+  removed.release(edit @space, edit @immediate)
   pages
 }
 
 // Reserves space for a write to a range of a file's blocks, of which `needed` are new.
 pub fn Store.accept(edit self, id: Id<File>, first: Int, end: Int, needed: Size) {
+  claim identical(@waiting, old @waiting)
+  proved require @files.has(id) and 0 <= first < end
+  proved require needed == @files.at(id).layout.lacking(first, end) and needed <= @space.available()
+  claim @space.available() == (old @space).available() - needed
+  claim @files.has(id) and every other: Id<File> {
+    other == id or identical(@files.get(other), (old @files).get(other))
+  }
+
+  claim every block: Int {
+    @has_space(id, block) == (first <= block < end or (old self).has_space(id, block))
+  }
+
+  claim every block: Int {
+    if @is_expecting(id, block) { first <= block < end or (old self).is_expecting(id, block) }
+  }
+
   claim @pages() == (old self).pages()
 
-  edit file = @files.at(id)
-  file.layout.reserve(edit @space, needed)
-  @immediate.write(edit file.immediate_layout, first, end, needed)
+  @files.at(id).accept(edit @space, edit @immediate, first, end, needed)
 }
 
 // Makes a whole write that lies in one block, if that block is in memory, and says whether it was.
 pub fn Store.rewrite_page(edit self, id: Id<File>, offset: Int, bytes: [u8]) -> Bool {
+  claim identical(@waiting, old @waiting)
+  claim @has_same_space(old self) and @expects_no_more(old self)
+  claim if result { (old self).has_space(id, @geometry.block_of(offset)) }
   claim @pages() == (old self).pages()
   claim if not result { identical(self, old self) }
 
@@ -102,26 +187,25 @@ pub fn Store.rewrite_page(edit self, id: Id<File>, offset: Int, bytes: [u8]) -> 
 // Stores one block's part of an accepted write, if that block is in memory, and says whether it
 // was.
 pub fn Store.update_page(edit self, id: Id<File>, offset: Int, bytes: [u8]) -> Bool {
+  claim identical(@waiting, old @waiting)
+  claim @has_same_space(old self) and @expects_no_more(old self)
   claim @pages() == (old self).pages()
-  claim result == (old @files).at(id).has_page(@geometry.block_of(offset))
+  claim result == (old self).has_page(id, @geometry.block_of(offset))
   claim if not result { identical(self, old self) }
+  claim if result { not @is_expecting(id, @geometry.block_of(offset)) }
 
   @files.at(id).update_page(@geometry, offset, bytes)
 }
 
 // Stores one block's part of an accepted write, in a new page.
 pub fn Store.add_page(edit self, id: Id<File>, offset: Int, bytes: [u8]) {
-  proved require @files.has(id) and not @files.at(id).has_page(@geometry.block_of(offset))
+  proved require not @has_page(id, @geometry.block_of(offset))
+  proved require 0 <= offset < Int.max_value() and @has_space(id, @geometry.block_of(offset))
+  claim @has_same_space(old self) and @expects_no_more(old self)
+  claim not @is_expecting(id, @geometry.block_of(offset))
   claim @pages() == (old self).pages() + 1
   claim @disk.writes == old @disk.writes
-  claim @waiting.has_only_lost_oldest(old @waiting)
-  claim every other: Id<File> {
-    if (old @waiting).has(other) {
-      @waiting.has_kept(old @waiting, other)
-    } else {
-      not @waiting.has(other) or @waiting.age(other) == 0
-    }
-  }
+  claim @waiting.follows(old @waiting) by { unfold @waiting.follows(old @waiting) }
 
   edit file = @files.at(id)
   if file.waiting_blocks() == 0 { @waiting.add(id) }
@@ -130,6 +214,8 @@ pub fn Store.add_page(edit self, id: Id<File>, offset: Int, bytes: [u8]) {
 
 // Fills `out` with the bytes from `offset` on, which have to be inside the file.
 pub fn Store.read(edit self, id: Id<File>, offset: Int, edit out: [u8]) {
+  proved require offset >= 0 and offset + out.size <= Int.max_value()
+
   @files.at(id).read(edit @disk, @geometry, offset, edit out)
 }
 
@@ -143,7 +229,7 @@ pub fn Store.advance(edit self, elapsed: Duration) {
 // to each other share a request. Returns how many pages that freed.
 pub fn Store.flush(edit self, ids: [Id<File>]) -> Size {
   // A flush needs no space beyond what was reserved.
-  claim @space.available() == (old @space).available()
+  claim @has_same_space(old self) and @expects_no_more(old self)
 
   // Just these files leave memory, and the disk is sent their pages and nothing else.
   claim every id: Id<File> {
@@ -154,9 +240,14 @@ pub fn Store.flush(edit self, ids: [Id<File>]) -> Size {
     if @waiting.has(id) { @waiting.has_kept(old @waiting, id) }
   }
 
-  claim every id: Id<File> { @files.has(id) == (old @files).has(id) }
   claim every id: Id<File> {
     ids.has(id) or identical(@files.get(id), (old @files).get(id))
+  }
+
+  claim every id: Id<File> {
+    every block: Int {
+      if @has_page(id, block) { (old self).has_page(id, block) }
+    }
   }
 
   claim @pages() == (old self).pages() - result
@@ -169,6 +260,11 @@ pub fn Store.flush(edit self, ids: [Id<File>]) -> Size {
 
   var batch = List<BlockWrite>()
   for at, id in ids {
+    invariant @space.reserved == @files.values.sum(file => file.layout.reserved)
+    invariant @space.available() == @space.size - @files.values.sum(file => file.layout.total())
+    invariant @has_same_space(old self)
+      and @expects_no_more(old self)
+      and @space.size == old @space.size
     invariant if ids.all_distinct(each => each) { batch.size == pages_of(ids[..at], old @files) }
     invariant every other: Id<File> {
       ids[..at].has(other) or identical(@files.get(other), (old @files).get(other))

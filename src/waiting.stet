@@ -66,6 +66,26 @@ pub spec fn WaitingFiles.has_only_lost_oldest(self, before: WaitingFiles) -> Boo
   }
 }
 
+// Whether the queue has only changed as writes may change it. Its oldest files may have been
+// flushed, and any that have joined it start at no age.
+pub spec fn WaitingFiles.follows(self, before: WaitingFiles) -> Bool {
+  opaque
+  @has_only_lost_oldest(before) and every file: Id<File> {
+    if @has(file) {
+      @has_kept(before, file) or (@age(file) == 0 and @ticket(file) >= before.next_ticket)
+    }
+  }
+}
+
+pub proof fn follows_in_turn(first: WaitingFiles, second: WaitingFiles, third: WaitingFiles) {
+  require second.follows(first) and third.follows(second)
+  claim third.follows(first)
+
+  unfold second.follows(first)
+  unfold third.follows(second)
+  unfold third.follows(first)
+}
+
 pub fn WaitingFiles.new() -> WaitingFiles {
   claim every file: Id<File> { not result.has(file) }
 
