@@ -8,6 +8,11 @@ pub data Run { start: Size, count: Size }
 
 pub fn Run.end(self) -> Int { @start + @count }
 
+pub spec fn Run.has(self, position: Int) -> Bool { @start <= position < @start + @count }
+
+// No disk is larger, since its size is a Size.
+pub const max_blocks = 1 << 56
+
 // The requests that went in one direction, and the blocks that they carried.
 pub data Traffic { requests: Size = 0, blocks: Size = 0 }
 

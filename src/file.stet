@@ -22,6 +22,10 @@ pub type File {
   claim @immediate_layout.total() == @layout.total() and @immediate_layout.reserved == 0
 
 pub fn File.new() -> File {
+  claim every position: Int {
+    result.layout.times_used(position) == 0 and result.immediate_layout.times_used(position) == 0
+  }
+
   claim result.waiting_blocks() == 0 and result.layout.total() == 0 and result.layout.reserved == 0
   claim every block: Int { not result.layout.has_space(block) }
 
@@ -84,6 +88,12 @@ pub fn File.accept(
   }
 
   claim every block: Int { @layout.position(block) == (old @layout).position(block) }
+  claim @layout.only_took_free(space, old @layout, old space)
+  claim @immediate_layout.only_took_free(
+    immediate.space,
+    old @immediate_layout,
+    old immediate.space,
+  )
   claim identical(@pages, old @pages) and @size == old @size
   claim @layout.total() == (old @layout).total() + needed
   claim @layout.reserved == old @layout.reserved + needed
@@ -99,7 +109,9 @@ pub fn File.accept(
 
 // Gives back all of the file's space.
 pub fn File.release(take self, edit space: Space, edit immediate: Immediate) {
-  proved require @layout.reserved <= space.reserved
+  proved require @layout.fits(space) and @immediate_layout.fits(immediate.space)
+  claim @layout.was_freed(space, old space)
+    and @immediate_layout.was_freed(immediate.space, old immediate.space)
   claim space.reserved == old space.reserved - @layout.reserved and space.size == old space.size
   claim space.available() == (old space).available() + @layout.total()
   claim immediate.space.available() == (old immediate.space).available() + @layout.total()
@@ -171,6 +183,7 @@ pub fn File.flush(edit self, edit space: Space, edit batch: List<BlockWrite>) {
   claim @layout.total() == (old @layout).total() and space.available() == (old space).available()
   claim space.reserved - @layout.reserved == old space.reserved - old @layout.reserved
     and space.size == old space.size
+  claim @layout.only_took_free(space, old @layout, old space)
   claim identical(@immediate_layout, old @immediate_layout) and @size == old @size
   claim @waiting_blocks() == 0 and batch.size == old batch.size + (old self).waiting_blocks()
 
@@ -186,6 +199,7 @@ pub fn File.flush(edit self, edit space: Space, edit batch: List<BlockWrite>) {
   var next = 0, range_end = 0
   while next < pages.size {
     decreases pages.size - next
+    invariant @layout.only_took_free(space, old @layout, old space)
     invariant 0 <= next <= range_end <= pages.size
       and pages.size == sorted.size
       and batch.size == old batch.size + next

@@ -21,6 +21,7 @@ pub fn Immediate.write(edit self, edit layout: Layout, first: Int, end: Int, new
     layout.has_space(block) == (first <= block < end or (old layout).has_space(block))
   }
 
+  claim layout.only_took_free(@space, old layout, old @space)
   claim layout.reserved == 0 and layout.total() == (old layout).total() + new_blocks
   claim @space.available() == (old @space).available() - new_blocks
 
@@ -29,6 +30,7 @@ pub fn Immediate.write(edit self, edit layout: Layout, first: Int, end: Int, new
   var block = first, run_end: Int? = none
   while block < end {
     decreases end - block
+    invariant layout.only_took_free(@space, old layout, old @space)
     invariant first <= block <= end and @space.reserved == layout.reserved
     invariant every each: Int {
       layout.has_space(each) == (first <= each < end or (old layout).has_space(each))
@@ -55,7 +57,8 @@ pub fn Immediate.write(edit self, edit layout: Layout, first: Int, end: Int, new
 pub fn Immediate.rewrite_block(edit self) { @writes.add_request(1) }
 
 pub fn Immediate.delete(edit self, take layout: Layout) {
-  proved require layout.reserved == 0
+  proved require layout.fits(@space)
+  claim layout.was_freed(@space, old @space)
   claim @space.available() == (old @space).available() + layout.total()
 
   layout.release(edit @space)

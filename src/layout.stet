@@ -1,7 +1,7 @@
 // One file's share of the disk: the blocks that it has been given, and those that it's promised.
 
 import sorted { Entry, SortedMap }
-import ./disk { Run }
+import ./disk { Run, max_blocks }
 import ./space { Request, Space }
 
 // An extent is a stretch of the file that's in one run on the disk. Two that could be joined always
@@ -17,6 +17,7 @@ pub type Layout {
       and extent.value.count > 0
       and extent.key + extent.value.count <= Int.max_value()
   }
+  claim every extent in @extents.entries() { extent.value.start + extent.value.count <= max_blocks }
   claim are_apart(@extents.entries())
   // The reservation is for just so many blocks, none of which has a position yet.
   claim @reserved == @promised.size()
@@ -71,6 +72,56 @@ pub spec fn Layout.placed(self) -> Int { @extents.entries().sum(extent => extent
 
 // The blocks that are placed or reserved.
 pub spec fn Layout.total(self) -> Int { @placed() + @reserved }
+
+// How many of the file's blocks are at a position on the disk.
+pub spec fn Layout.times_used(self, position: Int) -> Int {
+  @extents.entries().count(extent => extent.value.has(position))
+}
+
+// Whether the file's blocks are on the disk and aren't free, and its reservation is part of the
+// disk's.
+pub spec fn Layout.fits(self, space: Space) -> Bool {
+  @reserved <= space.reserved and @placed() + space.free <= space.size and every position: Int {
+    @times_used(position) + space.times_free(position) <= Int(0 <= position < space.size)
+  }
+}
+
+// Whether each block that the file has gained came from the free space, and none was lost.
+pub spec fn Layout.only_took_free(self, space: Space, before: Layout, space_before: Space) -> Bool {
+  space.size == space_before.size and every position: Int {
+    @times_used(position) + space.times_free(position)
+      == before.times_used(position) + space_before.times_free(position)
+  }
+}
+
+// Whether the free space has gained just this file's blocks.
+pub spec fn Layout.was_freed(self, space: Space, space_before: Space) -> Bool {
+  space.size == space_before.size and every position: Int {
+    space.times_free(position) == space_before.times_free(position) + @times_used(position)
+  }
+}
+
+pub proof fn placed_blocks_are_counted(layout: Layout, a: Int, b: Int, position: Int) {
+  require layout.position(a) == position and layout.position(b) == position
+  claim layout.times_used(position) >= if a == b { 1 } else { 2 }
+
+  extents = layout.extents.entries()
+  if extents.find_where(extent => covers(extent, a)) is some(i)
+      and extents.find_where(extent => covers(extent, b)) is some(j) {
+    if i != j {
+      two_items_in_sum(extents, i, j, extent => Int(extent.value.has(position)))
+    }
+  }
+}
+
+pub proof fn two_items_in_sum<T: Exact>(items: [T], i: Int, j: Int, amount: fn(T) -> Int) {
+  require 0 <= i < items.size and 0 <= j < items.size and i != j
+  require every item in items { amount(item) >= 0 }
+  claim items.sum(amount) >= amount(items[i]) + amount(items[j])
+
+  sum_without(items, max(i, j), amount)
+  sum_without(items.without(max(i, j)), min(i, j), amount)
+}
 
 spec fn Layout.promised_with(self, first: Int, end: Int) -> SpecSet<Int> {
   require first >= 0 and end <= Int.max_value()
@@ -131,6 +182,7 @@ pub fn Span.count(self) -> Int {
 }
 
 pub fn Layout.new() -> Layout {
+  claim every position: Int { result.times_used(position) == 0 }
   claim every block: Int { not result.has_space(block) }
   claim result.placed() == 0 and result.reserved == 0
 
@@ -180,6 +232,7 @@ pub fn Layout.reserve(edit self, edit space: Space, first: Int, end: Int, blocks
     @has_space(block) == (first <= block < end or (old self).has_space(block))
   }
 
+  claim @only_took_free(space, old self, old space)
   claim @reserved == old @reserved + blocks and space.reserved == old space.reserved + blocks
   claim @placed() == (old self).placed()
     and space.free == old space.free
@@ -197,6 +250,7 @@ pub fn Layout.place(edit self, edit space: Space, first: Int, end: Int) -> Run {
   proved require every block in first..end { @has_space(block) }
   proved require @reserved <= space.reserved
   claim every block: Int { @has_space(block) == (old self).has_space(block) }
+  claim @only_took_free(space, old self, old space)
   claim @total() == (old self).total() and space.available() == (old space).available()
   claim space.reserved - @reserved == old space.reserved - old @reserved
     and space.size == old space.size
@@ -225,12 +279,17 @@ pub fn Layout.place(edit self, edit space: Space, first: Int, end: Int) -> Run {
 
 // Records a new run, joined to the extents on either side where the disk allows.
 fn Layout.add_extent(edit self, first: Int, run: Run, previous: Entry<Int, Run>?) {
+  proved require run.start + run.count <= max_blocks
   proved require first >= 0 and run.count > 0 and first + run.count <= Int.max_value()
   proved require every block in first..first + run.count { not @has_space(block) }
   claim @placed() == (old self).placed() + run.count
     and @reserved == old @reserved
     and identical(@promised, old @promised)
   proved require if previous is some(extent) { @extents.entries().has(extent) }
+  claim every position: Int {
+    @times_used(position) == (old self).times_used(position) + Int(run.has(position))
+  }
+
   claim @has_run(first, run)
   claim every block: Int {
     first <= block < first + run.count or @position(block) == (old self).position(block)
@@ -262,12 +321,22 @@ spec fn Layout.blocks_at(self, first: Int) -> Int {
   if @extents.get(first) is some(run) { run.count } else { 0 }
 }
 
+// What the extent that starts at a block adds to `times_used`.
+spec fn Layout.times_used_at(self, first: Int, position: Int) -> Int {
+  Int(@extents.get(first) is some(run) and run.has(position))
+}
+
 fn Layout.remove_extent(edit self, first: Int) {
   spec count = (old self).blocks_at(first)
 
   claim @placed() == (old self).placed() - count
     and @reserved == old @reserved
     and identical(@promised, old @promised)
+  claim every position: Int {
+    @times_used(position)
+      == (old self).times_used(position) - (old self).times_used_at(first, position)
+  }
+
   claim @has_hole(first, count)
   claim every block: Int {
     first <= block < first + count or @position(block) == (old self).position(block)
@@ -286,6 +355,14 @@ fn Layout.put_extent(edit self, first: Int, run: Run) {
 
   proved require first >= 0 and kept < run.count and first + run.count <= Int.max_value()
   proved require every block in first + kept..first + run.count { not @has_space(block) }
+  proved require run.start + run.count <= max_blocks
+  claim every position: Int {
+    @times_used(position)
+      == (old self).times_used(position)
+        - (old self).times_used_at(first, position)
+        + Int(run.has(position))
+  }
+
   claim @placed() == (old self).placed() + run.count - kept
     and @reserved == old @reserved
     and identical(@promised, old @promised)
@@ -305,13 +382,25 @@ fn Layout.put_extent(edit self, first: Int, run: Run) {
 
 // Gives back all of the file's blocks, and its reservation.
 pub fn Layout.release(take self, edit space: Space) {
-  proved require @reserved <= space.reserved
+  proved require @fits(space)
   claim space.reserved == old space.reserved - @reserved
     and space.free == old space.free + @placed()
-  claim space.size == old space.size
+  claim @was_freed(space, old space)
 
   space.cancel(@reserved)
-  for extent in @extents.iter() { space.release(extent.value) }
+  for extent in @extents.iter() {
+    spec left = _rest.entries()
+
+    invariant space.reserved == old space.reserved - @reserved and space.size == old space.size
+    invariant space.free + left.sum(each => each.value.count) == old space.free + @placed()
+    invariant every position: Int {
+      space.times_free(position) + left.count(each => each.value.has(position))
+        == (old space).times_free(position) + @times_used(position)
+    }
+
+    prove space.times_free(extent.value.start + extent.value.count - 1) == 0
+    space.release(extent.value)
+  }
 }
 
 // Where a stretch of a file is. Both positions are counted in blocks.

@@ -1,7 +1,7 @@
 // The disk's free space. Blocks are first reserved, as a count, and given positions later.
 
 import sorted { SortedMap }
-import ./disk { Run }
+import ./disk { Run, max_blocks }
 
 // The free runs, none of which touches another. They're keyed by where they end, since that stays
 // the same when blocks are taken from a run's front.
@@ -13,9 +13,13 @@ type FreeRuns {
   claim @count_by_end.is_valid() and @by_count.is_valid()
   claim every entry in @count_by_end.entries() { @by_count.has((entry.value, entry.key)) }
   claim every entry in @by_count.entries() { @count_by_end.get(entry.key.1) == entry.key.0 }
-  claim every entry in @count_by_end.entries() { entry.value > 0 }
+  claim every entry in @count_by_end.entries() { 0 < entry.value <= entry.key <= max_blocks }
 
 spec fn FreeRuns.total(self) -> Int { @count_by_end.entries().sum(entry => entry.value) }
+
+spec fn FreeRuns.times_free(self, position: Int) -> Int {
+  @count_by_end.entries().count(entry => entry.key - entry.value <= position < entry.key)
+}
 
 spec fn FreeRuns.has(self, run: Run) -> Bool {
   @count_by_end.get(run.start + run.count) == run.count
@@ -23,15 +27,22 @@ spec fn FreeRuns.has(self, run: Run) -> Bool {
 
 fn FreeRuns.add(edit self, run: Run) {
   require run.count > 0
+  proved require run.start + run.count <= max_blocks and @times_free(run.start + run.count - 1) == 0
   claim @total() == (old self).total() + run.count
+  claim every position: Int {
+    @times_free(position) == (old self).times_free(position) + Int(run.has(position))
+  }
 
-  if @count_by_end.put(run.end(), run.count) is not none { panic("a block is only freed once") }
+  _ = @count_by_end.put(run.end(), run.count)
   _ = @by_count.put((run.count, run.end()), ())
 }
 
 fn FreeRuns.remove(edit self, run: Run) {
   proved require @has(run)
   claim @total() == (old self).total() - run.count
+  claim every position: Int {
+    @times_free(position) == (old self).times_free(position) - Int(run.has(position))
+  }
 
   _ = @count_by_end.remove(run.end())
   _ = @by_count.remove((run.count, run.end()))
@@ -89,8 +100,15 @@ pub type Space {
   claim @reserved <= @free
   claim @free == @runs.total()
   claim every method { @size == old @size }
+  // Only the disk's blocks are free, and none is in two runs.
+  claim @free <= @size
+  claim every position: Int { @runs.times_free(position) <= Int(0 <= position < @size) }
+
+// Whether a block of the disk is free, as 1 or 0, to be added to how often the files use it.
+pub spec fn Space.times_free(self, position: Int) -> Int { @runs.times_free(position) }
 
 pub fn Space.new(blocks: Size) -> Space {
+  claim every position: Int { result.times_free(position) == Int(0 <= position < blocks) }
   claim result.size == blocks and result.free == blocks and result.reserved == 0
 
   var runs = FreeRuns {}
@@ -125,6 +143,10 @@ pub fn Space.allocate(edit self, request: Request) -> Run {
   // Placing blocks uses up their reservation, and takes nothing that a later write could have had.
   claim 1 <= result.count <= request.count
   claim @reserved == old @reserved - result.count and @available() == (old self).available()
+  claim result.start + result.count <= max_blocks
+  claim every position: Int {
+    @times_free(position) == (old self).times_free(position) - Int(result.has(position))
+  }
 
   chosen = @runs.choose(request)
   prove chosen is not none  // This is why a flush can't run out of space.
@@ -143,6 +165,12 @@ pub fn Space.allocate(edit self, request: Request) -> Run {
 // Frees blocks that were allocated.
 pub fn Space.release(edit self, run: Run) {
   require run.count > 0
+  proved require run.start + run.count <= @size and @free + run.count <= @size
+  proved require every position in run.start..run.start + run.count { @times_free(position) == 0 }
+  claim every position: Int {
+    @times_free(position) == (old self).times_free(position) + Int(run.has(position))
+  }
+
   claim @free == old @free + run.count and @reserved == old @reserved
 
   var joined = run

@@ -6,6 +6,7 @@ import ./blocks { Geometry }
 import ./disk { BlockWrite, Disk }
 import ./file { File }
 import ./immediate { Immediate }
+import ./layout { placed_blocks_are_counted, two_items_in_sum }
 import ./space { Space }
 import ./waiting { WaitingFiles, pages_of }
 
@@ -29,9 +30,93 @@ pub type Store {
   claim @space.available() == @space.size - @files.values.sum(file => file.layout.total())
   // So immediate placement has room for any write that's accepted.
   claim @immediate.space.available() == @space.available()
+  // Each block of the disk is either free or used once, here and in immediate placement.
+  claim is_shared_out(@files, @space)
+  claim @immediate.space.size == @space.size and every position: Int {
+    @files.values.sum(file => file.immediate_layout.times_used(position))
+        + @immediate.space.times_free(position)
+      == Int(0 <= position < @space.size)
+  }
   claim every method {
     identical(@geometry, old @geometry) and @space.size == old @space.size
   }
+
+spec fn is_shared_out(files: IdMap<File>, space: Space) -> Bool {
+  every position: Int {
+    files.values.sum(file => file.layout.times_used(position)) + space.times_free(position)
+      == Int(0 <= position < space.size)
+  }
+}
+
+// Where a block of a file is on the disk, if it has been placed.
+pub spec fn Store.position(self, id: Id<File>, block: Int) -> Int? {
+  position_in(@files, id, block)
+}
+
+spec fn position_in(files: IdMap<File>, id: Id<File>, block: Int) -> Int? {
+  if files.get(id) is some(file) { file.layout.position(block) } else { none }
+}
+
+proof fn position_has_one_owner(
+  files: IdMap<File>,
+  space: Space,
+  a: Id<File>,
+  block_a: Int,
+  b: Id<File>,
+  block_b: Int,
+  position: Int,
+) {
+  require is_shared_out(files, space)
+  require position_in(files, a, block_a) == position and position_in(files, b, block_b) == position
+  claim a == b
+    and block_a == block_b
+    and 0 <= position < space.size
+    and space.times_free(position) == 0
+
+  placed_blocks_are_counted(files.at(a).layout, block_a, block_a, position)
+  placed_blocks_are_counted(files.at(b).layout, block_b, block_b, position)
+  prove files.values.sum(file => file.layout.times_used(position))
+    >= files.at(a).layout.times_used(position)
+  if a == b {
+    placed_blocks_are_counted(files.at(a).layout, block_a, block_b, position)
+  } else {
+    two_items_in_sum(
+      files.values,
+      files.position_of(a),
+      files.position_of(b),
+      file => file.layout.times_used(position),
+    )
+  }
+}
+
+// No block of the disk belongs to two files, or to two parts of one file.
+pub proof fn no_block_is_shared(
+  store: Store,
+  a: Id<File>,
+  block_a: Int,
+  b: Id<File>,
+  block_b: Int,
+) {
+  require store.position(a, block_a) is not none
+    and store.position(a, block_a) == store.position(b, block_b)
+  claim a == b and block_a == block_b
+  claim store.position(a, block_a) is some(position) and 0 <= position < store.space.size
+
+  if store.position(a, block_a) is some(position) {
+    position_has_one_owner(store.files, store.space, a, block_a, b, block_b, position)
+  }
+}
+
+proof fn file_fits(store: Store, id: Id<File>) {
+  require store.files.has(id)
+  claim store.files.at(id).layout.fits(store.space)
+  claim store.files.at(id).immediate_layout.fits(store.immediate.space)
+
+  at = store.files.position_of(id)
+  sum_le(store.files.values.without(at), file => file.layout.reserved, file => file.layout.total())
+  sum_without(store.files.values, at, file => file.layout.reserved)
+  sum_without(store.files.values, at, file => file.layout.total())
+}
 
 // Whether a block of a file has space on the disk, either placed or reserved.
 pub spec fn Store.has_space(self, id: Id<File>, block: Int) -> Bool {
@@ -141,6 +226,7 @@ pub fn Store.delete(edit self, id: Id<File>) -> Size? {
     @waiting.has(other) == (other != id and (old @waiting).has(other))
   }
 
+  proof if @files.has(id) { file_fits(self, id) }
   removed = try @files.remove(id)
   pages = removed.waiting_blocks()
   @waiting.remove(id)
@@ -260,6 +346,7 @@ pub fn Store.flush(edit self, ids: [Id<File>]) -> Size {
 
   var batch = List<BlockWrite>()
   for at, id in ids {
+    invariant is_shared_out(@files, @space)
     invariant @space.reserved == @files.values.sum(file => file.layout.reserved)
     invariant @space.available() == @space.size - @files.values.sum(file => file.layout.total())
     invariant @has_same_space(old self)
