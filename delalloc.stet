@@ -72,6 +72,8 @@ pub type Volume {
   claim @waiting_blocks == @store.pages() and @cache_blocks >= 1
   // Nothing in memory has reached the age limit.
   claim @max_age > 0s and is_all_younger(@store, @max_age)
+  // Flushing, reading and the passing of time change no file.
+  claim every method except [create, delete, write, append] { @store.has_same_files(old @store) }
   // Every block that has space has been written, so none is set aside for nothing.
   claim every id: Id<File> {
     every block: Int { not @store.is_expecting(id, block) }
@@ -114,6 +116,9 @@ pub fn Volume.new(options: Options) -> Volume {
 
 // Makes an empty file, which takes no space on the disk.
 pub fn Volume.create(edit self) -> FileId {
+  claim not (old @store.files).has(result.id) and @store.size(result.id) == 0
+  claim every at: Int { @store.byte(result.id, at) == 0 }
+  claim every id: Id<File> { id == result.id or @store.has_same_file(old @store, id) }
   claim identical(@store.disk, old @store.disk)
 
   FileId { id: @store.create() }
@@ -121,6 +126,8 @@ pub fn Volume.create(edit self) -> FileId {
 
 // Frees a file's blocks. Whatever it had waiting is dropped without being written.
 pub fn Volume.delete(edit self, file: FileId) fails Error {
+  claim not @store.files.has(file.id)
+  claim every id: Id<File> { id == file.id or @store.has_same_file(old @store, id) }
   claim if (old @store.files).get(file.id) is some(removed) {
     succeeds and @available_blocks() == (old self).available_blocks() + removed.layout.total()
   } else {
@@ -153,6 +160,7 @@ pub fn Volume.write(edit self, file: FileId, offset: Int, bytes: [u8]) fails Err
       }
   }
 
+  claim if succeeds { @store.has_written(old @store, file.id, offset, bytes) }
   claim if succeeds { @available_blocks() == room - new }
   claim @store.waiting.follows(old @store.waiting)
 
@@ -173,6 +181,10 @@ pub fn Volume.write(edit self, file: FileId, offset: Int, bytes: [u8]) fails Err
 
 // Writes at the end of the file.
 pub fn Volume.append(edit self, file: FileId, bytes: [u8]) fails Error {
+  claim if succeeds {
+    (old @store).size(file.id) is some(end) and @store.has_written(old @store, file.id, end, bytes)
+  }
+
   claim if fails { identical(self, old self) }
 
   @write(file, @size(file), bytes)
@@ -195,6 +207,7 @@ fn copy_to_pages(
   proved require offset >= 0 and bytes.size > 0 and offset + bytes.size <= Int.max_value()
   proved require every block in first..last + 1 { store.has_space(id, block) }
   proved require store.expects_only(id, first, last + 1)
+  claim store.has_written(old store, id, offset, bytes)
   claim result == store.pages() and result <= cache_blocks
   claim store.has_same_space(old store) and store.expects_only(id, 0, 0)
   claim store.waiting.follows(old store.waiting)
@@ -210,6 +223,7 @@ fn copy_to_pages(
       next == last + 1
     }
 
+    invariant store.has_written(old store, id, offset, bytes[..done])
     invariant pages == store.pages() and pages <= cache_blocks
     invariant store.has_same_space(old store) and store.expects_only(id, next, last + 1)
     invariant store.waiting.follows(old store.waiting)
@@ -239,7 +253,9 @@ fn copy_to_page(
   spec block = (old store.geometry).block_of(offset)
 
   proved require in_memory == store.pages() and in_memory <= cache_blocks and cache_blocks >= 1
-  proved require 0 <= offset < Int.max_value() and store.has_space(id, block)
+  proved require offset >= 0 and bytes.size > 0 and offset + bytes.size <= Int.max_value()
+  proved require store.geometry.is_in_one_block(offset, bytes.size) and store.has_space(id, block)
+  claim store.has_written(old store, id, offset, bytes)
   claim result == store.pages() and result <= cache_blocks
   claim store.has_same_space(old store) and store.expects_no_more(old store)
   claim not store.is_expecting(id, block)
@@ -257,6 +273,7 @@ fn copy_to_page(
 // Flushes the oldest files in a full cache, and returns how many pages that freed.
 fn relieve_pressure(edit store: Store, cache_blocks: Size) -> Size {
   proved require store.pages() == cache_blocks
+  claim store.has_same_files(old store)
   claim store.pages() == cache_blocks - result and result * pressure_divisor >= cache_blocks
   claim store.waiting.follows(old store.waiting) by {
     unfold store.waiting.follows(old store.waiting)

@@ -31,6 +31,13 @@ pub type Disk {
 
 pub fn Disk.new() -> Disk { Disk {} }
 
+// What a block holds, which is nothing if it has never been written.
+pub spec fn Disk.page(self, position: Int) -> [u8] {
+  if 0 <= position < @blocks.size { @blocks[position] } else { [] }
+}
+
+pub spec fn Disk.has_same_pages(self, before: Disk) -> Bool { identical(@blocks, before.blocks) }
+
 // Reads a run of blocks that have been written, in one request, and lends their pages to `receive`.
 pub fn Disk.read<R: Owned>(edit self, run: Run, receive: fn([Page]) -> R) -> R {
   @reads.add_request(run.count)
@@ -40,9 +47,23 @@ pub fn Disk.read<R: Owned>(edit self, run: Run, receive: fn([Page]) -> R) -> R {
 // A page on its way to a block of the disk.
 pub data BlockWrite { block: Size, page: Page }
 
+pub spec fn has_write_to(batch: [BlockWrite], position: Int) -> Bool {
+  any write in batch { write.block == position }
+}
+
+// Whether the disk has what a batch wrote to a block, or else what it had before.
+pub spec fn Disk.has_applied(self, before: Disk, batch: [BlockWrite], position: Int) -> Bool {
+  if has_write_to(batch, position) {
+    any write in batch { write.block == position and @page(position) == write.page }
+  } else {
+    @page(position) == before.page(position)
+  }
+}
+
 // Writes the pages in disk order, with one request for each run of neighboring blocks. The pages
 // are moved to the disk, and not copied.
 pub fn Disk.write(edit self, take batch: List<BlockWrite>) {
+  claim every position: Int { @has_applied(old self, batch, position) }
   claim @writes.blocks == old @writes.blocks + batch.size
   claim if batch.is_empty() { @writes == old @writes }
 
@@ -50,7 +71,14 @@ pub fn Disk.write(edit self, take batch: List<BlockWrite>) {
   if batch.last() is some(last) { @blocks.grow_to(last.block + 1, []) }
 
   var run_end: Int? = none
-  for write in take batch {
+  spec sorted = batch
+  prove every write in sorted { write.block < @blocks.size }
+  prove every write in sorted { (old batch).has(write) }
+  prove every write in old batch { sorted.has(write) }
+  for at, write in take batch {
+    invariant every each in sorted { each.block < @blocks.size }
+    invariant every position: Int { @has_applied(old self, sorted[..at], position) }
+
     if run_end != write.block { @writes.requests += 1 }
     run_end = write.block + 1
     @writes.blocks += 1

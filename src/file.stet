@@ -1,7 +1,7 @@
 // One file: the pages that are waiting in memory, over the blocks that are on the disk.
 
-import ./blocks { Geometry }
-import ./disk { BlockWrite, Disk, Page, Run }
+import ./blocks { Geometry, blocks_follow_each_other }
+import ./disk { BlockWrite, Disk, Page, Run, has_write_to }
 import ./immediate { Immediate }
 import ./layout { Layout }
 import ./space { Space }
@@ -22,6 +22,7 @@ pub type File {
   claim @immediate_layout.total() == @layout.total() and @immediate_layout.reserved == 0
 
 pub fn File.new() -> File {
+  claim result.size == 0
   claim every position: Int {
     result.layout.times_used(position) == 0 and result.immediate_layout.times_used(position) == 0
   }
@@ -34,7 +35,84 @@ pub fn File.new() -> File {
 
 pub fn File.waiting_blocks(self) -> Size { @pages.size }
 
+pub spec fn File.page(self, block: Int) -> Page? { @pages.get(block) }
+
 pub spec fn File.has_page(self, block: Int) -> Bool { @pages.has(block) }
+
+// The latest contents of a block.
+pub spec fn File.block(self, disk: Disk, geometry: Geometry, block: Int) -> [u8] {
+  if @pages.get(block) is some(page) { return page }
+  if @layout.position(block) is some(position) { return disk.page(position) }
+  repeated_byte(0, geometry.block_size())
+}
+
+pub spec fn File.has_whole_blocks(self, disk: Disk, geometry: Geometry) -> Bool {
+  every block: Int { @block(disk, geometry, block).size == geometry.block_size() }
+}
+
+// The latest byte at an offset.
+pub spec fn File.byte(self, disk: Disk, geometry: Geometry, offset: Int) -> u8 {
+  @block(disk, geometry, geometry.block_of(offset)).get(geometry.within_block(offset)) else 0
+}
+
+// Whether the file is as it was before, but for some bytes that have been written to it.
+pub spec fn File.has_written(
+  self,
+  before: File,
+  disk: Disk,
+  geometry: Geometry,
+  offset: Int,
+  bytes: [u8],
+) -> Bool {
+  @size == max(before.size, offset + bytes.size) and every at: Int {
+    @byte(disk, geometry, at)
+      == if offset <= at < offset + bytes.size {
+        bytes[at - offset]
+      } else {
+        before.byte(disk, geometry, at)
+      }
+  }
+}
+
+// Whether all of the pages that the file had have been given positions and put in the batch.
+pub spec fn File.was_flushed(self, before: File, batch: [BlockWrite]) -> Bool {
+  @waiting_blocks() == 0 and @size == before.size and every block: Int {
+    if before.has_page(block) {
+      @layout.position(block) is some(position) and has_write_to(batch, position)
+    } else {
+      @layout.position(block) == before.layout.position(block)
+    }
+  }
+}
+
+// Whether a write takes a page that the file had to that page's position.
+pub spec fn File.has_sent(self, before: File, write: BlockWrite) -> Bool {
+  any block: Int {
+    before.page(block) is some(page)
+      and page == write.page
+      and @layout.position(block) == write.block
+  }
+}
+
+// A block reads the same after a flush, if no other block's page went to its position.
+pub proof fn flush_keeps_block(
+  file: File,
+  before: File,
+  disk: Disk,
+  disk_before: Disk,
+  geometry: Geometry,
+  batch: [BlockWrite],
+  block: Int,
+) {
+  require identical(file, before) or file.was_flushed(before, batch)
+  require if file.layout.position(block) is some(position) {
+    disk.has_applied(disk_before, batch, position) and every write in batch {
+      if write.block == position { before.page(block) is some(page) and page == write.page }
+    }
+  }
+
+  claim file.block(disk, geometry, block) == before.block(disk_before, geometry, block)
+}
 
 // Whether a block belongs to a write that has been accepted, and has yet to be stored.
 pub spec fn File.is_expecting(self, block: Int) -> Bool {
@@ -120,9 +198,71 @@ pub fn File.release(take self, edit space: Space, edit immediate: Immediate) {
   immediate.delete(take @immediate_layout)
 }
 
+// Whether a block is as it was before, but for some bytes from `start` on.
+spec fn is_overlaid(after: [u8], before: [u8], start: Int, bytes: [u8]) -> Bool {
+  after.size == before.size and every i in 0..after.size {
+    after[i] == if start <= i < start + bytes.size { bytes[i - start] } else { before[i] }
+  }
+}
+
+// Changing part of one block changes just those bytes of the file.
+pub proof fn one_block_written(
+  file: File,
+  before: File,
+  disk: Disk,
+  geometry: Geometry,
+  offset: Int,
+  bytes: [u8],
+) {
+  spec changed = geometry.block_of(offset)
+
+  require before.has_whole_blocks(disk, geometry)
+    and geometry.within_block(offset) + bytes.size <= geometry.block_size()
+  require file.size == max(before.size, offset + bytes.size)
+    and identical(file.layout, before.layout)
+  require file.page(changed) is some(page)
+    and is_overlaid(
+      page,
+      before.block(disk, geometry, changed),
+      geometry.within_block(offset),
+      bytes,
+    )
+  require every block: Int { block == changed or file.page(block) == before.page(block) }
+
+  claim file.has_whole_blocks(disk, geometry)
+    and file.has_written(before, disk, geometry, offset, bytes)
+
+  prove every at: Int {
+    file.byte(disk, geometry, at)
+      == if offset <= at < offset + bytes.size {
+        bytes[at - offset]
+      } else {
+        before.byte(disk, geometry, at)
+      }
+  } by {
+    blocks_follow_each_other(geometry, geometry.block_of(at), changed)
+    blocks_follow_each_other(geometry, changed, geometry.block_of(at))
+  }
+}
+
 // Writes bytes that lie in one block, if that block is waiting in memory, and says whether it was.
 pub fn File.update_page(edit self, geometry: Geometry, offset: Int, bytes: [u8]) -> Bool {
   require geometry.is_in_one_block(offset, bytes.size)
+  proved require offset >= 0 and offset + bytes.size <= Int.max_value()
+  proved require if @page(geometry.block_of(offset)) is some(page) {
+    page.size == geometry.block_size()
+  }
+
+  claim if (old self).page(geometry.block_of(offset)) is some(before) {
+    @page(geometry.block_of(offset)) is some(after)
+      and is_overlaid(after, before, geometry.within_block(offset), bytes)
+      and @size == max(old @size, offset + bytes.size)
+  }
+
+  claim every block: Int {
+    block == geometry.block_of(offset) or @page(block) == (old self).page(block)
+  }
+
   claim result == (old self).has_page(geometry.block_of(offset))
   claim @waiting_blocks() == (old self).waiting_blocks()
   claim every block: Int { @has_page(block) == (old self).has_page(block) }
@@ -141,6 +281,21 @@ pub fn File.update_page(edit self, geometry: Geometry, offset: Int, bytes: [u8])
 pub fn File.add_page(edit self, edit disk: Disk, geometry: Geometry, offset: Int, bytes: [u8]) {
   require geometry.is_in_one_block(offset, bytes.size)
   proved require not @has_page(geometry.block_of(offset))
+  proved require offset >= 0
+    and offset + bytes.size <= Int.max_value()
+    and @has_whole_blocks(disk, geometry)
+  claim @page(geometry.block_of(offset)) is some(after)
+    and is_overlaid(
+      after,
+      (old self).block(old disk, geometry, geometry.block_of(offset)),
+      geometry.within_block(offset),
+      bytes,
+    )
+  claim every block: Int {
+    block == geometry.block_of(offset) or @page(block) == (old self).page(block)
+  }
+
+  claim @size == max(old @size, offset + bytes.size) and disk.has_same_pages(old disk)
   proved require 0 <= geometry.block_of(offset) < Int.max_value()
     and @layout.has_space(geometry.block_of(offset))
   claim every block: Int {
@@ -152,6 +307,7 @@ pub fn File.add_page(edit self, edit disk: Disk, geometry: Geometry, offset: Int
   claim disk.writes == old disk.writes
 
   block = geometry.block_of(offset)
+  prove @block(disk, geometry, block).size == geometry.block_size()
   @size = max(@size, offset + bytes.size)
   if bytes.size == geometry.block_size() {
     @pages[block] = bytes.list()
@@ -183,6 +339,13 @@ pub fn File.flush(edit self, edit space: Space, edit batch: List<BlockWrite>) {
   claim @layout.total() == (old @layout).total() and space.available() == (old space).available()
   claim space.reserved - @layout.reserved == old space.reserved - old @layout.reserved
     and space.size == old space.size
+  claim every block: Int {
+    (old @layout).position(block) is none
+      or @layout.position(block) == (old @layout).position(block)
+  }
+
+  claim @was_flushed(old self, batch) and (old batch).is_prefix_of(batch)
+  claim every i in old batch.size..batch.size { @has_sent(old self, batch[i]) }
   claim @layout.only_took_free(space, old @layout, old space)
   claim identical(@immediate_layout, old @immediate_layout) and @size == old @size
   claim @waiting_blocks() == 0 and batch.size == old batch.size + (old self).waiting_blocks()
@@ -191,7 +354,11 @@ pub fn File.flush(edit self, edit space: Space, edit batch: List<BlockWrite>) {
   if not pages.is_sorted_by(entry => entry.0) { pages.sort_by_int(entry => entry.0) }
 
   spec sorted = pages
-  prove every entry in sorted { (old @pages).has(entry.0) }
+  prove every entry in sorted { (old @pages).get(entry.0) == entry.1 }
+  prove every j in 0..sorted.size {
+    every i in 0..j { sorted[i].0 < sorted[j].0 }
+  }
+
   prove every block, _ in old @pages {
     any entry in sorted { entry.0 == block }
   }
@@ -199,11 +366,23 @@ pub fn File.flush(edit self, edit space: Space, edit batch: List<BlockWrite>) {
   var next = 0, range_end = 0
   while next < pages.size {
     decreases pages.size - next
+    invariant every block: Int {
+      (old @layout).position(block) is none
+        or @layout.position(block) == (old @layout).position(block)
+    }
+
     invariant @layout.only_took_free(space, old @layout, old space)
     invariant 0 <= next <= range_end <= pages.size
       and pages.size == sorted.size
       and batch.size == old batch.size + next
     invariant every i in 0..pages.size { pages[i].0 == sorted[i].0 }
+    invariant every i in next..pages.size { pages[i].1 == sorted[i].1 }
+    invariant (old batch).is_prefix_of(batch)
+    invariant every i in 0..next {
+      batch[old batch.size + i].page == sorted[i].1
+        and @layout.position(sorted[i].0) == batch[old batch.size + i].block
+    }
+
     invariant every i in next..range_end { sorted[i].0 == sorted[next].0 + i - next }
     invariant every block: Int { @layout.has_space(block) == (old @layout).has_space(block) }
     invariant every i in 0..next { @layout.position(sorted[i].0) is not none }
@@ -238,10 +417,20 @@ pub fn File.flush(edit self, edit space: Space, edit batch: List<BlockWrite>) {
     for block in run.start..run.end() {
       invariant next == start + block - run.start and batch.size == old batch.size + next
       invariant pages.size == sorted.size and every i in 0..pages.size { pages[i].0 == sorted[i].0 }
+      invariant every i in next..pages.size { pages[i].1 == sorted[i].1 }
+      invariant (old batch).is_prefix_of(batch)
+      invariant every i in 0..next {
+        batch[old batch.size + i].page == sorted[i].1
+          and @layout.position(sorted[i].0) == batch[old batch.size + i].block
+      }
 
       batch.push(BlockWrite { block, page: pages[next].1.take() })
       next += 1
     }
+  }
+
+  prove every i in old batch.size..batch.size { @has_sent(old self, batch[i]) } by {
+    prove (old self).page(sorted[i - old batch.size].0) == batch[i].page
   }
 }
 
@@ -250,6 +439,7 @@ pub fn File.flush(edit self, edit space: Space, edit batch: List<BlockWrite>) {
 pub fn File.read(self, edit disk: Disk, geometry: Geometry, offset: Int, edit out: [u8]) {
   require out.size > 0
   proved require offset >= 0 and offset + out.size <= Int.max_value()
+  claim disk.has_same_pages(old disk) and disk.writes == old disk.writes
 
   (first, end) = geometry.blocks_of(offset, out.size)
   var reader = Reader { skip: geometry.within_block(offset), block_size: geometry.block_size() }

@@ -3,8 +3,8 @@
 
 import idmap { Id, IdMap }
 import ./blocks { Geometry }
-import ./disk { BlockWrite, Disk }
-import ./file { File }
+import ./disk { BlockWrite, Disk, has_write_to }
+import ./file { File, flush_keeps_block, one_block_written }
 import ./immediate { Immediate }
 import ./layout { placed_blocks_are_counted, two_items_in_sum }
 import ./space { Space }
@@ -30,6 +30,10 @@ pub type Store {
   claim @space.available() == @space.size - @files.values.sum(file => file.layout.total())
   // So immediate placement has room for any write that's accepted.
   claim @immediate.space.available() == @space.available()
+  // Each block that a file needs from the disk has been written there.
+  claim every id: Id<File> {
+    if @files.get(id) is some(file) { file.has_whole_blocks(@disk, @geometry) }
+  }
   // Each block of the disk is either free or used once, here and in immediate placement.
   claim is_shared_out(@files, @space)
   claim @immediate.space.size == @space.size and every position: Int {
@@ -118,6 +122,34 @@ proof fn file_fits(store: Store, id: Id<File>) {
   sum_without(store.files.values, at, file => file.layout.total())
 }
 
+// The latest byte at an offset of a file.
+pub spec fn Store.byte(self, id: Id<File>, offset: Int) -> u8 {
+  if @files.get(id) is some(file) { file.byte(@disk, @geometry, offset) } else { 0 }
+}
+
+pub spec fn Store.size(self, id: Id<File>) -> Int? {
+  if @files.get(id) is some(file) { file.size } else { none }
+}
+
+pub spec fn Store.has_same_file(self, before: Store, id: Id<File>) -> Bool {
+  @size(id) == before.size(id) and every at: Int { @byte(id, at) == before.byte(id, at) }
+}
+
+pub spec fn Store.has_same_files(self, before: Store) -> Bool {
+  every id: Id<File> { @has_same_file(before, id) }
+}
+
+// Whether the files are as they were before, but for some bytes that have been written to one.
+pub spec fn Store.has_written(self, before: Store, id: Id<File>, offset: Int, bytes: [u8]) -> Bool {
+  before.size(id) is some(size)
+    and @size(id) == (if bytes.is_empty() { size } else { max(size, offset + bytes.size) })
+    and (every other: Id<File> { other == id or @has_same_file(before, other) })
+    and every at: Int {
+      @byte(id, at)
+        == if offset <= at < offset + bytes.size { bytes[at - offset] } else { before.byte(id, at) }
+    }
+}
+
 // Whether a block of a file has space on the disk, either placed or reserved.
 pub spec fn Store.has_space(self, id: Id<File>, block: Int) -> Bool {
   @files.get(id) is some(file) and file.layout.has_space(block)
@@ -189,6 +221,8 @@ pub fn Store.new(geometry: Geometry, disk_blocks: Size) -> Store {
 }
 
 pub fn Store.create(edit self) -> Id<File> {
+  claim every at: Int { @byte(result, at) == 0 }
+  claim every id: Id<File> { id == result or @has_same_file(old self, id) }
   claim not (old @files).has(result) and @files.has(result) and @files.at(result).size == 0
   claim every block: Int { not @has_space(result, block) }
   claim every id: Id<File> {
@@ -202,6 +236,7 @@ pub fn Store.create(edit self) -> Id<File> {
 
 // Returns how many pages the file had, or none if there's no such file.
 pub fn Store.delete(edit self, id: Id<File>) -> Size? {
+  claim every other: Id<File> { other == id or @has_same_file(old self, other) }
   claim not @files.has(id)
   claim every other: Id<File> {
     other == id or identical(@files.get(other), (old @files).get(other))
@@ -239,6 +274,7 @@ pub fn Store.accept(edit self, id: Id<File>, first: Int, end: Int, needed: Size)
   claim identical(@waiting, old @waiting)
   proved require @files.has(id) and 0 <= first < end
   proved require needed == @files.at(id).layout.lacking(first, end) and needed <= @space.available()
+  claim @has_same_files(old self)
   claim @space.available() == (old @space).available() - needed
   claim @files.has(id) and every other: Id<File> {
     other == id or identical(@files.get(other), (old @files).get(other))
@@ -259,6 +295,12 @@ pub fn Store.accept(edit self, id: Id<File>, first: Int, end: Int, needed: Size)
 
 // Makes a whole write that lies in one block, if that block is in memory, and says whether it was.
 pub fn Store.rewrite_page(edit self, id: Id<File>, offset: Int, bytes: [u8]) -> Bool {
+  proved require @files.has(id)
+    and offset >= 0
+    and bytes.size > 0
+    and offset + bytes.size <= Int.max_value()
+  proved require @geometry.is_in_one_block(offset, bytes.size)
+  claim if result { @has_written(old self, id, offset, bytes) }
   claim identical(@waiting, old @waiting)
   claim @has_same_space(old self) and @expects_no_more(old self)
   claim if result { (old self).has_space(id, @geometry.block_of(offset)) }
@@ -273,6 +315,12 @@ pub fn Store.rewrite_page(edit self, id: Id<File>, offset: Int, bytes: [u8]) -> 
 // Stores one block's part of an accepted write, if that block is in memory, and says whether it
 // was.
 pub fn Store.update_page(edit self, id: Id<File>, offset: Int, bytes: [u8]) -> Bool {
+  proved require @files.has(id)
+    and offset >= 0
+    and bytes.size > 0
+    and offset + bytes.size <= Int.max_value()
+  proved require @geometry.is_in_one_block(offset, bytes.size)
+  claim if result { @has_written(old self, id, offset, bytes) }
   claim identical(@waiting, old @waiting)
   claim @has_same_space(old self) and @expects_no_more(old self)
   claim @pages() == (old self).pages()
@@ -280,13 +328,23 @@ pub fn Store.update_page(edit self, id: Id<File>, offset: Int, bytes: [u8]) -> B
   claim if not result { identical(self, old self) }
   claim if result { not @is_expecting(id, @geometry.block_of(offset)) }
 
-  @files.at(id).update_page(@geometry, offset, bytes)
+  spec before = @files.at(id)
+  prove before.block(@disk, @geometry, @geometry.block_of(offset)).size == @geometry.block_size()
+  if not @files.at(id).update_page(@geometry, offset, bytes) { return false }
+  proof one_block_written(@files.at(id), before, @disk, @geometry, offset, bytes)
+  true
 }
 
 // Stores one block's part of an accepted write, in a new page.
 pub fn Store.add_page(edit self, id: Id<File>, offset: Int, bytes: [u8]) {
+  proved require @files.has(id)
+    and offset >= 0
+    and bytes.size > 0
+    and offset + bytes.size <= Int.max_value()
+  proved require @geometry.is_in_one_block(offset, bytes.size)
   proved require not @has_page(id, @geometry.block_of(offset))
-  proved require 0 <= offset < Int.max_value() and @has_space(id, @geometry.block_of(offset))
+  proved require @has_space(id, @geometry.block_of(offset))
+  claim @has_written(old self, id, offset, bytes)
   claim @has_same_space(old self) and @expects_no_more(old self)
   claim not @is_expecting(id, @geometry.block_of(offset))
   claim @pages() == (old self).pages() + 1
@@ -296,17 +354,20 @@ pub fn Store.add_page(edit self, id: Id<File>, offset: Int, bytes: [u8]) {
   edit file = @files.at(id)
   if file.waiting_blocks() == 0 { @waiting.add(id) }
   file.add_page(edit @disk, @geometry, offset, bytes)
+  proof one_block_written(file, (old @files).at(id), @disk, @geometry, offset, bytes)
 }
 
 // Fills `out` with the bytes from `offset` on, which have to be inside the file.
 pub fn Store.read(edit self, id: Id<File>, offset: Int, edit out: [u8]) {
   proved require offset >= 0 and offset + out.size <= Int.max_value()
+  claim @has_same_files(old self)
 
   @files.at(id).read(edit @disk, @geometry, offset, edit out)
 }
 
 pub fn Store.advance(edit self, elapsed: Duration) {
   require elapsed >= 0s
+  claim @has_same_files(old self)
 
   @waiting.advance(elapsed)
 }
@@ -314,6 +375,8 @@ pub fn Store.advance(edit self, elapsed: Duration) {
 // Places the files in the order given, and writes them as one batch, so that those which land next
 // to each other share a request. Returns how many pages that freed.
 pub fn Store.flush(edit self, ids: [Id<File>]) -> Size {
+  claim @has_same_files(old self)
+
   // A flush needs no space beyond what was reserved.
   claim @has_same_space(old self) and @expects_no_more(old self)
 
@@ -346,6 +409,7 @@ pub fn Store.flush(edit self, ids: [Id<File>]) -> Size {
 
   var batch = List<BlockWrite>()
   for at, id in ids {
+    invariant is_partly_flushed(@files, old @files, batch)
     invariant is_shared_out(@files, @space)
     invariant @space.reserved == @files.values.sum(file => file.layout.reserved)
     invariant @space.available() == @space.size - @files.values.sum(file => file.layout.total())
@@ -357,11 +421,138 @@ pub fn Store.flush(edit self, ids: [Id<File>]) -> Size {
       ids[..at].has(other) or identical(@files.get(other), (old @files).get(other))
     }
 
+    spec (files_before, batch_before) = (@files, batch)
     @files.at(id).flush(edit @space, edit batch)
+    proof one_more_flushed(@files, files_before, old @files, batch, batch_before, id)
     @waiting.remove(id)
   }
 
   pages = batch.size
+  spec sent = batch
   @disk.write(batch)
+  prove every id: Id<File> {
+    every block: Int {
+      if @files.has(id) {
+        @files.at(id).block(@disk, @geometry, block)
+          == (old @files).at(id).block(old @disk, @geometry, block)
+      }
+    }
+  } by {
+    if @files.has(id) {
+      batch_keeps_block(@files, old @files, @space, @disk, old @disk, @geometry, sent, id, block)
+    }
+  }
+
   pages
+}
+
+// Whether each file is as it was or has moved its pages to the batch, which holds nothing else.
+spec fn is_partly_flushed(files: IdMap<File>, before: IdMap<File>, batch: [BlockWrite]) -> Bool {
+  (every id: Id<File> {
+    files.has(id) == before.has(id)
+      and if files.has(id) {
+        identical(files.at(id), before.at(id)) or files.at(id).was_flushed(before.at(id), batch)
+      }
+  }) and every write in batch { was_sent(files, before, write) }
+}
+
+spec fn was_sent(files: IdMap<File>, before: IdMap<File>, write: BlockWrite) -> Bool {
+  any id: Id<File> {
+    files.has(id) and before.has(id) and files.at(id).has_sent(before.at(id), write)
+  }
+}
+
+proof fn one_more_flushed(
+  files: IdMap<File>,
+  previous: IdMap<File>,
+  first: IdMap<File>,
+  batch: [BlockWrite],
+  earlier: [BlockWrite],
+  id: Id<File>,
+) {
+  require is_partly_flushed(previous, first, earlier) and earlier.is_prefix_of(batch)
+  require files.has(id) and previous.has(id) and files.at(id).was_flushed(previous.at(id), batch)
+  require every block: Int {
+    previous.at(id).layout.position(block) is none
+      or files.at(id).layout.position(block) == previous.at(id).layout.position(block)
+  }
+
+  require every other: Id<File> {
+    other == id or identical(files.get(other), previous.get(other))
+  }
+
+  require every i in earlier.size..batch.size { files.at(id).has_sent(previous.at(id), batch[i]) }
+  claim is_partly_flushed(files, first, batch)
+
+  prove every position: Int {
+    if has_write_to(earlier, position) { has_write_to(batch, position) }
+  }
+
+  prove files.at(id).was_flushed(first.at(id), batch)
+  prove every i in 0..batch.size { was_sent(files, first, batch[i]) } by {
+    if i < earlier.size {
+      prove was_sent(previous, first, earlier[i])
+    } else {
+      prove files.at(id).has_sent(first.at(id), batch[i])
+    }
+  }
+}
+
+proof fn write_has_one_source(
+  files: IdMap<File>,
+  before: IdMap<File>,
+  space: Space,
+  write: BlockWrite,
+  id: Id<File>,
+  block: Int,
+) {
+  require is_shared_out(files, space) and was_sent(files, before, write)
+  require before.has(id) and position_in(files, id, block) == write.block
+  claim before.at(id).page(block) is some(page) and page == write.page
+
+  prove every other: Id<File> {
+    every other_block: Int {
+      if files.has(other) and files.at(other).layout.position(other_block) == write.block {
+        other == id and other_block == block
+      }
+    }
+  } by {
+    position_has_one_owner(files, space, id, block, other, other_block, write.block)
+  }
+
+  prove files.at(id).has_sent(before.at(id), write)
+}
+
+// Since no position has two owners, the only write to a block's position is its own page.
+proof fn batch_keeps_block(
+  files: IdMap<File>,
+  before: IdMap<File>,
+  space: Space,
+  disk: Disk,
+  disk_before: Disk,
+  geometry: Geometry,
+  batch: [BlockWrite],
+  id: Id<File>,
+  block: Int,
+) {
+  require is_partly_flushed(files, before, batch)
+    and is_shared_out(files, space)
+    and files.has(id)
+    and before.has(id)
+  require every position: Int { disk.has_applied(disk_before, batch, position) }
+  claim files.at(id).block(disk, geometry, block)
+    == before.at(id).block(disk_before, geometry, block)
+
+  if position_in(files, id, block) is some(position) {
+    position_has_one_owner(files, space, id, block, id, block, position)
+    prove every write in batch {
+      if write.block == position {
+        before.at(id).page(block) is some(page) and page == write.page
+      }
+    } by {
+      if write.block == position { write_has_one_source(files, before, space, write, id, block) }
+    }
+  }
+
+  flush_keeps_block(files.at(id), before.at(id), disk, disk_before, geometry, batch, block)
 }
