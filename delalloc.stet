@@ -291,6 +291,20 @@ fn relieve_pressure(edit store: Store, cache_blocks: Size) -> Size {
 
 // Returns the latest bytes from `offset` on. There are fewer than `size` if the file ends first.
 pub fn Volume.read(edit self, file: FileId, offset: Int, size: Size) -> List<u8> fails Error {
+  claim if (old @store).size(file.id) is some(end) {
+    if offset < 0 {
+      fails :bad_offset(offset)
+    } else {
+      succeeds and result.size == min(size, max(end - offset, 0))
+    }
+  } else {
+    fails :no_such_file
+  }
+
+  claim if succeeds {
+    every i, byte in result { byte == (old @store).byte(file.id, offset + i) }
+  }
+
   var bytes = List.filled(@readable(file, offset, size), u8(0))
   _ = @read_into(file, offset, edit bytes)
   bytes
@@ -299,6 +313,24 @@ pub fn Volume.read(edit self, file: FileId, offset: Int, size: Size) -> List<u8>
 // Like `read`, but fills the start of the caller's buffer, and returns how many bytes it filled.
 pub fn Volume.read_into(edit self, file: FileId, offset: Int, edit buffer: [u8]) -> Size
     fails Error {
+  claim if (old @store).size(file.id) is some(end) {
+    if offset < 0 {
+      fails :bad_offset(offset)
+    } else {
+      succeeds and result == min(buffer.size, max(end - offset, 0))
+    }
+  } else {
+    fails :no_such_file
+  }
+
+  claim if succeeds {
+    every i in 0..buffer.size {
+      buffer[i] == if i < result { (old @store).byte(file.id, offset + i) } else { (old buffer)[i] }
+    }
+  }
+
+  claim if fails { identical(self, old self) and buffer == old buffer }
+
   size = @readable(file, offset, buffer.size)
   if size > 0 { @store.read(file.id, offset, edit buffer[..size]) }
   size
@@ -352,6 +384,12 @@ pub fn Volume.waiting_files(self) -> List<FileId> { @store.waiting.list().map(id
 
 // The file's size in bytes, including what's waiting.
 pub fn Volume.size(self, file: FileId) -> Int fails Error {
+  claim if @store.size(file.id) is some(size) {
+    succeeds and result == size
+  } else {
+    fails :no_such_file
+  }
+
   (@store.files.get(file.id) else fail :no_such_file).size
 }
 

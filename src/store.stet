@@ -359,7 +359,11 @@ pub fn Store.add_page(edit self, id: Id<File>, offset: Int, bytes: [u8]) {
 
 // Fills `out` with the bytes from `offset` on, which have to be inside the file.
 pub fn Store.read(edit self, id: Id<File>, offset: Int, edit out: [u8]) {
-  proved require offset >= 0 and offset + out.size <= Int.max_value()
+  proved require @files.has(id)
+    and offset >= 0
+    and out.size > 0
+    and offset + out.size <= Int.max_value()
+  claim every i in 0..out.size { out[i] == (old self).byte(id, offset + i) }
   claim @has_same_files(old self)
 
   @files.at(id).read(edit @disk, @geometry, offset, edit out)
