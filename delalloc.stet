@@ -8,11 +8,15 @@
 
 pub module
 
+// Every index, sum and contract in the package is proved, so an accepted write can't stop at one.
+must only panic explicitly
+must terminate
+
 import idmap { Id }
 import ./src/blocks { Geometry }
 import ./src/file { File }
 import ./src/layout
-import ./src/store { Store }
+import ./src/store { Store, extents_fit }
 import ./src/waiting { follows_in_turn }
 
 // A full cache is flushed until an eighth of it is free. If it only made room for one page, a
@@ -423,6 +427,7 @@ pub fn Stats.requests_saved(self) -> Int { @immediate.write_requests - @delayed.
 
 // Compares this volume with immediate placement. It takes time for each file.
 pub fn Volume.stats(self) -> Stats {
+  proof extents_fit(@store)
   Stats {
     delayed: Cost {
       extents: @store.files.values.sum(file => Int(file.layout.extent_count())),

@@ -54,7 +54,7 @@ pub fn Geometry.blocks_of(self, offset: Int, size: Size) -> (Int, Int) {
   require size > 0
   proved require offset >= 0 and offset + size <= Int.max_value()
   claim result.0 == @block_of(offset) and result.1 == @block_of(offset + size - 1) + 1
-  claim 0 <= result.0 < result.1
+  claim 0 <= result.0 < result.1 and result.1 - result.0 <= size
 
   (@block_of(offset), @block_of(offset + size - 1) + 1)
 }

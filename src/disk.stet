@@ -16,15 +16,22 @@ pub const max_blocks = 1 << 56
 // The requests that went in one direction, and the blocks that they carried.
 pub data Traffic { requests: Size = 0, blocks: Size = 0 }
 
-pub fn Traffic.add_request(edit self, blocks: Size) {
-  @requests += 1
-  @blocks += blocks
+pub fn Traffic.add(edit self, requests: Size, blocks: Size) {
+  claim @requests == old @requests + requests and @blocks == old @blocks + blocks
+
+  @requests = add_to_count(@requests, requests)
+  @blocks = add_to_count(@blocks, blocks)
+}
+
+// At a block each nanosecond, a count would take over two years to fill.
+fn add_to_count(count: Size, more: Size) -> Size {
+  Size.of(count + more) else panic("a count of requests or blocks has passed 2^56")
 }
 
 // Memory is only taken for the blocks up to the last one written, so a huge disk costs nothing
 // until it fills. As on a real disk, a block keeps its bytes after its file is deleted.
 pub type Disk {
-  blocks: List<Page> = [],
+  pub readonly blocks: List<Page> = [],
   pub readonly reads: Traffic = Traffic {},
   pub readonly writes: Traffic = Traffic {},
 }
@@ -39,9 +46,19 @@ pub spec fn Disk.page(self, position: Int) -> [u8] {
 pub spec fn Disk.has_same_pages(self, before: Disk) -> Bool { identical(@blocks, before.blocks) }
 
 // Reads a run of blocks that have been written, in one request, and lends their pages to `receive`.
-pub fn Disk.read<R: Owned>(edit self, run: Run, receive: fn([Page]) -> R) -> R {
-  @reads.add_request(run.count)
+pub inline fn Disk.read<R: Owned>(edit self, run: Run, receive: fn([Page]) -> R) -> R {
+  require run.start + run.count <= @blocks.size
+
+  @reads.add(1, run.count)
   receive(@blocks[run.start..run.end()])
+}
+
+// Reads a copy of one block that has been written.
+pub fn Disk.read_block(edit self, position: Size) -> Page {
+  require position < @blocks.size
+
+  @reads.add(1, 1)
+  @blocks[position]
 }
 
 // A page on its way to a block of the disk.
@@ -79,9 +96,8 @@ pub fn Disk.write(edit self, take batch: List<BlockWrite>) {
     invariant every each in sorted { each.block < @blocks.size }
     invariant every position: Int { @has_applied(old self, sorted[..at], position) }
 
-    if run_end != write.block { @writes.requests += 1 }
+    @writes.add(Int(run_end != write.block), 1)
     run_end = write.block + 1
-    @writes.blocks += 1
     @blocks[write.block] = take write.page
   }
 }

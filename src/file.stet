@@ -1,7 +1,7 @@
 // One file: the pages that are waiting in memory, over the blocks that are on the disk.
 
 import ./blocks { Geometry, blocks_follow_each_other }
-import ./disk { BlockWrite, Disk, Page, Run, has_write_to }
+import ./disk { BlockWrite, Disk, Page, Run, has_write_to, max_blocks }
 import ./immediate { Immediate }
 import ./layout { Layout }
 import ./space { Space }
@@ -123,6 +123,7 @@ pub spec fn File.is_expecting(self, block: Int) -> Bool {
 // Counts the blocks in a range that the file has no space for yet.
 pub fn File.new_blocks(self, first: Int, end: Int) -> Size {
   require 0 <= first <= end
+  proved require end - first <= max_blocks
   proved require every block: Int { not @is_expecting(block) }
   claim result == @layout.lacking(first, end)
 
@@ -316,7 +317,7 @@ pub fn File.add_page(edit self, edit disk: Disk, geometry: Geometry, offset: Int
   }
 
   var page = match @layout.span(block, block + 1) {
-    :placed(run) => disk.read(run, stored => copy stored[0])
+    :placed(run) => disk.read_block(run.start)
     :hole(_) => List.filled(geometry.block_size(), u8(0))
   }
 

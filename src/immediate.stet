@@ -44,8 +44,7 @@ pub fn Immediate.write(edit self, edit layout: Layout, first: Int, end: Int, new
     invariant @space.available() == (old @space).available() - new_blocks
 
     run = layout.place(edit @space, block, end)
-    if run_end != run.start { @writes.requests += 1 }
-    @writes.blocks += run.count
+    @writes.add(Int(run_end != run.start), run.count)
     run_end = run.end()
     block += run.count
   }
@@ -54,7 +53,7 @@ pub fn Immediate.write(edit self, edit layout: Layout, first: Int, end: Int, new
 }
 
 // Counts a write inside one block that has been written before. It needn't look the block up.
-pub fn Immediate.rewrite_block(edit self) { @writes.add_request(1) }
+pub fn Immediate.rewrite_block(edit self) { @writes.add(1, 1) }
 
 pub fn Immediate.delete(edit self, take layout: Layout) {
   proved require layout.fits(@space)

@@ -189,7 +189,11 @@ pub fn Layout.new() -> Layout {
   Layout {}
 }
 
-pub fn Layout.extent_count(self) -> Size { @extents.size }
+pub fn Layout.extent_count(self) -> Size {
+  claim result <= @placed()
+
+  @extents.size
+}
 
 // The last extent that starts at or before a block. Files mostly grow at their end, so that's tried
 // without a search.
@@ -254,6 +258,7 @@ pub fn Layout.place(edit self, edit space: Space, first: Int, end: Int) -> Run {
   claim @total() == (old self).total() and space.available() == (old space).available()
   claim space.reserved - @reserved == old space.reserved - old @reserved
     and space.size == old space.size
+  claim result.start + result.count <= max_blocks
   claim 1 <= result.count <= end - first and @has_run(first, result)
 
   // A block that has a position keeps it, and no other block is given one.

@@ -48,7 +48,11 @@ fn FreeRuns.remove(edit self, run: Run) {
   _ = @by_count.remove((run.count, run.end()))
 }
 
-fn run_ending_at(end: Int, count: Int) -> Run { Run { start: end - count, count } }
+fn run_ending_at(end: Int, count: Int) -> Run {
+  proved require 0 <= count <= end <= max_blocks
+
+  Run { start: end - count, count }
+}
 
 fn FreeRuns.ending_at(self, end: Int) -> Run? { run_ending_at(end, try @count_by_end.get(end)) }
 
@@ -148,9 +152,7 @@ pub fn Space.allocate(edit self, request: Request) -> Run {
     @times_free(position) == (old self).times_free(position) - Int(result.has(position))
   }
 
-  chosen = @runs.choose(request)
-  prove chosen is not none  // This is why a flush can't run out of space.
-  source = chosen else panic("reserved blocks are always free")
+  source = @runs.choose(request) else never  // This is why a flush can't run out of space.
   taken = Run { start: source.start, count: min(request.count, source.count) }
   @runs.remove(source)
   if taken.count < source.count {

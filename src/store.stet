@@ -111,6 +111,20 @@ pub proof fn no_block_is_shared(
   }
 }
 
+// Each extent takes at least a block, so there are no more of them than the disk has blocks.
+pub proof fn extents_fit(store: Store) {
+  claim store.files.values.sum(file => Int(file.layout.extent_count())) <= store.space.size
+  claim store.files.values.sum(file => Int(file.immediate_layout.extent_count()))
+    <= store.space.size
+
+  sum_le(store.files.values, file => Int(file.layout.extent_count()), file => file.layout.total())
+  sum_le(
+    store.files.values,
+    file => Int(file.immediate_layout.extent_count()),
+    file => file.layout.total(),
+  )
+}
+
 proof fn file_fits(store: Store, id: Id<File>) {
   require store.files.has(id)
   claim store.files.at(id).layout.fits(store.space)
@@ -379,6 +393,7 @@ pub fn Store.advance(edit self, elapsed: Duration) {
 // Places the files in the order given, and writes them as one batch, so that those which land next
 // to each other share a request. Returns how many pages that freed.
 pub fn Store.flush(edit self, ids: [Id<File>]) -> Size {
+  proved require every id in ids { @files.has(id) }
   claim @has_same_files(old self)
 
   // A flush needs no space beyond what was reserved.

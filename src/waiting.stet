@@ -23,7 +23,7 @@ pub type WaitingFiles {
     @by_ticket.get(ticket) is some(waiter) and waiter.file == file
   }
   // A lower ticket has waited at least as long.
-  claim every entry in @by_ticket.entries() { entry.value.since <= @now }
+  claim @now >= 0 and every entry in @by_ticket.entries() { 0 <= entry.value.since <= @now }
   claim every a in @by_ticket.entries() {
     every b in @by_ticket.entries() {
       if a.key <= b.key { a.value.since <= b.value.since }
