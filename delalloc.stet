@@ -78,10 +78,45 @@ pub type Volume {
   claim @max_age > 0s and is_all_younger(@store, @max_age)
   // Flushing, reading and the passing of time change no file.
   claim every method except [create, delete, write, append] { @store.has_same_files(old @store) }
+  claim every method except [create, delete, write, append] { @store.has_same_space(old @store) }
+  // The disk is only sent the pages that leave memory, so it never sees those of a deleted file.
+  claim every method except [delete, write, append] {
+    @store.disk.writes.blocks - old @store.disk.writes.blocks
+      == old @waiting_blocks - @waiting_blocks
+  }
+  claim every method except [write, append, flush, flush_all, advance] {
+    @store.disk.writes == old @store.disk.writes
+  }
+  // Only `advance` and a write's flush can change the age of a file that's left waiting.
+  claim every method except [write, append, advance] {
+    every id: Id<File> {
+      if @store.waiting.has(id) { @store.waiting.has_kept(old @store.waiting, id) }
+    }
+  }
+  claim every method {
+    @cache_blocks == old @cache_blocks and @max_age == old @max_age
+  }
   // Every block that has space has been written, so none is set aside for nothing.
   claim every id: Id<File> {
     every block: Int { not @store.is_expecting(id, block) }
   }
+
+// Whether a write touches the block.
+spec fn Volume.touches(self, offset: Int, size: Int, block: Int) -> Bool {
+  geometry = @store.geometry
+  size > 0
+    and offset < geometry.start_of(block) + geometry.block_size()
+    and geometry.start_of(block) < offset + size
+}
+
+// How many blocks a write touches.
+spec fn Volume.blocks_touched(self, offset: Int, size: Int) -> Int {
+  if size > 0 and 0 <= offset <= Int.max_value() - size {
+    @store.geometry.block_of(offset + size - 1) - @store.geometry.block_of(offset) + 1
+  } else {
+    0
+  }
+}
 
 // The blocks that a write touches for the first time.
 spec fn Volume.new_blocks(self, file: FileId, offset: Int, size: Int) -> Int {
@@ -130,6 +165,10 @@ pub fn Volume.create(edit self) -> FileId {
 
 // Frees a file's blocks. Whatever it had waiting is dropped without being written.
 pub fn Volume.delete(edit self, file: FileId) fails Error {
+  claim if (old @store.files).get(file.id) is some(removed) {
+    @waiting_blocks == old @waiting_blocks - removed.waiting_blocks()
+  }
+
   claim not @store.files.has(file.id)
   claim every id: Id<File> { id == file.id or @store.has_same_file(old @store, id) }
   claim if (old @store.files).get(file.id) is some(removed) {
@@ -147,6 +186,7 @@ pub fn Volume.delete(edit self, file: FileId) fails Error {
 // Accepts all of the bytes, or none. Once it has, there's sure to be room for them on the disk.
 // Writing past the end of the file leaves a hole, which reads as zeros and takes no blocks.
 pub fn Volume.write(edit self, file: FileId, offset: Int, bytes: [u8]) fails Error {
+  spec touched = (old self).blocks_touched(offset, bytes.size)
   spec new = (old self).new_blocks(file, offset, bytes.size)
   spec room = (old self).available_blocks()
 
@@ -167,6 +207,22 @@ pub fn Volume.write(edit self, file: FileId, offset: Int, bytes: [u8]) fails Err
   claim if succeeds { @store.has_written(old @store, file.id, offset, bytes) }
   claim if succeeds { @available_blocks() == room - new }
   claim @store.waiting.follows(old @store.waiting)
+  claim if succeeds {
+    every id: Id<File> {
+      every block: Int {
+        @store.has_space(id, block)
+          == ((old @store).has_space(id, block)
+            or (id == file.id and (old self).touches(offset, bytes.size, block)))
+      }
+    }
+  }
+
+  // It adds no more pages than it touches, and flushes nothing if the cache has room for those.
+  claim @store.disk.writes.blocks + @waiting_blocks
+    <= old @store.disk.writes.blocks + old @waiting_blocks + touched
+  claim if old @waiting_blocks + touched <= @cache_blocks {
+    @store.disk.writes == old @store.disk.writes and @store.waiting.has_kept_all(old @store.waiting)
+  }
 
   if not @store.files.has(file.id) { fail :no_such_file }
   if offset < 0 or offset > Int.max_value() - bytes.size { fail :bad_offset(offset) }
@@ -211,6 +267,12 @@ fn copy_to_pages(
   proved require offset >= 0 and bytes.size > 0 and offset + bytes.size <= Int.max_value()
   proved require every block in first..last + 1 { store.has_space(id, block) }
   proved require store.expects_only(id, first, last + 1)
+  claim store.disk.writes.blocks + result
+    <= old store.disk.writes.blocks + in_memory + last + 1 - first
+  claim if in_memory + last + 1 - first <= cache_blocks {
+    store.disk.writes == old store.disk.writes and store.waiting.has_kept_all(old store.waiting)
+  }
+
   claim store.has_written(old store, id, offset, bytes)
   claim result == store.pages() and result <= cache_blocks
   claim store.has_same_space(old store) and store.expects_only(id, 0, 0)
@@ -228,6 +290,13 @@ fn copy_to_pages(
     }
 
     invariant store.has_written(old store, id, offset, bytes[..done])
+    invariant pages <= in_memory + next - first
+    invariant store.disk.writes.blocks + pages
+      <= old store.disk.writes.blocks + in_memory + next - first
+    invariant if in_memory + last + 1 - first <= cache_blocks {
+      store.disk.writes == old store.disk.writes and store.waiting.has_kept_all(old store.waiting)
+    }
+
     invariant pages == store.pages() and pages <= cache_blocks
     invariant store.has_same_space(old store) and store.expects_only(id, next, last + 1)
     invariant store.waiting.follows(old store.waiting)
@@ -262,6 +331,12 @@ fn copy_to_page(
   claim store.has_written(old store, id, offset, bytes)
   claim result == store.pages() and result <= cache_blocks
   claim store.has_same_space(old store) and store.expects_no_more(old store)
+  claim result <= in_memory + 1
+    and store.disk.writes.blocks + result <= old store.disk.writes.blocks + in_memory + 1
+  claim if in_memory < cache_blocks {
+    store.disk.writes == old store.disk.writes and store.waiting.has_kept_all(old store.waiting)
+  }
+
   claim not store.is_expecting(id, block)
   claim store.waiting.follows(old store.waiting)
 
@@ -277,6 +352,7 @@ fn copy_to_page(
 // Flushes the oldest files in a full cache, and returns how many pages that freed.
 fn relieve_pressure(edit store: Store, cache_blocks: Size) -> Size {
   proved require store.pages() == cache_blocks
+  claim store.disk.writes.blocks == old store.disk.writes.blocks + result
   claim store.has_same_files(old store)
   claim store.pages() == cache_blocks - result and result * pressure_divisor >= cache_blocks
   claim store.waiting.follows(old store.waiting) by {
@@ -295,6 +371,7 @@ fn relieve_pressure(edit store: Store, cache_blocks: Size) -> Size {
 
 // Returns the latest bytes from `offset` on. There are fewer than `size` if the file ends first.
 pub fn Volume.read(edit self, file: FileId, offset: Int, size: Size) -> List<u8> fails Error {
+  claim if fails { identical(self, old self) }
   claim if (old @store).size(file.id) is some(end) {
     if offset < 0 {
       fails :bad_offset(offset)
@@ -348,6 +425,12 @@ fn Volume.readable(self, file: FileId, offset: Int, wanted: Size) -> Size fails 
 
 // Places and writes whatever one file has waiting.
 pub fn Volume.flush(edit self, file: FileId) fails Error {
+  claim if (old @store.files).has(file.id) {
+    succeeds
+  } else {
+    fails :no_such_file and identical(self, old self)
+  }
+
   claim every id: Id<File> {
     @store.waiting.has(id) == (id != file.id and (old @store.waiting).has(id))
   }

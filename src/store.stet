@@ -285,7 +285,7 @@ pub fn Store.delete(edit self, id: Id<File>) -> Size? {
 
 // Reserves space for a write to a range of a file's blocks, of which `needed` are new.
 pub fn Store.accept(edit self, id: Id<File>, first: Int, end: Int, needed: Size) {
-  claim identical(@waiting, old @waiting)
+  claim identical(@waiting, old @waiting) and @disk.writes == old @disk.writes
   proved require @files.has(id) and 0 <= first < end
   proved require needed == @files.at(id).layout.lacking(first, end) and needed <= @space.available()
   claim @has_same_files(old self)
@@ -315,7 +315,7 @@ pub fn Store.rewrite_page(edit self, id: Id<File>, offset: Int, bytes: [u8]) -> 
     and offset + bytes.size <= Int.max_value()
   proved require @geometry.is_in_one_block(offset, bytes.size)
   claim if result { @has_written(old self, id, offset, bytes) }
-  claim identical(@waiting, old @waiting)
+  claim identical(@waiting, old @waiting) and @disk.writes == old @disk.writes
   claim @has_same_space(old self) and @expects_no_more(old self)
   claim if result { (old self).has_space(id, @geometry.block_of(offset)) }
   claim @pages() == (old self).pages()
@@ -335,7 +335,7 @@ pub fn Store.update_page(edit self, id: Id<File>, offset: Int, bytes: [u8]) -> B
     and offset + bytes.size <= Int.max_value()
   proved require @geometry.is_in_one_block(offset, bytes.size)
   claim if result { @has_written(old self, id, offset, bytes) }
-  claim identical(@waiting, old @waiting)
+  claim identical(@waiting, old @waiting) and @disk.writes == old @disk.writes
   claim @has_same_space(old self) and @expects_no_more(old self)
   claim @pages() == (old self).pages()
   claim result == (old self).has_page(id, @geometry.block_of(offset))
@@ -363,6 +363,7 @@ pub fn Store.add_page(edit self, id: Id<File>, offset: Int, bytes: [u8]) {
   claim not @is_expecting(id, @geometry.block_of(offset))
   claim @pages() == (old self).pages() + 1
   claim @disk.writes == old @disk.writes
+  claim @waiting.has_kept_all(old @waiting)
   claim @waiting.follows(old @waiting) by { unfold @waiting.follows(old @waiting) }
 
   edit file = @files.at(id)

@@ -54,6 +54,12 @@ spec fn WaitingFiles.starts_with(self, files: [Id<File>]) -> Bool {
     and every i, file in files { file == @by_ticket.entries()[i].value.file }
 }
 
+pub spec fn WaitingFiles.has_kept_all(self, before: WaitingFiles) -> Bool {
+  every file: Id<File> {
+    if before.has(file) { @has_kept(before, file) }
+  }
+}
+
 // Whether the files that have been flushed since `before` were the oldest. Each file has either
 // kept its place and its age, or was ahead of all those that are waiting now.
 pub spec fn WaitingFiles.has_only_lost_oldest(self, before: WaitingFiles) -> Bool {
