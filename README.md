@@ -75,21 +75,49 @@ include the simulated disk and the statistics.
 | A million files of one block | 1 µs | 1,048,576 and 1,048,576 | 505 and 1,048,576 |
 
 ## What's proved
-- No more blocks are ever reserved than are free, and a reserved block always finds a free run,
-  however scattered the space is. A flush leaves the available space as it was. That each write
-  reserves the right number of blocks is only tested.
-- A write or a delete that fails changes nothing. Which calls fail is only tested.
-- Creating or deleting a file doesn't touch the disk. That a deleted file's data isn't written
-  afterward is only tested.
-- A file joins the queue at its back, and those chosen for age or memory pressure come from its
-  front. How many are chosen, and when a file joins or leaves, are only tested.
+These hold for any options and any series of calls. The claims are in delalloc.stet and
+src/store.stet.
 
-Two things are checked at run time: that the count of waiting blocks never exceeds the cache, and
-that no two free runs end at the same block, which the first proof relies on.
+- **An accepted write never fails later.** Each block that's waiting has a position or is counted
+  in its file's reservation, the files' reservations add up to the volume's, and a reserved block
+  always finds a free run. The same goes for the space that's kept for immediate placement.
+- **`write` is refused for space just when it has more new blocks than are available,** and the
+  error gives both numbers. What's available is the disk's size, less what the files have placed or
+  reserved, and only a block that has been written is either. Any other write to a file that exists,
+  at a valid offset, is accepted. A write, an append, a read, a flush or a delete that fails changes
+  nothing. That `append` is refused in the same cases as `write` is only tested.
+- **A read gives the latest bytes,** as many as were asked for or as the file has. A new file is
+  empty and its holes are zeros. A write or an append changes just its own bytes and the file's
+  size, and no other call changes a file that it doesn't delete.
+- **No block belongs to two files.** Each block of the disk is either free, or in one place in one
+  file. That `extents` reports those places correctly is only tested.
+- **A file that's deleted before any flush causes no data writes.** Deleting it drops its pages
+  without touching the disk, and a flush only sends the pages that leave memory. `create` and reads
+  write nothing, and nor does a `write` if the cache has room for all the blocks that it touches.
+- **The pages in memory never exceed `cache_bytes`,** even partway through a write. `waiting_blocks`
+  is the number that the files really hold. The indexes and the lists' spare room aren't counted.
+- **Memory pressure flushes the oldest files first,** and frees at least an eighth of the cache. No
+  file is flushed by a `write` while an older one stays. That `waiting_files` lists them in that
+  order is only tested.
+- **Nothing as old as `max_age` is ever left waiting.** `advance` ages each waiting file by just the
+  time given, and flushes just those that reach the limit. A `write` that flushes nothing changes no
+  file's age. `flush` and `flush_all` leave nothing of their files in memory.
+- **Every loop ends, and no index, sum or contract in the package can fail,** apart from the checks
+  below. The proofs take the claims of Stet's own libraries as given.
+
+## What's checked at run time
+- The options, and that `elapsed` isn't negative, unless the caller's own code proves them.
+- That three counters don't overflow: the requests and blocks at 2^56, the queue's tickets at 2^63,
+  and the clock at 2^127 microseconds. `stet add` reports the first as a `panic` and the others as
+  guards. The second `panic` that it counts is a `never`, which is proved to be unreachable.
+- Running out of memory, which no proof covers. `read` makes a list of all that it returns, holes
+  included, so read a very long file in pieces.
 
 ## What's only tested
-Everything else, including that reads see the latest bytes, that no block belongs to two files, the
-age limit and the statistics. tests/model.tests runs generated calls on both the package and a plain
-version that shares none of its code. After each call it compares the contents, block positions,
-flush order and counts. test/large.sh runs the benchmark on 256 MiB, and checks every byte that's
-read back.
+Where blocks are placed, the order of the files in a flush, how blocks are joined into requests, the
+statistics, and that a deleted file's id isn't given out again.
+
+tests/model.tests runs generated calls on both the package and a plain version that shares none of
+its code. After each call it compares the contents, block positions, flush order and counts. It uses
+blocks of 1 to 4096 bytes, up to 24 files, offsets up to the largest Int, bad offsets and the ids of
+deleted files. test/large.sh runs the benchmark on 256 MiB, and checks every byte that's read back.
