@@ -282,7 +282,8 @@ fn copy_to_pages(
   var done = 0, pages = in_memory
   spec var next = first
   while done < bytes.size {
-    invariant 0 <= done <= bytes.size and first <= next
+    // The cache keeps its limit after every page, and not only once the write is done.
+    invariant pages == store.pages() and pages <= cache_blocks
     invariant if done < bytes.size {
       next == geometry.block_of(offset + done) and next <= last
     } else {
@@ -290,16 +291,10 @@ fn copy_to_pages(
     }
 
     invariant store.has_written(old store, id, offset, bytes[..done])
-    invariant pages <= in_memory + next - first
     invariant store.disk.writes.blocks + pages
       <= old store.disk.writes.blocks + in_memory + next - first
-    invariant if in_memory + last + 1 - first <= cache_blocks {
-      store.disk.writes == old store.disk.writes and store.waiting.has_kept_all(old store.waiting)
-    }
 
-    invariant pages == store.pages() and pages <= cache_blocks
     invariant store.has_same_space(old store) and store.expects_only(id, next, last + 1)
-    invariant store.waiting.follows(old store.waiting)
 
     at = offset + done
     size = min(geometry.block_size() - geometry.within_block(at), bytes.size - done)

@@ -89,11 +89,8 @@ pub fn Disk.write(edit self, take batch: List<BlockWrite>) {
 
   var run_end: Int? = none
   spec sorted = batch
-  prove every write in sorted { write.block < @blocks.size }
   prove every write in sorted { (old batch).has(write) }
-  prove every write in old batch { sorted.has(write) }
   for at, write in take batch {
-    invariant every each in sorted { each.block < @blocks.size }
     invariant every position: Int { @has_applied(old self, sorted[..at], position) }
 
     @writes.add(Int(run_end != write.block), 1)

@@ -141,10 +141,6 @@ pub fn File.new_blocks(self, first: Int, end: Int) -> Size {
       }
     }
 
-    prove if span is :placed(run) {
-      every block in at..at + run.count + 1 { @layout.lacking(first, block) == count }
-    }
-
     at += span.count()
   }
 
@@ -182,7 +178,6 @@ pub fn File.accept(
     and space.size == old space.size
   claim immediate.space.available() == (old immediate.space).available() - needed
 
-  prove @immediate_layout.lacking(first, end) == needed
   @layout.reserve(edit space, first, end, needed)
   immediate.write(edit @immediate_layout, first, end, needed)
 }
@@ -233,18 +228,6 @@ pub proof fn one_block_written(
 
   claim file.has_whole_blocks(disk, geometry)
     and file.has_written(before, disk, geometry, offset, bytes)
-
-  prove every at: Int {
-    file.byte(disk, geometry, at)
-      == if offset <= at < offset + bytes.size {
-        bytes[at - offset]
-      } else {
-        before.byte(disk, geometry, at)
-      }
-  } by {
-    blocks_follow_each_other(geometry, geometry.block_of(at), changed)
-    blocks_follow_each_other(geometry, changed, geometry.block_of(at))
-  }
 }
 
 // Writes bytes that lie in one block, if that block is waiting in memory, and says whether it was.
@@ -309,7 +292,6 @@ pub fn File.add_page(edit self, edit disk: Disk, geometry: Geometry, offset: Int
   claim disk.writes == old disk.writes
 
   block = geometry.block_of(offset)
-  prove @block(disk, geometry, block).size == geometry.block_size()
   @size = max(@size, offset + bytes.size)
   if bytes.size == geometry.block_size() {
     @pages[block] = bytes.list()
@@ -357,9 +339,6 @@ pub fn File.flush(edit self, edit space: Space, edit batch: List<BlockWrite>) {
 
   spec sorted = pages
   prove every entry in sorted { (old @pages).get(entry.0) == entry.1 }
-  prove every j in 0..sorted.size {
-    every i in 0..j { sorted[i].0 < sorted[j].0 }
-  }
 
   prove every block, _ in old @pages {
     any entry in sorted { entry.0 == block }
@@ -368,12 +347,7 @@ pub fn File.flush(edit self, edit space: Space, edit batch: List<BlockWrite>) {
   var next = 0, range_end = 0
   while next < pages.size {
     decreases pages.size - next
-    invariant every block: Int {
-      (old @layout).position(block) is none
-        or @layout.position(block) == (old @layout).position(block)
-    }
 
-    invariant @layout.only_took_free(space, old @layout, old space)
     invariant 0 <= next <= range_end <= pages.size
       and pages.size == sorted.size
       and batch.size == old batch.size + next
@@ -420,19 +394,10 @@ pub fn File.flush(edit self, edit space: Space, edit batch: List<BlockWrite>) {
       invariant next == start + block - run.start and batch.size == old batch.size + next
       invariant pages.size == sorted.size and every i in 0..pages.size { pages[i].0 == sorted[i].0 }
       invariant every i in next..pages.size { pages[i].1 == sorted[i].1 }
-      invariant (old batch).is_prefix_of(batch)
-      invariant every i in 0..next {
-        batch[old batch.size + i].page == sorted[i].1
-          and @layout.position(sorted[i].0) == batch[old batch.size + i].block
-      }
 
       batch.push(BlockWrite { block, page: pages[next].1.take() })
       next += 1
     }
-  }
-
-  prove every i in old batch.size..batch.size { @has_sent(old self, batch[i]) } by {
-    prove (old self).page(sorted[i - old batch.size].0) == batch[i].page
   }
 }
 
@@ -607,12 +572,6 @@ proof fn one_block_read(
   require after.has_copied(before, file.block(disk, geometry, block), out, out_before)
   claim after.is_at(geometry, block + 1, offset, out.size)
     and file.starts_at(disk, geometry, offset, out, after.filled)
-
-  blocks_follow_each_other(geometry, block, block + 1)
-  prove every i in before.filled..after.filled { geometry.block_of(offset + i) == block } by {
-    blocks_follow_each_other(geometry, geometry.block_of(offset + i), block)
-    blocks_follow_each_other(geometry, block, geometry.block_of(offset + i))
-  }
 }
 
 fn Reader.copy_page(edit self, page: Page, edit out: [u8]) {

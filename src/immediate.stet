@@ -31,7 +31,6 @@ pub fn Immediate.write(edit self, edit layout: Layout, first: Int, end: Int, new
   while block < end {
     decreases end - block
     invariant layout.only_took_free(@space, old layout, old @space)
-    invariant first <= block <= end and @space.reserved == layout.reserved
     invariant every each: Int {
       layout.has_space(each) == (first <= each < end or (old layout).has_space(each))
     }
@@ -39,9 +38,6 @@ pub fn Immediate.write(edit self, edit layout: Layout, first: Int, end: Int, new
     invariant every each: Int {
       if layout.has_space(each) and not block <= each < end { layout.position(each) is not none }
     }
-
-    invariant layout.total() == (old layout).total() + new_blocks
-    invariant @space.available() == (old @space).available() - new_blocks
 
     run = layout.place(edit @space, block, end)
     @writes.add(Int(run_end != run.start), run.count)

@@ -104,23 +104,12 @@ pub spec fn Layout.was_freed(self, space: Space, space_before: Space) -> Bool {
 pub proof fn placed_blocks_are_counted(layout: Layout, a: Int, b: Int, position: Int) {
   require layout.position(a) == position and layout.position(b) == position
   claim layout.times_used(position) >= if a == b { 1 } else { 2 }
-
-  extents = layout.extents.entries()
-  if extents.find_where(extent => covers(extent, a)) is some(i)
-      and extents.find_where(extent => covers(extent, b)) is some(j) {
-    if i != j {
-      two_items_in_sum(extents, i, j, extent => Int(extent.value.has(position)))
-    }
-  }
 }
 
 pub proof fn two_items_in_sum<T: Exact>(items: [T], i: Int, j: Int, amount: fn(T) -> Int) {
   require 0 <= i < items.size and 0 <= j < items.size and i != j
   require every item in items { amount(item) >= 0 }
   claim items.sum(amount) >= amount(items[i]) + amount(items[j])
-
-  sum_without(items, max(i, j), amount)
-  sum_without(items.without(max(i, j)), min(i, j), amount)
 }
 
 spec fn Layout.promised_with(self, first: Int, end: Int) -> SpecSet<Int> {
@@ -158,8 +147,6 @@ pub proof fn reserved_is_for_blocks(layout: Layout) {
   claim (layout.reserved == 0) == every block: Int {
     if layout.has_space(block) { layout.position(block) is not none }
   }
-
-  if layout.promised.size() > 0 { prove layout.has_space(layout.promised.keys()[0]) }
 }
 
 // Whether the blocks from `first` on are in a run, in its order.

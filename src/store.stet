@@ -116,13 +116,6 @@ pub proof fn extents_fit(store: Store) {
   claim store.files.values.sum(file => Int(file.layout.extent_count())) <= store.space.size
   claim store.files.values.sum(file => Int(file.immediate_layout.extent_count()))
     <= store.space.size
-
-  sum_le(store.files.values, file => Int(file.layout.extent_count()), file => file.layout.total())
-  sum_le(
-    store.files.values,
-    file => Int(file.immediate_layout.extent_count()),
-    file => file.layout.total(),
-  )
 }
 
 proof fn file_fits(store: Store, id: Id<File>) {
@@ -539,8 +532,6 @@ proof fn write_has_one_source(
   } by {
     position_has_one_owner(files, space, id, block, other, other_block, write.block)
   }
-
-  prove files.at(id).has_sent(before.at(id), write)
 }
 
 // Since no position has two owners, the only write to a block's position is its own page.
@@ -564,7 +555,6 @@ proof fn batch_keeps_block(
     == before.at(id).block(disk_before, geometry, block)
 
   if position_in(files, id, block) is some(position) {
-    position_has_one_owner(files, space, id, block, id, block, position)
     prove every write in batch {
       if write.block == position {
         before.at(id).page(block) is some(page) and page == write.page

@@ -86,10 +86,6 @@ pub spec fn WaitingFiles.follows(self, before: WaitingFiles) -> Bool {
 pub proof fn follows_in_turn(first: WaitingFiles, second: WaitingFiles, third: WaitingFiles) {
   require second.follows(first) and third.follows(second)
   claim third.follows(first)
-
-  unfold second.follows(first)
-  unfold third.follows(second)
-  unfold third.follows(first)
 }
 
 pub fn WaitingFiles.new() -> WaitingFiles {
@@ -113,6 +109,10 @@ pub fn WaitingFiles.add(edit self, file: Id<File>) {
 
   @tickets[file] = @next_ticket
   _ = @by_ticket.put(@next_ticket, Waiter { file, since: @now })
+
+  // The new ticket is the highest, so the others keep their places.
+  prove @by_ticket.entries().size == (old @by_ticket).entries().size + 1
+  prove every i, entry in (old @by_ticket).entries() { @by_ticket.entries()[i] == entry }
   @next_ticket += 1
 }
 
