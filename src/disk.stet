@@ -4,7 +4,7 @@
 pub type Page = List<u8>
 
 // Consecutive blocks on the disk.
-pub data Run { start: Size, count: Size }
+pub data Run { start: Size, count: Size } where count > 0
 
 pub fn Run.end(self) -> Int { @start + @count }
 

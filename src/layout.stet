@@ -159,9 +159,11 @@ pub spec fn Layout.has_hole(self, first: Int, count: Int) -> Bool {
 }
 
 // Consecutive blocks of a file, which are either in one run or have no position.
-pub type Span = placed(Run) | hole(Int)
+pub type Span = placed(Run) | hole(Length)
 
-pub fn Span.count(self) -> Int {
+pub type Length = Int where it > 0
+
+pub fn Span.count(self) -> Length {
   match self {
     :placed(run) => run.count
     :hole(count) => count

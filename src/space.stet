@@ -26,7 +26,6 @@ spec fn FreeRuns.has(self, run: Run) -> Bool {
 }
 
 fn FreeRuns.add(edit self, run: Run) {
-  require run.count > 0
   proved require run.start + run.count <= max_blocks and @times_free(run.start + run.count - 1) == 0
   claim @total() == (old self).total() + run.count
   claim every position: Int {
@@ -49,7 +48,7 @@ fn FreeRuns.remove(edit self, run: Run) {
 }
 
 fn run_ending_at(end: Int, count: Int) -> Run {
-  proved require 0 <= count <= end <= max_blocks
+  proved require 0 < count <= end <= max_blocks
 
   Run { start: end - count, count }
 }
@@ -166,7 +165,6 @@ pub fn Space.allocate(edit self, request: Request) -> Run {
 
 // Frees blocks that were allocated.
 pub fn Space.release(edit self, run: Run) {
-  require run.count > 0
   proved require run.start + run.count <= @size and @free + run.count <= @size
   proved require every position in run.start..run.start + run.count { @times_free(position) == 0 }
   claim every position: Int {
