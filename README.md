@@ -100,8 +100,8 @@ src/store.stet.
   file is flushed by a `write` while an older one stays. That `waiting_files` lists them in that
   order is only tested.
 - **Nothing as old as `max_age` is ever left waiting.** `advance` ages each waiting file by just the
-  time given, and flushes just those that reach the limit. A `write` that flushes nothing changes no
-  file's age. `flush` and `flush_all` leave nothing of their files in memory.
+  time given, and flushes just those that reach the limit. A `write` that has room in the cache
+  makes no file younger. `flush` and `flush_all` leave nothing of their files in memory.
 - **Every loop ends, and no index, sum or contract in the package can fail,** apart from the checks
   below. The proofs take the claims of Stet's own libraries as given.
 
