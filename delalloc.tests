@@ -256,6 +256,13 @@ test "one write to one file saves nothing" {
   expect volume.stats().delayed == volume.stats().immediate
 }
 
+test "a write that's still waiting hasn't saved its own extent and request" {
+  var volume = small()
+  volume.append(volume.create(), "tiny")
+  stats = volume.stats()
+  expect (stats.extents_saved(), stats.requests_saved()) == (0, 0)
+}
+
 test "an immediate write takes a request for each extent that it touches" {
   var volume = small()
   (a, b) = (volume.create(), volume.create())
