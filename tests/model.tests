@@ -218,6 +218,13 @@ fn Pair.compare(self) {
   expect stats.immediate == cost_of(@plain.immediate, @plain.files.map((_, file) => file.immediate))
   expect (stats.read_requests, stats.blocks_read) == (@plain.read_requests, @plain.blocks_read)
 
+  // A cost that has only been put off isn't a saving.
+  var finished = copy @plain
+  finished.flush(@plain.queue)
+  paid = cost_of(finished.delayed, finished.files.map((_, file) => file.delayed))
+  expect stats.extents_saved() == stats.immediate.extents - paid.extents
+  expect stats.requests_saved() == stats.immediate.write_requests - paid.write_requests
+
   // Reading changes the counts, so the contents are checked on a copy.
   var reader = copy @real, owned = Set<Int>()
   for name, file in @plain.files {
