@@ -48,7 +48,7 @@ demo/main.stet is a longer example. Build it with `stet build demo/main.stet -o 
 | `flush(file)`, `flush_all()` | Flushes now. Neither can run out of space. |
 | `size(file)`, `extents(file)` | The file's bytes, and where its flushed blocks are. |
 | `available_blocks()`, `waiting_blocks`, `waiting_files()` | What's left on the disk, and what's in memory. |
-| `stats()` | Extents, requests and blocks, beside those of immediate placement. Flush first for a fair comparison. |
+| `stats()` | Extents, requests and blocks, beside those of immediate placement. The savings count what's waiting as if it were flushed now. |
 
 A call fails with `:no_space`, `:bad_offset` or `:no_such_file`. Options outside their ranges and a
 negative `elapsed` are a caller's mistakes, and panic.

@@ -490,28 +490,34 @@ pub data Cost {
   blocks_written: Size,
 }
 
-// Data that's still waiting hasn't added to `delayed` yet, so flush it for a fair comparison.
+// The savings are worked out from `once_flushed`, since a cost that's only put off isn't saved.
 pub data Stats {
-  delayed: Cost,
+  delayed: Cost,        // So far.
+  once_flushed: Cost,   // What `delayed` would be after a call of `flush_all` now.
   immediate: Cost,      // If each write had been placed and sent as it arrived.
   read_requests: Size,  // For reads, and for writes to part of a block that was on the disk.
   blocks_read: Size,
 }
 
 // This can be negative, since waiting doesn't improve every layout.
-pub fn Stats.extents_saved(self) -> Int { @immediate.extents - @delayed.extents }
+pub fn Stats.extents_saved(self) -> Int { @immediate.extents - @once_flushed.extents }
 
-pub fn Stats.requests_saved(self) -> Int { @immediate.write_requests - @delayed.write_requests }
+pub fn Stats.requests_saved(self) -> Int {
+  @immediate.write_requests - @once_flushed.write_requests
+}
 
-// Compares this volume with immediate placement. It takes time for each file.
+// Compares this volume with immediate placement. It takes time for each file, each free run, and
+// the pages and extents of each waiting file.
 pub fn Volume.stats(self) -> Stats {
   proof extents_fit(@store)
+  (extents, writes) = @store.rehearse_flush()
   Stats {
     delayed: Cost {
       extents: @store.files.values.sum(file => Int(file.layout.extent_count())),
       write_requests: @store.disk.writes.requests,
       blocks_written: @store.disk.writes.blocks,
     },
+    once_flushed: Cost { extents, write_requests: writes.requests, blocks_written: writes.blocks },
     immediate: Cost {
       extents: @store.files.values.sum(file => Int(file.immediate_layout.extent_count())),
       write_requests: @store.immediate.writes.requests,

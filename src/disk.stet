@@ -23,6 +23,16 @@ pub fn Traffic.add(edit self, requests: Size, blocks: Size) {
   @blocks = add_to_count(@blocks, blocks)
 }
 
+// Counts what `Disk.write` would take to send these runs in one batch.
+pub fn Traffic.add_batch(edit self, take runs: List<Run>) {
+  runs.sort_by_int(run => run.start)
+  var run_end: Int? = none
+  for run in runs {
+    @add(Int(run_end != run.start), run.count)
+    run_end = run.end()
+  }
+}
+
 // At a block each nanosecond, a count would take over two years to fill.
 fn add_to_count(count: Size, more: Size) -> Size {
   Size.of(count + more) else panic("a count of requests or blocks has passed 2^56")

@@ -401,6 +401,38 @@ pub fn File.flush(edit self, edit space: Space, edit batch: List<BlockWrite>) {
   }
 }
 
+// Returns the layout that `flush` would leave, and adds the runs that it would write to `runs`.
+pub fn File.rehearse_flush(self, edit space: Space, edit runs: List<Run>) -> Layout {
+  proved require @layout.reserved <= space.reserved
+  claim result.total() == @layout.total()
+  claim space.reserved - result.reserved == old space.reserved - @layout.reserved
+
+  var layout = @layout
+  for first in @pages.keys().filter(block => not @pages.has(block - 1)).sorted() {
+    invariant every each: Int { layout.has_space(each) == @layout.has_space(each) }
+
+    var end = first + 1
+    while @pages.has(end) {
+      decreases Int.max_value() - end
+      invariant first < end and every each in first..end { @pages.has(each) }
+
+      end += 1
+    }
+
+    var block = first
+    while block < end {
+      decreases end - block
+      invariant every each: Int { layout.has_space(each) == @layout.has_space(each) }
+
+      run = layout.place(edit space, block, end)
+      runs.push(run)
+      block += run.count
+    }
+  }
+
+  layout
+}
+
 // Whether a buffer begins with `count` of the file's bytes, from `offset` on.
 pub spec fn File.starts_at(
   self,

@@ -3,7 +3,7 @@
 
 import idmap { Id, IdMap }
 import ./blocks { Geometry }
-import ./disk { BlockWrite, Disk, has_write_to }
+import ./disk { BlockWrite, Disk, Run, Traffic, has_write_to }
 import ./file { File, flush_keeps_block, one_block_written }
 import ./immediate { Immediate }
 import ./layout { placed_blocks_are_counted, two_items_in_sum }
@@ -457,6 +457,44 @@ pub fn Store.flush(edit self, ids: [Id<File>]) -> Size {
   }
 
   pages
+}
+
+// Returns what the files' extents and the disk's writes would come to if every waiting file were
+// flushed now. It places their blocks in a copy of the free space, and copies no pages.
+pub fn Store.rehearse_flush(self) -> (Size, Traffic) {
+  var extents = @files.values.map(file => Int(file.layout.extent_count()))
+  var space = copy @space, runs = List<Run>()
+  ids = @waiting.list()
+  spec var reserved = @files.values.map(file => Int(file.layout.reserved))
+  for at, id in ids {
+    invariant extents.size == @files.values.size
+      and every i, count in extents { 0 <= count <= @files.values[i].layout.total() }
+    invariant reserved.size == @files.values.size
+      and space.reserved == reserved.sum()
+      and every count in reserved { count >= 0 }
+    invariant every i in at..ids.size {
+      reserved[@files.position_of(ids[i])] == @files.at(ids[i]).layout.reserved
+    }
+
+    layout = @files.at(id).rehearse_flush(edit space, edit runs)
+    extents[@files.position_of(id)] = layout.extent_count()
+    spec reserved[@files.position_of(id)] = layout.reserved
+  }
+
+  var writes = @disk.writes
+  writes.add_batch(runs)
+  proof counts_fit(extents, @files.values)
+  (extents.sum(), writes)
+}
+
+proof fn counts_fit(counts: [Int], files: [File]) {
+  require counts.size == files.size
+  require every i, count in counts { count <= files[i].layout.total() }
+  claim counts.sum() <= files.sum(file => file.layout.total())
+
+  if counts.size > 0 {
+    counts_fit(counts[..counts.size - 1], files[..files.size - 1])
+  }
 }
 
 // Whether each file is as it was or has moved its pages to the batch, which holds nothing else.

@@ -129,6 +129,7 @@ pub fn WaitingFiles.remove(edit self, file: Id<File>) {
 // Lists the files, oldest first.
 pub fn WaitingFiles.list(self) -> List<Id<File>> {
   claim every file: Id<File> { result.has(file) == @has(file) }
+  claim result.all_distinct(file => file)
 
   @by_ticket.iter().map((_, waiter) => waiter.file)
 }

@@ -222,6 +222,7 @@ fn Pair.compare(self) {
   var finished = copy @plain
   finished.flush(@plain.queue)
   paid = cost_of(finished.delayed, finished.files.map((_, file) => file.delayed))
+  expect stats.once_flushed == paid
   expect stats.extents_saved() == stats.immediate.extents - paid.extents
   expect stats.requests_saved() == stats.immediate.write_requests - paid.write_requests
 
