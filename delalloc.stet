@@ -143,6 +143,7 @@ pub fn Volume.new(options: Options) -> Volume {
     and result.store.space.size == options.disk_blocks
   claim result.store.geometry.block_size() == options.block_size
   claim result.cache_blocks * options.block_size <= options.cache_bytes
+  claim options.cache_bytes < (result.cache_blocks + 1) * options.block_size
   claim result.max_age == options.max_age
 
   Volume {
@@ -361,7 +362,25 @@ fn relieve_pressure(edit store: Store, cache_blocks: Size) -> Size {
     }
   }
 
-  store.flush(store.waiting.oldest_holding(cache_blocks.ceil_div(pressure_divisor), store.files))
+  // It stops as soon as it has enough, so without its youngest file it would have had too little.
+  claim result == 0 or any last: Id<File> {
+    is_last_flushed(store, old store, last)
+      and (result - (old store.files).at(last).waiting_blocks()) * pressure_divisor < cache_blocks
+  }
+
+  oldest = store.waiting.oldest_holding(cache_blocks.ceil_div(pressure_divisor), store.files)
+  freed = store.flush(oldest)
+  prove oldest.is_empty() or is_last_flushed(store, old store, oldest[oldest.size - 1])
+  freed
+}
+
+// Whether a file has left the queue, and no younger one has.
+spec fn is_last_flushed(store: Store, before: Store, last: Id<File>) -> Bool {
+  before.waiting.has(last) and not store.waiting.has(last) and every id: Id<File> {
+    if before.waiting.has(id) and before.waiting.ticket(id) > before.waiting.ticket(last) {
+      store.waiting.has(id)
+    }
+  }
 }
 
 // Returns the latest bytes from `offset` on. There are fewer than `size` if the file ends first.

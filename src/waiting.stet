@@ -154,6 +154,8 @@ pub fn WaitingFiles.oldest_holding(self, blocks: Size, files: IdMap<File>) -> Li
     }
   }
 
+  claim every file in result { @ticket(file) <= @ticket(result[result.size - 1]) }
+
   // It takes enough files, if there are enough, and no more.
   claim pages_of(result, files) >= blocks or every file: Id<File> {
     if @has(file) { result.has(file) }
