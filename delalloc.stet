@@ -132,6 +132,18 @@ spec fn Volume.new_blocks(self, file: FileId, offset: Int, size: Int) -> Int {
   }
 }
 
+// Whether a write added no more pages than it touched, and flushed only the oldest files, or
+// nothing if the cache had room for those pages.
+spec fn Volume.only_flushed_for_room(self, before: Volume, touched: Int) -> Bool {
+  @store.waiting.follows(before.store.waiting)
+    and @store.disk.writes.blocks + @waiting_blocks
+      <= before.store.disk.writes.blocks + before.waiting_blocks + touched
+    and if before.waiting_blocks + touched <= @cache_blocks {
+      @store.disk.writes == before.store.disk.writes
+        and @store.waiting.has_kept_all(before.store.waiting)
+    }
+}
+
 spec fn is_all_younger(store: Store, limit: Duration) -> Bool {
   every id: Id<File> {
     if store.waiting.has(id) { store.waiting.age(id) < limit.micros() }
@@ -159,7 +171,7 @@ pub fn Volume.create(edit self) -> FileId {
   claim not (old @store.files).has(result.id) and @store.size(result.id) == 0
   claim every at: Int { @store.byte(result.id, at) == 0 }
   claim every id: Id<File> { id == result.id or @store.has_same_file(old @store, id) }
-  claim identical(@store.disk, old @store.disk)
+  claim identical(@store.disk, old @store.disk) and identical(@store.space, old @store.space)
 
   FileId { id: @store.create() }
 }
@@ -207,7 +219,7 @@ pub fn Volume.write(edit self, file: FileId, offset: Int, bytes: [u8]) fails Err
 
   claim if succeeds { @store.has_written(old @store, file.id, offset, bytes) }
   claim if succeeds { @available_blocks() == room - new }
-  claim @store.waiting.follows(old @store.waiting)
+  claim @only_flushed_for_room(old self, touched)
   claim if succeeds {
     every id: Id<File> {
       every block: Int {
@@ -216,13 +228,6 @@ pub fn Volume.write(edit self, file: FileId, offset: Int, bytes: [u8]) fails Err
             or (id == file.id and (old self).touches(offset, bytes.size, block)))
       }
     }
-  }
-
-  // It adds no more pages than it touches, and flushes nothing if the cache has room for those.
-  claim @store.disk.writes.blocks + @waiting_blocks
-    <= old @store.disk.writes.blocks + old @waiting_blocks + touched
-  claim if old @waiting_blocks + touched <= @cache_blocks {
-    @store.disk.writes == old @store.disk.writes and @store.waiting.has_kept_all(old @store.waiting)
   }
 
   if not @store.files.has(file.id) { fail :no_such_file }
@@ -242,11 +247,26 @@ pub fn Volume.write(edit self, file: FileId, offset: Int, bytes: [u8]) fails Err
 
 // Writes at the end of the file.
 pub fn Volume.append(edit self, file: FileId, bytes: [u8]) fails Error {
-  claim if succeeds {
-    (old @store).size(file.id) is some(end) and @store.has_written(old @store, file.id, end, bytes)
-  }
+  spec end = (old @store).size(file.id) else 0
+  spec touched = (old self).blocks_touched(end, bytes.size)
+  spec new = (old self).new_blocks(file, end, bytes.size)
+  spec room = (old self).available_blocks()
 
   claim if fails { identical(self, old self) }
+  claim if not (old @store.files).has(file.id) {
+    fails :no_such_file
+  } else if end + bytes.size > Int.max_value() {
+    fails :bad_offset(_)
+  } else {
+    succeeds == (new <= room)
+      and if fails problem {
+        problem is :no_space(shortage) and shortage.needed == new and shortage.available == room
+      }
+  }
+
+  claim if succeeds { @store.has_written(old @store, file.id, end, bytes) }
+  claim if succeeds { @available_blocks() == room - new }
+  claim @only_flushed_for_room(old self, touched)
 
   @write(file, @size(file), bytes)
 }
