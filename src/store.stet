@@ -44,6 +44,12 @@ pub type Store {
   claim every method {
     identical(@geometry, old @geometry) and @space.size == old @space.size
   }
+  // A file can only lose its place or its age by first having no pages in memory.
+  claim every method except [advance] {
+    every id: Id<File> {
+      if (old @waiting).has(id) and @waiting.has(id) { @waiting.has_kept(old @waiting, id) }
+    }
+  }
 
 spec fn is_shared_out(files: IdMap<File>, space: Space) -> Bool {
   every position: Int {
