@@ -501,7 +501,20 @@ pub fn Volume.advance(edit self, elapsed: Duration) {
 }
 
 // Lists the files that have data in memory, in the order that they'd be flushed.
-pub fn Volume.waiting_files(self) -> List<FileId> { @store.waiting.list().map(id => FileId { id }) }
+pub fn Volume.waiting_files(self) -> List<FileId> {
+  claim every file in result { @store.waiting.has(file.id) }
+  claim every id: Id<File> {
+    if @store.waiting.has(id) {
+      any file in result { file.id == id }
+    }
+  }
+
+  claim every i in 1..result.size {
+    @store.waiting.ticket(result[i - 1].id) < @store.waiting.ticket(result[i].id)
+  }
+
+  @store.waiting.list().map(id => FileId { id })
+}
 
 // The file's size in bytes, including what's waiting.
 pub fn Volume.size(self, file: FileId) -> Int fails Error {
@@ -516,6 +529,12 @@ pub fn Volume.size(self, file: FileId) -> Int fails Error {
 
 // Lists where the file's flushed blocks are, in the file's order.
 pub fn Volume.extents(self, file: FileId) -> List<Extent> fails Error {
+  claim if @store.files.get(file.id) is some(found) {
+    succeeds and found.layout.is_listed_by(result)
+  } else {
+    fails :no_such_file
+  }
+
   (@store.files.get(file.id) else fail :no_such_file).layout.list()
 }
 

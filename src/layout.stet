@@ -400,8 +400,26 @@ pub fn Layout.release(take self, edit space: Space) {
 // Where a stretch of a file is. Both positions are counted in blocks.
 pub data Extent { file_block: Int, disk_block: Size, blocks: Size }
 
+// Whether the extents give just the blocks that are placed, each at its position.
+pub spec fn Layout.is_listed_by(self, extents: [Extent]) -> Bool {
+  (every extent in extents {
+    every block in extent.file_block..extent.file_block + extent.blocks {
+      @position(block) == extent.disk_block + block - extent.file_block
+    }
+  })
+    and every block: Int {
+      if @position(block) is not none {
+        any extent in extents {
+          extent.file_block <= block < extent.file_block + extent.blocks
+        }
+      }
+    }
+}
+
 // Lists the extents in the file's order.
 pub fn Layout.list(self) -> List<Extent> {
+  claim @is_listed_by(result)
+
   @extents.iter().map((file_block, run) => {
     Extent { file_block, disk_block: run.start, blocks: run.count }
   })

@@ -130,6 +130,7 @@ pub fn WaitingFiles.remove(edit self, file: Id<File>) {
 pub fn WaitingFiles.list(self) -> List<Id<File>> {
   claim every file: Id<File> { result.has(file) == @has(file) }
   claim result.all_distinct(file => file)
+  claim every i in 1..result.size { @ticket(result[i - 1]) < @ticket(result[i]) }
 
   @by_ticket.iter().map((_, waiter) => waiter.file)
 }
