@@ -51,7 +51,12 @@ demo/main.stet is a longer example. Build it with `stet build demo/main.stet -o 
 | `stats()` | Extents, requests and blocks, beside those of immediate placement. The savings count what's waiting as if it were flushed now. |
 
 A call fails with `:no_space`, `:bad_offset` or `:no_such_file`. Options outside their ranges and a
-negative `elapsed` are a caller's mistakes, and panic.
+negative `elapsed` are a caller's mistakes, and panic. Use a `FileId` only with the volume that made
+it, since in another it may name some other file.
+
+In the statistics, `delayed` is what the disk has done so far, and `once_flushed` is what that would
+be after `flush_all()`. Working that out takes time for each waiting block, so don't call `stats()`
+after every write. `requests_saved()` compares write requests only.
 
 ## How it decides
 - **When.** A file is flushed when it reaches `max_age`. When a write needs memory and the cache is
@@ -81,27 +86,28 @@ src/store.stet.
 - **An accepted write never fails later.** Each block that's waiting has a position or is counted
   in its file's reservation, the files' reservations add up to the volume's, and a reserved block
   always finds a free run. The same goes for the space that's kept for immediate placement.
-- **`write` is refused for space just when it has more new blocks than are available,** and the
-  error gives both numbers. What's available is the disk's size, less what the files have placed or
-  reserved, and only a block that has been written is either. Any other write to a file that exists,
-  at a valid offset, is accepted. A write, an append, a read, a flush or a delete that fails changes
-  nothing. That `append` is refused in the same cases as `write` is only tested.
+- **A write or an append is refused for space just when it has more new blocks than are
+  available,** and the error gives both numbers. What's available is the disk's size, less what the
+  files have placed or reserved, and only a block that has been written is either. Any other write
+  or append to a file that exists, at a valid offset, is accepted. A call that fails changes
+  nothing.
 - **A read gives the latest bytes,** as many as were asked for or as the file has. A new file is
   empty and its holes are zeros. A write or an append changes just its own bytes and the file's
   size, and no other call changes a file that it doesn't delete.
 - **No block belongs to two files.** Each block of the disk is either free, or in one place in one
-  file. That `extents` reports those places correctly is only tested.
+  file. `extents` reports just those places.
 - **A file that's deleted before any flush causes no data writes.** Deleting it drops its pages
   without touching the disk, and a flush only sends the pages that leave memory. `create` and reads
-  write nothing, and nor does a `write` if the cache has room for all the blocks that it touches.
+  write nothing, and nor does a write or an append if the cache has room for all the blocks that it
+  touches. That it needs no room for those that are already in memory is only tested.
 - **The pages in memory never exceed `cache_bytes`,** even partway through a write. `waiting_blocks`
   is the number that the files really hold. The indexes and the lists' spare room aren't counted.
-- **Memory pressure flushes the oldest files first,** and frees at least an eighth of the cache. No
-  file is flushed by a `write` while an older one stays. That `waiting_files` lists them in that
-  order is only tested.
+- **Memory pressure flushes the oldest files first,** and stops at the file that leaves an eighth of
+  the cache free. No file is flushed by a write or an append while an older one stays, and none
+  loses its place while it has pages in memory. `waiting_files` lists them in that order.
 - **Nothing as old as `max_age` is ever left waiting.** `advance` ages each waiting file by just the
-  time given, and flushes just those that reach the limit. A `write` that has room in the cache
-  makes no file younger. `flush` and `flush_all` leave nothing of their files in memory.
+  time given, and flushes just those that reach the limit. No file gets younger without being
+  flushed. `flush` and `flush_all` leave nothing of their files in memory.
 - **Every loop ends, and no index, sum or contract in the package can fail,** apart from the checks
   below. The proofs take the claims of Stet's own libraries as given.
 
@@ -115,9 +121,11 @@ src/store.stet.
 
 ## What's only tested
 Where blocks are placed, the order of the files in a flush, how blocks are joined into requests, the
-statistics, and that a deleted file's id isn't given out again.
+statistics, that `extents` is in order with no repeats, and that a deleted file's id isn't given out
+again.
 
 tests/model.tests runs generated calls on both the package and a plain version that shares none of
-its code. After each call it compares the contents, block positions, flush order and counts. It uses
-blocks of 1 to 4096 bytes, up to 24 files, offsets up to the largest Int, bad offsets and the ids of
-deleted files. test/large.sh runs the benchmark on 256 MiB, and checks every byte that's read back.
+its code. After each call it compares the contents, block positions, flush order, counts and
+savings. It uses blocks of 1 to 4096 bytes, up to 24 files, offsets up to the largest Int, bad
+offsets and the ids of deleted files. test/large.sh runs the benchmark on 256 MiB, and checks every
+byte that's read back.

@@ -8,7 +8,8 @@
 
 pub module
 
-// Every index, sum and contract in the package is proved, so an accepted write can't stop at one.
+// Every index, sum and contract in the package is proved, apart from the overflow of three
+// counters, so an accepted write can't stop at any other.
 must only panic explicitly
 must terminate
 
