@@ -351,9 +351,6 @@ pub fn File.flush(edit self, edit space: Space, edit batch: List<BlockWrite>) {
     invariant 0 <= next <= range_end <= pages.size
       and pages.size == sorted.size
       and batch.size == old batch.size + next
-    invariant every i in 0..pages.size { pages[i].0 == sorted[i].0 }
-    invariant every i in next..pages.size { pages[i].1 == sorted[i].1 }
-    invariant (old batch).is_prefix_of(batch)
     invariant every i in 0..next {
       batch[old batch.size + i].page == sorted[i].1
         and @layout.position(sorted[i].0) == batch[old batch.size + i].block
@@ -375,7 +372,6 @@ pub fn File.flush(edit self, edit space: Space, edit batch: List<BlockWrite>) {
     if next == range_end {
       range_end += 1
       while range_end < pages.size and pages[range_end].0 == pages[range_end - 1].0 + 1 {
-        invariant next < range_end <= pages.size
         invariant every i in next..range_end { sorted[i].0 == sorted[next].0 + i - next }
 
         range_end += 1
@@ -392,7 +388,6 @@ pub fn File.flush(edit self, edit space: Space, edit batch: List<BlockWrite>) {
     run = @layout.place(edit space, pages[next].0, pages[range_end - 1].0 + 1)
     for block in run.start..run.end() {
       invariant next == start + block - run.start and batch.size == old batch.size + next
-      invariant pages.size == sorted.size and every i in 0..pages.size { pages[i].0 == sorted[i].0 }
       invariant every i in next..pages.size { pages[i].1 == sorted[i].1 }
 
       batch.push(BlockWrite { block, page: pages[next].1.take() })
@@ -422,7 +417,6 @@ pub fn File.rehearse_flush(self, edit space: Space, edit runs: List<Run>) -> Lay
     var block = first
     while block < end {
       decreases end - block
-      invariant every each: Int { layout.has_space(each) == @layout.has_space(each) }
 
       run = layout.place(edit space, block, end)
       runs.push(run)
@@ -462,14 +456,10 @@ pub fn File.read(self, edit disk: Disk, geometry: Geometry, offset: Int, edit ou
   var reader = Reader { skip: geometry.within_block(offset), block_size: geometry.block_size() }
   var block = first
   while block < end {
-    invariant first <= block <= end
-      and disk.has_same_pages(old disk)
-      and disk.writes == old disk.writes
     invariant reader.is_at(geometry, block, offset, out.size)
       and @starts_at(old disk, geometry, offset, out, reader.filled)
 
     if @pages.get(block) is some(page) {
-      prove @block(old disk, geometry, block) == page
       spec (reader_before, out_before) = (reader, out)
       reader.copy_page(page, edit out)
       proof one_block_read(
@@ -507,11 +497,6 @@ pub fn File.read(self, edit disk: Disk, geometry: Geometry, offset: Int, edit ou
       span = @layout.span(block, next_waiting)
       match span {
         :placed(run) => {
-          prove every i in 0..run.count {
-            @block(old disk, geometry, block + i) == (old disk).page(run.start + i)
-          }
-
-          prove @block(old disk, geometry, block + run.count - 1).size > 0
           disk.read(run, stored => {
             for i, page in stored {
               invariant reader.is_at(geometry, block + i, offset, out.size)
@@ -535,6 +520,7 @@ pub fn File.read(self, edit disk: Disk, geometry: Geometry, offset: Int, edit ou
           })
         }
         :hole(count) => for i in 0..count {
+          // As for a run, the buffer holds all of the file's bytes up to this block.
           invariant reader.is_at(geometry, block + i, offset, out.size)
             and @starts_at(old disk, geometry, offset, out, reader.filled)
 
