@@ -38,10 +38,12 @@ fn add_to_count(count: Size, more: Size) -> Size {
   Size.of(count + more) else panic("a count of requests or blocks has passed 2^56")
 }
 
-// Memory is only taken for the blocks up to the last one written, so a huge disk costs nothing
-// until it fills. As on a real disk, a block keeps its bytes after its file is deleted.
+// Memory is only taken for the blocks that have been written, so a huge disk costs nothing until it
+// fills. As on a real disk, a block keeps its bytes after its file is deleted.
 pub type Disk {
-  pub readonly blocks: List<Page> = [],
+  // A disk fills from its start, unless space is set aside, and a list is faster than a map.
+  front: List<Page> = [],
+  past_gap: Map<Int, Page> = Map(),
   pub readonly reads: Traffic = Traffic {},
   pub readonly writes: Traffic = Traffic {},
 }
@@ -50,25 +52,48 @@ pub fn Disk.new() -> Disk { Disk {} }
 
 // What a block holds, which is nothing if it has never been written.
 pub spec fn Disk.page(self, position: Int) -> [u8] {
-  if 0 <= position < @blocks.size { @blocks[position] } else { [] }
+  if 0 <= position < @front.size { return @front[position] }
+  if @past_gap.get(position) is some(page) { page } else { [] }
 }
 
-pub spec fn Disk.has_same_pages(self, before: Disk) -> Bool { identical(@blocks, before.blocks) }
+pub spec fn Disk.has_same_pages(self, before: Disk) -> Bool {
+  identical(@front, before.front) and identical(@past_gap, before.past_gap)
+}
 
-// Reads a run of blocks that have been written, in one request, and lends their pages to `receive`.
-pub inline fn Disk.read<R: Owned>(edit self, run: Run, receive: fn([Page]) -> R) -> R {
-  require run.start + run.count <= @blocks.size
+fn Disk.stored(self, position: Size) -> read Page {
+  proved require @page(position).size > 0
+  claim result == @page(position)
 
+  if position < @front.size { @front[position] } else { @past_gap[position] }
+}
+
+fn Disk.store(edit self, position: Size, take page: Page) {
+  claim every other: Int {
+    @page(other) == if other == position { old page } else { (old self).page(other) }
+  }
+
+  if position < @front.size {
+    @front[position] = page
+  } else if position == @front.size {
+    @front.push(page)
+    @past_gap.swap_remove(position)
+  } else {
+    @past_gap[position] = page
+  }
+}
+
+// Reads a run of blocks that have been written, in one request, and lends each page to `receive`.
+pub inline fn Disk.read(edit self, run: Run, receive: fn(Page)) {
   @reads.add(1, run.count)
-  receive(@blocks[run.start..run.end()])
+  for position in run.start..run.end() { receive(@stored(position)) }
 }
 
 // Reads a copy of one block that has been written.
 pub fn Disk.read_block(edit self, position: Size) -> Page {
-  require position < @blocks.size
+  proved require @page(position).size > 0
 
   @reads.add(1, 1)
-  @blocks[position]
+  @stored(position)
 }
 
 // A page on its way to a block of the disk.
@@ -95,7 +120,6 @@ pub fn Disk.write(edit self, take batch: List<BlockWrite>) {
   claim if batch.is_empty() { @writes == old @writes }
 
   if not batch.is_sorted_by(write => write.block) { batch.sort_by_int(write => write.block) }
-  if batch.last() is some(last) { @blocks.grow_to(last.block + 1, []) }
 
   var run_end: Int? = none
   spec sorted = batch
@@ -105,6 +129,6 @@ pub fn Disk.write(edit self, take batch: List<BlockWrite>) {
 
     @writes.add(Int(run_end != write.block), 1)
     run_end = write.block + 1
-    @blocks[write.block] = take write.page
+    @store(write.block, take write.page)
   }
 }

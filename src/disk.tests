@@ -3,12 +3,18 @@ fn numbered(blocks: [u8]) -> List<BlockWrite> {
   blocks.map(block => BlockWrite { block, page: [block] })
 }
 
+fn Disk.read_pages(edit self, start: Size, count: Size) -> List<Page> {
+  var pages = List<Page>()
+  @read(Run { start, count }, page => pages.push(page))
+  pages
+}
+
 test "neighboring blocks share a request, in whatever order they're given" {
   var disk = Disk.new()
   disk.write(numbered([7, 1, 0, 8, 2, 5]))
   expect disk.writes == Traffic { requests: 3, blocks: 6 }
 
-  expect disk.read(Run { start: 0, count: 3 }, pages => pages.list()) == [[0], [1], [2]]
+  expect disk.read_pages(0, 3) == [[0], [1], [2]]
   expect disk.reads == Traffic { requests: 1, blocks: 3 }
 }
 
@@ -22,7 +28,7 @@ test "a later write replaces only its own blocks" {
   var disk = Disk.new()
   disk.write(numbered([0, 1, 2]))
   disk.write([BlockWrite { block: 1, page: [9] }])
-  expect disk.read(Run { start: 0, count: 3 }, pages => pages.list()) == [[0], [9], [2]]
+  expect disk.read_pages(0, 3) == [[0], [9], [2]]
 }
 
 test "a batch takes one request for each block that doesn't follow another" (numbers: List<u8>) {
@@ -30,5 +36,19 @@ test "a batch takes one request for each block that doesn't follow another" (num
   var disk = Disk.new()
   disk.write(numbered(blocks))
   expect disk.writes.requests == blocks.count(block => block == 0 or not blocks.has(block - 1))
-  expect blocks.all(block => disk.blocks[block] == [block])
+  expect blocks.all(block => disk.read_block(block) == [block])
+}
+
+test "the last block of the largest disk can be written first" {
+  var disk = Disk.new()
+  disk.write([BlockWrite { block: max_blocks - 1, page: [7] }])
+  expect disk.read_block(max_blocks - 1) == [7]
+}
+
+test "blocks keep their latest bytes as the gap before them fills" {
+  var disk = Disk.new()
+  disk.write(numbered([2, 3]))
+  disk.write(numbered([0, 1]))
+  disk.write([BlockWrite { block: 2, page: [9] }])
+  expect disk.read_pages(0, 4) == [[0], [1], [9], [3]] and disk.past_gap.size == 1
 }

@@ -497,26 +497,26 @@ pub fn File.read(self, edit disk: Disk, geometry: Geometry, offset: Int, edit ou
       span = @layout.span(block, next_waiting)
       match span {
         :placed(run) => {
-          disk.read(run, stored => {
-            for i, page in stored {
-              invariant reader.is_at(geometry, block + i, offset, out.size)
-                and @starts_at(old disk, geometry, offset, out, reader.filled)
+          spec var next = block
+          disk.read(run, page => {
+            invariant reader.is_at(geometry, next, offset, out.size)
+              and @starts_at(old disk, geometry, offset, out, reader.filled)
 
-              prove @block(old disk, geometry, block + i) == page
-              spec (reader_before, out_before) = (reader, out)
-              reader.copy_page(page, edit out)
-              proof one_block_read(
-                self,
-                old disk,
-                geometry,
-                offset,
-                block + i,
-                reader_before,
-                reader,
-                out_before,
-                out,
-              )
-            }
+            prove @block(old disk, geometry, next) == page
+            spec (reader_before, out_before) = (reader, out)
+            reader.copy_page(page, edit out)
+            proof one_block_read(
+              self,
+              old disk,
+              geometry,
+              offset,
+              next,
+              reader_before,
+              reader,
+              out_before,
+              out,
+            )
+            spec next += 1
           })
         }
         :hole(count) => for i in 0..count {
