@@ -1,0 +1,83 @@
+// A set of a file's blocks, whose cost goes by its ranges and not by their lengths.
+
+import sorted { Entry, SortedMap }
+
+// Ranges that touch are always joined.
+pub type BlockSet { end_by_first: SortedMap<Int, Int> = SortedMap.new() }
+  claim @end_by_first.is_valid()
+  claim every range in @end_by_first.entries() { 0 <= range.key < range.value }
+  claim every a in @end_by_first.entries() {
+    every b in @end_by_first.entries() { a == b or a.value < b.key or b.value < a.key }
+  }
+
+pub spec fn BlockSet.has(self, block: Int) -> Bool {
+  opaque
+  any range in @end_by_first.entries() { range.key <= block < range.value }
+}
+
+pub fn BlockSet.new() -> BlockSet {
+  claim result.is_empty() and every block: Int { not result.has(block) }
+
+  BlockSet {}
+}
+
+pub fn BlockSet.is_empty(self) -> Bool {
+  claim result == every block: Int { not @has(block) }
+
+  @end_by_first.first() is none
+}
+
+// The last range that starts at or before a block.
+fn BlockSet.range_up_to(self, block: Int) -> Entry<Int, Int>? {
+  claim if result is some(found) { found.key <= block and @end_by_first.entries().has(found) }
+  claim every range in @end_by_first.entries() {
+    if range.key <= block { result is some(found) and range.key <= found.key }
+  }
+
+  try @end_by_first.iter().at_most(block).descending().next()
+}
+
+// Says whether the set has the block `first`, and how far that stays so, stopping at `end`.
+pub fn BlockSet.stretch(self, first: Int, end: Int) -> (Bool, Int) {
+  proved require first < end
+  claim first < result.1 <= end
+  claim every block in first..result.1 { @has(block) == result.0 }
+
+  if @is_empty() { return (false, end) }
+  if @range_up_to(first) is some(range) and first < range.value {
+    return (true, min(range.value, end))
+  }
+
+  next = @end_by_first.iter().greater_than(first).next() else return (false, end)
+  (false, min(next.key, end))
+}
+
+pub fn BlockSet.add(edit self, first: Int, end: Int) {
+  proved require 0 <= first < end
+  claim every block: Int {
+    @has(block) == (first <= block < end or (old self).has(block))
+  }
+
+  var low = first, high = end
+  if @range_up_to(first) is some(range) and range.value >= first { low = range.key }
+  if @range_up_to(end) is some(range) and range.value > end { high = range.value }
+  @remove(low, high)
+  _ = @end_by_first.put(low, high)
+}
+
+pub fn BlockSet.remove(edit self, first: Int, end: Int) {
+  proved require 0 <= first < end
+  claim every block: Int {
+    @has(block) == ((old self).has(block) and not first <= block < end)
+  }
+
+  var left = end
+  while left > first and @range_up_to(left - 1) is some(range) and range.value > first {
+    decreases left
+
+    _ = @end_by_first.remove(range.key)
+    if range.key < first { _ = @end_by_first.put(range.key, first) }
+    if range.value > end { _ = @end_by_first.put(end, range.value) }
+    left = range.key
+  }
+}
