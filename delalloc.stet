@@ -37,7 +37,7 @@ pub data Options {
   // The memory for waiting data. A changed block takes a whole block's worth of it.
   cache_bytes: Size = 64 << 20,
 
-  // How long a file may wait, from its first unflushed write.
+  // How long a file may wait, from when it began to.
   max_age: Duration = 30s,
 } where cache_bytes >= block_size and max_age > 0s
 
@@ -50,8 +50,9 @@ pub FileId is Equal
 // A call that fails has changed nothing.
 pub type Error = no_such_file | bad_offset(Int) | no_space(Shortage)
 
-// The new blocks that a write needed, and those that were neither used nor reserved.
-pub data Shortage { needed: Size, available: Size }
+// The new blocks that a call needed, and those that were neither used nor reserved. A range that's
+// to be set aside can need more than any disk has.
+pub data Shortage { needed: Int, available: Size }
 
 Error is Shown {
   fn text(self) -> Text {
@@ -77,9 +78,11 @@ pub type Volume {
   claim @waiting_blocks == @store.pages() and @cache_blocks >= 1
   // Nothing in memory has reached the age limit.
   claim @max_age > 0s and is_all_younger(@store, @max_age)
-  // Flushing, reading and the passing of time change no file.
+  // Setting space aside, flushing, reading and the passing of time change no file.
   claim every method except [create, delete, write, append] { @store.has_same_files(old @store) }
-  claim every method except [create, delete, write, append] { @store.has_same_space(old @store) }
+  claim every method except [create, delete, write, append, set_aside] {
+    @store.has_same_space(old @store)
+  }
   // The disk is only sent the pages that leave memory, so it never sees those of a deleted file.
   claim every method except [delete, write, append] {
     @store.disk.writes.blocks - old @store.disk.writes.blocks
@@ -89,7 +92,7 @@ pub type Volume {
     @store.disk.writes == old @store.disk.writes
   }
   // Only `advance` and a write's flush can change the age of a file that's left waiting.
-  claim every method except [write, append, advance] {
+  claim every method except [write, append, set_aside, advance] {
     every id: Id<File> {
       if @store.waiting.has(id) { @store.waiting.has_kept(old @store.waiting, id) }
     }
@@ -97,7 +100,7 @@ pub type Volume {
   claim every method {
     @cache_blocks == old @cache_blocks and @max_age == old @max_age
   }
-  // Every block that has space has been written, so none is set aside for nothing.
+  // Every block that has space has been written or set aside, so none is reserved for nothing.
   claim every id: Id<File> {
     every block: Int { not @store.is_expecting(id, block) }
   }
@@ -119,7 +122,7 @@ spec fn Volume.blocks_touched(self, offset: Int, size: Int) -> Int {
   }
 }
 
-// The blocks that a write touches for the first time.
+// The blocks that a range touches and the file has no space for.
 spec fn Volume.new_blocks(self, file: FileId, offset: Int, size: Int) -> Int {
   if size > 0
       and 0 <= offset <= Int.max_value() - size
@@ -231,19 +234,31 @@ pub fn Volume.write(edit self, file: FileId, offset: Int, bytes: [u8]) fails Err
     }
   }
 
-  if not @store.files.has(file.id) { fail :no_such_file }
-  if offset < 0 or offset > Int.max_value() - bytes.size { fail :bad_offset(offset) }
+  @check_range(file, offset, bytes.size)
   if bytes.is_empty() { return }
 
   (first, end) = @store.geometry.blocks_of(offset, bytes.size)
   if end - first == 1 and @store.rewrite_page(file.id, offset, bytes) { return }
 
-  needed = @store.files.at(file.id).new_blocks(first, end)
-  available = @store.space.available()
-  if needed > available { fail :no_space(Shortage { needed, available }) }
+  needed = @check_space(file, first, end)
   @store.accept(file.id, first, end, needed)
   @waiting_blocks =
     copy_to_pages(edit @store, @waiting_blocks, @cache_blocks, file.id, offset, bytes)
+}
+
+fn Volume.check_range(self, file: FileId, offset: Int, size: Int) fails Error {
+  if not @store.files.has(file.id) { fail :no_such_file }
+  if offset < 0 or size < 0 or offset > Int.max_value() - size { fail :bad_offset(offset) }
+}
+
+// Returns how many blocks of a range are new to the file, if that many are available.
+fn Volume.check_space(self, file: FileId, first: Int, end: Int) -> Size fails Error {
+  proved require @store.files.has(file.id) and 0 <= first < end
+
+  needed = @store.files.at(file.id).new_blocks(first, end)
+  available = @store.space.available()
+  if needed > available { fail :no_space(Shortage { needed, available }) }
+  needed
 }
 
 // Writes at the end of the file.
@@ -270,6 +285,57 @@ pub fn Volume.append(edit self, file: FileId, bytes: [u8]) fails Error {
   claim @only_flushed_for_room(old self, touched)
 
   @write(file, @size(file), bytes)
+}
+
+// Reserves every block that a range touches and the file doesn't have yet, or none, so that no
+// write there is refused for space. The file's size and bytes stay as they are, and the range may
+// lie past its end. The blocks are given positions when the file is next flushed.
+pub fn Volume.set_aside(edit self, file: FileId, offset: Int, size: Int) fails Error {
+  spec new = (old self).new_blocks(file, offset, size)
+  spec room = (old self).available_blocks()
+
+  claim if fails or new == 0 { identical(self, old self) }
+
+  // It's refused just as a write of that range would be.
+  claim if not (old @store.files).has(file.id) {
+    fails :no_such_file
+  } else if offset < 0 or size < 0 or offset + size > Int.max_value() {
+    fails :bad_offset(offset)
+  } else {
+    succeeds == (new <= room)
+      and if fails problem {
+        problem is :no_space(shortage) and shortage.needed == new and shortage.available == room
+      }
+  }
+
+  claim if succeeds { @available_blocks() == room - new }
+  claim if succeeds {
+    every id: Id<File> {
+      every block: Int {
+        @store.has_space(id, block)
+          == ((old @store).has_space(id, block)
+            or (id == file.id and (old self).touches(offset, size, block)))
+      }
+    }
+  }
+
+  // It takes no cache and chooses no positions, and the file waits as it would after a write.
+  claim @waiting_blocks == old @waiting_blocks and identical(@store.disk, old @store.disk)
+  claim every id: Id<File> {
+    every block: Int {
+      @store.position(id, block) == (old @store).position(id, block)
+    }
+  }
+
+  claim @only_flushed_for_room(old self, 0)
+  claim if succeeds and new > 0 { @store.waiting.has(file.id) }
+
+  @check_range(file, offset, size)
+  if size == 0 { return }
+
+  (first, end) = @store.geometry.blocks_of(offset, size)
+  needed = @check_space(file, first, end)
+  if needed > 0 { @store.set_aside(file.id, first, end, needed) }
 }
 
 // Copies an accepted write into pages, and returns how many are then in memory. It makes room for
@@ -476,7 +542,7 @@ pub fn Volume.flush(edit self, file: FileId) fails Error {
 
 // Flushes every waiting file, oldest first.
 pub fn Volume.flush_all(edit self) {
-  claim @waiting_blocks == 0
+  claim @waiting_blocks == 0 and every id: Id<File> { not @store.waiting.has(id) }
 
   @waiting_blocks -= @store.flush(@store.waiting.list())
 }
@@ -501,7 +567,8 @@ pub fn Volume.advance(edit self, elapsed: Duration) {
   @waiting_blocks -= @store.flush(@store.waiting.as_old_as(@max_age))
 }
 
-// Lists the files that have data in memory, in the order that they'd be flushed.
+// Lists the files that have data in memory or blocks without a position, in the order that they'd
+// be flushed.
 pub fn Volume.waiting_files(self) -> List<FileId> {
   claim every file in result { @store.waiting.has(file.id) }
   claim every id: Id<File> {
@@ -553,7 +620,7 @@ pub data Cost {
 pub data Stats {
   delayed: Cost,        // So far.
   once_flushed: Cost,   // What `delayed` would be after a call of `flush_all` now.
-  immediate: Cost,      // If each write had been placed and sent as it arrived.
+  immediate: Cost,      // If each call had been placed and sent as it arrived.
   read_requests: Size,  // For reads, and for writes to part of a block that was on the disk.
   blocks_read: Size,
 }

@@ -50,7 +50,7 @@ pub fn Geometry.is_in_one_block(self, offset: Int, size: Size) -> Bool {
 }
 
 // The first block that `size` bytes touch, and the one after the last.
-pub fn Geometry.blocks_of(self, offset: Int, size: Size) -> (Int, Int) {
+pub fn Geometry.blocks_of(self, offset: Int, size: Int) -> (Int, Int) {
   require size > 0
   proved require offset >= 0 and offset + size <= Int.max_value()
   claim result.0 == @block_of(offset) and result.1 == @block_of(offset + size - 1) + 1

@@ -1,21 +1,41 @@
 // One file: the pages that are waiting in memory, over the blocks that are on the disk.
 
+import ./block_set { BlockSet }
 import ./blocks { Geometry, blocks_follow_each_other }
 import ./disk { BlockWrite, Disk, Page, Run, has_write_to, max_blocks }
 import ./immediate { Immediate }
-import ./layout { Layout }
+import ./layout { Layout, Span, reserved_is_for_blocks }
 import ./space { Space }
 
-// A block with neither a page nor a position reads as zeros.
+// A block with no page reads as zeros if it has no position, or is set aside and unwritten.
 pub type File {
   pub readonly size: Int = 0,
   pub readonly layout: Layout = Layout.new(),
   pub readonly immediate_layout: Layout = Layout.new(),  // Where it would be without the delay.
   pages: Map<Int, Page> = Map(),                         // Keyed by their block in the file.
+
+  // The blocks that are set aside and haven't been written. What the disk has there isn't theirs.
+  unwritten: BlockSet = BlockSet.new(),
+
+  // The blocks that are set aside and have no position, written or not. The next flush places them.
+  unplaced: BlockSet = BlockSet.new(),
 }
   // Each waiting page either has a position in the layout or is counted in its reservation.
   claim every block, _ in @pages { 0 <= block < Int.max_value() and @layout.has_space(block) }
   claim @size >= 0
+  // So does each block that's set aside, and none that lacks a position is left out of the flush.
+  claim every block: Int {
+    if @unwritten.has(block) {
+      @layout.has_space(block)
+        and not @pages.has(block)
+        and (@unplaced.has(block) or @layout.position(block) is not none)
+    }
+  }
+  claim every block: Int {
+    if @unplaced.has(block) {
+      @layout.position(block) is none and (@unwritten.has(block) or @pages.has(block))
+    }
+  }
   // Immediate placement has placed just the blocks that have space here.
   claim every block: Int {
     @immediate_layout.has_space(block) == @layout.has_space(block)
@@ -30,11 +50,19 @@ pub fn File.new() -> File {
 
   claim result.waiting_blocks() == 0 and result.layout.total() == 0 and result.layout.reserved == 0
   claim every block: Int { not result.layout.has_space(block) }
+  claim not result.is_waiting()
 
   File {}
 }
 
 pub fn File.waiting_blocks(self) -> Size { @pages.size }
+
+// Whether a flush would have anything to do.
+pub fn File.is_waiting(self) -> Bool { @pages.size > 0 or not @unplaced.is_empty() }
+
+pub spec fn File.is_unwritten(self, block: Int) -> Bool { @unwritten.has(block) }
+
+pub spec fn File.is_unplaced(self, block: Int) -> Bool { @unplaced.has(block) }
 
 pub spec fn File.page(self, block: Int) -> Page? { @pages.get(block) }
 
@@ -43,7 +71,10 @@ pub spec fn File.has_page(self, block: Int) -> Bool { @pages.has(block) }
 // The latest contents of a block.
 pub spec fn File.block(self, disk: Disk, geometry: Geometry, block: Int) -> [u8] {
   if @pages.get(block) is some(page) { return page }
-  if @layout.position(block) is some(position) { return disk.page(position) }
+  if not @unwritten.has(block) and @layout.position(block) is some(position) {
+    return disk.page(position)
+  }
+
   repeated_byte(0, geometry.block_size())
 }
 
@@ -75,15 +106,19 @@ pub spec fn File.has_written(
   }
 }
 
-// Whether all of the pages that the file had have been given positions and put in the batch.
+// Whether all of the pages that the file had have been given positions and put in the batch. The
+// only other blocks that have gained a position are unwritten.
 pub spec fn File.was_flushed(self, before: File, batch: [BlockWrite]) -> Bool {
-  @waiting_blocks() == 0 and @size == before.size and every block: Int {
-    if before.has_page(block) {
-      @layout.position(block) is some(position) and has_write_to(batch, position)
-    } else {
-      @layout.position(block) == before.layout.position(block)
+  not @is_waiting()
+    and @size == before.size
+    and identical(@unwritten, before.unwritten)
+    and every block: Int {
+      if before.has_page(block) {
+        @layout.position(block) is some(position) and has_write_to(batch, position)
+      } else {
+        @layout.position(block) == before.layout.position(block) or before.is_unwritten(block)
+      }
     }
-  }
 }
 
 // Whether a write takes a page that the file had to that page's position.
@@ -117,30 +152,26 @@ pub proof fn flush_keeps_block(
 
 // Whether a block belongs to a write that has been accepted, and has yet to be stored.
 pub spec fn File.is_expecting(self, block: Int) -> Bool {
-  @layout.has_space(block) and @layout.position(block) is none and not @has_page(block)
+  @layout.has_space(block)
+    and @layout.position(block) is none
+    and not @has_page(block)
+    and not @is_unwritten(block)
 }
 
-// Counts the blocks in a range that the file has no space for yet.
-pub fn File.new_blocks(self, first: Int, end: Int) -> Size {
+// Counts the blocks in a range that the file has no space for yet. They're the holes in the
+// immediate layout, where every block that has space also has a position.
+pub fn File.new_blocks(self, first: Int, end: Int) -> Int {
   require 0 <= first <= end
-  proved require end - first <= max_blocks
-  proved require every block: Int { not @is_expecting(block) }
   claim result == @layout.lacking(first, end)
 
+  proof reserved_is_for_blocks(@immediate_layout)
   var count = 0, at = first
   while at < end {
     decreases end - at
     invariant first <= at <= end and count == @layout.lacking(first, at)
 
-    span = @layout.span(at, end)
-    if span is :hole(size) {
-      for block in at..at + size {
-        invariant count == @layout.lacking(first, block)
-
-        count += Int(not @pages.has(block))
-      }
-    }
-
+    span = @immediate_layout.span(at, end)
+    if span is :hole(size) { count += size }
     at += span.count()
   }
 
@@ -156,11 +187,54 @@ pub fn File.accept(
   end: Int,
   needed: Size,
 ) {
+  proved require 0 <= first < end and end - first <= max_blocks
+  proved require needed == @layout.lacking(first, end)
+  proved require needed <= space.available() and needed <= immediate.space.available()
+  proved require @layout.reserved <= space.reserved
+  claim every block: Int {
+    @layout.has_space(block) == (first <= block < end or (old @layout).has_space(block))
+  }
+
+  claim every block: Int { @layout.position(block) == (old @layout).position(block) }
+  claim @layout.only_took_free(space, old @layout, old space)
+  claim @immediate_layout.only_took_free(
+    immediate.space,
+    old @immediate_layout,
+    old immediate.space,
+  )
+  claim identical(@pages, old @pages) and @size == old @size
+  claim identical(@unwritten, old @unwritten) and identical(@unplaced, old @unplaced)
+  claim @layout.total() == (old @layout).total() + needed
+  claim @layout.reserved == old @layout.reserved + needed
+  claim space.reserved == old space.reserved + needed
+    and space.free == old space.free
+    and space.size == old space.size
+  claim immediate.space.available() == (old immediate.space).available() - needed
+
+  @layout.reserve(edit space, first, end, needed)
+  immediate.write(edit @immediate_layout, first, end, needed)
+}
+
+// Reserves the blocks in a range that the file has no space for, of which there are `needed`.
+pub fn File.set_aside(
+  edit self,
+  edit space: Space,
+  edit immediate: Immediate,
+  first: Int,
+  end: Int,
+  needed: Size,
+) {
   proved require 0 <= first < end and needed == @layout.lacking(first, end)
   proved require needed <= space.available() and needed <= immediate.space.available()
   proved require @layout.reserved <= space.reserved
   claim every block: Int {
     @layout.has_space(block) == (first <= block < end or (old @layout).has_space(block))
+  }
+
+  claim every block: Int {
+    is_new = first <= block < end and not (old @layout).has_space(block)
+    @is_unwritten(block) == (is_new or (old self).is_unwritten(block))
+      and @is_unplaced(block) == (is_new or (old self).is_unplaced(block))
   }
 
   claim every block: Int { @layout.position(block) == (old @layout).position(block) }
@@ -178,8 +252,27 @@ pub fn File.accept(
     and space.size == old space.size
   claim immediate.space.available() == (old immediate.space).available() - needed
 
+  proof reserved_is_for_blocks(@immediate_layout)
+  var at = first
+  while at < end {
+    decreases end - at
+    invariant first <= at <= end and every block: Int {
+      is_new = first <= block < at and not @layout.has_space(block)
+      @unwritten.has(block) == (is_new or (old @unwritten).has(block))
+        and @unplaced.has(block) == (is_new or (old @unplaced).has(block))
+    }
+
+    span = @immediate_layout.span(at, end)
+    if span is :hole(count) {
+      @unwritten.add(at, at + count)
+      @unplaced.add(at, at + count)
+    }
+
+    at += span.count()
+  }
+
   @layout.reserve(edit space, first, end, needed)
-  immediate.write(edit @immediate_layout, first, end, needed)
+  _ = immediate.place(edit @immediate_layout, first, end, needed)
 }
 
 // Gives back all of the file's space.
@@ -252,6 +345,7 @@ pub fn File.update_page(edit self, geometry: Geometry, offset: Int, bytes: [u8])
   claim @waiting_blocks() == (old self).waiting_blocks()
   claim every block: Int { @has_page(block) == (old self).has_page(block) }
   claim identical(@layout, old @layout) and identical(@immediate_layout, old @immediate_layout)
+  claim identical(@unwritten, old @unwritten) and identical(@unplaced, old @unplaced)
   claim if not result { identical(self, old self) }
 
   edit page = @pages.get(geometry.block_of(offset)) else return false
@@ -259,6 +353,23 @@ pub fn File.update_page(edit self, geometry: Geometry, offset: Int, bytes: [u8])
   page[at..at + bytes.size].copy_from(bytes)
   @size = max(@size, offset + bytes.size)
   true
+}
+
+// Returns a span that begins at `first` and stays below `end`, which is a hole unless the disk has
+// what was last flushed to it.
+fn File.stored_span(self, first: Int, end: Int) -> Span {
+  require 0 <= first < end
+  claim 1 <= result.count() <= end - first
+  claim match result {
+    :placed(run) => @layout.has_run(first, run)
+      and every block in first..first + run.count { not @is_unwritten(block) }
+    :hole(count) => every block in first..first + count {
+      @is_unwritten(block) or @layout.position(block) is none
+    }
+  }
+
+  (is_unwritten, stop) = @unwritten.stretch(first, end)
+  if is_unwritten { :hole(stop - first) } else { @layout.span(first, stop) }
 }
 
 // Writes bytes that lie in one block, which has no page yet. The disk is only read if it has the
@@ -290,30 +401,78 @@ pub fn File.add_page(edit self, edit disk: Disk, geometry: Geometry, offset: Int
   claim identical(@layout, old @layout) and identical(@immediate_layout, old @immediate_layout)
   claim @waiting_blocks() == (old self).waiting_blocks() + 1
   claim disk.writes == old disk.writes
+  claim identical(@unplaced, old @unplaced) and every block: Int {
+    @is_unwritten(block) == (block != geometry.block_of(offset) and (old self).is_unwritten(block))
+  }
 
   block = geometry.block_of(offset)
+  @pages[block] = if bytes.size == geometry.block_size() {
+    bytes.list()
+  } else {
+    var page = match @stored_span(block, block + 1) {
+      :placed(run) => disk.read_block(run.start)
+      :hole(_) => List.filled(geometry.block_size(), u8(0))
+    }
+
+    at = geometry.within_block(offset)
+    page[at..at + bytes.size].copy_from(bytes)
+    page
+  }
+
   @size = max(@size, offset + bytes.size)
-  if bytes.size == geometry.block_size() {
-    @pages[block] = bytes.list()
-    return
-  }
-
-  var page = match @layout.span(block, block + 1) {
-    :placed(run) => disk.read_block(run.start)
-    :hole(_) => List.filled(geometry.block_size(), u8(0))
-  }
-
-  at = geometry.within_block(offset)
-  page[at..at + bytes.size].copy_from(bytes)
-  @pages[block] = page
+  @unwritten.remove(block, block + 1)
 }
 
-// Gives each waiting page a position, and moves it to the batch.
+// If any blocks are set aside, this places them and the pages together, in the file's order.
+fn place_set_aside(
+  edit layout: Layout,
+  edit space: Space,
+  take blocks: BlockSet,
+  pages: Map<Int, Page>,
+) {
+  proved require layout.reserved <= space.reserved
+  proved require every block: Int {
+    if blocks.has(block) or pages.has(block) {
+      0 <= block < Int.max_value() and layout.has_space(block)
+    }
+  }
+
+  claim layout.has_only_placed(space, old layout, old space)
+  claim every block: Int {
+    if (old blocks).has(block) {
+      layout.position(block) is not none
+    } else {
+      pages.has(block) or layout.position(block) == (old layout).position(block)
+    }
+  }
+
+  if blocks.is_empty() { return }
+  for block, _ in pages { blocks.add(block, block + 1) }
+
+  var at = 0
+  while at < Int.max_value() {
+    decreases Int.max_value() - at
+    invariant at >= 0 and layout.has_only_placed(space, old layout, old space)
+    invariant every block: Int {
+      if blocks.has(block) {
+        block >= at or layout.position(block) is not none
+      } else {
+        layout.position(block) == (old layout).position(block)
+      }
+    }
+
+    (is_due, end) = blocks.stretch(at, Int.max_value())
+    at = if is_due { at + layout.place(edit space, at, end).count } else { end }
+  }
+}
+
+// Gives a position to each waiting page and each block that's set aside, and moves the pages to
+// the batch.
 pub fn File.flush(edit self, edit space: Space, edit batch: List<BlockWrite>) {
   proved require @layout.reserved <= space.reserved
   claim every block: Int { @layout.has_space(block) == (old @layout).has_space(block) }
   claim every block: Int {
-    if (old self).has_page(block) {
+    if (old self).has_page(block) or (old self).is_unplaced(block) {
       @layout.position(block) is not none
     } else {
       @layout.position(block) == (old @layout).position(block)
@@ -333,6 +492,9 @@ pub fn File.flush(edit self, edit space: Space, edit batch: List<BlockWrite>) {
   claim @layout.only_took_free(space, old @layout, old space)
   claim identical(@immediate_layout, old @immediate_layout) and @size == old @size
   claim @waiting_blocks() == 0 and batch.size == old batch.size + (old self).waiting_blocks()
+
+  place_set_aside(edit @layout, edit space, replace(edit @unplaced, BlockSet.new()), @pages)
+  spec placed = @layout
 
   var pages = replace(edit @pages, Map()).into_list()
   if not pages.is_sorted_by(entry => entry.0) { pages.sort_by_int(entry => entry.0) }
@@ -360,7 +522,7 @@ pub fn File.flush(edit self, edit space: Space, edit batch: List<BlockWrite>) {
     invariant every block: Int { @layout.has_space(block) == (old @layout).has_space(block) }
     invariant every i in 0..next { @layout.position(sorted[i].0) is not none }
     invariant every block: Int {
-      (old @pages).has(block) or @layout.position(block) == (old @layout).position(block)
+      (old @pages).has(block) or @layout.position(block) == placed.position(block)
     }
 
     invariant @layout.total() == (old @layout).total()
@@ -403,6 +565,7 @@ pub fn File.rehearse_flush(self, edit space: Space, edit runs: List<Run>) -> Lay
   claim space.reserved - result.reserved == old space.reserved - @layout.reserved
 
   var layout = @layout
+  place_set_aside(edit layout, edit space, @unplaced, @pages)
   for first in @pages.keys().filter(block => not @pages.has(block - 1)).sorted() {
     invariant every each: Int { layout.has_space(each) == @layout.has_space(each) }
 
@@ -494,7 +657,7 @@ pub fn File.read(self, edit disk: Disk, geometry: Geometry, offset: Int, edit ou
       invariant reader.is_at(geometry, block, offset, out.size)
         and @starts_at(old disk, geometry, offset, out, reader.filled)
 
-      span = @layout.span(block, next_waiting)
+      span = @stored_span(block, next_waiting)
       match span {
         :placed(run) => {
           spec var next = block

@@ -1,7 +1,7 @@
 // Works out what the same writes would have cost if each had been placed and sent as it arrived.
 // It uses the real allocator on free space of its own, and keeps no data.
 
-import ./disk { Traffic }
+import ./disk { Traffic, max_blocks }
 import ./layout { Layout, reserved_is_for_blocks }
 import ./space { Space }
 
@@ -12,9 +12,15 @@ pub type Immediate { pub readonly space: Space, pub readonly writes: Traffic = T
 
 pub fn Immediate.new(disk_blocks: Size) -> Immediate { Immediate { space: Space.new(disk_blocks) } }
 
-// Counts a write to a range of a file's blocks, of which `new_blocks` are written for the first
-// time. It takes a request for each extent that it touches.
-pub fn Immediate.write(edit self, edit layout: Layout, first: Int, end: Int, new_blocks: Size) {
+// Gives positions to a range of a file's blocks, of which `new_blocks` have none, and returns how
+// many extents the range is in. It sends nothing.
+pub fn Immediate.place(
+  edit self,
+  edit layout: Layout,
+  first: Int,
+  end: Int,
+  new_blocks: Size,
+) -> Int {
   proved require 0 <= first < end and layout.reserved == 0
   proved require new_blocks == layout.lacking(first, end) and new_blocks <= @space.available()
   claim every block: Int {
@@ -24,12 +30,14 @@ pub fn Immediate.write(edit self, edit layout: Layout, first: Int, end: Int, new
   claim layout.only_took_free(@space, old layout, old @space)
   claim layout.reserved == 0 and layout.total() == (old layout).total() + new_blocks
   claim @space.available() == (old @space).available() - new_blocks
+  claim 0 <= result <= end - first
 
   proof reserved_is_for_blocks(layout)
   layout.reserve(edit @space, first, end, new_blocks)
-  var block = first, run_end: Int? = none
+  var block = first, extents = 0, run_end: Int? = none
   while block < end {
     decreases end - block
+    invariant first <= block <= end and 0 <= extents <= block - first
     invariant layout.only_took_free(@space, old layout, old @space)
     invariant every each: Int {
       layout.has_space(each) == (first <= each < end or (old layout).has_space(each))
@@ -40,12 +48,23 @@ pub fn Immediate.write(edit self, edit layout: Layout, first: Int, end: Int, new
     }
 
     run = layout.place(edit @space, block, end)
-    @writes.add(Int(run_end != run.start), run.count)
+    extents += Int(run_end != run.start)
     run_end = run.end()
     block += run.count
   }
 
   proof reserved_is_for_blocks(layout)
+  extents
+}
+
+// Counts a write to a range of a file's blocks, of which `new_blocks` have no position yet. It
+// takes a request for each extent that it touches.
+pub fn Immediate.write(edit self, edit layout: Layout, first: Int, end: Int, new_blocks: Size) {
+  proved require 0 <= first < end and end - first <= max_blocks and layout.reserved == 0
+  proved require new_blocks == layout.lacking(first, end) and new_blocks <= @space.available()
+
+  extents = @place(edit layout, first, end, new_blocks)
+  @writes.add(extents, end - first)
 }
 
 // Counts a write inside one block that has been written before. It needn't look the block up.

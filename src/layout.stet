@@ -94,6 +94,23 @@ pub spec fn Layout.only_took_free(self, space: Space, before: Layout, space_befo
   }
 }
 
+// Whether all that has happened is that reserved blocks have been given positions.
+pub spec fn Layout.has_only_placed(
+  self,
+  space: Space,
+  before: Layout,
+  space_before: Space,
+) -> Bool {
+  @only_took_free(space, before, space_before)
+    and @total() == before.total()
+    and space.available() == space_before.available()
+    and space.reserved - @reserved == space_before.reserved - before.reserved
+    and every block: Int {
+      @has_space(block) == before.has_space(block)
+        and (before.position(block) is none or @position(block) == before.position(block))
+    }
+}
+
 // Whether the free space has gained just this file's blocks.
 pub spec fn Layout.was_freed(self, space: Space, space_before: Space) -> Bool {
   space.size == space_before.size and every position: Int {

@@ -3,7 +3,7 @@
 
 import idmap { Id, IdMap }
 import ./blocks { Geometry }
-import ./disk { BlockWrite, Disk, Run, Traffic, has_write_to }
+import ./disk { BlockWrite, Disk, Run, Traffic, has_write_to, max_blocks }
 import ./file { File, flush_keeps_block, one_block_written }
 import ./immediate { Immediate }
 import ./layout { placed_blocks_are_counted, two_items_in_sum }
@@ -20,9 +20,9 @@ pub type Store {
   pub readonly disk: Disk,
   pub readonly immediate: Immediate,
 }
-  // The queue has just the files that have pages in memory.
+  // The queue has just the files that have pages in memory, or have set aside blocks to place.
   claim every id: Id<File> {
-    @waiting.has(id) == (@files.has(id) and @files.at(id).waiting_blocks() > 0)
+    @waiting.has(id) == (@files.has(id) and @files.at(id).is_waiting())
   }
   // What's reserved is what the files have reserved, and the rest of the disk is placed or
   // available.
@@ -44,7 +44,7 @@ pub type Store {
   claim every method {
     identical(@geometry, old @geometry) and @space.size == old @space.size
   }
-  // A file can only lose its place or its age by first having no pages in memory.
+  // A file can only lose its place or its age by first having nothing to flush.
   claim every method except [advance] {
     every id: Id<File> {
       if (old @waiting).has(id) and @waiting.has(id) { @waiting.has_kept(old @waiting, id) }
@@ -285,7 +285,7 @@ pub fn Store.delete(edit self, id: Id<File>) -> Size? {
 // Reserves space for a write to a range of a file's blocks, of which `needed` are new.
 pub fn Store.accept(edit self, id: Id<File>, first: Int, end: Int, needed: Size) {
   claim identical(@waiting, old @waiting) and @disk.writes == old @disk.writes
-  proved require @files.has(id) and 0 <= first < end
+  proved require @files.has(id) and 0 <= first < end and end - first <= max_blocks
   proved require needed == @files.at(id).layout.lacking(first, end) and needed <= @space.available()
   claim @has_same_files(old self)
   claim @space.available() == (old @space).available() - needed
@@ -304,6 +304,31 @@ pub fn Store.accept(edit self, id: Id<File>, first: Int, end: Int, needed: Size)
   claim @pages() == (old self).pages()
 
   @files.at(id).accept(edit @space, edit @immediate, first, end, needed)
+}
+
+// Reserves the blocks in a range that a file has no space for, of which there are `needed`. The
+// file then waits for their positions.
+pub fn Store.set_aside(edit self, id: Id<File>, first: Int, end: Int, needed: Size) {
+  proved require @files.has(id) and 0 <= first < end and needed > 0
+  proved require needed == @files.at(id).layout.lacking(first, end) and needed <= @space.available()
+  claim @has_same_files(old self) and @expects_no_more(old self)
+  claim @space.available() == (old @space).available() - needed
+  claim @files.has(id) and every other: Id<File> {
+    other == id or identical(@files.get(other), (old @files).get(other))
+  }
+
+  claim every block: Int {
+    @has_space(id, block) == (first <= block < end or (old self).has_space(id, block))
+  }
+
+  claim every block: Int { @position(id, block) == (old self).position(id, block) }
+  claim @pages() == (old self).pages() and identical(@disk, old @disk)
+  claim @waiting.has(id) and @waiting.has_kept_all(old @waiting)
+  claim @waiting.follows(old @waiting) by { unfold @waiting.follows(old @waiting) }
+
+  edit file = @files.at(id)
+  if not file.is_waiting() { @waiting.add(id) }
+  file.set_aside(edit @space, edit @immediate, first, end, needed)
 }
 
 // Makes a whole write that lies in one block, if that block is in memory, and says whether it was.
@@ -366,7 +391,7 @@ pub fn Store.add_page(edit self, id: Id<File>, offset: Int, bytes: [u8]) {
   claim @waiting.follows(old @waiting) by { unfold @waiting.follows(old @waiting) }
 
   edit file = @files.at(id)
-  if file.waiting_blocks() == 0 { @waiting.add(id) }
+  if not file.is_waiting() { @waiting.add(id) }
   file.add_page(edit @disk, @geometry, offset, bytes)
   proof one_block_written(file, (old @files).at(id), @disk, @geometry, offset, bytes)
 }

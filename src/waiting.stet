@@ -1,4 +1,5 @@
-// The files that have pages in memory, in the order that they began to wait.
+// The files that have pages in memory or blocks without a position, in the order that they began to
+// wait.
 
 import idmap { Id, IdMap }
 import sorted { SortedMap }

@@ -26,6 +26,7 @@ type Offset =
 type Call =
   | write(Offset, Length)
   | append(Length)
+  | set_aside(Offset, Length)
   | read(Offset, Length)
   | read_into(Offset, Length)
   | flush
@@ -87,7 +88,7 @@ fn Pair.send(edit self, id: FileId, offset: Int?, bytes: [u8]) {
 fn Pair.write(edit self, name: Int, offset: Int?, length: Length) {
   bytes = @fresh_bytes(length)
   at = offset else @plain.files[name].size
-  if at < 0 or at.checked_add(bytes.size) is none {
+  if is_bad_range(at, bytes.size) {
     expect @send(@ids[name], offset, bytes) fails :bad_offset(at)
     return
   }
@@ -98,6 +99,25 @@ fn Pair.write(edit self, name: Int, offset: Int?, length: Length) {
   } else {
     @send(@ids[name], offset, bytes)
     @plain.write(name, at, bytes)
+  }
+}
+
+fn is_bad_range(offset: Int, size: Int) -> Bool {
+  offset < 0 or size < 0 or offset.checked_add(size) is none
+}
+
+fn Pair.set_aside(edit self, name: Int, offset: Int, size: Int) {
+  if is_bad_range(offset, size) {
+    expect @real.set_aside(@ids[name], offset, size) fails :bad_offset(offset)
+    return
+  }
+
+  (needed, available) = (@plain.needed(name, offset, size), @plain.available())
+  if needed > available {
+    expect @real.set_aside(@ids[name], offset, size) fails :no_space(Shortage { needed, available })
+  } else {
+    @real.set_aside(@ids[name], offset, size)
+    @plain.set_aside(name, offset, size)
   }
 }
 
@@ -127,6 +147,7 @@ fn Pair.call(edit self, name: Int, call: Call) {
   match call {
     :write(offset, length) => @write(name, @locate(offset), length)
     :append(length) => @write(name, none, length)
+    :set_aside(offset, length) => @set_aside(name, @locate(offset), @in_bytes(length))
     :read(offset, length) => @read(name, @locate(offset), @in_bytes(length))
     :read_into(offset, length) => @read_into(name, @locate(offset), @in_bytes(length))
     :flush => {
@@ -149,6 +170,9 @@ fn Pair.call_deleted(edit self, id: FileId, call: Call) {
       expect @send(id, @locate(offset), @fresh_bytes(length)) fails :no_such_file
     }
     :append(length) => expect @send(id, none, @fresh_bytes(length)) fails :no_such_file
+    :set_aside(offset, length) => {
+      expect @real.set_aside(id, @locate(offset), length) fails :no_such_file
+    }
     :read(offset, length) => expect @real.read(id, @locate(offset), length) fails :no_such_file
     :read_into(offset, length) => {
       var buffer = List.filled(length, u8('?'))
@@ -196,7 +220,7 @@ fn cost_of(disk: PlainDisk, layouts: [Positions]) -> Cost {
 fn Pair.stretches(self, file: PlainFile) -> List<(Int, Int)> {
   (block_size, margin) = (@plain.block_size, 16)
   var stretches: List<(Int, Int)> = [(0, 1)]
-  for block in file.written.keys().sorted() {
+  for block in file.owned.keys().sorted() {
     start = max(block - margin, 0) * block_size
     (last_start, last_size) = stretches[stretches.size - 1]
     if start - last_start > last_size { stretches.push((start, 0)) }
@@ -277,8 +301,12 @@ fn random_offset(edit rng: random.Rng) -> Offset {
   }
 }
 
-fn random_call(edit rng: random.Rng) -> Call {
+// Some runs only write, since their files and free space take other shapes.
+type Mix = only_writes | all_calls
+
+fn random_call(edit rng: random.Rng, mix: Mix) -> Call {
   (offset, length) = (random_offset(edit rng), rng.below(25))
+  if mix == :all_calls and rng.below(6) == 0 { return :set_aside(offset, length) }
   match rng.below(18) {
     0..=6 => :write(offset, length / 2)
     7..=10 => :append(length)
@@ -290,15 +318,15 @@ fn random_call(edit rng: random.Rng) -> Call {
 }
 
 // It keeps the number of files near `file_count`.
-fn Pair.run_random(edit self, steps: Int, file_count: Int, seed: u64) {
+fn Pair.run_random(edit self, steps: Int, file_count: Int, mix: Mix, seed: u64) {
   var rng = random.new(seed)
   for _ in 0..steps {
     while @plain.files.size < file_count { @run(:create) }
     @run(match rng.below(22) {
       0 => :flush_all
       1..=2 => :advance(rng.below(4))
-      3 => :on_deleted(rng.below(24), random_call(edit rng))
-      else => :on_file(rng.below(24), random_call(edit rng))
+      3 => :on_deleted(rng.below(24), random_call(edit rng, mix))
+      else => :on_file(rng.below(24), random_call(edit rng, mix))
     })
   }
 
@@ -310,16 +338,17 @@ test "it still agrees once the disk has aged" (
   disk: DiskBlocks,
   block_size: BlockSize,
   cache: CacheBlocks,
+  mix: Mix,
   seed: u64,
 ) {
   set_time_limit(120s)
   var pair = Pair(disk, block_size.bytes, cache)
-  pair.run_random(200, file_count: 4, seed: seed)
+  pair.run_random(200, file_count: 4, mix: mix, seed: seed)
 }
 
 test "it agrees with many files, and with blocks of the default size" {
   set_time_limit(120s)
   (block_size, file_count) = each((4, 24), (4096, 4))
   var pair = Pair(48, block_size, each(1, 9, 20))
-  pair.run_random(200, file_count: file_count, seed: each(1, 2, 3))
+  pair.run_random(200, file_count: file_count, mix: each(Mix.all), seed: each(1, 2, 3))
 }

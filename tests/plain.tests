@@ -60,7 +60,9 @@ pub fn count_extents(positions: Positions) -> Int {
 pub data PlainFile {
   size: Int = 0,
   writes: List<(Int, List<u8>)> = [],  // Each has its offset, and the latest is last.
+  owned: Set<Int> = Set(),             // The blocks that are written or set aside.
   written: Set<Int> = Set(),
+  set_aside: Set<Int> = Set(),
   waiting: Set<Int> = Set(),
   age: Duration = 0s,
   delayed: Positions = Map(),
@@ -104,7 +106,7 @@ pub fn PlainVolume.new(
 }
 
 pub fn PlainVolume.available(self) -> Int {
-  @delayed.used.size - @files.values().sum(file => Int(file.written.size))
+  @delayed.used.size - @files.values().sum(file => Int(file.owned.size))
 }
 
 pub fn PlainVolume.waiting_blocks(self) -> Int {
@@ -121,32 +123,45 @@ fn PlainVolume.blocks_of(self, offset: Int, size: Int) -> List<Int> {
 }
 
 pub fn PlainVolume.needed(self, name: Int, offset: Int, size: Int) -> Int {
-  @blocks_of(offset, size).count(block => not @files[name].written.has(block))
+  @blocks_of(offset, size).count(block => not @files[name].owned.has(block))
 }
 
 pub fn PlainVolume.write(edit self, name: Int, offset: Int, bytes: [u8]) {
   blocks = @blocks_of(offset, bytes.size)
   edit file = @files[name]
-  file.written.extend(blocks)
+  file.owned.extend(blocks)
   file.writes.push((offset, bytes.list()))
   if bytes.size > 0 { file.size = max(file.size, offset + bytes.size) }
 
-  @immediate.place(edit file.immediate, blocks, file.written.size)
+  @immediate.place(edit file.immediate, blocks, file.owned.size)
   @immediate.send(blocks.map(block => file.immediate[block]))
 
   for block in blocks {
     if @files[name].waiting.has(block) { continue }
     if @waiting_blocks() == @cache_blocks { @relieve_pressure() }
-    if not @queue.has(name) {
-      @queue.push(name)
-      @files[name].age = 0s
-    }
+    @start_waiting(name)
 
     start = block * @block_size
     is_whole = offset <= start and @block_size <= offset + bytes.size - start
     if not is_whole { @count_reads(name, [block]) }
     @files[name].waiting.add(block)
+    @files[name].written.add(block)
   }
+}
+
+fn PlainVolume.start_waiting(edit self, name: Int) {
+  if @queue.has(name) { return }
+  @queue.push(name)
+  @files[name].age = 0s
+}
+
+pub fn PlainVolume.set_aside(edit self, name: Int, offset: Int, size: Int) {
+  new = @blocks_of(offset, size).filter(block => not @files[name].owned.has(block))
+  edit file = @files[name]
+  file.owned.extend(new)
+  file.set_aside.extend(new)
+  @immediate.place(edit file.immediate, new, file.owned.size)
+  if not new.is_empty() { @start_waiting(name) }
 }
 
 // Flushes the oldest files, until an eighth of the cache is free.
@@ -167,7 +182,10 @@ pub fn PlainVolume.read(edit self, name: Int, offset: Int, size: Int) -> List<u8
 
 fn PlainVolume.count_reads(edit self, name: Int, blocks: [Int]) {
   file = @files[name]
-  stored = file.delayed.filter((block, _) => blocks.has(block) and not file.waiting.has(block))
+  stored = file.delayed.filter((block, _) => {
+    blocks.has(block) and file.written.has(block) and not file.waiting.has(block)
+  })
+
   @read_requests += count_extents(stored)
   @blocks_read += stored.size
 }
@@ -176,7 +194,7 @@ pub fn PlainVolume.flush(edit self, names: [Int]) {
   var sent = List<Int>()
   for name in names {
     edit file = @files[name]
-    @delayed.place(edit file.delayed, file.waiting.keys(), file.written.size)
+    @delayed.place(edit file.delayed, file.waiting.union(file.set_aside).keys(), file.owned.size)
     for block in file.waiting { sent.push(file.delayed[block]) }
     file.waiting = Set()
   }
