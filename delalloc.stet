@@ -79,20 +79,22 @@ pub type Volume {
   // Nothing in memory has reached the age limit.
   claim @max_age > 0s and is_all_younger(@store, @max_age)
   // Setting space aside, flushing, reading and the passing of time change no file.
-  claim every method except [create, delete, write, append] { @store.has_same_files(old @store) }
-  claim every method except [create, delete, write, append, set_aside] {
+  claim every method except [create, delete, write, append, free_range] {
+    @store.has_same_files(old @store)
+  }
+  claim every method except [create, delete, write, append, set_aside, free_range] {
     @store.has_same_space(old @store)
   }
   // The disk is only sent the pages that leave memory, so it never sees those of a deleted file.
-  claim every method except [delete, write, append] {
+  claim every method except [delete, write, append, free_range] {
     @store.disk.writes.blocks - old @store.disk.writes.blocks
       == old @waiting_blocks - @waiting_blocks
   }
-  claim every method except [write, append, flush, flush_all, advance] {
+  claim every method except [write, append, free_range, flush, flush_all, advance] {
     @store.disk.writes == old @store.disk.writes
   }
   // Only `advance` and a write's flush can change the age of a file that's left waiting.
-  claim every method except [write, append, set_aside, advance] {
+  claim every method except [write, append, set_aside, free_range, advance] {
     every id: Id<File> {
       if @store.waiting.has(id) { @store.waiting.has_kept(old @store.waiting, id) }
     }
@@ -336,6 +338,30 @@ pub fn Volume.set_aside(edit self, file: FileId, offset: Int, size: Int) fails E
   (first, end) = @store.geometry.blocks_of(offset, size)
   needed = @check_space(file, first, end)
   if needed > 0 { @store.set_aside(file.id, first, end, needed) }
+}
+
+// Makes a range read as zeros, and gives back each block that's wholly inside it. The file's size
+// stays. It never fails for space.
+pub fn Volume.free_range(edit self, file: FileId, offset: Int, size: Int) fails Error {
+  @check_range(file, offset, size)
+  geometry = @store.geometry
+  end = offset + size
+  (first, last) = (geometry.block_from(offset), geometry.block_of(end))
+  if first < last { @waiting_blocks -= @store.free(file.id, first, last) }
+
+  head = min(geometry.gap_to_block(offset), size)
+  tail = min(geometry.within_block(end), size - head)
+  zero_part(edit self, file, offset, head)
+  zero_part(edit self, file, end - tail, tail)
+}
+
+// Writes zeros over part of one block, as far as the file goes, if that block has been written.
+fn zero_part(edit volume: Volume, file: FileId, offset: Int, size: Size) fails Error {
+  count = volume.readable(file, offset, size)
+  if count > 0
+      and volume.store.files.at(file.id).is_written(volume.store.geometry.block_of(offset)) {
+    volume.write(file, offset, List.filled(count, u8(0)))
+  }
 }
 
 // Copies an accepted write into pages, and returns how many are then in memory. It makes room for

@@ -45,6 +45,22 @@ pub fn Geometry.within_block(self, offset: Int) -> Size {
   offset & (@block_size() - 1)
 }
 
+// The first block that starts at or after an offset.
+pub fn Geometry.block_from(self, offset: Int) -> Int {
+  proved require offset >= 0
+  claim offset <= @start_of(result) < offset + @block_size() and 0 <= result <= offset
+
+  @block_of(offset - 1) + 1
+}
+
+// How many bytes there are from an offset to the start of that block.
+pub fn Geometry.gap_to_block(self, offset: Int) -> Size {
+  proved require offset >= 0
+  claim result == @start_of(@block_from(offset)) - offset
+
+  @block_size() - 1 - @within_block(offset - 1)
+}
+
 pub fn Geometry.is_in_one_block(self, offset: Int, size: Size) -> Bool {
   size <= @block_size() - @within_block(offset)
 }

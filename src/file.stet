@@ -275,6 +275,131 @@ pub fn File.set_aside(
   _ = immediate.place(edit @immediate_layout, first, end, needed)
 }
 
+// Whether a block has been written, and not freed since.
+pub fn File.is_written(self, block: Int) -> Bool {
+  proved require 0 <= block < Int.max_value()
+  claim result
+    == (@has_page(block) or (@layout.position(block) is not none and not @is_unwritten(block)))
+
+  @pages.has(block) or @stored_span(block, block + 1) is :placed(_)
+}
+
+// Whether the file has nothing left in a range of blocks, and all that it had elsewhere.
+pub spec fn File.has_freed(self, before: File, first: Int, end: Int) -> Bool {
+  @size == before.size and every block: Int {
+    if first <= block < end {
+      not @layout.has_space(block)
+    } else {
+      @page(block) == before.page(block)
+        and @layout.position(block) == before.layout.position(block)
+        and @layout.has_space(block) == before.layout.has_space(block)
+        and @is_unwritten(block) == before.is_unwritten(block)
+        and @is_unplaced(block) == before.is_unplaced(block)
+    }
+  }
+}
+
+// Whether the file's two layouts have given `count` blocks back to their disks, and lost none.
+pub spec fn File.has_given_back(
+  self,
+  space: Space,
+  immediate: Immediate,
+  before: File,
+  space_before: Space,
+  immediate_before: Immediate,
+  count: Int,
+) -> Bool {
+  @layout.only_took_free(space, before.layout, space_before)
+    and @immediate_layout.only_took_free(
+      immediate.space, before.immediate_layout, immediate_before.space,
+    )
+    and @layout.total() == before.layout.total() - count
+    and space.available() == space_before.available() + count
+    and immediate.space.available() == immediate_before.space.available() + count
+    and space.reserved - @layout.reserved == space_before.reserved - before.layout.reserved
+}
+
+// Gives back whatever the file has in a range of blocks, and drops its pages there. It takes time
+// for the extents and the written blocks that it frees, and none for holes or unwritten blocks.
+pub fn File.free(edit self, edit space: Space, edit immediate: Immediate, first: Int, end: Int) {
+  proved require 0 <= first < end
+    and @layout.fits(space)
+    and @immediate_layout.fits(immediate.space)
+  claim @has_freed(old self, first, end) and @waiting_blocks() <= (old self).waiting_blocks()
+  claim @has_given_back(
+    space,
+    immediate,
+    old self,
+    old space,
+    old immediate,
+    (old @layout).owned(first, end),
+  )
+
+  var at = first
+  while at < end {
+    decreases end - at
+    invariant first <= at <= end and @layout.fits(space) and @immediate_layout.fits(immediate.space)
+    invariant @has_freed(old self, first, at) and @waiting_blocks() <= (old self).waiting_blocks()
+    invariant @has_given_back(
+      space,
+      immediate,
+      old self,
+      old space,
+      old immediate,
+      (old @layout).owned(first, at),
+    )
+
+    proof reserved_is_for_blocks(@immediate_layout)
+    (is_unwritten, stop) = @unwritten.stretch(at, end)
+    span = @immediate_layout.span(at, stop)
+    if span is :placed(run) {
+      @free_blocks(edit space, edit immediate, at, at + run.count, is_unwritten)
+    }
+
+    at += span.count()
+  }
+
+  // No flush may come to release the memory that the pages' index had grown to.
+  if @pages.is_empty() { @pages = Map() }
+}
+
+// Gives back a range of blocks that all have space.
+fn File.free_blocks(
+  edit self,
+  edit space: Space,
+  edit immediate: Immediate,
+  first: Int,
+  end: Int,
+  is_unwritten: Bool,
+) {
+  proved require 0 <= first < end
+    and @layout.fits(space)
+    and @immediate_layout.fits(immediate.space)
+  proved require every block in first..end {
+    @layout.has_space(block) and @is_unwritten(block) == is_unwritten
+  }
+
+  claim @layout.fits(space) and @immediate_layout.fits(immediate.space)
+  claim @has_freed(old self, first, end) and @waiting_blocks() <= (old self).waiting_blocks()
+  claim @has_given_back(space, immediate, old self, old space, old immediate, end - first)
+
+  if is_unwritten {
+    @unwritten.remove(first, end)
+  } else {
+    for block in first..end {
+      invariant @pages.size <= old @pages.size and every each: Int {
+        @pages.get(each) == if first <= each < block { none } else { (old @pages).get(each) }
+      }
+
+      @pages.swap_remove(block)
+    }
+  }
+
+  @unplaced.remove(first, end)
+  @layout.free(edit space, first, end)
+  immediate.free(edit @immediate_layout, first, end)
+}
+
 // Gives back all of the file's space.
 pub fn File.release(take self, edit space: Space, edit immediate: Immediate) {
   proved require @layout.fits(space) and @immediate_layout.fits(immediate.space)

@@ -70,6 +70,15 @@ pub fn Immediate.write(edit self, edit layout: Layout, first: Int, end: Int, new
 // Counts a write inside one block that has been written before. It needn't look the block up.
 pub fn Immediate.rewrite_block(edit self) { @writes.add(1, 1) }
 
+// Gives back a range of a file's blocks, all of which are placed.
+pub fn Immediate.free(edit self, edit layout: Layout, first: Int, end: Int) {
+  proved require 0 <= first < end and layout.fits(@space)
+  proved require every block in first..end { layout.has_space(block) }
+  claim layout.has_freed(@space, old layout, old @space, first, end) and layout.fits(@space)
+
+  layout.free(edit @space, first, end)
+}
+
 pub fn Immediate.delete(edit self, take layout: Layout) {
   proved require layout.fits(@space)
   claim layout.was_freed(@space, old @space)

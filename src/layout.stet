@@ -68,6 +68,11 @@ pub spec fn Layout.lacking(self, first: Int, end: Int) -> Int {
   range_list(first, end).count(block => not @has_space(block))
 }
 
+// How many blocks in a range have space.
+pub spec fn Layout.owned(self, first: Int, end: Int) -> Int {
+  range_list(first, end).count(block => @has_space(block))
+}
+
 pub spec fn Layout.placed(self) -> Int { @extents.entries().sum(extent => extent.value.count) }
 
 // The blocks that are placed or reserved.
@@ -389,6 +394,90 @@ fn Layout.put_extent(edit self, first: Int, run: Run) {
   }
 
   _ = @extents.put(first, run)
+}
+
+// Whether the blocks in a range, which all had space, have been given back, and no others.
+pub spec fn Layout.has_freed(
+  self,
+  space: Space,
+  before: Layout,
+  space_before: Space,
+  first: Int,
+  end: Int,
+) -> Bool {
+  @only_took_free(space, before, space_before)
+    and @total() == before.total() - (end - first)
+    and space.available() == space_before.available() + end - first
+    and space.reserved - @reserved == space_before.reserved - before.reserved
+    and every block: Int {
+      if first <= block < end {
+        not @has_space(block)
+      } else {
+        @position(block) == before.position(block) and @has_space(block) == before.has_space(block)
+      }
+    }
+}
+
+// Gives back a range of blocks, each of which is either placed or reserved.
+pub fn Layout.free(edit self, edit space: Space, first: Int, end: Int) {
+  proved require 0 <= first < end and @fits(space)
+  proved require every block in first..end { @has_space(block) }
+  claim @has_freed(space, old self, old space, first, end) and @fits(space)
+
+  var at = first
+  while at < end {
+    decreases end - at
+    invariant first <= at <= end and @fits(space)
+    invariant @has_freed(space, old self, old space, first, at)
+
+    at += @free_span(edit space, at, end)
+  }
+}
+
+// Gives back the first span of a range, and returns its length.
+fn Layout.free_span(edit self, edit space: Space, first: Int, end: Int) -> Length {
+  proved require 0 <= first < end and @fits(space)
+  proved require every block in first..end { @has_space(block) }
+  claim result <= end - first
+  claim @has_freed(space, old self, old space, first, first + result) and @fits(space)
+
+  if @extent_up_to(first) is some(extent) and first - extent.key < extent.value.count {
+    run = @cut_extent(extent, first, min(extent.key + extent.value.count, end))
+    space.release(run)
+    return run.count
+  }
+
+  count = @span(first, end).count()
+  prove count <= @reserved by { prove without_range(@promised, first, count).size() >= 0 }
+  space.cancel(count)
+  @reserved -= count
+  @promised = proof_only(without_range(@promised, first, count))
+  count
+}
+
+// Takes a range of blocks out of an extent, and returns the run that they were in.
+fn Layout.cut_extent(edit self, extent: Entry<Int, Run>, first: Int, end: Int) -> Run {
+  proved require @extents.entries().has(extent)
+  proved require extent.key <= first < end <= extent.key + extent.value.count
+  claim result.count == end - first and @placed() == (old self).placed() - result.count
+  claim @reserved == old @reserved and identical(@promised, old @promised)
+  claim every position: Int {
+    @times_used(position) == (old self).times_used(position) - Int(result.has(position))
+  }
+
+  claim every block: Int {
+    @position(block) == if first <= block < end { none } else { (old self).position(block) }
+  }
+
+  cut = Run { start: extent.value.start + (first - extent.key), count: end - first }
+  (before, after) = (cut.start - extent.value.start, extent.value.end() - cut.end())
+  @remove_extent(extent.key)
+  if before > 0 {
+    @put_extent(extent.key, Run { ..extent.value, count: before })
+  }
+
+  if after > 0 { @put_extent(end, Run { start: cut.end(), count: after }) }
+  cut
 }
 
 // Gives back all of the file's blocks, and its reservation.

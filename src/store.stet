@@ -331,6 +331,35 @@ pub fn Store.set_aside(edit self, id: Id<File>, first: Int, end: Int, needed: Si
   file.set_aside(edit @space, edit @immediate, first, end, needed)
 }
 
+// Gives back whatever a file has in a range of blocks, and returns how many pages that dropped.
+pub fn Store.free(edit self, id: Id<File>, first: Int, end: Int) -> Size {
+  proved require @files.has(id) and 0 <= first < end
+  claim @files.has(id) and @files.at(id).has_freed((old @files).at(id), first, end)
+  claim every other: Id<File> {
+    other == id or identical(@files.get(other), (old @files).get(other))
+  }
+
+  claim every other: Id<File> { other == id or @has_same_file(old self, other) }
+  claim every at: Int {
+    @byte(id, at) == if first <= @geometry.block_of(at) < end { 0 } else { (old self).byte(id, at) }
+  }
+
+  claim @space.available()
+    == (old @space).available() + (old @files).at(id).layout.owned(first, end)
+  claim @pages() == (old self).pages() - result and @expects_no_more(old self)
+  claim identical(@disk, old @disk)
+  claim every other: Id<File> {
+    if @waiting.has(other) { @waiting.has_kept(old @waiting, other) }
+  }
+
+  proof file_fits(self, id)
+  edit file = @files.at(id)
+  pages = file.waiting_blocks()
+  file.free(edit @space, edit @immediate, first, end)
+  if not file.is_waiting() { @waiting.remove(id) }
+  pages - file.waiting_blocks()
+}
+
 // Makes a whole write that lies in one block, if that block is in memory, and says whether it was.
 pub fn Store.rewrite_page(edit self, id: Id<File>, offset: Int, bytes: [u8]) -> Bool {
   proved require @files.has(id)

@@ -27,6 +27,8 @@ type Call =
   | write(Offset, Length)
   | append(Length)
   | set_aside(Offset, Length)
+  | free_range(Offset, Length)
+  | free_between(Offset, Offset)
   | read(Offset, Length)
   | read_into(Offset, Length)
   | flush
@@ -121,6 +123,15 @@ fn Pair.set_aside(edit self, name: Int, offset: Int, size: Int) {
   }
 }
 
+fn Pair.free_range(edit self, name: Int, offset: Int, size: Int) {
+  if is_bad_range(offset, size) {
+    expect @real.free_range(@ids[name], offset, size) fails :bad_offset(offset)
+  } else {
+    @real.free_range(@ids[name], offset, size)
+    @plain.free(name, offset, offset + size)
+  }
+}
+
 fn Pair.read(edit self, name: Int, offset: Int, size: Size) {
   if offset < 0 {
     expect @real.read(@ids[name], offset, size) fails :bad_offset(offset)
@@ -148,6 +159,8 @@ fn Pair.call(edit self, name: Int, call: Call) {
     :write(offset, length) => @write(name, @locate(offset), length)
     :append(length) => @write(name, none, length)
     :set_aside(offset, length) => @set_aside(name, @locate(offset), @in_bytes(length))
+    :free_range(offset, length) => @free_range(name, @locate(offset), @in_bytes(length))
+    :free_between(from, to) => @free_range(name, @locate(from), @locate(to) -% @locate(from))
     :read(offset, length) => @read(name, @locate(offset), @in_bytes(length))
     :read_into(offset, length) => @read_into(name, @locate(offset), @in_bytes(length))
     :flush => {
@@ -172,6 +185,12 @@ fn Pair.call_deleted(edit self, id: FileId, call: Call) {
     :append(length) => expect @send(id, none, @fresh_bytes(length)) fails :no_such_file
     :set_aside(offset, length) => {
       expect @real.set_aside(id, @locate(offset), length) fails :no_such_file
+    }
+    :free_range(offset, length) => {
+      expect @real.free_range(id, @locate(offset), length) fails :no_such_file
+    }
+    :free_between(from, to) => {
+      expect @real.free_range(id, @locate(from), @locate(to)) fails :no_such_file
     }
     :read(offset, length) => expect @real.read(id, @locate(offset), length) fails :no_such_file
     :read_into(offset, length) => {
@@ -220,7 +239,8 @@ fn cost_of(disk: PlainDisk, layouts: [Positions]) -> Cost {
 fn Pair.stretches(self, file: PlainFile) -> List<(Int, Int)> {
   (block_size, margin) = (@plain.block_size, 16)
   var stretches: List<(Int, Int)> = [(0, 1)]
-  for block in file.owned.keys().sorted() {
+  touched = file.owned.keys() + file.writes.map(write => (write.0 + write.1.size - 1) / block_size)
+  for block in touched.sorted() {
     start = max(block - margin, 0) * block_size
     (last_start, last_size) = stretches[stretches.size - 1]
     if start - last_start > last_size { stretches.push((start, 0)) }
@@ -306,7 +326,15 @@ type Mix = only_writes | all_calls
 
 fn random_call(edit rng: random.Rng, mix: Mix) -> Call {
   (offset, length) = (random_offset(edit rng), rng.below(25))
-  if mix == :all_calls and rng.below(6) == 0 { return :set_aside(offset, length) }
+  if mix == :all_calls {
+    match rng.below(20) {
+      0..=2 => return :set_aside(offset, length)
+      3..=5 => return :free_range(offset, length)
+      6 => return :free_between(offset, random_offset(edit rng))
+      else => {}
+    }
+  }
+
   match rng.below(18) {
     0..=6 => :write(offset, length / 2)
     7..=10 => :append(length)

@@ -164,6 +164,34 @@ pub fn PlainVolume.set_aside(edit self, name: Int, offset: Int, size: Int) {
   if not new.is_empty() { @start_waiting(name) }
 }
 
+// Zeroes the bytes from `from` up to `to`, and frees the blocks that they cover.
+pub fn PlainVolume.free(edit self, name: Int, from: i128, to: i128) {
+  edit file = @files[name]
+  var edges = List<(Int, Int)>()
+  for block in file.owned.keys().sorted() {
+    start = i128(block) * @block_size
+    (low, high) = (max(start, from), min(start + @block_size, to))
+    zeroed = Int(min(high, file.size) - low)
+    if high - low == @block_size {
+      if zeroed > 0 { file.writes.push((Int(low), List.filled(zeroed, u8(0)))) }
+      file.owned.swap_remove(block)
+      file.written.swap_remove(block)
+      file.set_aside.swap_remove(block)
+      file.waiting.swap_remove(block)
+      if file.delayed.swap_remove(block) is some(position) { @delayed.used[position] = false }
+      if file.immediate.swap_remove(block) is some(position) { @immediate.used[position] = false }
+    } else if zeroed > 0 and file.written.has(block) {
+      edges.push((Int(low), zeroed))
+    }
+  }
+
+  if file.waiting.is_empty() and file.owned.all(block => file.delayed.has(block)) {
+    @queue.retain(other => other != name)
+  }
+
+  for (offset, size) in edges { @write(name, offset, List.filled(size, u8(0))) }
+}
+
 // Flushes the oldest files, until an eighth of the cache is free.
 fn PlainVolume.relieve_pressure(edit self) {
   var count = 1
