@@ -79,22 +79,22 @@ pub type Volume {
   // Nothing in memory has reached the age limit.
   claim @max_age > 0s and is_all_younger(@store, @max_age)
   // Setting space aside, flushing, reading and the passing of time change no file.
-  claim every method except [create, delete, write, append, free_range] {
+  claim every method except [create, delete, write, append, free_range, set_length] {
     @store.has_same_files(old @store)
   }
-  claim every method except [create, delete, write, append, set_aside, free_range] {
+  claim every method except [create, delete, write, append, set_aside, free_range, set_length] {
     @store.has_same_space(old @store)
   }
   // The disk is only sent the pages that leave memory, so it never sees those of a deleted file.
-  claim every method except [delete, write, append, free_range] {
+  claim every method except [delete, write, append, free_range, set_length] {
     @store.disk.writes.blocks - old @store.disk.writes.blocks
       == old @waiting_blocks - @waiting_blocks
   }
-  claim every method except [write, append, free_range, flush, flush_all, advance] {
+  claim every method except [write, append, free_range, set_length, flush, flush_all, advance] {
     @store.disk.writes == old @store.disk.writes
   }
   // Only `advance` and a write's flush can change the age of a file that's left waiting.
-  claim every method except [write, append, set_aside, free_range, advance] {
+  claim every method except [write, append, set_aside, free_range, set_length, advance] {
     every id: Id<File> {
       if @store.waiting.has(id) { @store.waiting.has_kept(old @store.waiting, id) }
     }
@@ -353,6 +353,22 @@ pub fn Volume.free_range(edit self, file: FileId, offset: Int, size: Int) fails 
   tail = min(geometry.within_block(end), size - head)
   zero_part(edit self, file, offset, head)
   zero_part(edit self, file, end - tail, tail)
+}
+
+// Sets the file's size. A greater one adds a hole. Any other frees everything from there on,
+// including what's set aside past the end. It never fails for space.
+pub fn Volume.set_length(edit self, file: FileId, size: Int) fails Error {
+  @check_range(file, size, 0)
+  if size <= @size(file) {
+    first = @store.geometry.block_from(size)
+    if first < Int.max_value() {
+      @waiting_blocks -= @store.free(file.id, first, Int.max_value())
+    }
+
+    zero_part(edit self, file, size, @store.geometry.gap_to_block(size))
+  }
+
+  @store.set_size(file.id, size)
 }
 
 // Writes zeros over part of one block, as far as the file goes, if that block has been written.

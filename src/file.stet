@@ -400,6 +400,13 @@ fn File.free_blocks(
   immediate.free(edit @immediate_layout, first, end)
 }
 
+// Changes the size and nothing else, so the caller has to have cleared any bytes that it cuts off.
+pub fn File.set_size(edit self, size: Int) {
+  proved require size >= 0
+
+  @size = size
+}
+
 // Gives back all of the file's space.
 pub fn File.release(take self, edit space: Space, edit immediate: Immediate) {
   proved require @layout.fits(space) and @immediate_layout.fits(immediate.space)

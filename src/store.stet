@@ -360,6 +360,17 @@ pub fn Store.free(edit self, id: Id<File>, first: Int, end: Int) -> Size {
   pages - file.waiting_blocks()
 }
 
+pub fn Store.set_size(edit self, id: Id<File>, size: Int) {
+  proved require @files.has(id) and size >= 0
+  claim @size(id) == size
+    and every other: Id<File> { other == id or @has_same_file(old self, other) }
+  claim every at: Int { @byte(id, at) == (old self).byte(id, at) }
+  claim @has_same_space(old self) and @expects_no_more(old self) and @pages() == (old self).pages()
+  claim identical(@waiting, old @waiting) and identical(@disk, old @disk)
+
+  @files.at(id).set_size(size)
+}
+
 // Makes a whole write that lies in one block, if that block is in memory, and says whether it was.
 pub fn Store.rewrite_page(edit self, id: Id<File>, offset: Int, bytes: [u8]) -> Bool {
   proved require @files.has(id)

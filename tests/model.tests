@@ -29,6 +29,8 @@ type Call =
   | set_aside(Offset, Length)
   | free_range(Offset, Length)
   | free_between(Offset, Offset)
+  | set_length(Offset)
+  | trim(Length)
   | read(Offset, Length)
   | read_into(Offset, Length)
   | flush
@@ -132,6 +134,15 @@ fn Pair.free_range(edit self, name: Int, offset: Int, size: Int) {
   }
 }
 
+fn Pair.set_length(edit self, name: Int, size: Int) {
+  if size < 0 {
+    expect @real.set_length(@ids[name], size) fails :bad_offset(size)
+  } else {
+    @real.set_length(@ids[name], size)
+    @plain.set_length(name, size)
+  }
+}
+
 fn Pair.read(edit self, name: Int, offset: Int, size: Size) {
   if offset < 0 {
     expect @real.read(@ids[name], offset, size) fails :bad_offset(offset)
@@ -161,6 +172,8 @@ fn Pair.call(edit self, name: Int, call: Call) {
     :set_aside(offset, length) => @set_aside(name, @locate(offset), @in_bytes(length))
     :free_range(offset, length) => @free_range(name, @locate(offset), @in_bytes(length))
     :free_between(from, to) => @free_range(name, @locate(from), @locate(to) -% @locate(from))
+    :set_length(size) => @set_length(name, @locate(size))
+    :trim(length) => @set_length(name, @plain.files[name].size - @in_bytes(length))
     :read(offset, length) => @read(name, @locate(offset), @in_bytes(length))
     :read_into(offset, length) => @read_into(name, @locate(offset), @in_bytes(length))
     :flush => {
@@ -192,6 +205,8 @@ fn Pair.call_deleted(edit self, id: FileId, call: Call) {
     :free_between(from, to) => {
       expect @real.free_range(id, @locate(from), @locate(to)) fails :no_such_file
     }
+    :set_length(size) => expect @real.set_length(id, @locate(size)) fails :no_such_file
+    :trim(length) => expect @real.set_length(id, length) fails :no_such_file
     :read(offset, length) => expect @real.read(id, @locate(offset), length) fails :no_such_file
     :read_into(offset, length) => {
       var buffer = List.filled(length, u8('?'))
@@ -331,6 +346,8 @@ fn random_call(edit rng: random.Rng, mix: Mix) -> Call {
       0..=2 => return :set_aside(offset, length)
       3..=5 => return :free_range(offset, length)
       6 => return :free_between(offset, random_offset(edit rng))
+      7 => return :set_length(offset)
+      8 => return :trim(length / 4)
       else => {}
     }
   }

@@ -192,6 +192,11 @@ pub fn PlainVolume.free(edit self, name: Int, from: i128, to: i128) {
   for (offset, size) in edges { @write(name, offset, List.filled(size, u8(0))) }
 }
 
+pub fn PlainVolume.set_length(edit self, name: Int, size: Int) {
+  if size <= @files[name].size { @free(name, size, i128(1) << 64) }
+  @files[name].size = size
+}
+
 // Flushes the oldest files, until an eighth of the cache is free.
 fn PlainVolume.relieve_pressure(edit self) {
   var count = 1

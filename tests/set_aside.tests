@@ -191,3 +191,59 @@ test "a freed block that's set aside again doesn't show its old bytes" {
   volume.write(a, 15, "x")
   expect volume.read(a, 0, 16) == zeros(15) + ['x']
 }
+
+test "bytes that were cut off don't come back when the file grows" {
+  var (volume, a, _) = two_files(disk_blocks: 5)
+  volume.write(a, 0, filler(80))
+  volume.flush(a)
+  volume.set_length(a, 20)
+  expect volume.available_blocks() == 3 and volume.waiting_blocks == 1
+  volume.set_length(a, 80)
+  expect volume.read(a, 0, 99) == filler(20) + zeros(60) and volume.available_blocks() == 3
+}
+
+test "setting the same length gives back what's set aside past the end" {
+  var (volume, a, _) = two_files()
+  volume.set_aside(a, 0, 160)
+  volume.append(a, filler(20))
+  volume.flush(a)
+  expect volume.extents(a) == [extent(0, 0, 10)] and volume.available_blocks() == 90
+  expect volume.stats().delayed.blocks_written == 2
+
+  volume.set_length(a, 20)
+  expect volume.extents(a) == [extent(0, 0, 2)] and volume.available_blocks() == 98
+  expect volume.waiting_files() == []
+}
+
+test "a greater length keeps what's set aside, and a negative one is refused" {
+  var (volume, a, _) = two_files()
+  volume.set_aside(a, 0, 160)
+  volume.set_length(a, 1)
+  expect volume.set_length(a, -1) fails :bad_offset(-1)
+  expect volume.read(a, 0, 99) == zeros(1) and volume.available_blocks() == 90
+}
+
+test "setting the length frees the last block that a file can have" {
+  var volume = Volume(Options { disk_blocks: 1, block_size: each(1, 16) })
+  file = volume.create()
+  volume.write(file, Int.max_value() - 1, "x")
+  volume.set_length(file, Int.max_value())
+  expect volume.read(file, Int.max_value() - 1, 1) == ['x']
+  volume.set_length(file, Int.max_value() - 15)
+  expect volume.available_blocks() == 1 and volume.waiting_files() == []
+}
+
+test "a whole disk image costs no more than a block" {
+  set_time_limit(5s)
+  var volume = Volume(Options { disk_blocks: 1 << 40, block_size: 4096, cache_bytes: 64 << 20 })
+  a = volume.create()
+  volume.set_aside(a, 0, 1 << 50)
+  volume.write(a, (1 << 50) - 1, "x")
+  expect volume.stats().once_flushed == Cost { extents: 1, write_requests: 1, blocks_written: 1 }
+  volume.flush(a)
+  expect volume.extents(a) == [extent(0, 0, 1 << 38)] and volume.stats().delayed.blocks_written == 1
+  expect volume.read(a, (1 << 50) - 2, 9) == [0, 'x']
+
+  volume.set_length(a, 0)
+  expect volume.available_blocks() == 1 << 40
+}
