@@ -39,12 +39,41 @@ fn Workload.append(edit self, total: Int, file_count: Int, piece: Size) {
 }
 
 // One file, written a block at a time in random order.
-fn Workload.scatter(edit self, total: Int) {
+fn Workload.scatter(edit self, total: Int, is_set_aside: Bool) {
   var blocks = List.filled_by(total / block_size, i => i), rng = random.new(1)
   rng.shuffle(edit blocks)
   file = @volume.create()
+  if is_set_aside { @volume.set_aside(file, 0, total) }
   for block in blocks { @write(file, block * block_size, block_size) }
   @files.push(file)
+}
+
+// One file, with every other block freed in random order and then written again. Each block is
+// written too long, and cut back.
+fn Workload.punch(edit self, total: Int) {
+  file = @volume.create()
+  for offset in 0..total by block_size {
+    @write(file, offset, block_size + 100)
+    @volume.set_length(file, offset + block_size)
+  }
+
+  var offsets = List.filled_by(total / block_size / 2, i => 2 * i * block_size), rng = random.new(1)
+  rng.shuffle(edit offsets)
+  for offset in offsets { @volume.free_range(file, offset, block_size) }
+  @volume.set_aside(file, 0, total)
+  for offset in offsets { @write(file, offset, block_size) }
+  @files.push(file)
+}
+
+// A log whose start is freed after each write, always from offset 0. At last it's emptied.
+fn Workload.trim(edit self, total: Int) {
+  file = @volume.create()
+  for offset in 0..total by block_size {
+    @write(file, offset, block_size)
+    @volume.free_range(file, 0, max(offset - (32 << 20), 0))
+  }
+
+  @volume.set_length(file, 0)
 }
 
 // Small files, each of which replaces a random one as soon as the disk is nearly full.
@@ -105,13 +134,16 @@ fn main() -> u8 {
     total = count << 20
     measure("64-byte appends to 64 files", total, (edit work) => work.append(total, 64, 64))
     measure("1 MiB appends to one file", total, (edit work) => work.append(total, 1, 1 << 20))
-    measure("random blocks of one file", total, (edit work) => work.scatter(total))
+    measure("random blocks of one file", total, (edit work) => work.scatter(total, false))
     measure(
       "one-block files",
       total,
       (edit work) => work.append(total, total / block_size, block_size),
     )
     measure("small files on a full disk", total, (edit work) => work.churn(total))
+    measure("random blocks, set aside first", total, (edit work) => work.scatter(total, true))
+    measure("holes punched and filled", total, (edit work) => work.punch(total))
+    measure("a log that's trimmed", total, (edit work) => work.trim(total))
     return 0
   }
 

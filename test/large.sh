@@ -10,3 +10,6 @@ cat "$folder/report"
 
 # The cache holds 64 MiB, so one long file goes out in four transfers, and stays in one extent.
 grep -q '^  1 extents against 1, 4 requests against 256$' "$folder/report"
+
+# A file that's set aside is in one extent, however it's written.
+grep -A 1 '^random blocks, set aside first' "$folder/report" | grep -q '^  1 extents against 1,'
