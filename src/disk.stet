@@ -60,7 +60,7 @@ pub spec fn Disk.has_same_pages(self, before: Disk) -> Bool {
   identical(@front, before.front) and identical(@past_gap, before.past_gap)
 }
 
-fn Disk.stored(self, position: Size) -> read Page {
+inline fn Disk.stored(self, position: Size) -> [u8] {
   proved require @page(position).size > 0
   claim result == @page(position)
 
@@ -83,7 +83,7 @@ fn Disk.store(edit self, position: Size, take page: Page) {
 }
 
 // Reads a run of blocks that have been written, in one request, and lends each page to `receive`.
-pub inline fn Disk.read(edit self, run: Run, receive: fn(Page)) {
+pub inline fn Disk.read(edit self, run: Run, receive: fn([u8])) {
   @reads.add(1, run.count)
   for position in run.start..run.end() { receive(@stored(position)) }
 }
@@ -93,7 +93,7 @@ pub fn Disk.read_block(edit self, position: Size) -> Page {
   proved require @page(position).size > 0
 
   @reads.add(1, 1)
-  @stored(position)
+  @stored(position).list()
 }
 
 // A page on its way to a block of the disk.

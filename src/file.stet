@@ -552,10 +552,10 @@ pub fn File.add_page(edit self, edit disk: Disk, geometry: Geometry, offset: Int
   }
 
   @size = max(@size, offset + bytes.size)
-  @unwritten.remove(block, block + 1)
+  if not @unwritten.is_empty() { @unwritten.remove(block, block + 1) }
 }
 
-// If any blocks are set aside, this places them and the pages together, in the file's order.
+// Places the blocks that are set aside and the pages together, in the file's order.
 fn place_set_aside(
   edit layout: Layout,
   edit space: Space,
@@ -578,7 +578,6 @@ fn place_set_aside(
     }
   }
 
-  if blocks.is_empty() { return }
   for block, _ in pages { blocks.add(block, block + 1) }
 
   var at = 0
@@ -625,7 +624,10 @@ pub fn File.flush(edit self, edit space: Space, edit batch: List<BlockWrite>) {
   claim identical(@immediate_layout, old @immediate_layout) and @size == old @size
   claim @waiting_blocks() == 0 and batch.size == old batch.size + (old self).waiting_blocks()
 
-  place_set_aside(edit @layout, edit space, replace(edit @unplaced, BlockSet.new()), @pages)
+  if not @unplaced.is_empty() {
+    place_set_aside(edit @layout, edit space, replace(edit @unplaced, BlockSet.new()), @pages)
+  }
+
   spec placed = @layout
 
   var pages = replace(edit @pages, Map()).into_list()
@@ -697,7 +699,7 @@ pub fn File.rehearse_flush(self, edit space: Space, edit runs: List<Run>) -> Lay
   claim space.reserved - result.reserved == old space.reserved - @layout.reserved
 
   var layout = @layout
-  place_set_aside(edit layout, edit space, @unplaced, @pages)
+  if not @unplaced.is_empty() { place_set_aside(edit layout, edit space, @unplaced, @pages) }
   for first in @pages.keys().filter(block => not @pages.has(block - 1)).sorted() {
     invariant every each: Int { layout.has_space(each) == @layout.has_space(each) }
 
@@ -887,7 +889,7 @@ proof fn one_block_read(
     and file.starts_at(disk, geometry, offset, out, after.filled)
 }
 
-fn Reader.copy_page(edit self, page: Page, edit out: [u8]) {
+fn Reader.copy_page(edit self, page: [u8], edit out: [u8]) {
   proved require page.size == @block_size and @filled <= out.size
   claim @has_copied(old self, page, out, old out)
 

@@ -206,13 +206,17 @@ pub fn Layout.extent_count(self) -> Size {
   @extents.size
 }
 
+spec fn Layout.is_last_up_to(self, last: Entry<Int, Run>?, block: Int) -> Bool {
+  (if last is some(found) { found.key <= block and @extents.entries().has(found) })
+    and every extent in @extents.entries() {
+      if extent.key <= block { last is some(found) and extent.key <= found.key }
+    }
+}
+
 // The last extent that starts at or before a block. Files mostly grow at their end, so that's tried
 // without a search.
 fn Layout.extent_up_to(self, block: Int) -> Entry<Int, Run>? {
-  claim if result is some(found) { found.key <= block and @extents.entries().has(found) }
-  claim every extent in @extents.entries() {
-    if extent.key <= block { result is some(found) and extent.key <= found.key }
-  }
+  claim @is_last_up_to(result, block)
 
   last = try @extents.last()
   if last.key <= block { return last }
@@ -228,7 +232,19 @@ pub fn Layout.span(self, first: Int, end: Int) -> Span {
     :hole(count) => @has_hole(first, count)
   }
 
-  if @extent_up_to(first) is some(extent) and first - extent.key < extent.value.count {
+  @span_after(@extent_up_to(first), first, end)
+}
+
+// The same, for a caller that has already looked up the last extent that starts by `first`.
+inline fn Layout.span_after(self, previous: Entry<Int, Run>?, first: Int, end: Int) -> Span {
+  proved require 0 <= first < end and @is_last_up_to(previous, first)
+  claim 1 <= result.count() <= end - first
+  claim match result {
+    :placed(run) => @has_run(first, run)
+    :hole(count) => @has_hole(first, count)
+  }
+
+  if previous is some(extent) and first - extent.key < extent.value.count {
     skipped = first - extent.key
     count = min(extent.value.count - skipped, end - first)
     return :placed(Run { start: extent.value.start + skipped, count })
@@ -278,11 +294,11 @@ pub fn Layout.place(edit self, edit space: Space, first: Int, end: Int) -> Run {
       or (first <= block < first + result.count and (old self).position(block) is none)
   }
 
-  match @span(first, end) {
+  previous = @extent_up_to(first)
+  match @span_after(previous, first, end) {
     :placed(run) => run
     :hole(count) => {
       prove count <= @reserved by { prove without_range(@promised, first, count).size() >= 0 }
-      previous = @extent_up_to(first)
       goal = previous.map(extent => Size(extent.value.end()))
       run = space.allocate(Request { count, expected: @reserved, goal })
       @reserved -= run.count
