@@ -106,8 +106,22 @@ pub type Volume {
   claim every id: Id<File> {
     every block: Int { not @store.is_expecting(id, block) }
   }
+  // A file only loses space when it's told to, whatever other files do.
+  claim every method except [delete, free_range, set_length] {
+    every id: Id<File> {
+      every block: Int {
+        if (old @store).has_space(id, block) { @store.has_space(id, block) }
+      }
+    }
+  }
+  // There are only zeros past the end of a file, so nothing old can show when it grows.
+  claim every id: Id<File> {
+    every at: Int {
+      if @store.size(id) is some(size) and at >= size { @store.byte(id, at) == 0 }
+    }
+  }
 
-// Whether a write touches the block.
+// Whether a range touches the block.
 spec fn Volume.touches(self, offset: Int, size: Int, block: Int) -> Bool {
   geometry = @store.geometry
   size > 0
@@ -147,6 +161,43 @@ spec fn Volume.only_flushed_for_room(self, before: Volume, touched: Int) -> Bool
     and if before.waiting_blocks + touched <= @cache_blocks {
       @store.disk.writes == before.store.disk.writes
         and @store.waiting.has_kept_all(before.store.waiting)
+    }
+}
+
+// Whether a file has given back its blocks from `first` up to `end`, which are all available again,
+// and no other block has gained or lost its space.
+spec fn Volume.has_given_back(self, before: Volume, file: FileId, first: Int, end: Int) -> Bool {
+  before.store.files.get(file.id) is some(target)
+    and @available_blocks() == before.available_blocks() + target.layout.owned(first, end)
+    and every id: Id<File> {
+      every block: Int {
+        @store.has_space(id, block)
+          == (before.store.has_space(id, block) and not (id == file.id and first <= block < end))
+      }
+    }
+}
+
+// Whether freeing a file's blocks from `first` up to `end` added no more pages than the range has
+// edges. Files with anything else to flush were only flushed to make room for those, oldest first.
+spec fn Volume.only_flushed_for_edges(
+  self,
+  before: Volume,
+  file: FileId,
+  first: Int,
+  end: Int,
+  edges: Int,
+) -> Bool {
+  had_room = before.waiting_blocks + edges <= @cache_blocks
+  @store.disk.writes.blocks + @waiting_blocks
+      <= before.store.disk.writes.blocks + before.waiting_blocks + edges
+    and (if had_room { @store.disk.writes == before.store.disk.writes })
+    and every id: Id<File> {
+      every block: Int {
+        if before.store.needs_flush(id, block) and not (id == file.id and first <= block < end) {
+          @store.waiting.has_kept(before.store.waiting, id)
+            or (not had_room and @store.waiting.is_all_after(before.store.waiting.ticket(id)))
+        }
+      }
     }
 }
 
@@ -221,6 +272,13 @@ pub fn Volume.write(edit self, file: FileId, offset: Int, bytes: [u8]) fails Err
       and if fails problem {
         problem is :no_space(shortage) and shortage.needed == new and shortage.available == room
       }
+  }
+
+  // So a write within space that the file has, written or set aside, is never refused for space.
+  claim if (every block: Int {
+    if (old self).touches(offset, bytes.size, block) { (old @store).has_space(file.id, block) }
+  }) {
+    never fails :no_space(_)
   }
 
   claim if succeeds { @store.has_written(old @store, file.id, offset, bytes) }
@@ -343,6 +401,39 @@ pub fn Volume.set_aside(edit self, file: FileId, offset: Int, size: Int) fails E
 // Makes a range read as zeros, and gives back each block that's wholly inside it. The file's size
 // stays. It never fails for space.
 pub fn Volume.free_range(edit self, file: FileId, offset: Int, size: Int) fails Error {
+  claim if fails or size == 0 { identical(self, old self) }
+  claim if not (old @store.files).has(file.id) {
+    fails :no_such_file
+  } else if offset < 0 or size < 0 or offset + size > Int.max_value() {
+    fails :bad_offset(offset)
+  } else {
+    succeeds
+  }
+
+  claim if succeeds {
+    @store.has_zeroed(old @store, file.id, offset, offset + size)
+      and @store.size(file.id) == (old @store).size(file.id)
+  }
+
+  claim if succeeds {
+    @has_given_back(
+      old self,
+      file,
+      @store.geometry.block_from(offset),
+      @store.geometry.block_of(offset + size),
+    )
+  }
+
+  claim if succeeds {
+    @only_flushed_for_edges(
+      old self,
+      file,
+      @store.geometry.block_from(offset),
+      @store.geometry.block_of(offset + size),
+      2,
+    )
+  }
+
   @check_range(file, offset, size)
   geometry = @store.geometry
   end = offset + size
@@ -351,13 +442,46 @@ pub fn Volume.free_range(edit self, file: FileId, offset: Int, size: Int) fails 
 
   head = min(geometry.gap_to_block(offset), size)
   tail = min(geometry.within_block(end), size - head)
+  spec freed = @store.waiting
   zero_part(edit self, file, offset, head)
+  spec halfway = @store.waiting
   zero_part(edit self, file, end - tail, tail)
+  proof follows_in_turn(freed, halfway, @store.waiting)
 }
 
 // Sets the file's size. A greater one adds a hole. Any other frees everything from there on,
 // including what's set aside past the end. It never fails for space.
 pub fn Volume.set_length(edit self, file: FileId, size: Int) fails Error {
+  spec is_cut = size <= ((old @store).size(file.id) else 0)
+
+  claim if fails { identical(self, old self) }
+  claim if not (old @store.files).has(file.id) {
+    fails :no_such_file
+  } else if size < 0 {
+    fails :bad_offset(size)
+  } else {
+    succeeds and @store.size(file.id) == size
+  }
+
+  claim if succeeds {
+    @store.has_zeroed(old @store, file.id, size, Int.max_value())
+  }
+
+  claim if succeeds and is_cut {
+    @has_given_back(old self, file, @store.geometry.block_from(size), Int.max_value())
+  }
+
+  claim if succeeds and is_cut {
+    @only_flushed_for_edges(old self, file, @store.geometry.block_from(size), Int.max_value(), 1)
+  }
+
+  claim if not is_cut {
+    @store.has_same_space(old @store)
+      and identical(@store.waiting, old @store.waiting)
+      and identical(@store.disk, old @store.disk)
+      and @waiting_blocks == old @waiting_blocks
+  }
+
   @check_range(file, size, 0)
   if size <= @size(file) {
     first = @store.geometry.block_from(size)
@@ -373,6 +497,15 @@ pub fn Volume.set_length(edit self, file: FileId, size: Int) fails Error {
 
 // Writes zeros over part of one block, as far as the file goes, if that block has been written.
 fn zero_part(edit volume: Volume, file: FileId, offset: Int, size: Size) fails Error {
+  proved require volume.store.files.has(file.id) and offset >= 0
+  proved require volume.store.geometry.is_in_one_block(offset, size)
+  claim succeeds and (size > 0 or identical(volume, old volume))
+  claim volume.store.has_zeroed(old volume.store, file.id, offset, offset + size)
+  claim volume.store.size(file.id) == (old volume.store).size(file.id)
+  claim volume.store.has_same_space(old volume.store)
+  claim volume.only_flushed_for_room(old volume, 1)
+  claim volume.cache_blocks == old volume.cache_blocks and volume.max_age == old volume.max_age
+
   count = volume.readable(file, offset, size)
   if count > 0
       and volume.store.files.at(file.id).is_written(volume.store.geometry.block_of(offset)) {

@@ -24,6 +24,7 @@ pub fn BlockSet.new() -> BlockSet {
 pub fn BlockSet.is_empty(self) -> Bool {
   claim result == every block: Int { not @has(block) }
 
+  prove if @end_by_first.first() is some(range) { @has(range.key) }
   @end_by_first.first() is none
 }
 
@@ -61,8 +62,10 @@ pub fn BlockSet.add(edit self, first: Int, end: Int) {
   var low = first, high = end
   if @range_up_to(first) is some(range) and range.value >= first { low = range.key }
   if @range_up_to(end) is some(range) and range.value > end { high = range.value }
+  prove every block in low..high { first <= block < end or @has(block) }
+  prove not @has(low - 1) and not @has(high)
   @remove(low, high)
-  _ = @end_by_first.put(low, high)
+  @put_range(low, high)
 }
 
 pub fn BlockSet.remove(edit self, first: Int, end: Int) {
@@ -74,10 +77,38 @@ pub fn BlockSet.remove(edit self, first: Int, end: Int) {
   var left = end
   while left > first and @range_up_to(left - 1) is some(range) and range.value > first {
     decreases left
+    invariant 0 <= left <= end and every block: Int {
+      @has(block) == ((old self).has(block) and not max(first, left) <= block < end)
+    }
 
-    _ = @end_by_first.remove(range.key)
-    if range.key < first { _ = @end_by_first.put(range.key, first) }
-    if range.value > end { _ = @end_by_first.put(end, range.value) }
+    prove every block in range.key..range.value { @has(block) }
+    prove not @has(range.key - 1) and not @has(range.value)
+    @remove_range(range)
+    if range.key < first { @put_range(range.key, first) }
+    if range.value > end { @put_range(end, range.value) }
     left = range.key
   }
+}
+
+// Adds a range that touches no other.
+fn BlockSet.put_range(edit self, first: Int, end: Int) {
+  proved require 0 <= first < end and every block in first - 1..=end { not @has(block) }
+  claim every block: Int {
+    @has(block) == (first <= block < end or (old self).has(block))
+  }
+
+  prove every other in @end_by_first.entries() { other.value < first or end < other.key } by {
+    prove @has(max(other.key, first - 1)) or other.value < first
+  }
+
+  _ = @end_by_first.put(first, end)
+}
+
+fn BlockSet.remove_range(edit self, range: Entry<Int, Int>) {
+  proved require @end_by_first.entries().has(range)
+  claim every block: Int {
+    @has(block) == ((old self).has(block) and not range.key <= block < range.value)
+  }
+
+  _ = @end_by_first.remove(range.key)
 }

@@ -60,8 +60,8 @@ pub spec fn Disk.has_same_pages(self, before: Disk) -> Bool {
   identical(@front, before.front) and identical(@past_gap, before.past_gap)
 }
 
-inline fn Disk.stored(self, position: Size) -> [u8] {
-  proved require @page(position).size > 0
+inline fn Disk.stored(self, position: Int) -> [u8] {
+  proved require position >= 0 and @page(position).size > 0
   claim result == @page(position)
 
   if position < @front.size { @front[position] } else { @past_gap[position] }
@@ -84,6 +84,8 @@ fn Disk.store(edit self, position: Size, take page: Page) {
 
 // Reads a run of blocks that have been written, in one request, and lends each page to `receive`.
 pub inline fn Disk.read(edit self, run: Run, receive: fn([u8])) {
+  proved require every position in run.start..run.end() { @page(position).size > 0 }
+
   @reads.add(1, run.count)
   for position in run.start..run.end() { receive(@stored(position)) }
 }

@@ -163,6 +163,7 @@ pub spec fn File.is_expecting(self, block: Int) -> Bool {
 pub fn File.new_blocks(self, first: Int, end: Int) -> Int {
   require 0 <= first <= end
   claim result == @layout.lacking(first, end)
+  claim (result == 0) == every block in first..end { @layout.has_space(block) }
 
   proof reserved_is_for_blocks(@immediate_layout)
   var count = 0, at = first
@@ -449,7 +450,11 @@ pub proof fn one_block_written(
       geometry.within_block(offset),
       bytes,
     )
-  require every block: Int { block == changed or file.page(block) == before.page(block) }
+  require every block: Int {
+    block == changed
+      or (file.page(block) == before.page(block)
+        and file.is_unwritten(block) == before.is_unwritten(block))
+  }
 
   claim file.has_whole_blocks(disk, geometry)
     and file.has_written(before, disk, geometry, offset, bytes)
@@ -578,7 +583,17 @@ fn place_set_aside(
     }
   }
 
-  for block, _ in pages { blocks.add(block, block + 1) }
+  for block, _ in pages {
+    invariant every each: Int {
+      if (old blocks).has(each) {
+        blocks.has(each)
+      } else {
+        pages.has(each) or not blocks.has(each)
+      }
+    }
+
+    blocks.add(block, block + 1)
+  }
 
   var at = 0
   while at < Int.max_value() {
@@ -794,6 +809,10 @@ pub fn File.read(self, edit disk: Disk, geometry: Geometry, offset: Int, edit ou
       span = @stored_span(block, next_waiting)
       match span {
         :placed(run) => {
+          prove every position in run.start..run.end() { disk.page(position).size > 0 } by {
+            prove @block(old disk, geometry, block + position - run.start) == disk.page(position)
+          }
+
           spec var next = block
           disk.read(run, page => {
             invariant reader.is_at(geometry, next, offset, out.size)

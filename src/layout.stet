@@ -423,6 +423,7 @@ pub spec fn Layout.has_freed(
 ) -> Bool {
   @only_took_free(space, before, space_before)
     and @total() == before.total() - (end - first)
+    and @reserved <= before.reserved
     and space.available() == space_before.available() + end - first
     and space.reserved - @reserved == space_before.reserved - before.reserved
     and every block: Int {
@@ -459,6 +460,13 @@ fn Layout.free_span(edit self, edit space: Space, first: Int, end: Int) -> Lengt
 
   if @extent_up_to(first) is some(extent) and first - extent.key < extent.value.count {
     run = @cut_extent(extent, first, min(extent.key + extent.value.count, end))
+    prove (old self).times_used(run.start + run.count - 1) >= 1
+    prove every position in run.start..run.start + run.count {
+      space.times_free(position) == 0
+    } by {
+      prove (old self).times_used(position) >= 1
+    }
+
     space.release(run)
     return run.count
   }
@@ -487,11 +495,14 @@ fn Layout.cut_extent(edit self, extent: Entry<Int, Run>, first: Int, end: Int) -
 
   cut = Run { start: extent.value.start + (first - extent.key), count: end - first }
   (before, after) = (cut.start - extent.value.start, extent.value.end() - cut.end())
+  prove @extents.get(extent.key) == extent.value
   @remove_extent(extent.key)
+  prove @blocks_at(extent.key) == 0 by { prove @position(extent.key) is none }
   if before > 0 {
     @put_extent(extent.key, Run { ..extent.value, count: before })
   }
 
+  prove if after > 0 { @blocks_at(end) == 0 } by { prove @position(end) is none }
   if after > 0 { @put_extent(end, Run { start: cut.end(), count: after }) }
   cut
 }

@@ -163,6 +163,14 @@ pub spec fn Store.has_written(self, before: Store, id: Id<File>, offset: Int, by
     }
 }
 
+// Whether the files are as they were before, but for a range of one, which reads as zeros. It says
+// nothing of that file's size.
+pub spec fn Store.has_zeroed(self, before: Store, id: Id<File>, from: Int, to: Int) -> Bool {
+  (every other: Id<File> { other == id or @has_same_file(before, other) }) and every at: Int {
+    @byte(id, at) == if from <= at < to { 0 } else { before.byte(id, at) }
+  }
+}
+
 // Whether a block of a file has space on the disk, either placed or reserved.
 pub spec fn Store.has_space(self, id: Id<File>, block: Int) -> Bool {
   @files.get(id) is some(file) and file.layout.has_space(block)
@@ -186,6 +194,11 @@ pub spec fn Store.has_same_space(self, before: Store) -> Bool {
 
 pub spec fn Store.has_page(self, id: Id<File>, block: Int) -> Bool {
   @files.get(id) is some(file) and file.has_page(block)
+}
+
+// Whether a block of a file is in memory, or is set aside and has no position.
+pub spec fn Store.needs_flush(self, id: Id<File>, block: Int) -> Bool {
+  @files.get(id) is some(file) and (file.has_page(block) or file.is_unplaced(block))
 }
 
 // Whether all the blocks that have yet to be stored are in one range of one file.
@@ -348,6 +361,14 @@ pub fn Store.free(edit self, id: Id<File>, first: Int, end: Int) -> Size {
     == (old @space).available() + (old @files).at(id).layout.owned(first, end)
   claim @pages() == (old self).pages() - result and @expects_no_more(old self)
   claim identical(@disk, old @disk)
+  claim every other: Id<File> {
+    every block: Int {
+      if (old self).needs_flush(other, block) and not (other == id and first <= block < end) {
+        @waiting.has(other)
+      }
+    }
+  }
+
   claim every other: Id<File> {
     if @waiting.has(other) { @waiting.has_kept(old @waiting, other) }
   }

@@ -61,6 +61,13 @@ pub spec fn WaitingFiles.has_kept_all(self, before: WaitingFiles) -> Bool {
   }
 }
 
+// Whether every file that's waiting joined the queue after the one that had this ticket.
+pub spec fn WaitingFiles.is_all_after(self, ticket: Int) -> Bool {
+  every file: Id<File> {
+    if @has(file) { ticket < @ticket(file) }
+  }
+}
+
 // Whether the files that have been flushed since `before` were the oldest. Each file has either
 // kept its place and its age, or was ahead of all those that are waiting now.
 pub spec fn WaitingFiles.has_only_lost_oldest(self, before: WaitingFiles) -> Bool {
