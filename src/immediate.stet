@@ -62,6 +62,13 @@ pub fn Immediate.place(
 pub fn Immediate.write(edit self, edit layout: Layout, first: Int, end: Int, new_blocks: Size) {
   proved require 0 <= first < end and end - first <= max_blocks and layout.reserved == 0
   proved require new_blocks == layout.lacking(first, end) and new_blocks <= @space.available()
+  claim every block: Int {
+    layout.has_space(block) == (first <= block < end or (old layout).has_space(block))
+  }
+
+  claim layout.only_took_free(@space, old layout, old @space)
+  claim layout.reserved == 0 and layout.total() == (old layout).total() + new_blocks
+  claim @space.available() == (old @space).available() - new_blocks
 
   extents = @place(edit layout, first, end, new_blocks)
   @writes.add(extents, end - first)
