@@ -19,6 +19,9 @@ pub type File {
 
   // The blocks that are set aside and have no position, written or not. The next flush places them.
   unplaced: BlockSet = BlockSet.new(),
+
+  // The most pages that a free has found here since their index was last shrunk.
+  peak_pages: Size = 0,
 }
   // Each waiting page either has a position in the layout or is counted in its reservation.
   claim every block, _ in @pages { 0 <= block < Int.max_value() and @layout.has_space(block) }
@@ -336,6 +339,7 @@ pub fn File.free(edit self, edit space: Space, edit immediate: Immediate, first:
     (old @layout).owned(first, end),
   )
 
+  @peak_pages = max(@peak_pages, @pages.size)
   var at = first
   while at < end {
     decreases end - at
@@ -360,8 +364,12 @@ pub fn File.free(edit self, edit space: Space, edit immediate: Immediate, first:
     at += span.count()
   }
 
-  // No flush may come to release the memory that the pages' index had grown to.
-  if @pages.is_empty() { @pages = Map() }
+  // The cache's limit only counts pages, so their index mustn't keep room for many that are gone.
+  // Waiting until most are gone lets those pay for rebuilding it.
+  if @pages.size * 2 < @peak_pages {
+    @pages.shrink_to_fit()
+    @peak_pages = @pages.size
+  }
 }
 
 // Gives back a range of blocks that all have space.

@@ -215,6 +215,16 @@ test "setting the same length gives back what's set aside past the end" {
   expect volume.waiting_files() == []
 }
 
+test "a file that's cut back to a few of its waiting blocks keeps those" {
+  var (volume, a, _) = two_files()
+  volume.write(a, 0, filler(1600))
+  volume.set_length(a, 40)
+  expect volume.waiting_blocks == 3
+  volume.append(a, filler(40))
+  if each(true, false) { volume.flush(a) }
+  expect volume.read(a, 0, 99) == filler(40) + filler(40)
+}
+
 test "a greater length keeps what's set aside, and a negative one is refused" {
   var (volume, a, _) = two_files()
   volume.set_aside(a, 0, 160)
