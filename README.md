@@ -34,25 +34,29 @@ demo/main.stet is a longer example. Build it with `stet build demo/main.stet -o 
 
 | Option | Default | What it sets |
 |-|-|-|
-| `disk_blocks` | | The disk's size. It takes memory only as it fills. |
+| `disk_blocks` | | The disk's size. It takes memory only for the blocks that have been written. |
 | `block_size` | 4096 | The bytes in a block, which is a power of two. |
 | `cache_bytes` | 64 MiB | The memory for waiting blocks, not counting their index. At least one block. |
-| `max_age` | 30s | How long a file may wait, from its first unflushed write. More than zero. |
+| `max_age` | 30s | How long a file may wait, from when it began to. More than zero. |
 
 | Call | What it does |
 |-|-|
 | `create()`, `delete(file)` | Makes a file and returns its `FileId`, or frees it and drops what it had waiting. |
 | `write(file, offset, bytes)`, `append(file, bytes)` | Accepts all of the bytes and reserves space for them, or accepts none. |
+| `set_aside(file, offset, size)` | Reserves every block that the range touches and the file lacks, or none. It takes no cache, and the file's size and bytes stay. |
+| `free_range(file, offset, size)` | Makes the range read as zeros, and gives back the blocks that are wholly inside it. The size stays. |
+| `set_length(file, size)` | A greater size adds a hole. Any other frees everything from there on, including what's set aside past the end. |
 | `read(file, offset, size)`, `read_into(file, offset, edit buffer)` | Gives the latest bytes, stopping at the end of the file. |
 | `advance(elapsed)` | Lets time pass, and flushes the files that reach `max_age`. There's no other clock, so call it regularly. |
 | `flush(file)`, `flush_all()` | Flushes now. Neither can run out of space. |
 | `size(file)`, `extents(file)` | The file's bytes, and where its flushed blocks are. |
-| `available_blocks()`, `waiting_blocks`, `waiting_files()` | What's left on the disk, and what's in memory. |
+| `available_blocks()`, `waiting_blocks`, `waiting_files()` | What's left on the disk, what's in memory, and the files that have something to flush. |
 | `stats()` | Extents, requests and blocks, beside those of immediate placement. The savings count what's waiting as if it were flushed now. |
 
-A call fails with `:no_space`, `:bad_offset` or `:no_such_file`. Options outside their ranges and a
-negative `elapsed` are a caller's mistakes, and panic. Use a `FileId` only with the volume that made
-it, since in another it may name some other file.
+A call fails with `:no_space`, `:bad_offset` or `:no_such_file`, though `free_range` and
+`set_length` never fail for space. Options outside their ranges and a negative `elapsed` are a
+caller's mistakes, and panic. Use a `FileId` only with the volume that made it, since in another it
+may name some other file.
 
 In the statistics, `delayed` is what the disk has done so far, and `once_flushed` is what that would
 be after `flush_all()`. Working that out takes time for each waiting block, so don't call `stats()`
@@ -67,6 +71,11 @@ after every write. `requests_saved()` compares write requests only.
   largest runs. A block that's rewritten stays where it is.
 - **In how many requests.** Everything that's flushed together is sorted by its position on the
   disk, and each run of neighboring blocks is one request, even across files.
+- **Space that's set aside** has no position at first. The file waits as it would after a write, and
+  its flush places those blocks together with its waiting ones, in the file's order. Until such a
+  block is written, it's neither sent to the disk nor read from it.
+- **The edges of a freed range.** A written block that's partly inside has those bytes zeroed, which
+  costs what that write would. Holes and unwritten blocks are left alone.
 
 ## Speed
 bench/main.stet times these on one core, with the default options. Each wrote 4 GiB, and the times
@@ -77,7 +86,14 @@ include the simulated disk and the statistics.
 | 64-byte appends to 64 files | 30 ns | 2,255 and 1,048,576 | 1,459 and 67,108,864 |
 | 1 MiB appends to one file | 200 µs | 1 and 1 | 64 and 4,096 |
 | Random blocks of one file | 3 µs | 1,032,358 and 1,048,576 | 64 and 1,048,576 |
+| The same, set aside first | 2 µs | 1 and 1 | 1,032,358 and 1,048,576 |
 | A million files of one block | 1 µs | 1,048,576 and 1,048,576 | 505 and 1,048,576 |
+
+Setting space aside trades requests for extents here. Each block goes to its own place in the file's
+one run, so the random blocks in a flush are seldom neighbors.
+
+The length of a range costs nothing. Setting aside 2^50 bytes, writing the last one, flushing and
+cutting the file back to nothing takes a few milliseconds in all.
 
 ## What's proved
 These hold for any options and any series of calls. The claims are in delalloc.stet and
@@ -86,14 +102,23 @@ src/store.stet.
 - **An accepted write never fails later.** Each block that's waiting has a position or is counted
   in its file's reservation, the files' reservations add up to the volume's, and a reserved block
   always finds a free run. The same goes for the space that's kept for immediate placement.
-- **A write or an append is refused for space just when it has more new blocks than are
-  available,** and the error gives both numbers. What's available is the disk's size, less what the
-  files have placed or reserved, and only a block that has been written is either. Any other write
-  or append to a file that exists, at a valid offset, is accepted. A call that fails changes
+- **A write, an append or `set_aside` is refused for space just when it has more new blocks than are
+  available,** and the error gives both numbers. Otherwise those calls, `free_range` and
+  `set_length` all succeed, if the file exists and the range is valid. A call that fails changes
   nothing.
+- **A write within space that's set aside is never refused for space.** `set_aside` gives the file
+  every block that its range touches, and it keeps them until they're freed, cut off or deleted.
+  `set_aside` takes no cache, chooses no positions and doesn't touch the disk.
+- **No space is lost.** What's available is the disk's size, less what the files have placed or
+  reserved, and only a block that has been written or set aside is either. `free_range`, and
+  `set_length` to an equal or smaller size, give back at once just the file's blocks that are wholly
+  inside their range. `delete` gives back all of them.
 - **A read gives the latest bytes,** as many as were asked for or as the file has. A new file is
   empty and its holes are zeros. A write or an append changes just its own bytes and the file's
-  size, and no other call changes a file that it doesn't delete.
+  size. `free_range` turns just its range to zeros, and `set_length` sets the size and keeps the
+  bytes below it. No other call changes a file that it doesn't delete.
+- **Old data never shows.** A byte that was never written, or has been freed or cut off, reads as
+  zero, even after its block is set aside or the file grows over it.
 - **No block belongs to two files.** Each block of the disk is either free, or in one place in one
   file. `extents` reports just those places.
 - **A file that's deleted before any flush causes no data writes.** Deleting it drops its pages
@@ -103,11 +128,13 @@ src/store.stet.
 - **The pages in memory never exceed `cache_bytes`,** even partway through a write. `waiting_blocks`
   is the number that the files really hold. The indexes and the lists' spare room aren't counted.
 - **Memory pressure flushes the oldest files first,** and stops at the file that leaves an eighth of
-  the cache free. No file is flushed by a write or an append while an older one stays, and none
-  loses its place while it has pages in memory. `waiting_files` lists them in that order.
+  the cache free. No file is flushed to make room while an older one stays, and none loses its place
+  while it has pages in memory or set-aside blocks without a position. `waiting_files` lists just
+  those files, in that order.
 - **Nothing as old as `max_age` is ever left waiting.** `advance` ages each waiting file by just the
   time given, and flushes just those that reach the limit. No file gets younger without being
-  flushed. `flush` and `flush_all` leave nothing of their files in memory.
+  flushed, or having all that it had waiting freed. `flush` and `flush_all` leave nothing of their
+  files in memory or without a position.
 - **Every loop ends, and no index, sum or contract in the package can fail,** apart from the checks
   below. The proofs take the claims of Stet's own libraries as given.
 
@@ -122,10 +149,12 @@ src/store.stet.
 ## What's only tested
 Where blocks are placed, the order of the files in a flush, how blocks are joined into requests, the
 statistics, that `extents` is in order with no repeats, and that a deleted file's id isn't given out
-again.
+again. So is what the edges of a freed range cost, beyond a page each at most, that an unwritten
+block is never read from the disk, and that time doesn't go by a range's length. That memory doesn't
+was measured by hand.
 
 tests/model.tests runs generated calls on both the package and a plain version that shares none of
 its code. After each call it compares the contents, block positions, flush order, counts and
 savings. It uses blocks of 1 to 4096 bytes, up to 24 files, offsets up to the largest Int, bad
-offsets and the ids of deleted files. test/large.sh runs the benchmark on 256 MiB, and checks every
-byte that's read back.
+offsets and the ids of deleted files. tests/set_aside.tests has examples of setting space aside and
+giving it back. test/large.sh runs the benchmark on 256 MiB, and checks every byte that's read back.
