@@ -62,8 +62,6 @@ pub fn BlockSet.add(edit self, first: Int, end: Int) {
   var low = first, high = end
   if @range_up_to(first) is some(range) and range.value >= first { low = range.key }
   if @range_up_to(end) is some(range) and range.value > end { high = range.value }
-  prove every block in low..high { first <= block < end or @has(block) }
-  prove not @has(low - 1) and not @has(high)
   @remove(low, high)
   @put_range(low, high)
 }
@@ -81,8 +79,6 @@ pub fn BlockSet.remove(edit self, first: Int, end: Int) {
       @has(block) == ((old self).has(block) and not max(first, left) <= block < end)
     }
 
-    prove every block in range.key..range.value { @has(block) }
-    prove not @has(range.key - 1) and not @has(range.value)
     @remove_range(range)
     if range.key < first { @put_range(range.key, first) }
     if range.value > end { @put_range(end, range.value) }

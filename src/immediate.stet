@@ -37,7 +37,6 @@ pub fn Immediate.place(
   var block = first, extents = 0, run_end: Int? = none
   while block < end {
     decreases end - block
-    invariant first <= block <= end and 0 <= extents <= block - first
     invariant layout.only_took_free(@space, old layout, old @space)
     invariant every each: Int {
       layout.has_space(each) == (first <= each < end or (old layout).has_space(each))

@@ -444,8 +444,11 @@ pub fn Layout.free(edit self, edit space: Space, first: Int, end: Int) {
   var at = first
   while at < end {
     decreases end - at
-    invariant first <= at <= end and @fits(space)
-    invariant @has_freed(space, old self, old space, first, at)
+
+    // The blocks before `at` have been given back, and no others.
+    invariant first <= at <= end
+      and @fits(space)
+      and @has_freed(space, old self, old space, first, at)
 
     at += @free_span(edit space, at, end)
   }
@@ -461,11 +464,6 @@ fn Layout.free_span(edit self, edit space: Space, first: Int, end: Int) -> Lengt
   if @extent_up_to(first) is some(extent) and first - extent.key < extent.value.count {
     run = @cut_extent(extent, first, min(extent.key + extent.value.count, end))
     prove (old self).times_used(run.start + run.count - 1) >= 1
-    prove every position in run.start..run.start + run.count {
-      space.times_free(position) == 0
-    } by {
-      prove (old self).times_used(position) >= 1
-    }
 
     space.release(run)
     return run.count

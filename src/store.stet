@@ -449,7 +449,7 @@ pub fn Store.add_page(edit self, id: Id<File>, offset: Int, bytes: [u8]) {
   claim @pages() == (old self).pages() + 1
   claim @disk.writes == old @disk.writes
   claim @waiting.has_kept_all(old @waiting)
-  claim @waiting.follows(old @waiting) by { unfold @waiting.follows(old @waiting) }
+  claim @waiting.follows(old @waiting)
 
   edit file = @files.at(id)
   if not file.is_waiting() { @waiting.add(id) }
