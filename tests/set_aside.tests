@@ -257,3 +257,18 @@ test "a whole disk image costs no more than a block" {
   volume.set_length(a, 0)
   expect volume.available_blocks() == 1 << 40
 }
+
+test "freeing the middle of the largest file costs no more than its edges" {
+  set_time_limit(5s)
+  var volume = Volume(Options { disk_blocks: 1 << 56, block_size: 128 })
+  (a, last) = (volume.create(), Int.max_value() - 1)
+  volume.set_aside(a, 0, Int.max_value())
+  volume.write(a, 0, "ab")
+  volume.write(a, last - 1, "yz")
+  expect volume.available_blocks() == 0
+  if each(true, false) { volume.flush(a) }
+
+  volume.free_range(a, 1, last - 1)
+  expect volume.available_blocks() == (1 << 56) - 2 and volume.waiting_blocks == 2
+  expect volume.read(a, 0, 2) == ['a', 0] and volume.read(a, last - 1, 9) == [0, 'z']
+}
