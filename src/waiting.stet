@@ -174,6 +174,9 @@ pub fn WaitingFiles.oldest_holding(self, blocks: Size, files: IdMap<File>) -> Li
 
   var chosen = List<Id<File>>(), held = 0
   for entry in @by_ticket.iter() {
+    invariant held == pages_of(chosen, files)
+    invariant chosen.is_empty() or pages_of(chosen[..chosen.size - 1], files) < blocks
+
     if held >= blocks { break }
     chosen.push(entry.value.file)
     held += files.at(entry.value.file).waiting_blocks()
