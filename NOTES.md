@@ -1,10 +1,11 @@
 # Notes
 
 ## Open questions about the spec
-- **Does a file keep its age if a free drops all that it had waiting, and then zeroes part of a
-  block that's on the disk?** Here it doesn't. The zeros come "after that", so the file stops
-  waiting, and then waits again as the youngest, as it would after a free and a write. The
-  alternative is to look only at the end of the call, which would flush those zeros sooner.
+- **Should a free give back an all-zero block in which other bytes are still set aside?** Here it
+  doesn't, since rule 8 outranks the ticket, which doesn't mention such blocks. Say that I set aside
+  160 bytes, append 10 and free those 10. If their block went back, another file could take it, and
+  my next append would be refused in space that I never freed. So the block stays until those bytes
+  are freed too. The alternative is to count the whole block as given back, which weakens rule 8.
 
 ## Rules that must always hold
 1. A write that was accepted never fails later for lack of space.
@@ -26,6 +27,9 @@
 11. Freeing a range and setting a length never fail for space.
 12. Setting aside, freeing and setting a length take time and memory for what's written and for the
     extents, never for a range's length. The same goes for the simulated disk.
+13. Freeing a range in pieces, with no write between them, gives back every written block that
+    freeing it in one call would.
+14. A free changes no byte outside its range.
 
 ## Other rules
 - Immediate placement is the same allocator on a disk of the same size, with no cache: each write is
@@ -34,6 +38,8 @@
 - Only write requests are compared with immediate placement.
 - A file's age counts from when it began to wait. It keeps its age and its place in the flush order
   while it has data in memory or blocks without a position, and with neither it stops waiting.
+  That happens at once, even partway through a free, so zeroing an edge afterward makes it the
+  youngest.
 - `cache_bytes` limits the pages and leaves out their index, which takes some 50 bytes for each.
 - A `FileId` is only for its own volume. In another it can read, change or delete an unrelated file.
 - `read` has no limit, so reading the whole of a huge sparse file runs out of memory.
@@ -44,9 +50,16 @@
   `:bad_offset` of that length.
 - A block that's set aside and not yet written is never sent to the disk or read from it.
 - Memory pressure takes a file that has only set space aside in its turn, though that frees no memory.
-- A free gives back only the blocks that are wholly inside its range, so the file's last block stays
-  if the range stops at the file's end, short of the block's. Then it zeroes the written blocks at
-  its two edges, the lower one first, each as a write of its own.
+- A free first gives back the blocks that are wholly inside its range. Then it takes each written
+  edge block in which the range has bytes of the file, the lower one first. If that would be left
+  all zeros, counting what's past the file's end as zeros, it's given back too, with no write and no
+  cache. Otherwise it's zeroed, as a write of its own. Setting the length does the same.
+- An edge block that's only on the disk is read once, whether it stays or goes. Making room for the
+  lower edge can flush the upper one, which is then read like any other.
+- An all-zero edge block is zeroed and kept if it has bytes that were set aside and haven't been
+  freed or cut off. If it holds the file's end, the next free that touches it looks at it again,
+  even one that's wholly past the end, as rule 13 needs.
+- A write never gives a block back, even a write of zeros.
 - The disk holds only file data. Sizes and extents are kept in memory, and cost no blocks or requests.
 - Writing to part of a written block that's only on the disk reads that block at once. Such reads
   are counted in `read_requests`, but not in the comparison with immediate placement.
