@@ -17,6 +17,7 @@ import idmap { Id }
 import ./src/blocks { Geometry }
 import ./src/file { File }
 import ./src/layout
+import ./src/set_aside_bytes { SetAsideBytes }
 import ./src/store { Store, extents_fit }
 import ./src/waiting { follows_in_turn }
 
@@ -70,6 +71,7 @@ Error is Shown {
 // A simulated disk, its files, and the writes that are waiting for it.
 pub type Volume {
   store: Store,
+  set_aside_bytes: SetAsideBytes = SetAsideBytes.new(),
   cache_blocks: Size,
   max_age: Duration,
   pub readonly waiting_blocks: Size,  // The blocks that are in memory, for all files.
@@ -251,6 +253,7 @@ pub fn Volume.delete(edit self, file: FileId) fails Error {
   claim if fails { identical(self, old self) }
 
   @waiting_blocks -= @store.delete(file.id) else fail :no_such_file
+  @set_aside_bytes.delete(file.id)
 }
 
 // Accepts all of the bytes, or none. Once it has, there's sure to be room for them on the disk.
@@ -354,7 +357,8 @@ pub fn Volume.set_aside(edit self, file: FileId, offset: Int, size: Int) fails E
   spec new = (old self).new_blocks(file, offset, size)
   spec room = (old self).available_blocks()
 
-  claim if fails or new == 0 { identical(self, old self) }
+  claim if fails or size == 0 { identical(self, old self) }
+  claim if new == 0 { identical(@store, old @store) }
 
   // It's refused just as a write of that range would be.
   claim if not (old @store.files).has(file.id) {
@@ -396,6 +400,7 @@ pub fn Volume.set_aside(edit self, file: FileId, offset: Int, size: Int) fails E
   (first, end) = @store.geometry.blocks_of(offset, size)
   needed = @check_space(file, first, end)
   if needed > 0 { @store.set_aside(file.id, first, end, needed) }
+  @set_aside_bytes.add(file.id, offset, offset + size)
 }
 
 // Makes a range read as zeros, and gives back each block that's wholly inside it. The file's size
@@ -437,6 +442,7 @@ pub fn Volume.free_range(edit self, file: FileId, offset: Int, size: Int) fails 
   @check_range(file, offset, size)
   geometry = @store.geometry
   end = offset + size
+  @set_aside_bytes.remove(file.id, offset, end)
   (first, last) = (geometry.block_from(offset), geometry.block_of(end))
   if first < last { @waiting_blocks -= @store.free(file.id, first, last) }
 
@@ -484,6 +490,7 @@ pub fn Volume.set_length(edit self, file: FileId, size: Int) fails Error {
 
   @check_range(file, size, 0)
   if size <= @size(file) {
+    @set_aside_bytes.remove(file.id, size, Int.max_value())
     first = @store.geometry.block_from(size)
     if first < Int.max_value() {
       @waiting_blocks -= @store.free(file.id, first, Int.max_value())
