@@ -403,8 +403,9 @@ pub fn Volume.set_aside(edit self, file: FileId, offset: Int, size: Int) fails E
   @set_aside_bytes.add(file.id, offset, offset + size)
 }
 
-// Makes a range read as zeros, and gives back each block that's wholly inside it. The file's size
-// stays. It never fails for space.
+// Makes a range read as zeros, and gives back each block that's wholly inside it. So it does with a
+// written block at either edge that's left all zeros, unless other bytes there are still set aside.
+// The file's size stays. It never fails for space.
 pub fn Volume.free_range(edit self, file: FileId, offset: Int, size: Int) fails Error {
   claim if fails or size == 0 { identical(self, old self) }
   claim if not (old @store.files).has(file.id) {
@@ -449,9 +450,9 @@ pub fn Volume.free_range(edit self, file: FileId, offset: Int, size: Int) fails 
   head = min(geometry.gap_to_block(offset), size)
   tail = min(geometry.within_block(end), size - head)
   spec freed = @store.waiting
-  zero_part(edit self, file, offset, head)
+  free_part(edit self, file, offset, head)
   spec halfway = @store.waiting
-  zero_part(edit self, file, end - tail, tail)
+  free_part(edit self, file, end - tail, tail)
   proof follows_in_turn(freed, halfway, @store.waiting)
 }
 
@@ -496,28 +497,50 @@ pub fn Volume.set_length(edit self, file: FileId, size: Int) fails Error {
       @waiting_blocks -= @store.free(file.id, first, Int.max_value())
     }
 
-    zero_part(edit self, file, size, @store.geometry.gap_to_block(size))
+    free_part(edit self, file, size, @store.geometry.gap_to_block(size))
   }
 
   @store.set_size(file.id, size)
 }
 
-// Writes zeros over part of one block, as far as the file goes, if that block has been written.
-fn zero_part(edit volume: Volume, file: FileId, offset: Int, size: Size) fails Error {
+// Frees part of one block, if that block has been written and the file has bytes there. The block
+// is given back if nothing else in it is wanted, and otherwise those bytes are zeroed.
+fn free_part(edit volume: Volume, file: FileId, offset: Int, size: Size) fails Error {
   proved require volume.store.files.has(file.id) and offset >= 0
   proved require volume.store.geometry.is_in_one_block(offset, size)
   claim succeeds and (size > 0 or identical(volume, old volume))
   claim volume.store.has_zeroed(old volume.store, file.id, offset, offset + size)
   claim volume.store.size(file.id) == (old volume.store).size(file.id)
-  claim volume.store.has_same_space(old volume.store)
-  claim volume.only_flushed_for_room(old volume, 1)
   claim volume.cache_blocks == old volume.cache_blocks and volume.max_age == old volume.max_age
 
+  block = volume.store.geometry.block_of(offset)
   count = volume.readable(file, offset, size)
-  if count > 0
-      and volume.store.files.at(file.id).is_written(volume.store.geometry.block_of(offset)) {
-    volume.write(file, offset, List.filled(count, u8(0)))
+  if count == 0 or not volume.store.files.at(file.id).is_written(block) { return }
+
+  (is_blank, stored) = volume.store.inspect(file.id, offset, size)
+  if is_blank and not volume.has_set_aside_near(file, offset) {
+    volume.waiting_blocks -= volume.store.free(file.id, block, block + 1)
+    return
   }
+
+  if take stored is some(page) {
+    if volume.waiting_blocks == volume.cache_blocks {
+      volume.waiting_blocks -= relieve_pressure(edit volume.store, volume.cache_blocks)
+    }
+
+    volume.store.restore_page(file.id, block, page)
+    volume.waiting_blocks += 1
+  }
+
+  _ = volume.store.rewrite_page(file.id, offset, List.filled(count, u8(0)))
+}
+
+// Whether any byte is set aside in the block that holds an offset. The last block that a file can
+// have ends past the largest Int.
+fn Volume.has_set_aside_near(self, file: FileId, offset: Int) -> Bool {
+  start = offset - @store.geometry.within_block(offset)
+  size = min(@store.geometry.block_size(), Int.max_value() - start)
+  @set_aside_bytes.has_any(file.id, start, start + size)
 }
 
 // Copies an accepted write into pages, and returns how many are then in memory. It makes room for
@@ -803,7 +826,7 @@ pub data Stats {
   delayed: Cost,        // So far.
   once_flushed: Cost,   // What `delayed` would be after a call of `flush_all` now.
   immediate: Cost,      // If each call had been placed and sent as it arrived.
-  read_requests: Size,  // For reads, and for writes to part of a block that was on the disk.
+  read_requests: Size,  // For reads, and for writing or freeing part of a block on the disk.
   blocks_read: Size,
 }
 

@@ -568,6 +568,45 @@ pub fn File.add_page(edit self, edit disk: Disk, geometry: Geometry, offset: Int
   if not @unwritten.is_empty() { @unwritten.remove(block, block + 1) }
 }
 
+// Says whether a written block has only zeros outside a part of it. If the block is only on the
+// disk, this reads it, and returns its page so that it needn't be read again.
+pub fn File.inspect(
+  self,
+  edit disk: Disk,
+  geometry: Geometry,
+  offset: Int,
+  size: Size,
+) -> (Bool, Page?) {
+  proved require 0 <= offset < Int.max_value() and geometry.is_in_one_block(offset, size)
+  proved require @is_written(geometry.block_of(offset)) and @has_whole_blocks(disk, geometry)
+
+  (block, at) = (geometry.block_of(offset), geometry.within_block(offset))
+  if @pages.get(block) is some(page) { return (is_zero_outside(page, at, at + size), none) }
+  :placed(run) = @stored_span(block, block + 1) else never
+  page = disk.read_block(run.start)
+  (is_zero_outside(page, at, at + size), page)
+}
+
+const zero = ascii_set("\0")
+
+// A run of small frees leaves zeros on one side and data on the other. This finds the data at once,
+// whichever way the run goes.
+fn is_zero_outside(page: [u8], from: Size, to: Size) -> Bool {
+  proved require from <= to <= page.size
+  claim result == every i, byte in page { from <= i < to or byte == 0 }
+
+  (from == 0 or page[from - 1] == 0)
+    and page.skip(to, zero) == page.size
+    and page[..from].skip(0, zero) == from
+}
+
+// Puts a block that has been read from the disk back in memory, to be changed.
+pub fn File.restore_page(edit self, block: Int, take page: Page) {
+  proved require 0 <= block < Int.max_value() and @is_written(block) and not @has_page(block)
+
+  @pages[block] = page
+}
+
 // Places the blocks that are set aside and the pages together, in the file's order.
 fn place_set_aside(
   edit layout: Layout,

@@ -3,7 +3,7 @@
 
 import idmap { Id, IdMap }
 import ./blocks { Geometry }
-import ./disk { BlockWrite, Disk, Run, Traffic, has_write_to, max_blocks }
+import ./disk { BlockWrite, Disk, Page, Run, Traffic, has_write_to, max_blocks }
 import ./file { File, flush_keeps_block, one_block_written }
 import ./immediate { Immediate }
 import ./layout { placed_blocks_are_counted, two_items_in_sum }
@@ -455,6 +455,23 @@ pub fn Store.add_page(edit self, id: Id<File>, offset: Int, bytes: [u8]) {
   if not file.is_waiting() { @waiting.add(id) }
   file.add_page(edit @disk, @geometry, offset, bytes)
   proof one_block_written(file, (old @files).at(id), @disk, @geometry, offset, bytes)
+}
+
+// Says whether a written block has only zeros outside a part of it, and returns its page if that
+// had to be read from the disk.
+pub fn Store.inspect(edit self, id: Id<File>, offset: Int, size: Size) -> (Bool, Page?) {
+  proved require @files.has(id)
+
+  @files.at(id).inspect(edit @disk, @geometry, offset, size)
+}
+
+// Puts a page that `inspect` returned in memory.
+pub fn Store.restore_page(edit self, id: Id<File>, block: Int, take page: Page) {
+  proved require @files.has(id)
+
+  edit file = @files.at(id)
+  if not file.is_waiting() { @waiting.add(id) }
+  file.restore_page(block, page)
 }
 
 // Fills `out` with the bytes from `offset` on, which have to be inside the file.

@@ -63,6 +63,7 @@ pub data PlainFile {
   owned: Set<Int> = Set(),             // The blocks that are written or set aside.
   written: Set<Int> = Set(),
   set_aside: Set<Int> = Set(),
+  set_aside_bytes: List<(Int, Int)> = [],  // Each is (from, to), and they may overlap.
   waiting: Set<Int> = Set(),
   age: Duration = 0s,
   delayed: Positions = Map(),
@@ -160,36 +161,68 @@ pub fn PlainVolume.set_aside(edit self, name: Int, offset: Int, size: Int) {
   edit file = @files[name]
   file.owned.extend(new)
   file.set_aside.extend(new)
+  if size > 0 { file.set_aside_bytes.push((offset, offset + size)) }
   @immediate.place(edit file.immediate, new, file.owned.size)
   if not new.is_empty() { @start_waiting(name) }
 }
 
-// Zeroes the bytes from `from` up to `to`, and frees the blocks that they cover.
+// Zeroes the bytes from `from` up to `to`, and frees the blocks that they cover or leave empty.
 pub fn PlainVolume.free(edit self, name: Int, from: i128, to: i128) {
-  edit file = @files[name]
+  var left = List<(Int, Int)>()
+  for (low, high) in @files[name].set_aside_bytes {
+    if low < from { left.push((low, Int(min(i128(high), from)))) }
+    if to < high { left.push((Int(max(i128(low), to)), high)) }
+  }
+
+  @files[name].set_aside_bytes = left
+
   var edges = List<(Int, Int)>()
-  for block in file.owned.keys().sorted() {
+  for block in @files[name].owned.keys().sorted() {
     start = i128(block) * @block_size
     (low, high) = (max(start, from), min(start + @block_size, to))
-    zeroed = Int(min(high, file.size) - low)
+    zeroed = Int(min(high, @files[name].size) - low)
     if high - low == @block_size {
-      if zeroed > 0 { file.writes.push((Int(low), List.filled(zeroed, u8(0)))) }
-      file.owned.swap_remove(block)
-      file.written.swap_remove(block)
-      file.set_aside.swap_remove(block)
-      file.waiting.swap_remove(block)
-      if file.delayed.swap_remove(block) is some(position) { @delayed.used[position] = false }
-      if file.immediate.swap_remove(block) is some(position) { @immediate.used[position] = false }
-    } else if zeroed > 0 and file.written.has(block) {
+      @give_back(name, block)
+    } else if zeroed > 0 and @files[name].written.has(block) {
       edges.push((Int(low), zeroed))
     }
   }
 
-  if file.waiting.is_empty() and file.owned.all(block => file.delayed.has(block)) {
-    @queue.retain(other => other != name)
+  for (offset, size) in edges { @free_edge(name, offset, size) }
+}
+
+fn PlainVolume.free_edge(edit self, name: Int, offset: Int, size: Int) {
+  block = offset / @block_size
+  var bytes = @files[name].bytes(block * @block_size, @block_size)
+  bytes[offset % @block_size..offset % @block_size + size].fill(0)
+  is_set_aside = @files[name].set_aside_bytes.any(
+    ((low, high)) => low / @block_size <= block <= (high - 1) / @block_size
+  )
+
+  if bytes.all(byte => byte == 0) and not is_set_aside {
+    @count_reads(name, [block])
+    @give_back(name, block)
+  } else {
+    @write(name, offset, List.filled(size, u8(0)))
+  }
+}
+
+fn PlainVolume.give_back(edit self, name: Int, block: Int) {
+  edit file = @files[name]
+  zeroed = min(file.size - block * @block_size, @block_size)
+  if zeroed > 0 {
+    file.writes.push((block * @block_size, List.filled(zeroed, u8(0))))
   }
 
-  for (offset, size) in edges { @write(name, offset, List.filled(size, u8(0))) }
+  file.owned.swap_remove(block)
+  file.written.swap_remove(block)
+  file.set_aside.swap_remove(block)
+  file.waiting.swap_remove(block)
+  if file.delayed.swap_remove(block) is some(position) { @delayed.used[position] = false }
+  if file.immediate.swap_remove(block) is some(position) { @immediate.used[position] = false }
+  if file.waiting.is_empty() and file.owned.all(each => file.delayed.has(each)) {
+    @queue.retain(other => other != name)
+  }
 }
 
 pub fn PlainVolume.set_length(edit self, name: Int, size: Int) {

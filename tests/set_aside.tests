@@ -1,21 +1,7 @@
 // Setting space aside, and giving it back.
 
-import delalloc { Cost, Extent, FileId, Options, Shortage, Volume }
-
-// A volume with blocks of 16 bytes, and two new files.
-fn two_files(disk_blocks: Size = 100, cache_bytes: Size = 1600) -> (Volume, FileId, FileId) {
-  var volume = Volume(Options { disk_blocks, block_size: 16, cache_bytes, max_age: 30s })
-  (a, b) = (volume.create(), volume.create())
-  (volume, a, b)
-}
-
-fn filler(size: Size) -> List<u8> { List.filled_by(size, i => u8(i % 255 + 1)) }
-
-fn zeros(size: Size) -> List<u8> { List.filled(size, u8(0)) }
-
-fn extent(file_block: Int, disk_block: Size, blocks: Size) -> Extent {
-  Extent { file_block, disk_block, blocks }
-}
+import delalloc { Cost, Options, Shortage, Volume }
+import ./helpers { extent, filler, two_files, zeros }
 
 test "a file that's set aside gets one extent, in whatever order it's written" {
   var (volume, a, _) = two_files()
