@@ -445,7 +445,7 @@ pub fn Volume.free_range(edit self, file: FileId, offset: Int, size: Int) fails 
   end = offset + size
   @set_aside_bytes.remove(file.id, offset, end)
   (first, last) = (geometry.block_from(offset), geometry.block_of(end))
-  if first < last { @waiting_blocks -= @store.free(file.id, first, last) }
+  if first < last { give_back(edit self, file, first, last) }
 
   head = min(geometry.gap_to_block(offset), size)
   tail = min(geometry.within_block(end), size - head)
@@ -493,18 +493,24 @@ pub fn Volume.set_length(edit self, file: FileId, size: Int) fails Error {
   if size <= @size(file) {
     @set_aside_bytes.remove(file.id, size, Int.max_value())
     first = @store.geometry.block_from(size)
-    if first < Int.max_value() {
-      @waiting_blocks -= @store.free(file.id, first, Int.max_value())
-    }
-
+    if first < Int.max_value() { give_back(edit self, file, first, Int.max_value()) }
     free_part(edit self, file, size, @store.geometry.gap_to_block(size))
   }
 
   @store.set_size(file.id, size)
 }
 
-// Frees part of one block, if that block has been written and the file has bytes there. The block
-// is given back if nothing else in it is wanted, and otherwise those bytes are zeroed.
+// Gives back whatever a file has in a range of blocks.
+fn give_back(edit volume: Volume, file: FileId, first: Int, end: Int) {
+  proved require volume.store.files.has(file.id) and 0 <= first < end
+
+  volume.waiting_blocks -= volume.store.free(file.id, first, end)
+  volume.set_aside_bytes.unspare(file.id, first, end)
+}
+
+// Frees part of one block, if that block has been written, and the file has bytes there or the
+// block was spared. It's given back if nothing else in it is wanted, and otherwise those bytes are
+// zeroed.
 fn free_part(edit volume: Volume, file: FileId, offset: Int, size: Size) fails Error {
   proved require volume.store.files.has(file.id) and offset >= 0
   proved require volume.store.geometry.is_in_one_block(offset, size)
@@ -513,16 +519,26 @@ fn free_part(edit volume: Volume, file: FileId, offset: Int, size: Size) fails E
   claim volume.store.size(file.id) == (old volume.store).size(file.id)
   claim volume.cache_blocks == old volume.cache_blocks and volume.max_age == old volume.max_age
 
-  block = volume.store.geometry.block_of(offset)
+  if size == 0 { return }
+  geometry = volume.store.geometry
+  block = geometry.block_of(offset)
   count = volume.readable(file, offset, size)
-  if count == 0 or not volume.store.files.at(file.id).is_written(block) { return }
+  if count == 0 and not volume.set_aside_bytes.is_spared(file.id, block) { return }
+  if not volume.store.files.at(file.id).is_written(block) { return }
 
   (is_blank, stored) = volume.store.inspect(file.id, offset, size)
   if is_blank and not volume.has_set_aside_near(file, offset) {
-    volume.waiting_blocks -= volume.store.free(file.id, block, block + 1)
+    give_back(edit volume, file, block, block + 1)
     return
   }
 
+  if is_blank and block == geometry.block_of(volume.size(file)) {
+    volume.set_aside_bytes.spare(file.id, block)
+  } else {
+    volume.set_aside_bytes.unspare(file.id, block, block + 1)
+  }
+
+  if count == 0 { return }
   if take stored is some(page) {
     if volume.waiting_blocks == volume.cache_blocks {
       volume.waiting_blocks -= relieve_pressure(edit volume.store, volume.cache_blocks)

@@ -64,6 +64,7 @@ pub data PlainFile {
   written: Set<Int> = Set(),
   set_aside: Set<Int> = Set(),
   set_aside_bytes: List<(Int, Int)> = [],  // Each is (from, to), and they may overlap.
+  spared: Int? = none,  // A last block of zeros that only stayed for those bytes.
   waiting: Set<Int> = Set(),
   age: Duration = 0s,
   delayed: Positions = Map(),
@@ -185,6 +186,8 @@ pub fn PlainVolume.free(edit self, name: Int, from: i128, to: i128) {
       @give_back(name, block)
     } else if zeroed > 0 and @files[name].written.has(block) {
       edges.push((Int(low), zeroed))
+    } else if low < high and @files[name].spared == block {
+      edges.push((Int(low), 0))
     }
   }
 
@@ -194,17 +197,22 @@ pub fn PlainVolume.free(edit self, name: Int, from: i128, to: i128) {
 fn PlainVolume.free_edge(edit self, name: Int, offset: Int, size: Int) {
   block = offset / @block_size
   var bytes = @files[name].bytes(block * @block_size, @block_size)
-  bytes[offset % @block_size..offset % @block_size + size].fill(0)
+  for i in 0..size { bytes[offset % @block_size + i] = 0 }
+  is_blank = bytes.all(byte => byte == 0)
   is_set_aside = @files[name].set_aside_bytes.any(
     ((low, high)) => low / @block_size <= block <= (high - 1) / @block_size
   )
 
-  if bytes.all(byte => byte == 0) and not is_set_aside {
+  if is_blank and not is_set_aside {
     @count_reads(name, [block])
     @give_back(name, block)
-  } else {
-    @write(name, offset, List.filled(size, u8(0)))
+    return
   }
+
+  if @files[name].spared == block { @files[name].spared = none }
+  if is_blank and @files[name].size / @block_size == block { @files[name].spared = block }
+  if size == 0 { @count_reads(name, [block]) }
+  @write(name, offset, List.filled(size, u8(0)))
 }
 
 fn PlainVolume.give_back(edit self, name: Int, block: Int) {
@@ -218,6 +226,7 @@ fn PlainVolume.give_back(edit self, name: Int, block: Int) {
   file.written.swap_remove(block)
   file.set_aside.swap_remove(block)
   file.waiting.swap_remove(block)
+  if file.spared == block { file.spared = none }
   if file.delayed.swap_remove(block) is some(position) { @delayed.used[position] = false }
   if file.immediate.swap_remove(block) is some(position) { @immediate.used[position] = false }
   if file.waiting.is_empty() and file.owned.all(each => file.delayed.has(each)) {
