@@ -2,6 +2,7 @@
 
 import delalloc { Cost, FileId, Options, Shortage, Volume }
 import random
+import ./helpers { zeros }
 import ./plain { PlainDisk, PlainFile, PlainVolume, Positions, count_extents }
 
 const max_age = 5s
@@ -25,6 +26,7 @@ type Offset =
 
 type Call =
   | write(Offset, Length)
+  | write_zeros(Offset, Length)
   | append(Length)
   | set_aside(Offset, Length)
   | free_range(Offset, Length)
@@ -89,8 +91,7 @@ fn Pair.send(edit self, id: FileId, offset: Int?, bytes: [u8]) {
   if offset is some(at) { @real.write(id, at, bytes) } else { @real.append(id, bytes) }
 }
 
-fn Pair.write(edit self, name: Int, offset: Int?, length: Length) {
-  bytes = @fresh_bytes(length)
+fn Pair.write(edit self, name: Int, offset: Int?, bytes: [u8]) {
   at = offset else @plain.files[name].size
   if is_bad_range(at, bytes.size) {
     expect @send(@ids[name], offset, bytes) fails :bad_offset(at)
@@ -167,8 +168,9 @@ fn Pair.read_into(edit self, name: Int, offset: Int, size: Size) {
 
 fn Pair.call(edit self, name: Int, call: Call) {
   match call {
-    :write(offset, length) => @write(name, @locate(offset), length)
-    :append(length) => @write(name, none, length)
+    :write(offset, length) => @write(name, @locate(offset), @fresh_bytes(length))
+    :write_zeros(offset, length) => @write(name, @locate(offset), zeros(@in_bytes(length)))
+    :append(length) => @write(name, none, @fresh_bytes(length))
     :set_aside(offset, length) => @set_aside(name, @locate(offset), @in_bytes(length))
     :free_range(offset, length) => @free_range(name, @locate(offset), @in_bytes(length))
     :free_between(from, to) => @free_range(name, @locate(from), @locate(to) -% @locate(from))
@@ -192,7 +194,7 @@ fn Pair.call_deleted(edit self, id: FileId, call: Call) {
   expect @real.size(id) fails :no_such_file
   expect @real.extents(id) fails :no_such_file
   match call {
-    :write(offset, length) => {
+    :write(offset, length) | :write_zeros(offset, length) => {
       expect @send(id, @locate(offset), @fresh_bytes(length)) fails :no_such_file
     }
     :append(length) => expect @send(id, none, @fresh_bytes(length)) fails :no_such_file
@@ -336,10 +338,26 @@ fn random_offset(edit rng: random.Rng) -> Offset {
   }
 }
 
-// Some runs only write, since their files and free space take other shapes.
-type Mix = only_writes | all_calls
+// Some runs only write, since their files and free space take other shapes. Others make small
+// changes to a few blocks, which often leaves one with only zeros.
+type Mix = only_writes | all_calls | small_changes
+
+fn small_change(edit rng: random.Rng) -> Call {
+  (offset, length) = (Offset.after_start(rng.below(12)), 1 + rng.below(5))
+  match rng.below(16) {
+    0..=2 => :write(offset, length)
+    3 => :write_zeros(offset, length)
+    4..=5 => :set_aside(offset, length)
+    6..=11 => :free_range(offset, length)
+    12 => :set_length(offset)
+    13 => :trim(length / 2)
+    14 => :flush
+    else => :delete
+  }
+}
 
 fn random_call(edit rng: random.Rng, mix: Mix) -> Call {
+  if mix == :small_changes { return small_change(edit rng) }
   (offset, length) = (random_offset(edit rng), rng.below(25))
   if mix == :all_calls {
     match rng.below(20) {
