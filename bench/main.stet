@@ -76,6 +76,24 @@ fn Workload.trim(edit self, total: Int) {
   @volume.set_length(file, 0)
 }
 
+// A log of 1,000-byte records, each of which is freed once it's 4 MB from the end. It's flushed now
+// and then, so the edges of those frees are on the disk. At last it's emptied.
+fn Workload.consume(edit self, total: Int) {
+  (file, record, in_use) = (@volume.create(), 1000, 4_000_000)
+  for offset in 0..total by record {
+    @write(file, offset, record)
+    if offset >= in_use { @volume.free_range(file, offset - in_use, record) }
+    if @writes % 1000 == 0 { @volume.flush(file) }
+  }
+
+  offset = @volume.size(file) - record
+  if @volume.read(file, offset, record) != @pattern.at(offset, record) {
+    fail WrongBytes { offset }
+  }
+
+  @volume.set_length(file, 0)
+}
+
 // Small files, each of which replaces a random one as soon as the disk is nearly full.
 fn Workload.churn(edit self, total: Int) {
   var rng = random.new(1), written = 0
@@ -102,8 +120,9 @@ fn Workload.check(edit self) {
   }
 }
 
-fn measure<E>(name: Str, total: Int, run: fn(edit Workload) fails E) {
-  volume = Volume(Options { disk_blocks: total / block_size + 1000, block_size })
+// The disk has room for `room` bytes, and 1,000 blocks more.
+fn measure<E>(name: Str, room: Int, run: fn(edit Workload) fails E) {
+  volume = Volume(Options { disk_blocks: room / block_size + 1000, block_size })
   var workload = Workload { volume, pattern: Pattern() }
 
   start = Clock.monotonic()
@@ -144,6 +163,7 @@ fn main() -> u8 {
     measure("random blocks, set aside first", total, (edit work) => work.scatter(total, true))
     measure("holes punched and filled", total, (edit work) => work.punch(total))
     measure("a log that's trimmed", total, (edit work) => work.trim(total))
+    measure("small records on an 8 MiB disk", 4 << 20, (edit work) => work.consume(total))
     return 0
   }
 

@@ -1,6 +1,6 @@
 #!/bin/sh
 # Runs the benchmark's workloads, built with optimization, on four times as much data as the cache
-# holds. The benchmark fails if any byte reads back wrong.
+# holds. The benchmark fails if any byte reads back wrong, or any write is refused.
 set -e
 folder=$(mktemp -d)
 trap 'rm -r "$folder"' EXIT
