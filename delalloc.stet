@@ -14,7 +14,8 @@ must only panic explicitly
 must terminate
 
 import idmap { Id }
-import ./src/blocks { Geometry }
+import ./src/blocks { Geometry, block_ends_in_range }
+import ./src/disk { Page }
 import ./src/file { File }
 import ./src/layout
 import ./src/set_aside_bytes { SetAsideBytes }
@@ -116,6 +117,17 @@ pub type Volume {
       }
     }
   }
+  // Each byte that's set aside has space, and stays set aside until it's freed, cut off or deleted.
+  claim every id: Id<File> {
+    every at: Int {
+      if @set_aside_bytes.has(id, at) {
+        at < Int.max_value() and @store.has_space(id, @store.geometry.block_of(at))
+      }
+    }
+  }
+  claim every method except [delete, set_aside, free_range, set_length] {
+    identical(@set_aside_bytes, old @set_aside_bytes)
+  }
   // There are only zeros past the end of a file, so nothing old can show when it grows.
   claim every id: Id<File> {
     every at: Int {
@@ -129,6 +141,25 @@ spec fn Volume.touches(self, offset: Int, size: Int, block: Int) -> Bool {
   size > 0
     and offset < geometry.start_of(block) + geometry.block_size()
     and geometry.start_of(block) < offset + size
+}
+
+proof fn set_aside_has_space(volume: Volume, file: FileId, offset: Int, size: Int) {
+  spec geometry = volume.store.geometry
+
+  require offset >= 0 and size > 0 and offset + size <= Int.max_value()
+
+  claim if (every at in offset..offset + size { volume.set_aside_bytes.has(file.id, at) }) {
+    every block in geometry.block_of(offset)..geometry.block_of(offset + size - 1) + 1 {
+      volume.store.has_space(file.id, block)
+    }
+  }
+
+  prove every block in geometry.block_of(offset)..geometry.block_of(offset + size - 1) + 1 {
+    at = max(offset, geometry.start_of(block))
+    at < offset + size
+      and geometry.block_of(at) == block
+      and if volume.set_aside_bytes.has(file.id, at) { volume.store.has_space(file.id, block) }
+  }
 }
 
 // How many blocks a write touches.
@@ -166,41 +197,159 @@ spec fn Volume.only_flushed_for_room(self, before: Volume, touched: Int) -> Bool
     }
 }
 
-// Whether a file has given back its blocks from `first` up to `end`, which are all available again,
-// and no other block has gained or lost its space.
-spec fn Volume.has_given_back(self, before: Volume, file: FileId, first: Int, end: Int) -> Bool {
+// Whether freeing the bytes from `from` up to `to` looks at what a block holds.
+spec fn Volume.looks_at(self, file: FileId, from: Int, to: Int, block: Int) -> Bool {
+  start = @store.geometry.start_of(block)
+  @store.is_written(file.id, block)
+    and max(from, start) < min(to, start + @store.geometry.block_size())
+    and (max(from, start) < (@store.size(file.id) else 0)
+      or @set_aside_bytes.is_spared(file.id, block))
+}
+
+// Whether a block has only zeros outside a range of bytes.
+spec fn Volume.is_blank_outside(self, file: FileId, from: Int, to: Int, block: Int) -> Bool {
+  every at: Int {
+    if @store.geometry.block_of(at) == block and not from <= at < to {
+      @store.byte(file.id, at) == 0
+    }
+  }
+}
+
+// Whether a block has a byte that's set aside outside a range of bytes.
+spec fn Volume.is_wanted_outside(self, file: FileId, from: Int, to: Int, block: Int) -> Bool {
+  any at: Int {
+    @store.geometry.block_of(at) == block
+      and not from <= at < to
+      and @set_aside_bytes.has(file.id, at)
+  }
+}
+
+// Whether freeing a range of bytes gives back a block at its edge.
+spec fn Volume.loses_edge(self, file: FileId, from: Int, to: Int, block: Int) -> Bool {
+  @looks_at(file, from, to, block)
+    and @is_blank_outside(file, from, to, block)
+    and not @is_wanted_outside(file, from, to, block)
+}
+
+// What becomes of an edge depends only on its own block, so freeing the rest doesn't affect it.
+proof fn edge_is_unaffected(
+  volume: Volume,
+  before: Volume,
+  file: FileId,
+  from: Int,
+  to: Int,
+  offset: Int,
+  size: Int,
+) {
+  spec geometry = volume.store.geometry
+  spec block = geometry.block_of(offset)
+  spec start = geometry.start_of(block)
+
+  require 0 <= offset <= Int.max_value() and identical(geometry, before.store.geometry)
+  require offset == max(from, start) and offset + size == min(to, start + geometry.block_size())
+  require volume.has_only_lost_blocks(before) and volume.has_released(before, file, from, to)
+  require volume.store.size(file.id) == before.store.size(file.id)
+  require volume.store.has_space(file.id, block) == before.store.has_space(file.id, block)
+  require offset == start
+    or volume.set_aside_bytes.is_spared(file.id, block)
+      == before.set_aside_bytes.is_spared(file.id, block)
+  require every at: Int {
+    if geometry.block_of(at) == block {
+      volume.store.byte(file.id, at) == before.store.byte(file.id, at)
+    }
+  }
+
+  claim volume.looks_at(file, offset, offset + size, block)
+    == before.looks_at(file, from, to, block)
+  claim volume.is_blank_outside(file, offset, offset + size, block)
+    == before.is_blank_outside(file, from, to, block)
+  claim volume.is_wanted_outside(file, offset, offset + size, block)
+    == before.is_wanted_outside(file, from, to, block)
+}
+
+// Whether freeing a range of bytes gave back the blocks that are wholly inside it, from `first` up
+// to `end`, and the edges that it left empty. Those are all available again, and no other block has
+// gained or lost its space.
+spec fn Volume.has_given_back(
+  self,
+  before: Volume,
+  file: FileId,
+  from: Int,
+  to: Int,
+  first: Int,
+  end: Int,
+) -> Bool {
+  loses_lower = before.loses_edge(file, from, to, first - 1)
+  loses_upper = first <= end and before.loses_edge(file, from, to, end)
   before.store.files.get(file.id) is some(target)
-    and @available_blocks() == before.available_blocks() + target.layout.owned(first, end)
+    and @available_blocks()
+      == before.available_blocks()
+        + target.layout.owned(first, end)
+        + Int(loses_lower)
+        + Int(loses_upper)
     and every id: Id<File> {
       every block: Int {
+        is_lost = first <= block < end
+          or (block == first - 1 and loses_lower)
+          or (block == end and loses_upper)
         @store.has_space(id, block)
-          == (before.store.has_space(id, block) and not (id == file.id and first <= block < end))
+          == (before.store.has_space(id, block) and not (id == file.id and is_lost))
       }
     }
 }
 
-// Whether freeing a file's blocks from `first` up to `end` added no more pages than the range has
-// edges. Files with anything else to flush were only flushed to make room for those, oldest first.
-spec fn Volume.only_flushed_for_edges(
-  self,
-  before: Volume,
-  file: FileId,
-  first: Int,
-  end: Int,
-  edges: Int,
-) -> Bool {
+// Whether the same bytes are set aside, but for a range of one file.
+spec fn Volume.has_released(self, before: Volume, file: FileId, from: Int, to: Int) -> Bool {
+  every id: Id<File> {
+    every at: Int {
+      @set_aside_bytes.has(id, at)
+        == (before.set_aside_bytes.has(id, at) and not (id == file.id and from <= at < to))
+    }
+  }
+}
+
+// Whether a free added no more pages than its range has edges. Files with anything to flush that it
+// didn't give back were only flushed to make room for those, oldest first.
+spec fn Volume.only_flushed_for_edges(self, before: Volume, edges: Int) -> Bool {
   had_room = before.waiting_blocks + edges <= @cache_blocks
   @store.disk.writes.blocks + @waiting_blocks
       <= before.store.disk.writes.blocks + before.waiting_blocks + edges
+    and @waiting_blocks <= before.waiting_blocks + edges
     and (if had_room { @store.disk.writes == before.store.disk.writes })
+    and @store.waiting.only_gained_youngest(before.store.waiting)
+    and @store.keeps_what_waits(before.store)
     and every id: Id<File> {
       every block: Int {
-        if before.store.needs_flush(id, block) and not (id == file.id and first <= block < end) {
+        if before.store.needs_flush(id, block) and @store.has_space(id, block) {
           @store.waiting.has_kept(before.store.waiting, id)
             or (not had_room and @store.waiting.is_all_after(before.store.waiting.ticket(id)))
         }
       }
     }
+}
+
+// Whether no block has gained its space, and each that has kept it is as written as it was.
+spec fn Volume.has_only_lost_blocks(self, before: Volume) -> Bool {
+  identical(@store.geometry, before.store.geometry)
+    and @cache_blocks == before.cache_blocks
+    and @max_age == before.max_age
+    and every id: Id<File> {
+      every block: Int {
+        if @store.has_space(id, block) {
+          before.store.has_space(id, block)
+            and @store.is_written(id, block) == before.store.is_written(id, block)
+        }
+      }
+    }
+}
+
+proof fn edges_in_turn(first: Volume, second: Volume, third: Volume, a: Int, b: Int) {
+  require a >= 0
+    and b >= 0
+    and second.has_only_lost_blocks(first)
+    and third.has_only_lost_blocks(second)
+  require second.only_flushed_for_edges(first, a) and third.only_flushed_for_edges(second, b)
+  claim third.only_flushed_for_edges(first, a + b) and third.has_only_lost_blocks(first)
 }
 
 spec fn is_all_younger(store: Store, limit: Duration) -> Bool {
@@ -250,6 +399,7 @@ pub fn Volume.delete(edit self, file: FileId) fails Error {
   }
 
   claim identical(@store.disk, old @store.disk)
+  claim @has_released(old self, file, Int.min_value(), Int.max_value())
   claim if fails { identical(self, old self) }
 
   @waiting_blocks -= @store.delete(file.id) else fail :no_such_file
@@ -284,6 +434,10 @@ pub fn Volume.write(edit self, file: FileId, offset: Int, bytes: [u8]) fails Err
     never fails :no_space(_)
   }
 
+  claim if (every at in offset..offset + bytes.size { (old @set_aside_bytes).has(file.id, at) }) {
+    never fails :no_space(_)
+  }
+
   claim if succeeds { @store.has_written(old @store, file.id, offset, bytes) }
   claim if succeeds { @available_blocks() == room - new }
   claim @only_flushed_for_room(old self, touched)
@@ -299,6 +453,7 @@ pub fn Volume.write(edit self, file: FileId, offset: Int, bytes: [u8]) fails Err
 
   @check_range(file, offset, bytes.size)
   if bytes.is_empty() { return }
+  proof set_aside_has_space(self, file, offset, bytes.size)
 
   (first, end) = @store.geometry.blocks_of(offset, bytes.size)
   if end - first == 1 and @store.rewrite_page(file.id, offset, bytes) { return }
@@ -383,6 +538,16 @@ pub fn Volume.set_aside(edit self, file: FileId, offset: Int, size: Int) fails E
     }
   }
 
+  claim if succeeds {
+    every id: Id<File> {
+      every at: Int {
+        @set_aside_bytes.has(id, at)
+          == ((old @set_aside_bytes).has(id, at)
+            or (id == file.id and offset <= at < offset + size))
+      }
+    }
+  }
+
   // It takes no cache and chooses no positions, and the file waits as it would after a write.
   claim @waiting_blocks == old @waiting_blocks and identical(@store.disk, old @store.disk)
   claim every id: Id<File> {
@@ -425,20 +590,16 @@ pub fn Volume.free_range(edit self, file: FileId, offset: Int, size: Int) fails 
     @has_given_back(
       old self,
       file,
+      offset,
+      offset + size,
       @store.geometry.block_from(offset),
       @store.geometry.block_of(offset + size),
     )
   }
 
-  claim if succeeds {
-    @only_flushed_for_edges(
-      old self,
-      file,
-      @store.geometry.block_from(offset),
-      @store.geometry.block_of(offset + size),
-      2,
-    )
-  }
+  claim if succeeds { @has_released(old self, file, offset, offset + size) }
+  claim @only_flushed_for_edges(old self, 2) and @has_only_lost_blocks(old self)
+  claim @store.disk.reads.requests <= old @store.disk.reads.requests + 2
 
   @check_range(file, offset, size)
   geometry = @store.geometry
@@ -449,17 +610,31 @@ pub fn Volume.free_range(edit self, file: FileId, offset: Int, size: Int) fails 
 
   head = min(geometry.gap_to_block(offset), size)
   tail = min(geometry.within_block(end), size - head)
-  spec freed = @store.waiting
+  spec freed = self
+  proof if head > 0 {
+    edge_is_unaffected(self, old self, file, offset, end, offset, head)
+  }
+
   free_part(edit self, file, offset, head)
-  spec halfway = @store.waiting
+  spec halfway = self
+  proof edges_in_turn(old self, freed, halfway, 0, 1)
+  proof if tail > 0 {
+    edge_is_unaffected(self, old self, file, offset, end, end - tail, tail)
+  }
+
+  prove freed.loses_edge(file, offset, offset + head, geometry.block_of(offset))
+    == (old self).loses_edge(file, offset, end, first - 1)
+  prove halfway.loses_edge(file, end - tail, end, geometry.block_of(end - tail))
+    == (first <= last and (old self).loses_edge(file, offset, end, last))
   free_part(edit self, file, end - tail, tail)
-  proof follows_in_turn(freed, halfway, @store.waiting)
+  proof edges_in_turn(old self, halfway, self, 1, 1)
 }
 
 // Sets the file's size. A greater one adds a hole. Any other frees everything from there on,
 // including what's set aside past the end. It never fails for space.
 pub fn Volume.set_length(edit self, file: FileId, size: Int) fails Error {
   spec is_cut = size <= ((old @store).size(file.id) else 0)
+  spec past_any_block = Int.max_value() + 1
 
   claim if fails { identical(self, old self) }
   claim if not (old @store.files).has(file.id) {
@@ -475,15 +650,23 @@ pub fn Volume.set_length(edit self, file: FileId, size: Int) fails Error {
   }
 
   claim if succeeds and is_cut {
-    @has_given_back(old self, file, @store.geometry.block_from(size), Int.max_value())
+    @has_given_back(
+      old self,
+      file,
+      size,
+      past_any_block,
+      @store.geometry.block_from(size),
+      Int.max_value(),
+    )
   }
 
-  claim if succeeds and is_cut {
-    @only_flushed_for_edges(old self, file, @store.geometry.block_from(size), Int.max_value(), 1)
-  }
+  claim if succeeds and is_cut { @has_released(old self, file, size, Int.max_value()) }
+  claim if succeeds and is_cut { @only_flushed_for_edges(old self, 1) }
+  claim @store.disk.reads.requests <= old @store.disk.reads.requests + 1
 
   claim if not is_cut {
     @store.has_same_space(old @store)
+      and identical(@set_aside_bytes, old @set_aside_bytes)
       and identical(@store.waiting, old @store.waiting)
       and identical(@store.disk, old @store.disk)
       and @waiting_blocks == old @waiting_blocks
@@ -494,7 +677,18 @@ pub fn Volume.set_length(edit self, file: FileId, size: Int) fails Error {
     @set_aside_bytes.remove(file.id, size, Int.max_value())
     first = @store.geometry.block_from(size)
     if first < Int.max_value() { give_back(edit self, file, first, Int.max_value()) }
-    free_part(edit self, file, size, @store.geometry.gap_to_block(size))
+    head = @store.geometry.gap_to_block(size)
+    spec freed = self
+    proof block_ends_in_range(@store.geometry, size)
+    proof if head > 0 {
+      edge_is_unaffected(self, old self, file, size, past_any_block, size, head)
+    }
+
+    prove freed.loses_edge(file, size, size + head, @store.geometry.block_of(size))
+      == (old self).loses_edge(file, size, past_any_block, first - 1)
+    prove not (old self).loses_edge(file, size, past_any_block, Int.max_value())
+    free_part(edit self, file, size, head)
+    proof edges_in_turn(old self, freed, self, 0, 1)
   }
 
   @store.set_size(file.id, size)
@@ -502,7 +696,46 @@ pub fn Volume.set_length(edit self, file: FileId, size: Int) fails Error {
 
 // Gives back whatever a file has in a range of blocks.
 fn give_back(edit volume: Volume, file: FileId, first: Int, end: Int) {
+  spec before = old volume
+
   proved require volume.store.files.has(file.id) and 0 <= first < end
+  proved require every at: Int {
+    if first <= volume.store.geometry.block_of(at) < end {
+      not volume.set_aside_bytes.has(file.id, at)
+    }
+  }
+
+  claim volume.store.size(file.id) == before.store.size(file.id)
+  claim every id: Id<File> {
+    id == file.id or volume.store.has_same_file(before.store, id)
+  }
+
+  claim every at: Int {
+    volume.store.byte(file.id, at)
+      == if first <= volume.store.geometry.block_of(at) < end {
+        0
+      } else {
+        before.store.byte(file.id, at)
+      }
+  }
+
+  claim volume.available_blocks()
+    == before.available_blocks() + before.store.files.at(file.id).layout.owned(first, end)
+  claim every id: Id<File> {
+    every block: Int {
+      volume.store.has_space(id, block)
+        == (before.store.has_space(id, block) and not (id == file.id and first <= block < end))
+    }
+  }
+
+  claim volume.has_released(before, file, 0, 0) and every block: Int {
+    first <= block < end
+      or volume.set_aside_bytes.is_spared(file.id, block)
+        == before.set_aside_bytes.is_spared(file.id, block)
+  }
+
+  claim identical(volume.store.disk, before.store.disk)
+  claim volume.only_flushed_for_edges(before, 0) and volume.has_only_lost_blocks(before)
 
   volume.waiting_blocks -= volume.store.free(file.id, first, end)
   volume.set_aside_bytes.unspare(file.id, first, end)
@@ -512,12 +745,54 @@ fn give_back(edit volume: Volume, file: FileId, first: Int, end: Int) {
 // block was spared. It's given back if nothing else in it is wanted, and otherwise those bytes are
 // zeroed.
 fn free_part(edit volume: Volume, file: FileId, offset: Int, size: Size) fails Error {
+  spec before = old volume
+  spec edge = before.store.geometry.block_of(offset)
+  spec goes = before.loses_edge(file, offset, offset + size, edge)
+
   proved require volume.store.files.has(file.id) and offset >= 0
   proved require volume.store.geometry.is_in_one_block(offset, size)
-  claim succeeds and (size > 0 or identical(volume, old volume))
-  claim volume.store.has_zeroed(old volume.store, file.id, offset, offset + size)
-  claim volume.store.size(file.id) == (old volume.store).size(file.id)
-  claim volume.cache_blocks == old volume.cache_blocks and volume.max_age == old volume.max_age
+  proved require size < volume.store.geometry.block_size()
+  proved require every at: Int {
+    if offset <= at < offset + size { not volume.set_aside_bytes.has(file.id, at) }
+  }
+
+  claim succeeds and (size > 0 or identical(volume, before))
+  claim volume.store.has_zeroed(before.store, file.id, offset, offset + size)
+  claim volume.store.size(file.id) == before.store.size(file.id)
+  claim volume.available_blocks() == before.available_blocks() + Int(goes)
+  claim every id: Id<File> {
+    every block: Int {
+      volume.store.has_space(id, block)
+        == (before.store.has_space(id, block) and not (id == file.id and block == edge and goes))
+    }
+  }
+
+  claim volume.has_released(before, file, 0, 0)
+  claim volume.only_flushed_for_edges(before, 1) and volume.has_only_lost_blocks(before)
+
+  // An edge is read once if it's only on the disk, and one that goes costs no write and no cache.
+  claim volume.store.disk.reads.requests
+    == before.store.disk.reads.requests + Int(
+      before.looks_at(file, offset, offset + size, edge)
+        and not before.store.has_page(file.id, edge)
+    )
+  claim if goes { volume.only_flushed_for_edges(before, 0) }
+
+  // Only the block at the file's end is spared, and it is whenever it stays with only zeros in it.
+  claim if before.looks_at(file, offset, offset + size, edge)
+      and before.is_blank_outside(file, offset, offset + size, edge)
+      and not goes
+      and edge == volume.store.geometry.block_of(volume.store.size(file.id) else 0) {
+    volume.set_aside_bytes.is_spared(file.id, edge)
+  }
+
+  claim every block: Int {
+    if block != edge
+        and block == volume.store.geometry.block_of(volume.store.size(file.id) else 0) {
+      volume.set_aside_bytes.is_spared(file.id, block)
+        == before.set_aside_bytes.is_spared(file.id, block)
+    }
+  }
 
   if size == 0 { return }
   geometry = volume.store.geometry
@@ -532,28 +807,52 @@ fn free_part(edit volume: Volume, file: FileId, offset: Int, size: Size) fails E
     return
   }
 
+  if count > 0 { zero_part(edit volume, file, offset, count, stored) }
   if is_blank and block == geometry.block_of(volume.size(file)) {
     volume.set_aside_bytes.spare(file.id, block)
   } else {
     volume.set_aside_bytes.unspare(file.id, block, block + 1)
   }
+}
 
-  if count == 0 { return }
+// Writes zeros over part of a written block, which is either in memory or has just been read.
+fn zero_part(edit volume: Volume, file: FileId, offset: Int, size: Size, take stored: Page?) {
+  spec before = old volume
+  spec edge = before.store.geometry.block_of(offset)
+
+  proved require offset >= 0 and size > 0 and offset + size <= (volume.store.size(file.id) else 0)
+  proved require volume.store.geometry.is_in_one_block(offset, size)
+  proved require volume.store.is_written(file.id, edge)
+    and (stored is none) == volume.store.has_page(file.id, edge)
+  proved require if stored is some(page) { volume.store.is_copied_by(file.id, edge, page) }
+  claim volume.store.has_zeroed(before.store, file.id, offset, offset + size)
+  claim volume.store.size(file.id) == before.store.size(file.id)
+  claim volume.store.has_same_space(before.store)
+    and volume.store.disk.reads == before.store.disk.reads
+  claim volume.only_flushed_for_edges(before, 1) and volume.has_only_lost_blocks(before)
+  claim identical(volume.set_aside_bytes, before.set_aside_bytes)
+
   if take stored is some(page) {
     if volume.waiting_blocks == volume.cache_blocks {
       volume.waiting_blocks -= relieve_pressure(edit volume.store, volume.cache_blocks)
     }
 
-    volume.store.restore_page(file.id, block, page)
+    spec relieved = volume.store.waiting
+    volume.store.restore_page(file.id, volume.store.geometry.block_of(offset), page)
+    proof follows_in_turn(before.store.waiting, relieved, volume.store.waiting)
     volume.waiting_blocks += 1
   }
 
-  _ = volume.store.rewrite_page(file.id, offset, List.filled(count, u8(0)))
+  _ = volume.store.rewrite_page(file.id, offset, List.filled(size, u8(0)))
 }
 
 // Whether any byte is set aside in the block that holds an offset. The last block that a file can
 // have ends past the largest Int.
 fn Volume.has_set_aside_near(self, file: FileId, offset: Int) -> Bool {
+  proved require offset >= 0 and @store.geometry.block_size() > 1
+  claim result == @is_wanted_outside(file, 0, 0, @store.geometry.block_of(offset))
+
+  proof block_ends_in_range(@store.geometry, offset)
   start = offset - @store.geometry.within_block(offset)
   size = min(@store.geometry.block_size(), Int.max_value() - start)
   @set_aside_bytes.has_any(file.id, start, start + size)
@@ -657,7 +956,8 @@ fn copy_to_page(
 fn relieve_pressure(edit store: Store, cache_blocks: Size) -> Size {
   proved require store.pages() == cache_blocks
   claim store.disk.writes.blocks == old store.disk.writes.blocks + result
-  claim store.has_same_files(old store)
+  claim store.has_same_files(old store) and store.has_same_written(old store)
+  claim store.keeps_what_waits(old store) and store.disk.reads == old store.disk.reads
   claim store.pages() == cache_blocks - result and result * pressure_divisor >= cache_blocks
   claim store.waiting.follows(old store.waiting) by {
     unfold store.waiting.follows(old store.waiting)

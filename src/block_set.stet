@@ -43,6 +43,7 @@ pub fn BlockSet.stretch(self, first: Int, end: Int) -> (Bool, Int) {
   proved require first < end
   claim first < result.1 <= end
   claim every block in first..result.1 { @has(block) == result.0 }
+  claim if not result.0 and result.1 < end { @has(result.1) }
 
   if @is_empty() { return (false, end) }
   if @range_up_to(first) is some(range) and first < range.value {

@@ -45,6 +45,16 @@ pub fn Geometry.within_block(self, offset: Int) -> Size {
   offset & (@block_size() - 1)
 }
 
+// Every byte of a block has an offset, even in the last block that a file can have.
+pub proof fn block_ends_in_range(geometry: Geometry, offset: Int) {
+  require 0 <= offset <= Int.max_value()
+  claim 0
+      <= geometry.start_of(geometry.block_of(offset))
+      <= Int.max_value() + 1 - geometry.block_size() by {
+    cases geometry.shift
+  }
+}
+
 // The first block that starts at or after an offset.
 pub fn Geometry.block_from(self, offset: Int) -> Int {
   proved require offset >= 0

@@ -1,7 +1,7 @@
 // One file: the pages that are waiting in memory, over the blocks that are on the disk.
 
 import ./block_set { BlockSet }
-import ./blocks { Geometry, blocks_follow_each_other }
+import ./blocks { Geometry, block_ends_in_range, blocks_follow_each_other }
 import ./disk { BlockWrite, Disk, Page, Run, has_write_to, max_blocks }
 import ./immediate { Immediate }
 import ./layout { Layout, Span, reserved_is_for_blocks }
@@ -568,6 +568,43 @@ pub fn File.add_page(edit self, edit disk: Disk, geometry: Geometry, offset: Int
   if not @unwritten.is_empty() { @unwritten.remove(block, block + 1) }
 }
 
+// Whether the block that holds `offset` has only zeros, apart from `size` bytes there.
+pub spec fn File.is_blank_around(
+  self,
+  disk: Disk,
+  geometry: Geometry,
+  offset: Int,
+  size: Int,
+) -> Bool {
+  every at: Int {
+    if geometry.block_of(at) == geometry.block_of(offset) and not offset <= at < offset + size {
+      @byte(disk, geometry, at) == 0
+    }
+  }
+}
+
+proof fn blank_page_is_blank_block(
+  file: File,
+  disk: Disk,
+  geometry: Geometry,
+  offset: Int,
+  size: Int,
+) {
+  spec page = file.block(disk, geometry, geometry.block_of(offset))
+  spec from = geometry.within_block(offset)
+
+  require 0 <= offset <= Int.max_value() and page.size == geometry.block_size()
+
+  claim file.is_blank_around(disk, geometry, offset, size)
+    == every i, byte in page { from <= i < from + size or byte == 0 }
+
+  block_ends_in_range(geometry, offset)
+  prove every i in 0..page.size {
+    file.byte(disk, geometry, offset - from + i) == page[i]
+      and geometry.block_of(offset - from + i) == geometry.block_of(offset)
+  }
+}
+
 // Says whether a written block has only zeros outside a part of it. If the block is only on the
 // disk, this reads it, and returns its page so that it needn't be read again.
 pub fn File.inspect(
@@ -577,9 +614,19 @@ pub fn File.inspect(
   offset: Int,
   size: Size,
 ) -> (Bool, Page?) {
-  proved require 0 <= offset < Int.max_value() and geometry.is_in_one_block(offset, size)
+  proved require offset >= 0 and geometry.is_in_one_block(offset, size)
+  proved require geometry.block_of(offset) < Int.max_value()
   proved require @is_written(geometry.block_of(offset)) and @has_whole_blocks(disk, geometry)
+  claim result.0 == @is_blank_around(old disk, geometry, offset, size)
+  claim (result.1 is none) == @has_page(geometry.block_of(offset))
+  claim if result.1 is some(page) {
+    page == @block(old disk, geometry, geometry.block_of(offset))
+  }
 
+  claim disk.has_same_pages(old disk) and disk.writes == old disk.writes
+  claim disk.reads.requests == old disk.reads.requests + Int(result.1 is not none)
+
+  proof blank_page_is_blank_block(self, disk, geometry, offset, size)
   (block, at) = (geometry.block_of(offset), geometry.within_block(offset))
   if @pages.get(block) is some(page) { return (is_zero_outside(page, at, at + size), none) }
   :placed(run) = @stored_span(block, block + 1) else never
@@ -603,6 +650,9 @@ fn is_zero_outside(page: [u8], from: Size, to: Size) -> Bool {
 // Puts a block that has been read from the disk back in memory, to be changed.
 pub fn File.restore_page(edit self, block: Int, take page: Page) {
   proved require 0 <= block < Int.max_value() and @is_written(block) and not @has_page(block)
+  claim @page(block) == old page
+    and every other: Int { other == block or @page(other) == (old self).page(other) }
+  claim @waiting_blocks() == (old self).waiting_blocks() + 1
 
   @pages[block] = page
 }

@@ -34,6 +34,12 @@ pub type Store {
   claim every id: Id<File> {
     if @files.get(id) is some(file) { file.has_whole_blocks(@disk, @geometry) }
   }
+  // No written block is wholly past the end of its file.
+  claim every id: Id<File> {
+    every block: Int {
+      if @is_written(id, block) { @geometry.start_of(block) < @files.at(id).size }
+    }
+  }
   // Each block of the disk is either free or used once, here and in immediate placement.
   claim is_shared_out(@files, @space)
   claim @immediate.space.size == @space.size and every position: Int {
@@ -196,9 +202,43 @@ pub spec fn Store.has_page(self, id: Id<File>, block: Int) -> Bool {
   @files.get(id) is some(file) and file.has_page(block)
 }
 
+// Whether a block of a file has been written, and not freed since.
+pub spec fn Store.is_written(self, id: Id<File>, block: Int) -> Bool {
+  @files.get(id) is some(file)
+    and (file.has_page(block)
+      or (file.layout.position(block) is not none and not file.is_unwritten(block)))
+}
+
+pub spec fn Store.has_same_written(self, before: Store) -> Bool {
+  every id: Id<File> {
+    every block: Int { @is_written(id, block) == before.is_written(id, block) }
+  }
+}
+
+// Whether a page has the latest bytes of a block.
+pub spec fn Store.is_copied_by(self, id: Id<File>, block: Int, page: [u8]) -> Bool {
+  page.size == @geometry.block_size() and every at: Int {
+    if @geometry.block_of(at) == block { page[@geometry.within_block(at)] == @byte(id, at) }
+  }
+}
+
 // Whether a block of a file is in memory, or is set aside and has no position.
 pub spec fn Store.needs_flush(self, id: Id<File>, block: Int) -> Bool {
   @files.get(id) is some(file) and (file.has_page(block) or file.is_unplaced(block))
+}
+
+// Whether each file that has kept its place in the queue still has all that it had to flush, apart
+// from blocks that it has given back.
+pub spec fn Store.keeps_what_waits(self, before: Store) -> Bool {
+  every id: Id<File> {
+    every block: Int {
+      if before.needs_flush(id, block)
+          and @has_space(id, block)
+          and @waiting.has_kept(before.waiting, id) {
+        @needs_flush(id, block)
+      }
+    }
+  }
 }
 
 // Whether all the blocks that have yet to be stored are in one range of one file.
@@ -373,6 +413,8 @@ pub fn Store.free(edit self, id: Id<File>, first: Int, end: Int) -> Size {
     if @waiting.has(other) { @waiting.has_kept(old @waiting, other) }
   }
 
+  claim @waiting.only_gained_youngest(old @waiting)
+
   proof file_fits(self, id)
   edit file = @files.at(id)
   pages = file.waiting_blocks()
@@ -383,11 +425,20 @@ pub fn Store.free(edit self, id: Id<File>, first: Int, end: Int) -> Size {
 
 pub fn Store.set_size(edit self, id: Id<File>, size: Int) {
   proved require @files.has(id) and size >= 0
+  proved require every block: Int {
+    if @is_written(id, block) { @geometry.start_of(block) < size }
+  }
+
   claim @size(id) == size
     and every other: Id<File> { other == id or @has_same_file(old self, other) }
   claim every at: Int { @byte(id, at) == (old self).byte(id, at) }
   claim @has_same_space(old self) and @expects_no_more(old self) and @pages() == (old self).pages()
   claim identical(@waiting, old @waiting) and identical(@disk, old @disk)
+  claim every other: Id<File> {
+    every block: Int {
+      @needs_flush(other, block) == (old self).needs_flush(other, block)
+    }
+  }
 
   @files.at(id).set_size(size)
 }
@@ -405,6 +456,8 @@ pub fn Store.rewrite_page(edit self, id: Id<File>, offset: Int, bytes: [u8]) -> 
   claim if result { (old self).has_space(id, @geometry.block_of(offset)) }
   claim @pages() == (old self).pages()
   claim if not result { identical(self, old self) }
+  claim result == (old self).has_page(id, @geometry.block_of(offset))
+  claim @has_same_written(old self) and @keeps_what_waits(old self) and identical(@disk, old @disk)
 
   if not @update_page(id, offset, bytes) { return false }
   @immediate.rewrite_block()
@@ -426,6 +479,7 @@ pub fn Store.update_page(edit self, id: Id<File>, offset: Int, bytes: [u8]) -> B
   claim result == (old self).has_page(id, @geometry.block_of(offset))
   claim if not result { identical(self, old self) }
   claim if result { not @is_expecting(id, @geometry.block_of(offset)) }
+  claim @has_same_written(old self) and @keeps_what_waits(old self) and identical(@disk, old @disk)
 
   spec before = @files.at(id)
   prove before.block(@disk, @geometry, @geometry.block_of(offset)).size == @geometry.block_size()
@@ -460,14 +514,35 @@ pub fn Store.add_page(edit self, id: Id<File>, offset: Int, bytes: [u8]) {
 // Says whether a written block has only zeros outside a part of it, and returns its page if that
 // had to be read from the disk.
 pub fn Store.inspect(edit self, id: Id<File>, offset: Int, size: Size) -> (Bool, Page?) {
-  proved require @files.has(id)
+  spec block = (old @geometry).block_of(offset)
+
+  proved require offset >= 0 and @geometry.is_in_one_block(offset, size)
+  proved require block < Int.max_value() and @is_written(id, block)
+  claim result.0 == every at: Int {
+    if @geometry.block_of(at) == block and not offset <= at < offset + size {
+      (old self).byte(id, at) == 0
+    }
+  }
+
+  claim (result.1 is none) == @has_page(id, block)
+  claim if result.1 is some(page) { @is_copied_by(id, block, page) }
+  claim @has_same_files(old self) and @disk.writes == old @disk.writes
+  claim @disk.reads.requests == old @disk.reads.requests + Int(result.1 is not none)
 
   @files.at(id).inspect(edit @disk, @geometry, offset, size)
 }
 
 // Puts a page that `inspect` returned in memory.
 pub fn Store.restore_page(edit self, id: Id<File>, block: Int, take page: Page) {
-  proved require @files.has(id)
+  proved require 0 <= block < Int.max_value()
+    and @is_written(id, block)
+    and not @has_page(id, block)
+  proved require @is_copied_by(id, block, page)
+  claim @has_same_files(old self) and @has_same_written(old self) and @has_page(id, block)
+  claim @has_same_space(old self) and @expects_no_more(old self) and @keeps_what_waits(old self)
+  claim @pages() == (old self).pages() + 1
+  claim @waiting.has_kept_all(old @waiting)
+  claim @waiting.follows(old @waiting) by { unfold @waiting.follows(old @waiting) }
 
   edit file = @files.at(id)
   if not file.is_waiting() { @waiting.add(id) }
@@ -497,7 +572,7 @@ pub fn Store.advance(edit self, elapsed: Duration) {
 // to each other share a request. Returns how many pages that freed.
 pub fn Store.flush(edit self, ids: [Id<File>]) -> Size {
   proved require every id in ids { @files.has(id) }
-  claim @has_same_files(old self)
+  claim @has_same_files(old self) and @has_same_written(old self) and @disk.reads == old @disk.reads
 
   // A flush needs no space beyond what was reserved.
   claim @has_same_space(old self) and @expects_no_more(old self)

@@ -91,6 +91,15 @@ pub spec fn WaitingFiles.follows(self, before: WaitingFiles) -> Bool {
   }
 }
 
+// Whether any files that have joined the queue did so at its back, at no age.
+pub spec fn WaitingFiles.only_gained_youngest(self, before: WaitingFiles) -> Bool {
+  before.next_ticket <= @next_ticket and every file: Id<File> {
+    if @has(file) {
+      @has_kept(before, file) or (@age(file) == 0 and @ticket(file) >= before.next_ticket)
+    }
+  }
+}
+
 pub proof fn follows_in_turn(first: WaitingFiles, second: WaitingFiles, third: WaitingFiles) {
   require second.follows(first) and third.follows(second)
   claim third.follows(first)
