@@ -8,6 +8,8 @@
 
 pub module
 
+part pieces
+
 // Every index, sum and contract in the package is proved, apart from the overflow of three
 // counters, so an accepted write can't stop at any other.
 must only panic explicitly
@@ -229,6 +231,20 @@ spec fn Volume.loses_edge(self, file: FileId, from: Int, to: Int, block: Int) ->
   @looks_at(file, from, to, block)
     and @is_blank_outside(file, from, to, block)
     and not @is_wanted_outside(file, from, to, block)
+}
+
+// Whether the file has a written block with only zeros in it.
+spec fn Volume.has_blank(self, file: FileId, block: Int) -> Bool {
+  @store.is_written(file.id, block) and @is_blank_outside(file, 0, 0, block)
+}
+
+// The block that the file's next byte would go in.
+spec fn Volume.end_block(self, file: FileId) -> Int {
+  @store.geometry.block_of(@store.size(file.id) else 0)
+}
+
+spec fn Volume.is_end_spared_if_blank(self, file: FileId) -> Bool {
+  if @has_blank(file, @end_block(file)) { @set_aside_bytes.is_spared(file.id, @end_block(file)) }
 }
 
 // What becomes of an edge depends only on its own block, so freeing the rest doesn't affect it.
@@ -600,6 +616,11 @@ pub fn Volume.free_range(edit self, file: FileId, offset: Int, size: Int) fails 
   claim if succeeds { @has_released(old self, file, offset, offset + size) }
   claim @only_flushed_for_edges(old self, 2) and @has_only_lost_blocks(old self)
   claim @store.disk.reads.requests <= old @store.disk.reads.requests + 2
+  claim if succeeds
+      and ((old self).is_end_spared_if_blank(file)
+        or (old self).looks_at(file, offset, offset + size, @end_block(file))) {
+    @is_end_spared_if_blank(file)
+  }
 
   @check_range(file, offset, size)
   geometry = @store.geometry
@@ -615,11 +636,18 @@ pub fn Volume.free_range(edit self, file: FileId, offset: Int, size: Int) fails 
     edge_is_unaffected(self, old self, file, offset, end, offset, head)
   }
 
+  prove if (old self).is_end_spared_if_blank(file) { @is_end_spared_if_blank(file) }
   free_part(edit self, file, offset, head)
   spec halfway = self
   proof edges_in_turn(old self, freed, halfway, 0, 1)
   proof if tail > 0 {
     edge_is_unaffected(self, old self, file, offset, end, end - tail, tail)
+  }
+
+  prove if (old self).looks_at(file, offset, end, @end_block(file)) {
+    @is_end_spared_if_blank(file)
+      or (@end_block(file) == geometry.block_of(end - tail)
+        and @looks_at(file, end - tail, end, @end_block(file)))
   }
 
   prove freed.loses_edge(file, offset, offset + head, geometry.block_of(offset))
@@ -778,20 +806,13 @@ fn free_part(edit volume: Volume, file: FileId, offset: Int, size: Size) fails E
     )
   claim if goes { volume.only_flushed_for_edges(before, 0) }
 
-  // Only the block at the file's end is spared, and it is whenever it stays with only zeros in it.
-  claim if before.looks_at(file, offset, offset + size, edge)
-      and before.is_blank_outside(file, offset, offset + size, edge)
-      and not goes
-      and edge == volume.store.geometry.block_of(volume.store.size(file.id) else 0) {
-    volume.set_aside_bytes.is_spared(file.id, edge)
-  }
-
-  claim every block: Int {
-    if block != edge
-        and block == volume.store.geometry.block_of(volume.store.size(file.id) else 0) {
-      volume.set_aside_bytes.is_spared(file.id, block)
-        == before.set_aside_bytes.is_spared(file.id, block)
-    }
+  // The block at the file's end is spared whenever it's looked at, and stays with only zeros in it.
+  claim if edge == before.end_block(file) and before.looks_at(file, offset, offset + size, edge) {
+    volume.is_end_spared_if_blank(file)
+  } else {
+    volume.set_aside_bytes.is_spared(file.id, before.end_block(file))
+        == before.set_aside_bytes.is_spared(file.id, before.end_block(file))
+      and (not before.is_end_spared_if_blank(file) or volume.is_end_spared_if_blank(file))
   }
 
   if size == 0 { return }

@@ -1,0 +1,147 @@
+// Proves that freeing a range in pieces gives back every written block that one call would. A rule
+// about several calls needs a function that makes them, and nothing else uses this one.
+
+part of delalloc
+
+internal data Piece { offset: Int, size: Int }
+
+spec fn is_covered(pieces: [Piece], at: Int) -> Bool {
+  any piece in pieces { piece.offset <= at < piece.offset + piece.size }
+}
+
+// Whether a block of zeros has only stayed for bytes that are set aside, and a free of those would
+// look at it again.
+spec fn Volume.is_settled(self, file: FileId, block: Int) -> Bool {
+  if @has_blank(file, block) {
+    @is_wanted_outside(file, 0, 0, block)
+      and (block != @end_block(file) or @is_end_spared_if_blank(file))
+  }
+}
+
+// Whether a free of just this byte would look at its block.
+spec fn Volume.looks_at_byte(self, file: FileId, at: Int) -> Bool {
+  block = @store.geometry.block_of(at)
+  @store.is_written(file.id, block)
+    and (at < (@store.size(file.id) else 0) or @set_aside_bytes.is_spared(file.id, block))
+}
+
+// Whether a block is written, and `free_range` claims to give it back.
+spec fn Volume.loses_written(self, file: FileId, from: Int, to: Int, block: Int) -> Bool {
+  is_inside = @store.geometry.block_from(from) <= block < @store.geometry.block_of(to)
+  @store.is_written(file.id, block) and (is_inside or @loses_edge(file, from, to, block))
+}
+
+// The pieces may come in any order, and may overlap.
+internal fn free_in_pieces(edit volume: Volume, file: FileId, from: Int, to: Int, pieces: [Piece])
+    fails Error {
+  spec before = old volume
+  spec geometry = before.store.geometry
+
+  proved require volume.store.files.has(file.id) and 0 <= from <= to
+  proved require every piece in pieces {
+    piece.offset >= 0 and piece.size >= 0 and piece.offset + piece.size <= to
+  }
+
+  proved require every at in from..to { is_covered(pieces, at) }
+  claim succeeds
+
+  claim every block: Int {
+    if before.loses_written(file, from, to, block) { not volume.store.has_space(file.id, block) }
+  }
+
+  for done, piece in pieces {
+    invariant volume.has_only_lost_blocks(before)
+      and volume.store.size(file.id) == before.store.size(file.id)
+    invariant every at: Int {
+      if is_covered(pieces[..done], at) {
+        volume.store.byte(file.id, at) == 0 and not volume.set_aside_bytes.has(file.id, at)
+      } else {
+        volume.store.byte(file.id, at) == before.store.byte(file.id, at)
+          and volume.set_aside_bytes.has(file.id, at) == before.set_aside_bytes.has(file.id, at)
+      }
+    }
+
+    invariant if before.set_aside_bytes.is_spared(file.id, before.end_block(file)) {
+      volume.is_end_spared_if_blank(file)
+    }
+
+    invariant every at: Int {
+      if is_covered(pieces[..done], at) and before.looks_at_byte(file, at) {
+        volume.is_settled(file, geometry.block_of(at))
+      }
+    }
+
+    free_piece(edit volume, file, piece.offset, piece.size)
+  }
+
+  prove every block: Int {
+    if before.loses_written(file, from, to, block) { not volume.store.has_space(file.id, block) }
+  } by {
+    if before.loses_written(file, from, to, block) {
+      block_has_gone(volume, before, file, from, to, block)
+    }
+  }
+}
+
+// A block that one call would give back is left all zeros and unwanted, and some piece looked at
+// it.
+proof fn block_has_gone(
+  volume: Volume,
+  before: Volume,
+  file: FileId,
+  from: Int,
+  to: Int,
+  block: Int,
+) {
+  spec geometry = before.store.geometry
+
+  require 0 <= from <= to <= Int.max_value() and before.loses_written(file, from, to, block)
+  require volume.has_only_lost_blocks(before)
+  require every at: Int {
+    (volume.store.byte(file.id, at) == 0
+        or (not from <= at < to and before.store.byte(file.id, at) != 0))
+      and if volume.set_aside_bytes.has(file.id, at) {
+        not from <= at < to and before.set_aside_bytes.has(file.id, at)
+      }
+  }
+
+  require every at in from..to {
+    if before.looks_at_byte(file, at) { volume.is_settled(file, geometry.block_of(at)) }
+  }
+
+  claim not volume.store.has_space(file.id, block)
+
+  first = max(from, geometry.start_of(block))
+  prove first < to and geometry.block_of(first) == block and before.looks_at_byte(file, first)
+  prove before.is_blank_outside(file, from, to, block)
+    and not before.is_wanted_outside(file, from, to, block)
+  prove volume.is_blank_outside(file, 0, 0, block)
+    and not volume.is_wanted_outside(file, 0, 0, block)
+}
+
+fn free_piece(edit volume: Volume, file: FileId, offset: Int, size: Int) fails Error {
+  spec before = old volume
+
+  proved require volume.store.files.has(file.id)
+  proved require offset >= 0 and size >= 0 and offset + size <= Int.max_value()
+  claim succeeds and volume.store.size(file.id) == before.store.size(file.id)
+  claim volume.store.has_zeroed(before.store, file.id, offset, offset + size)
+  claim volume.has_released(before, file, offset, offset + size)
+    and volume.has_only_lost_blocks(before)
+  claim if before.is_end_spared_if_blank(file) { volume.is_end_spared_if_blank(file) }
+  claim every block: Int {
+    if before.store.is_written(file.id, block) and before.is_settled(file, block) {
+      volume.is_settled(file, block)
+    }
+  }
+
+  claim every at in offset..offset + size {
+    block = before.store.geometry.block_of(at)
+    if before.store.is_written(file.id, block)
+        and (at < (before.store.size(file.id) else 0) or before.is_end_spared_if_blank(file)) {
+      volume.is_settled(file, block)
+    }
+  }
+
+  volume.free_range(file, offset, size)
+}
