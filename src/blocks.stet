@@ -47,12 +47,11 @@ pub fn Geometry.within_block(self, offset: Int) -> Size {
 
 // Every byte of a block has an offset, even in the last block that a file can have.
 pub proof fn block_ends_in_range(geometry: Geometry, offset: Int) {
+  spec start = geometry.start_of(geometry.block_of(offset))
+
   require 0 <= offset <= Int.max_value()
-  claim 0
-      <= geometry.start_of(geometry.block_of(offset))
-      <= Int.max_value() + 1 - geometry.block_size() by {
-    cases geometry.shift
-  }
+
+  claim start >= 0 and start + geometry.block_size() - 1 <= Int.max_value()
 }
 
 // The first block that starts at or after an offset.

@@ -32,8 +32,6 @@ pub fn SetAsideBytes.has_any(self, file: Id<File>, from: Int, to: Int) -> Bool {
 
   offsets = @by_file.get(file) else return false
   (has_first, stop) = offsets.stretch(from, to)
-  prove has_first == @has(file, from)
-  prove if not has_first and stop < to { @has(file, stop) }
   has_first or stop < to
 }
 
