@@ -444,7 +444,8 @@ pub fn Store.set_size(edit self, id: Id<File>, size: Int) {
 }
 
 // Makes a whole write that lies in one block, if that block is in memory, and says whether it was.
-pub fn Store.rewrite_page(edit self, id: Id<File>, offset: Int, bytes: [u8]) -> Bool {
+// It's inline because most small writes end here.
+pub inline fn Store.rewrite_page(edit self, id: Id<File>, offset: Int, bytes: [u8]) -> Bool {
   proved require @files.has(id)
     and offset >= 0
     and bytes.size > 0
