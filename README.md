@@ -44,7 +44,7 @@ demo/main.stet is a longer example. Build it with `stet build demo/main.stet -o 
 | `create()`, `delete(file)` | Makes a file and returns its `FileId`, or frees it and drops what it had waiting. |
 | `write(file, offset, bytes)`, `append(file, bytes)` | Accepts all of the bytes and reserves space for them, or accepts none. |
 | `set_aside(file, offset, size)` | Reserves every block that the range touches and the file lacks, or none. It takes no cache, and the file's size and bytes stay. |
-| `free_range(file, offset, size)` | Makes the range read as zeros, and gives back the blocks that are wholly inside it. The size stays. |
+| `free_range(file, offset, size)` | Makes the range read as zeros, and gives back the blocks that are wholly inside it, and a written block at either edge that's left all zeros. The size stays. |
 | `set_length(file, size)` | A greater size adds a hole. Any other frees everything from there on, including what's set aside past the end. |
 | `read(file, offset, size)`, `read_into(file, offset, edit buffer)` | Gives the latest bytes, stopping at the end of the file. |
 | `advance(elapsed)` | Lets time pass, and flushes the files that reach `max_age`. There's no other clock, so call it regularly. |
@@ -74,8 +74,14 @@ after every write. `requests_saved()` compares write requests only.
 - **Space that's set aside** has no position at first. The file waits as it would after a write, and
   its flush places those blocks together with its waiting ones, in the file's order. Until such a
   block is written, it's neither sent to the disk nor read from it.
-- **The edges of a freed range.** A written block that's partly inside has those bytes zeroed, which
-  costs what that write would. Holes and unwritten blocks are left alone.
+- **The edges of a freed range.** A written block that's partly inside is given back if that would
+  leave it all zeros, with no write and no cache. So a log can be trimmed a record at a time, however
+  small its records are. Otherwise those bytes are zeroed, which costs what that write would. Either
+  way, a block that's only on the disk is read once. Holes and unwritten blocks are left alone, and
+  a write never gives a block back.
+- **An edge that's still set aside.** A block of zeros stays while any of its bytes are set aside and
+  haven't been freed, so that a write there is never refused. Remembering those bytes takes an entry
+  for each separate stretch of them.
 
 ## Speed
 bench/main.stet times these on one core, with the default options. Each wrote 4 GiB, and the times
@@ -88,6 +94,7 @@ include the simulated disk and the statistics.
 | Random blocks of one file | 3 µs | 1,032,358 and 1,048,576 | 64 and 1,048,576 |
 | The same, set aside first | 2 µs | 1 and 1 | 1,032,358 and 1,048,576 |
 | A million files of one block | 1 µs | 1,048,576 and 1,048,576 | 505 and 1,048,576 |
+| 1,000-byte records, each freed in turn, on an 8 MiB disk | 700 ns, with its free | 0 and 0 | 8,986 and 8,578,070 |
 
 Setting space aside trades requests for extents here. Each block goes to its own place in the file's
 one run, so the random blocks in a flush are seldom neighbors.
@@ -96,7 +103,7 @@ The length of a range costs nothing. Setting aside 2^50 bytes, writing the last 
 cutting the file back to nothing takes a few milliseconds in all.
 
 ## What's proved
-These hold for any options and any series of calls. The claims are in delalloc.stet and
+These hold for any options and any series of calls. The claims are in delalloc.stet, pieces.stet and
 src/store.stet.
 
 - **An accepted write never fails later.** Each block that's waiting has a position or is counted
@@ -107,12 +114,18 @@ src/store.stet.
   `set_length` all succeed, if the file exists and the range is valid. A call that fails changes
   nothing.
 - **A write within space that's set aside is never refused for space.** `set_aside` gives the file
-  every block that its range touches, and it keeps them until they're freed, cut off or deleted.
-  `set_aside` takes no cache, chooses no positions and doesn't touch the disk.
+  every block that its range touches, and each byte of the range keeps its space until that byte is
+  freed, cut off or deleted. `set_aside` takes no cache, chooses no positions and doesn't touch the
+  disk.
 - **No space is lost.** What's available is the disk's size, less what the files have placed or
   reserved, and only a block that has been written or set aside is either. `free_range`, and
   `set_length` to an equal or smaller size, give back at once just the file's blocks that are wholly
-  inside their range. `delete` gives back all of them.
+  inside their range, and the written ones at its edges that are left with only zeros and no byte
+  that's set aside. An edge that the range only meets past the file's end is left alone, unless
+  it's marked as having stayed for set-aside bytes. `delete` gives back all of a file's blocks, and
+  no other call gives back any.
+- **Freeing a range in pieces gives back every written block that one call would.** The pieces may
+  overlap and come in any order. With flushes between them, it's only tested.
 - **A read gives the latest bytes,** as many as were asked for or as the file has. A new file is
   empty and its holes are zeros. A write or an append changes just its own bytes and the file's
   size. `free_range` turns just its range to zeros, and `set_length` sets the size and keeps the
@@ -149,12 +162,15 @@ src/store.stet.
 ## What's only tested
 Where blocks are placed, the order of the files in a flush, how blocks are joined into requests, the
 statistics, that `extents` is in order with no repeats, and that a deleted file's id isn't given out
-again. So is what the edges of a freed range cost, beyond a page each at most, that an unwritten
-block is never read from the disk, and that time doesn't go by a range's length. That memory doesn't
-was measured by hand.
+again. So is what the edges of a freed range cost, beyond a page and a read each at most, and nothing
+but that read for one that goes. So is that no other edge is marked as having stayed for set-aside
+bytes, that an unwritten block is never read from the disk, and that time doesn't go by a range's
+length. That memory doesn't was measured by hand.
 
 tests/model.tests runs generated calls on both the package and a plain version that shares none of
 its code. After each call it compares the contents, block positions, flush order, counts and
 savings. It uses blocks of 1 to 4096 bytes, up to 24 files, offsets up to the largest Int, bad
 offsets and the ids of deleted files. tests/set_aside.tests has examples of setting space aside and
-giving it back. test/large.sh runs the benchmark on 256 MiB, and checks every byte that's read back.
+giving it back, and tests/edges.tests of blocks that are left all zeros. tests/pieces.tests compares
+freeing in pieces with one call, on random files. test/large.sh runs the benchmark on 256 MiB, and
+checks every byte that's read back.
