@@ -162,10 +162,12 @@ src/store.stet.
 ## What's only tested
 Where blocks are placed, the order of the files in a flush, how blocks are joined into requests, the
 statistics, that `extents` is in order with no repeats, and that a deleted file's id isn't given out
-again. So is what the edges of a freed range cost, beyond a page and a read each at most, and nothing
-but that read for one that goes. So is that no other edge is marked as having stayed for set-aside
-bytes, that an unwritten block is never read from the disk, and that time doesn't go by a range's
-length. That memory doesn't was measured by hand.
+again. So are these:
+- What the edges of a freed range cost. It's proved that each takes a page and a read at most, and
+  that one that goes takes no page and no write.
+- That only an edge that has stayed for set-aside bytes is marked as one.
+- That an unwritten block is never read from the disk.
+- That time doesn't go by a range's length. That memory doesn't was measured by hand.
 
 tests/model.tests runs generated calls on both the package and a plain version that shares none of
 its code. After each call it compares the contents, block positions, flush order, counts and
