@@ -55,8 +55,8 @@ demo/main.stet is a longer example. Build it with `stet build demo/main.stet -o 
 
 A call fails with `:no_space`, `:bad_offset` or `:no_such_file`, though `free_range` and
 `set_length` never fail for space. Options outside their ranges and a negative `elapsed` are a
-caller's mistakes, and panic. Use a `FileId` only with the volume that made it, since in another it
-may name some other file.
+caller's mistakes, and panic. So does a `read` of a size that's negative or over 2^56. Use a
+`FileId` only with the volume that made it, since in another it may name some other file.
 
 In the statistics, `delayed` is what the disk has done so far, and `once_flushed` is what that would
 be after `flush_all()`. Working that out takes time for each waiting block, so don't call `stats()`
@@ -117,15 +117,17 @@ src/store.stet.
   every block that its range touches, and each byte of the range keeps its space until that byte is
   freed, cut off or deleted. `set_aside` takes no cache, chooses no positions and doesn't touch the
   disk.
-- **No space is lost.** What's available is the disk's size, less what the files have placed or
-  reserved, and only a block that has been written or set aside is either. `free_range`, and
-  `set_length` to an equal or smaller size, give back at once just the file's blocks that are wholly
-  inside their range, and the written ones at its edges that are left with only zeros and no byte
-  that's set aside. An edge that the range only meets past the file's end is left alone, unless
-  it's marked as having stayed for set-aside bytes. `delete` gives back all of a file's blocks, and
-  no other call gives back any.
+- **No space is lost.** What's available is the disk's size, less the blocks that files have. A file
+  only gets a block by writing it or setting it aside. `delete` gives back all of its blocks, and
+  the only other calls that give back any are `free_range` and `set_length`.
+- **A free gives back the blocks that are wholly inside its range,** at once. It also gives back a
+  written block at either edge, if the range has some of the file's bytes there, and leaves that
+  block with only zeros and nothing set aside. A block of zeros that stayed for set-aside bytes can
+  also go in a free that's past the file's end. `set_length` to an equal or smaller size does the
+  same, for everything from there on. Neither call gives back any other block.
 - **Freeing a range in pieces gives back every written block that one call would.** The pieces may
   overlap and come in any order. With flushes between them, it's only tested.
+  A block that's set aside and unwritten only comes back when one call frees all of it.
 - **A read gives the latest bytes,** as many as were asked for or as the file has. A new file is
   empty and its holes are zeros. A write or an append changes just its own bytes and the file's
   size. `free_range` turns just its range to zeros, and `set_length` sets the size and keeps the
@@ -140,10 +142,11 @@ src/store.stet.
   touches. That it needs no room for those that are already in memory is only tested.
 - **The pages in memory never exceed `cache_bytes`,** even partway through a write. `waiting_blocks`
   is the number that the files really hold. The indexes and the lists' spare room aren't counted.
-- **Memory pressure flushes the oldest files first,** and stops at the file that leaves an eighth of
-  the cache free. No file is flushed to make room while an older one stays, and none loses its place
-  while it has pages in memory or set-aside blocks without a position. `waiting_files` lists just
-  those files, in that order.
+- **Memory pressure flushes the oldest files first.** No file is flushed to make room while an older
+  one stays, and none loses its place while it has pages in memory or set-aside blocks without a
+  position. `waiting_files` lists just those files, in that order. The step that makes room stops at
+  the file that leaves an eighth of the cache free. That a call flushes no more than this is only
+  tested.
 - **Nothing as old as `max_age` is ever left waiting.** `advance` ages each waiting file by just the
   time given, and flushes just those that reach the limit. No file gets younger without being
   flushed, or having all that it had waiting freed. `flush` and `flush_all` leave nothing of their
@@ -152,10 +155,11 @@ src/store.stet.
   below. The proofs take the claims of Stet's own libraries as given.
 
 ## What's checked at run time
-- The options, and that `elapsed` isn't negative, unless the caller's own code proves them.
+- The options, that `elapsed` isn't negative, and that a `read`'s size is from 0 to 2^56, unless the
+  caller's own code proves them.
 - That three counters don't overflow: the requests and blocks at 2^56, the queue's tickets at 2^63,
-  and the clock at 2^127 microseconds. `stet add` reports the first as a `panic` and the others as
-  guards. The second `panic` that it counts is a `never`, which is proved to be unreachable.
+  and the clock at 2^127 microseconds. `stet add` counts a few more panics, guards and loops than
+  these, since it doesn't use the package's proofs.
 - Running out of memory, which no proof covers. `read` makes a list of all that it returns, holes
   included, so read a very long file in pieces.
 
@@ -164,8 +168,9 @@ Where blocks are placed, the order of the files in a flush, how blocks are joine
 statistics, that `extents` is in order with no repeats, and that a deleted file's id isn't given out
 again. So are these:
 - What the edges of a freed range cost. It's proved that each takes a page and a read at most, and
-  that one that goes takes no page and no write.
-- That only an edge that has stayed for set-aside bytes is marked as one.
+  that one that goes takes no page and no write of its own. Making room for the lower edge can still
+  flush the upper one before it goes.
+- That a free past the file's end only looks at an edge block if it has stayed for set-aside bytes.
 - That an unwritten block is never read from the disk.
 - That time doesn't go by a range's length. That memory doesn't was measured by hand.
 
