@@ -82,12 +82,13 @@ fn Disk.store(edit self, position: Size, take page: Page) {
   }
 }
 
-// Reads a run of blocks that have been written, in one request, and lends each page to `receive`.
-pub inline fn Disk.read(edit self, run: Run, receive: fn([u8])) {
+// Reads a run of blocks that have been written, in one request, and lends each page to `receive`
+// with its place in the run.
+pub inline fn Disk.read(edit self, run: Run, receive: fn(Int, [u8])) {
   proved require every position in run.start..run.end() { @page(position).size > 0 }
 
   @reads.add(1, run.count)
-  for position in run.start..run.end() { receive(@stored(position)) }
+  for i in 0..run.count { receive(i, @stored(run.start + i)) }
 }
 
 // Reads a copy of one block that has been written.

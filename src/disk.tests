@@ -5,7 +5,7 @@ fn numbered(blocks: [u8]) -> List<BlockWrite> {
 
 fn Disk.read_pages(edit self, start: Size, count: Size) -> List<Page> {
   var pages = List<Page>()
-  @read(Run { start, count }, page => pages.push(page.list()))
+  @read(Run { start, count }, (_, page) => pages.push(page.list()))
   pages
 }
 

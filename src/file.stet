@@ -905,33 +905,7 @@ pub fn File.read(self, edit disk: Disk, geometry: Geometry, offset: Int, edit ou
 
       span = @stored_span(block, next_waiting)
       match span {
-        :placed(run) => {
-          prove every position in run.start..run.end() { disk.page(position).size > 0 } by {
-            prove @block(old disk, geometry, block + position - run.start) == disk.page(position)
-          }
-
-          spec var next = block
-          disk.read(run, page => {
-            invariant reader.is_at(geometry, next, offset, out.size)
-              and @starts_at(old disk, geometry, offset, out, reader.filled)
-
-            prove @block(old disk, geometry, next) == page
-            spec (reader_before, out_before) = (reader, out)
-            reader.copy_page(page, edit out)
-            proof one_block_read(
-              self,
-              old disk,
-              geometry,
-              offset,
-              next,
-              reader_before,
-              reader,
-              out_before,
-              out,
-            )
-            spec next += 1
-          })
-        }
+        :placed(run) => @read_run(edit disk, geometry, offset, block, run, edit reader, edit out)
         :hole(count) => for i in 0..count {
           // As for a run, the buffer holds all of the file's bytes up to this block.
           invariant reader.is_at(geometry, block + i, offset, out.size)
@@ -961,12 +935,60 @@ pub fn File.read(self, edit disk: Disk, geometry: Geometry, offset: Int, edit ou
   prove geometry.start_of(end) == geometry.start_of(end - 1) + geometry.block_size()
 }
 
+// Carries a read from `offset` on through the blocks from `first` on, which are in a run on the
+// disk.
+fn File.read_run(
+  self,
+  edit disk: Disk,
+  geometry: Geometry,
+  offset: Int,
+  first: Int,
+  run: Run,
+  edit reader: Reader,
+  edit out: [u8],
+) {
+  proved require first >= 0
+    and first + run.count <= Int.max_value()
+    and offset + out.size <= Int.max_value()
+  proved require every position in run.start..run.end() {
+    disk.page(position) == @block(disk, geometry, first + position - run.start)
+      and disk.page(position).size == geometry.block_size()
+  }
+
+  proved require reader.is_at(geometry, first, offset, out.size)
+    and @starts_at(disk, geometry, offset, out, reader.filled)
+  claim reader.is_at(geometry, first + run.count, offset, out.size)
+    and @starts_at(old disk, geometry, offset, out, reader.filled)
+  claim disk.has_same_pages(old disk) and disk.writes == old disk.writes
+
+  disk.read(run, (i, page) => {
+    invariant reader.is_at(geometry, first + i, offset, out.size)
+      and @starts_at(old disk, geometry, offset, out, reader.filled)
+
+    prove @block(old disk, geometry, first + i) == page
+    spec (reader_before, out_before) = (reader, out)
+    reader.copy_page(page, edit out)
+    proof one_block_read(
+      self,
+      old disk,
+      geometry,
+      offset,
+      first + i,
+      reader_before,
+      reader,
+      out_before,
+      out,
+    )
+  })
+}
+
 // Fills a buffer one block at a time. It skips the start of the first block, and the end of the
 // last.
 type Reader { skip: Size, block_size: Size, filled: Size = 0 } where skip < block_size
 
 // Whether it has copied all that comes before a block, in a read of `size` bytes from `offset`.
 spec fn Reader.is_at(self, geometry: Geometry, block: Int, offset: Int, size: Int) -> Bool {
+  opaque
   start = geometry.start_of(block)
   @block_size == geometry.block_size()
     and @skip == max(offset - start, 0)

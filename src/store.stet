@@ -5,6 +5,7 @@ import idmap { Id, IdMap }
 import ./blocks { Geometry }
 import ./disk { BlockWrite, Disk, Page, Run, Traffic, has_write_to, max_blocks }
 import ./file { File, flush_keeps_block, one_block_written }
+import ./id_sums { sum_after_removal }
 import ./immediate { Immediate }
 import ./layout { placed_blocks_are_counted, two_items_in_sum }
 import ./space { Space }
@@ -329,10 +330,52 @@ pub fn Store.delete(edit self, id: Id<File>) -> Size? {
 
   proof if @files.has(id) { file_fits(self, id) }
   removed = try @files.remove(id)
+  proof sums_after_removal(@files, old @files, id)
   pages = removed.waiting_blocks()
   @waiting.remove(id)
   removed.release(edit @space, edit @immediate)
   pages
+}
+
+// Removing a file takes its share out of each sum that a store keeps.
+proof fn sums_after_removal(files: IdMap<File>, before: IdMap<File>, id: Id<File>) {
+  spec removed = before.at(id)
+
+  require before.has(id) and not files.has(id) and files.values.size == before.values.size - 1
+  require every other: Id<File> {
+    other == id or identical(files.get(other), before.get(other))
+  }
+
+  claim files.values.sum(file => file.layout.reserved)
+      == before.values.sum(file => file.layout.reserved) - removed.layout.reserved by {
+    sum_after_removal(files, before, id, file => file.layout.reserved)
+  }
+
+  claim files.values.sum(file => file.layout.total())
+      == before.values.sum(file => file.layout.total()) - removed.layout.total() by {
+    sum_after_removal(files, before, id, file => file.layout.total())
+  }
+
+  claim files.values.sum(file => file.waiting_blocks())
+      == before.values.sum(file => file.waiting_blocks()) - removed.waiting_blocks() by {
+    sum_after_removal(files, before, id, file => file.waiting_blocks())
+  }
+
+  claim every position: Int {
+    files.values.sum(file => file.layout.times_used(position))
+      == before.values.sum(file => file.layout.times_used(position))
+        - removed.layout.times_used(position)
+  } by {
+    sum_after_removal(files, before, id, file => file.layout.times_used(position))
+  }
+
+  claim every position: Int {
+    files.values.sum(file => file.immediate_layout.times_used(position))
+      == before.values.sum(file => file.immediate_layout.times_used(position))
+        - removed.immediate_layout.times_used(position)
+  } by {
+    sum_after_removal(files, before, id, file => file.immediate_layout.times_used(position))
+  }
 }
 
 // Reserves space for a write to a range of a file's blocks, of which `needed` are new.

@@ -55,6 +55,26 @@ spec fn WaitingFiles.starts_with(self, files: [Id<File>]) -> Bool {
     and every i, file in files { file == @by_ticket.entries()[i].value.file }
 }
 
+// The first files in the queue are those with the lowest tickets.
+proof fn front_of_queue(queue: WaitingFiles, files: [Id<File>]) {
+  spec entries = queue.by_ticket.entries()
+
+  require queue.starts_with(files)
+
+  claim every i, file in files { queue.has(file) and queue.ticket(file) == entries[i].key }
+  claim files.all_distinct(file => file)
+  claim every file in files { queue.ticket(file) <= queue.ticket(files[files.size - 1]) }
+  claim every file: Id<File> {
+    files.has(file)
+      == (queue.has(file)
+        and (files.size == entries.size or queue.ticket(file) < entries[files.size].key))
+  }
+
+  queue.by_ticket.is_ascending_when_valid()
+  prove every i, file in files { queue.has(file) and queue.ticket(file) == entries[i].key }
+  prove every i in 0..files.size { entries[i].key <= entries[files.size - 1].key }
+}
+
 pub spec fn WaitingFiles.has_kept_all(self, before: WaitingFiles) -> Bool {
   every file: Id<File> {
     if before.has(file) { @has_kept(before, file) }
@@ -183,6 +203,7 @@ pub fn WaitingFiles.oldest_holding(self, blocks: Size, files: IdMap<File>) -> Li
 
   var chosen = List<Id<File>>(), held = 0
   for entry in @by_ticket.iter() {
+    invariant @starts_with(chosen) and _rest.entries() == @by_ticket.entries()[chosen.size..]
     invariant held == pages_of(chosen, files)
     invariant chosen.is_empty() or pages_of(chosen[..chosen.size - 1], files) < blocks
 
@@ -191,6 +212,7 @@ pub fn WaitingFiles.oldest_holding(self, blocks: Size, files: IdMap<File>) -> Li
     held += files.at(entry.value.file).waiting_blocks()
   }
 
+  proof front_of_queue(self, chosen)
   chosen
 }
 
@@ -217,9 +239,13 @@ pub fn WaitingFiles.as_old_as(self, age: Duration) -> List<Id<File>> {
 
   var files = List<Id<File>>()
   for entry in @by_ticket.iter() {
+    invariant @starts_with(files) and _rest.entries() == @by_ticket.entries()[files.size..]
+    invariant every file in files { @age(file) >= age.micros() }
+
     if @now - entry.value.since < age.micros() { break }
     files.push(entry.value.file)
   }
 
+  proof front_of_queue(self, files)
   files
 }
