@@ -1,11 +1,7 @@
 # Notes
 
 ## Open questions about the spec
-- **Should a free give back an all-zero block in which other bytes are still set aside?** Here it
-  doesn't, since rule 8 outranks the ticket, which doesn't mention such blocks. Say that I set aside
-  160 bytes, append 10 and free those 10. If their block went back, another file could take it, and
-  my next append would be refused in space that I never freed. So the block stays until those bytes
-  are freed too. The alternative is to count the whole block as given back, which weakens rule 8.
+None.
 
 ## Rules that must always hold
 1. A write that was accepted never fails later for lack of space.
@@ -27,9 +23,10 @@
 11. Freeing a range and setting a length never fail for space.
 12. Setting aside, freeing and setting a length take time and memory for what's written and for the
     extents, never for a range's length. The same goes for the simulated disk.
-13. Freeing a range in pieces, with no write between them, gives back every written block that
-    freeing it in one call would.
+13. Freeing a range in pieces, with no write or setting aside between them, gives back every block
+    that one call would, written or not.
 14. A free changes no byte outside its range.
+15. A block that I haven't written stays taken just as long as some byte of it is set aside.
 
 ## Other rules
 - Immediate placement is the same allocator on a disk of the same size, with no cache: each write is
@@ -50,10 +47,12 @@
   `:bad_offset` of that length.
 - A block that's set aside and not yet written is never sent to the disk or read from it.
 - Memory pressure takes a file that has only set space aside in its turn, though that frees no memory.
-- A free first gives back the blocks that are wholly inside its range. Then it takes each written
-  edge block in which the range has bytes of the file, the lower one first. If that would be left
-  all zeros, counting what's past the file's end as zeros, it's given back too, with no write and no
-  cache. Otherwise it's zeroed, as a write of its own. Setting the length does the same.
+- A free first gives back the blocks that are wholly inside its range. With them goes each unwritten
+  edge block that has no byte still set aside, even past the file's end, at no read, write or cache.
+  Then it takes each written edge block in which the range has bytes of the file, the lower one
+  first. If that would be left all zeros, counting what's past the file's end as zeros, it's given
+  back too, with no write and no cache. Otherwise it's zeroed, as a write of its own. Setting the
+  length does the same.
 - An edge block that's only on the disk is read once, whether it stays or goes. Making room for the
   lower edge can flush the upper one, which is then read like any other.
 - An all-zero edge block is zeroed and kept if it has bytes that were set aside and haven't been

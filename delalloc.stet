@@ -127,6 +127,16 @@ pub type Volume {
       }
     }
   }
+  // A block that hasn't been written only has space while some byte of it is set aside.
+  claim every id: Id<File> {
+    every block: Int {
+      if @store.has_space(id, block) and not @store.is_written(id, block) {
+        any at: Int {
+          @store.geometry.block_of(at) == block and @set_aside_bytes.has(id, at)
+        }
+      }
+    }
+  }
   claim every method except [delete, set_aside, free_range, set_length] {
     identical(@set_aside_bytes, old @set_aside_bytes)
   }

@@ -43,15 +43,6 @@ fn blocks_of(take volume: Volume, file: FileId) -> Set<Int> {
   blocks
 }
 
-// Only a written block is read from the disk.
-fn is_written(take volume: Volume, file: FileId, block: Int) -> Bool {
-  volume.flush(file)
-  volume.set_length(file, 1000)
-  before = volume.stats().blocks_read
-  _ = volume.read(file, block * block_size, 1)
-  volume.stats().blocks_read > before
-}
-
 test "pieces in any order give back what one call would, and change no other byte" (seed: u64) {
   set_time_limit(120s)
   var rng = random.new(seed)
@@ -77,9 +68,7 @@ test "pieces in any order give back what one call would, and change no other byt
     }
 
     expect whole.read(file, 0, 1000) == expected
-    for block in blocks_of(pieced, file).difference(blocks_of(whole, file)) {
-      expect not is_written(before, file, block)
-    }
+    expect blocks_of(whole, file).has_all(blocks_of(pieced, file))
   }
 }
 

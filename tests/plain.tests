@@ -182,7 +182,8 @@ pub fn PlainVolume.free(edit self, name: Int, from: i128, to: i128) {
     start = i128(block) * @block_size
     (low, high) = (max(start, from), min(start + @block_size, to))
     zeroed = Int(min(high, @files[name].size) - low)
-    if high - low == @block_size {
+    is_wanted = @files[name].written.has(block) or @is_set_aside(name, block)
+    if high - low == @block_size or not is_wanted {
       @give_back(name, block)
     } else if zeroed > 0 and @files[name].written.has(block) {
       edges.push((Int(low), zeroed))
@@ -194,16 +195,19 @@ pub fn PlainVolume.free(edit self, name: Int, from: i128, to: i128) {
   for (offset, size) in edges { @free_edge(name, offset, size) }
 }
 
+// Whether any byte of a block is set aside.
+fn PlainVolume.is_set_aside(self, name: Int, block: Int) -> Bool {
+  @files[name].set_aside_bytes.any(
+    ((low, high)) => low / @block_size <= block <= (high - 1) / @block_size
+  )
+}
+
 fn PlainVolume.free_edge(edit self, name: Int, offset: Int, size: Int) {
   block = offset / @block_size
   var bytes = @files[name].bytes(block * @block_size, @block_size)
   for i in 0..size { bytes[offset % @block_size + i] = 0 }
   is_blank = bytes.all(byte => byte == 0)
-  is_set_aside = @files[name].set_aside_bytes.any(
-    ((low, high)) => low / @block_size <= block <= (high - 1) / @block_size
-  )
-
-  if is_blank and not is_set_aside {
+  if is_blank and not @is_set_aside(name, block) {
     @count_reads(name, [block])
     @give_back(name, block)
     return
