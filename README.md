@@ -44,7 +44,7 @@ demo/main.stet is a longer example. Build it with `stet build demo/main.stet -o 
 | `create()`, `delete(file)` | Makes a file and returns its `FileId`, or frees it and drops what it had waiting. |
 | `write(file, offset, bytes)`, `append(file, bytes)` | Accepts all of the bytes and reserves space for them, or accepts none. |
 | `set_aside(file, offset, size)` | Reserves every block that the range touches and the file lacks, or none. It takes no cache, and the file's size and bytes stay. |
-| `free_range(file, offset, size)` | Makes the range read as zeros, and gives back the blocks that are wholly inside it, and a written block at either edge that's left all zeros. The size stays. |
+| `free_range(file, offset, size)` | Makes the range read as zeros, and gives back the blocks that are wholly inside it, and a block at either edge that's unwritten or left all zeros, unless other bytes there are still set aside. The size stays. |
 | `set_length(file, size)` | A greater size adds a hole. Any other frees everything from there on, including what's set aside past the end. |
 | `read(file, offset, size)`, `read_into(file, offset, edit buffer)` | Gives the latest bytes, stopping at the end of the file. |
 | `advance(elapsed)` | Lets time pass, and flushes the files that reach `max_age`. There's no other clock, so call it regularly. |
@@ -77,11 +77,11 @@ after every write. `requests_saved()` compares write requests only.
 - **The edges of a freed range.** A written block that's partly inside is given back if that would
   leave it all zeros, with no write and no cache. So a log can be trimmed a record at a time, however
   small its records are. Otherwise those bytes are zeroed, which costs what that write would. Either
-  way, a block that's only on the disk is read once. Holes and unwritten blocks are left alone, and
-  a write never gives a block back.
-- **An edge that's still set aside.** A block of zeros stays while any of its bytes are set aside and
-  haven't been freed, so that a write there is never refused. Remembering those bytes takes an entry
-  for each separate stretch of them.
+  way, a block that's only on the disk is read once. An unwritten edge goes first, with the
+  blocks that are wholly inside, and costs no read, write or cache. A write never gives a block back.
+- **An edge that's still set aside.** A block that's unwritten or all zeros stays while any of its
+  bytes are set aside and haven't been freed, so that a write there is never refused. Remembering
+  those bytes takes an entry for each separate stretch of them.
 
 ## Speed
 bench/main.stet times these on one core, with the default options. Each wrote 4 GiB, and the times
@@ -120,14 +120,16 @@ src/store.stet.
 - **No space is lost.** What's available is the disk's size, less the blocks that files have. A file
   only gets a block by writing it or setting it aside. `delete` gives back all of its blocks, and
   the only other calls that give back any are `free_range` and `set_length`.
-- **A free gives back the blocks that are wholly inside its range,** at once. It also gives back a
+- **An unwritten block stays taken just as long as some byte of it is set aside.**
+- **A free gives back the blocks that are wholly inside its range,** at once, and an unwritten edge
+  that it leaves with nothing set aside. It also gives back a
   written block at either edge, if the range has some of the file's bytes there, and leaves that
   block with only zeros and nothing set aside. A block of zeros that stayed for set-aside bytes can
   also go in a free that's past the file's end. `set_length` to an equal or smaller size does the
   same, for everything from there on. Neither call gives back any other block.
-- **Freeing a range in pieces gives back every written block that one call would.** The pieces may
-  overlap and come in any order. With flushes between them, it's only tested.
-  A block that's set aside and unwritten only comes back when one call frees all of it.
+- **Freeing a range in pieces gives back every block that one call would,** written or not. The
+  pieces may overlap and come in any order. With other calls between them, such as flushes, it's only
+  tested.
 - **A read gives the latest bytes,** as many as were asked for or as the file has. A new file is
   empty and its holes are zeros. A write or an append changes just its own bytes and the file's
   size. `free_range` turns just its range to zeros, and `set_length` sets the size and keeps the
@@ -170,6 +172,7 @@ again. So are these:
 - What the edges of a freed range cost. It's proved that each takes a page and a read at most, and
   that one that goes takes no page and no write of its own. Making room for the lower edge can still
   flush the upper one before it goes.
+- That an unwritten edge goes before a written one is looked at.
 - That a free past the file's end only looks at an edge block if it has stayed for set-aside bytes.
 - That an unwritten block is never read from the disk.
 - That time doesn't go by a range's length. That memory doesn't was measured by hand.
@@ -178,6 +181,7 @@ tests/model.tests runs generated calls on both the package and a plain version t
 its code. After each call it compares the contents, block positions, flush order, counts and
 savings. It uses blocks of 1 to 4096 bytes, up to 24 files, offsets up to the largest Int, bad
 offsets and the ids of deleted files. tests/set_aside.tests has examples of setting space aside and
-giving it back, and tests/edges.tests of blocks that are left all zeros. tests/pieces.tests compares
+giving it back, tests/edges.tests of blocks that are left all zeros, and tests/unwritten.tests of
+unwritten edges. tests/pieces.tests compares
 freeing in pieces with one call, on random files. test/large.sh runs the benchmark on 256 MiB, and
 checks every byte that's read back.

@@ -19,7 +19,7 @@ import idmap { Id }
 import ./src/blocks { Geometry, block_ends_in_range }
 import ./src/disk { Page }
 import ./src/file { File }
-import ./src/layout
+import ./src/layout { owned_with_edges }
 import ./src/set_aside_bytes { SetAsideBytes }
 import ./src/store { Store, extents_fit }
 import ./src/waiting { follows_in_turn }
@@ -128,15 +128,7 @@ pub type Volume {
     }
   }
   // A block that hasn't been written only has space while some byte of it is set aside.
-  claim every id: Id<File> {
-    every block: Int {
-      if @store.has_space(id, block) and not @store.is_written(id, block) {
-        any at: Int {
-          @store.geometry.block_of(at) == block and @set_aside_bytes.has(id, at)
-        }
-      }
-    }
-  }
+  claim is_all_wanted(@store, @set_aside_bytes)
   claim every method except [delete, set_aside, free_range, set_length] {
     identical(@set_aside_bytes, old @set_aside_bytes)
   }
@@ -146,6 +138,20 @@ pub type Volume {
       if @store.size(id) is some(size) and at >= size { @store.byte(id, at) == 0 }
     }
   }
+
+// Whether each block that has space has either been written, or has a byte that's set aside.
+spec fn is_all_wanted(store: Store, set_aside_bytes: SetAsideBytes) -> Bool {
+  opaque
+  every id: Id<File> {
+    every block: Int {
+      if store.has_space(id, block) and not store.is_written(id, block) {
+        any at: Int {
+          store.geometry.block_of(at) == block and set_aside_bytes.has(id, at)
+        }
+      }
+    }
+  }
+}
 
 // Whether a range touches the block.
 spec fn Volume.touches(self, offset: Int, size: Int, block: Int) -> Bool {
@@ -236,11 +242,22 @@ spec fn Volume.is_wanted_outside(self, file: FileId, from: Int, to: Int, block: 
   }
 }
 
-// Whether freeing a range of bytes gives back a block at its edge.
-spec fn Volume.loses_edge(self, file: FileId, from: Int, to: Int, block: Int) -> Bool {
+// Whether freeing a range of bytes gives back a written block at its edge.
+spec fn Volume.loses_written_edge(self, file: FileId, from: Int, to: Int, block: Int) -> Bool {
   @looks_at(file, from, to, block)
     and @is_blank_outside(file, from, to, block)
     and not @is_wanted_outside(file, from, to, block)
+}
+
+// Whether a block is unwritten, and only has space for a range of bytes.
+spec fn Volume.loses_unwritten(self, file: FileId, from: Int, to: Int, block: Int) -> Bool {
+  @store.has_space(file.id, block)
+    and not @store.is_written(file.id, block)
+    and not @is_wanted_outside(file, from, to, block)
+}
+
+spec fn Volume.loses_edge(self, file: FileId, from: Int, to: Int, block: Int) -> Bool {
+  @loses_written_edge(file, from, to, block) or @loses_unwritten(file, from, to, block)
 }
 
 // Whether the file has a written block with only zeros in it.
@@ -275,8 +292,9 @@ proof fn edge_is_unaffected(
   require offset == max(from, start) and offset + size == min(to, start + geometry.block_size())
   require volume.has_only_lost_blocks(before) and volume.has_released(before, file, from, to)
   require volume.store.size(file.id) == before.store.size(file.id)
-  require volume.store.has_space(file.id, block) == before.store.has_space(file.id, block)
+  require volume.store.is_written(file.id, block) == before.store.is_written(file.id, block)
   require offset == start
+    or not before.store.is_written(file.id, block)
     or volume.set_aside_bytes.is_spared(file.id, block)
       == before.set_aside_bytes.is_spared(file.id, block)
   require every at: Int {
@@ -293,20 +311,17 @@ proof fn edge_is_unaffected(
     == before.is_wanted_outside(file, from, to, block)
 }
 
-// Whether freeing a range of bytes gave back the blocks that are wholly inside it, from `first` up
-// to `end`, and the edges that it left empty. Those are all available again, and no other block has
-// gained or lost its space.
-spec fn Volume.has_given_back(
+// Whether a file has lost the blocks from `first` up to `end`, and perhaps the one on either side.
+// Those are all available again, and no other block has gained or lost its space.
+spec fn Volume.has_lost(
   self,
   before: Volume,
   file: FileId,
-  from: Int,
-  to: Int,
   first: Int,
   end: Int,
+  loses_lower: Bool,
+  loses_upper: Bool,
 ) -> Bool {
-  loses_lower = before.loses_edge(file, from, to, first - 1)
-  loses_upper = first <= end and before.loses_edge(file, from, to, end)
   before.store.files.get(file.id) is some(target)
     and @available_blocks()
       == before.available_blocks()
@@ -322,6 +337,22 @@ spec fn Volume.has_given_back(
           == (before.store.has_space(id, block) and not (id == file.id and is_lost))
       }
     }
+}
+
+// Whether freeing a range of bytes gave back the blocks that are wholly inside it, from `first` up
+// to `end`, and the edges that it left empty.
+spec fn Volume.has_given_back(
+  self,
+  before: Volume,
+  file: FileId,
+  from: Int,
+  to: Int,
+  first: Int,
+  end: Int,
+) -> Bool {
+  loses_lower = before.loses_edge(file, from, to, first - 1)
+  loses_upper = first <= end and before.loses_edge(file, from, to, end)
+  @has_lost(before, file, first, end, loses_lower, loses_upper)
 }
 
 // Whether the same bytes are set aside, but for a range of one file.
@@ -356,6 +387,7 @@ spec fn Volume.only_flushed_for_edges(self, before: Volume, edges: Int) -> Bool 
 
 // Whether no block has gained its space, and each that has kept it is as written as it was.
 spec fn Volume.has_only_lost_blocks(self, before: Volume) -> Bool {
+  opaque
   identical(@store.geometry, before.store.geometry)
     and @cache_blocks == before.cache_blocks
     and @max_age == before.max_age
@@ -592,11 +624,17 @@ pub fn Volume.set_aside(edit self, file: FileId, offset: Int, size: Int) fails E
   needed = @check_space(file, first, end)
   if needed > 0 { @store.set_aside(file.id, first, end, needed) }
   @set_aside_bytes.add(file.id, offset, offset + size)
+  prove every block in first..end {
+    at = max(offset, @store.geometry.start_of(block))
+    at < offset + size
+      and @store.geometry.block_of(at) == block
+      and @set_aside_bytes.has(file.id, at)
+  }
 }
 
 // Makes a range read as zeros, and gives back each block that's wholly inside it. So it does with a
-// written block at either edge that's left all zeros, unless other bytes there are still set aside.
-// The file's size stays. It never fails for space.
+// block at either edge that's unwritten or left all zeros, unless other bytes there are still set
+// aside. The file's size stays. It never fails for space.
 pub fn Volume.free_range(edit self, file: FileId, offset: Int, size: Int) fails Error {
   claim if fails or size == 0 { identical(self, old self) }
   claim if not (old @store.files).has(file.id) {
@@ -633,39 +671,36 @@ pub fn Volume.free_range(edit self, file: FileId, offset: Int, size: Int) fails 
   }
 
   @check_range(file, offset, size)
+  if size == 0 { return }
+
   geometry = @store.geometry
   end = offset + size
-  @set_aside_bytes.remove(file.id, offset, end)
-  (first, last) = (geometry.block_from(offset), geometry.block_of(end))
-  if first < last { give_back(edit self, file, first, last) }
+  free_blocks(edit self, file, offset, end, geometry.block_of(end))
+  spec freed = self
 
   head = min(geometry.gap_to_block(offset), size)
   tail = min(geometry.within_block(end), size - head)
-  spec freed = self
+  spec (first, last) = (geometry.block_from(offset), geometry.block_of(end))
   proof if head > 0 {
     edge_is_unaffected(self, old self, file, offset, end, offset, head)
   }
 
-  prove if (old self).is_end_spared_if_blank(file) { @is_end_spared_if_blank(file) }
-  free_part(edit self, file, offset, head)
-  spec halfway = self
-  proof edges_in_turn(old self, freed, halfway, 0, 1)
   proof if tail > 0 {
     edge_is_unaffected(self, old self, file, offset, end, end - tail, tail)
   }
 
+  prove @loses_written_edge(file, offset, offset + head, geometry.block_of(offset))
+    == (old self).loses_written_edge(file, offset, end, first - 1)
+  prove @loses_written_edge(file, end - tail, end, geometry.block_of(end - tail))
+    == (first <= last and (old self).loses_written_edge(file, offset, end, last))
   prove if (old self).looks_at(file, offset, end, @end_block(file)) {
-    @is_end_spared_if_blank(file)
-      or (@end_block(file) == geometry.block_of(end - tail)
-        and @looks_at(file, end - tail, end, @end_block(file)))
+    not @store.has_space(file.id, @end_block(file))
+      or (head > 0 and @end_block(file) == geometry.block_of(offset))
+      or (tail > 0 and @end_block(file) == geometry.block_of(end - tail))
   }
 
-  prove freed.loses_edge(file, offset, offset + head, geometry.block_of(offset))
-    == (old self).loses_edge(file, offset, end, first - 1)
-  prove halfway.loses_edge(file, end - tail, end, geometry.block_of(end - tail))
-    == (first <= last and (old self).loses_edge(file, offset, end, last))
-  free_part(edit self, file, end - tail, tail)
-  proof edges_in_turn(old self, halfway, self, 1, 1)
+  free_edges(edit self, file, offset, head, end - tail, tail)
+  proof edges_in_turn(old self, freed, self, 0, 2)
 }
 
 // Sets the file's size. A greater one adds a hole. Any other frees everything from there on,
@@ -712,18 +747,18 @@ pub fn Volume.set_length(edit self, file: FileId, size: Int) fails Error {
 
   @check_range(file, size, 0)
   if size <= @size(file) {
-    @set_aside_bytes.remove(file.id, size, Int.max_value())
-    first = @store.geometry.block_from(size)
-    if first < Int.max_value() { give_back(edit self, file, first, Int.max_value()) }
+    free_blocks(edit self, file, size, Int.max_value(), Int.max_value())
     head = @store.geometry.gap_to_block(size)
-    spec freed = self
+    spec (freed, first) = (self, @store.geometry.block_from(size))
     proof block_ends_in_range(@store.geometry, size)
     proof if head > 0 {
       edge_is_unaffected(self, old self, file, size, past_any_block, size, head)
     }
 
-    prove freed.loses_edge(file, size, size + head, @store.geometry.block_of(size))
-      == (old self).loses_edge(file, size, past_any_block, first - 1)
+    prove freed.loses_written_edge(file, size, size + head, @store.geometry.block_of(size))
+      == (old self).loses_written_edge(file, size, past_any_block, first - 1)
+    prove (old self).loses_unwritten(file, size, past_any_block, first - 1)
+      == (old self).loses_unwritten(file, size, Int.max_value(), first - 1)
     prove not (old self).loses_edge(file, size, past_any_block, Int.max_value())
     free_part(edit self, file, size, head)
     proof edges_in_turn(old self, freed, self, 0, 1)
@@ -732,15 +767,79 @@ pub fn Volume.set_length(edit self, file: FileId, size: Int) fails Error {
   @store.set_size(file.id, size)
 }
 
-// Gives back whatever a file has in a range of blocks.
-fn give_back(edit volume: Volume, file: FileId, first: Int, end: Int) {
+// Does the part of a free that costs no read or write. It gives back the blocks that are wholly
+// inside a range of bytes, which stop at `end`, and each unwritten edge that's no longer wanted.
+fn free_blocks(edit volume: Volume, file: FileId, from: Int, to: Int, end: Int) {
+  spec before = old volume
+  spec first = before.store.geometry.block_from(from)
+  spec loses_lower = before.loses_unwritten(file, from, to, first - 1)
+  spec loses_upper = first <= end and before.loses_unwritten(file, from, to, end)
+
+  proved require volume.store.files.has(file.id) and 0 <= from <= to and to > 0
+  proved require end == volume.store.geometry.block_of(to) or (to == Int.max_value() and end == to)
+
+  claim volume.store.size(file.id) == before.store.size(file.id)
+  claim every id: Id<File> {
+    id == file.id or volume.store.has_same_file(before.store, id)
+  }
+
+  claim every at: Int {
+    volume.store.byte(file.id, at)
+      == if first <= volume.store.geometry.block_of(at) < end {
+        0
+      } else {
+        before.store.byte(file.id, at)
+      }
+  }
+
+  claim volume.has_lost(before, file, first, end, loses_lower, loses_upper)
+  claim volume.has_released(before, file, from, to) and every block: Int {
+    not volume.store.has_space(file.id, block)
+      or volume.set_aside_bytes.is_spared(file.id, block)
+        == before.set_aside_bytes.is_spared(file.id, block)
+  }
+
+  claim identical(volume.store.disk, before.store.disk)
+  claim volume.only_flushed_for_edges(before, 0) and volume.has_only_lost_blocks(before)
+
+  geometry = volume.store.geometry
+  var low = geometry.block_from(from), high = end
+  if volume.is_abandoned(file, from, to, from) { low = geometry.block_of(from) }
+  if volume.is_abandoned(file, from, to, to - 1) { high = max(end, geometry.block_of(to - 1) + 1) }
+  spec target = volume.store.files.at(file.id).layout
+  prove loses_lower == (low < first) and loses_upper == (first <= end < high)
+  prove target.owned(low, high)
+      == target.owned(first, end) + Int(loses_lower) + Int(loses_upper) by {
+    owned_with_edges(target, first, end)
+  }
+
+  give_back(edit volume, file, from, to, low, high)
+}
+
+// Whether the block that holds an offset is unwritten, and only has space for a range of bytes.
+fn Volume.is_abandoned(self, file: FileId, from: Int, to: Int, offset: Int) -> Bool {
+  proved require @store.files.has(file.id) and offset >= 0
+  claim result == @loses_unwritten(file, from, to, @store.geometry.block_of(offset))
+
+  @store.files.at(file.id).has_unwritten(@store.geometry.block_of(offset))
+    and not @has_set_aside_near(file, from, to, offset)
+}
+
+// Forgets that a range of bytes was set aside, and gives back whatever a file has in a range of
+// blocks. They're one step, so that an unwritten block is never left with nothing set aside.
+fn give_back(edit volume: Volume, file: FileId, from: Int, to: Int, first: Int, end: Int) {
   spec before = old volume
 
-  proved require volume.store.files.has(file.id) and 0 <= first < end
+  proved require volume.store.files.has(file.id) and from >= 0 and first >= 0
   proved require every at: Int {
-    if first <= volume.store.geometry.block_of(at) < end {
-      not volume.set_aside_bytes.has(file.id, at)
+    if first <= volume.store.geometry.block_of(at) < end
+        and volume.set_aside_bytes.has(file.id, at) {
+      from <= at < to
     }
+  }
+
+  proved require every block: Int {
+    if volume.loses_unwritten(file, from, to, block) { first <= block < end }
   }
 
   claim volume.store.size(file.id) == before.store.size(file.id)
@@ -766,7 +865,7 @@ fn give_back(edit volume: Volume, file: FileId, first: Int, end: Int) {
     }
   }
 
-  claim volume.has_released(before, file, 0, 0) and every block: Int {
+  claim volume.has_released(before, file, from, to) and every block: Int {
     first <= block < end
       or volume.set_aside_bytes.is_spared(file.id, block)
         == before.set_aside_bytes.is_spared(file.id, block)
@@ -775,8 +874,78 @@ fn give_back(edit volume: Volume, file: FileId, first: Int, end: Int) {
   claim identical(volume.store.disk, before.store.disk)
   claim volume.only_flushed_for_edges(before, 0) and volume.has_only_lost_blocks(before)
 
+  volume.set_aside_bytes.remove(file.id, from, to)
+  if first >= end { return }
   volume.waiting_blocks -= volume.store.free(file.id, first, end)
   volume.set_aside_bytes.unspare(file.id, first, end)
+}
+
+// Frees parts of two blocks, the lower one first.
+fn free_edges(edit volume: Volume, file: FileId, lower: Int, head: Size, upper: Int, tail: Size)
+    fails Error {
+  spec before = old volume
+  spec geometry = before.store.geometry
+  spec a = geometry.block_of(lower)
+  spec b = geometry.block_of(upper)
+  spec loses_lower = before.loses_written_edge(file, lower, lower + head, a)
+  spec loses_upper = before.loses_written_edge(file, upper, upper + tail, b)
+
+  proved require volume.store.files.has(file.id) and (head == 0 or tail == 0 or a < b)
+  proved require tail == 0 or upper == volume.store.geometry.start_of(b)
+  proved require volume.is_released_part(file, lower, head)
+    and volume.is_released_part(file, upper, tail)
+
+  claim succeeds and volume.store.size(file.id) == before.store.size(file.id)
+  claim every id: Id<File> {
+    id == file.id or volume.store.has_same_file(before.store, id)
+  }
+
+  claim every at: Int {
+    volume.store.byte(file.id, at)
+      == if lower <= at < lower + head or upper <= at < upper + tail {
+        0
+      } else {
+        before.store.byte(file.id, at)
+      }
+  }
+
+  claim volume.available_blocks() == before.available_blocks() + Int(loses_lower) + Int(loses_upper)
+  claim every id: Id<File> {
+    every block: Int {
+      is_lost = (block == a and loses_lower) or (block == b and loses_upper)
+      volume.store.has_space(id, block)
+        == (before.store.has_space(id, block) and not (id == file.id and is_lost))
+    }
+  }
+
+  claim volume.has_released(before, file, 0, 0)
+  claim volume.only_flushed_for_edges(before, 2) and volume.has_only_lost_blocks(before)
+  claim volume.store.disk.reads.requests <= before.store.disk.reads.requests + 2
+  claim if before.is_end_spared_if_blank(file)
+      or (a == before.end_block(file) and before.looks_at(file, lower, lower + head, a))
+      or (b == before.end_block(file) and before.looks_at(file, upper, upper + tail, b)) {
+    volume.is_end_spared_if_blank(file)
+  }
+
+  free_part(edit volume, file, lower, head)
+  spec halfway = volume
+  proof if tail > 0 {
+    edge_is_unaffected(volume, before, file, upper, upper + tail, upper, tail)
+  }
+
+  prove volume.loses_written_edge(file, upper, upper + tail, b) == loses_upper
+  free_part(edit volume, file, upper, tail)
+  proof edges_in_turn(before, halfway, volume, 1, 1)
+}
+
+// Whether a range is less than a block and lies in one, and none of it is set aside.
+spec fn Volume.is_released_part(self, file: FileId, offset: Int, size: Size) -> Bool {
+  0 <= offset <= Int.max_value()
+    and size < @store.geometry.block_size()
+    and @store.geometry.is_in_one_block(offset, size)
+    and every at: Int {
+      if offset <= at < offset + size { not @set_aside_bytes.has(file.id, at) }
+    }
 }
 
 // Frees part of one block, if that block has been written, and the file has bytes there or the
@@ -785,14 +954,9 @@ fn give_back(edit volume: Volume, file: FileId, first: Int, end: Int) {
 fn free_part(edit volume: Volume, file: FileId, offset: Int, size: Size) fails Error {
   spec before = old volume
   spec edge = before.store.geometry.block_of(offset)
-  spec goes = before.loses_edge(file, offset, offset + size, edge)
+  spec goes = before.loses_written_edge(file, offset, offset + size, edge)
 
-  proved require volume.store.files.has(file.id) and offset >= 0
-  proved require volume.store.geometry.is_in_one_block(offset, size)
-  proved require size < volume.store.geometry.block_size()
-  proved require every at: Int {
-    if offset <= at < offset + size { not volume.set_aside_bytes.has(file.id, at) }
-  }
+  proved require volume.store.files.has(file.id) and volume.is_released_part(file, offset, size)
 
   claim succeeds and (size > 0 or identical(volume, before))
   claim volume.store.has_zeroed(before.store, file.id, offset, offset + size)
@@ -833,13 +997,54 @@ fn free_part(edit volume: Volume, file: FileId, offset: Int, size: Size) fails E
   if not volume.store.files.at(file.id).is_written(block) { return }
 
   (is_blank, stored) = volume.store.inspect(file.id, offset, size)
-  if is_blank and not volume.has_set_aside_near(file, offset) {
-    give_back(edit volume, file, block, block + 1)
+  if is_blank and not volume.has_set_aside_near(file, 0, 0, offset) {
+    give_back(edit volume, file, 0, 0, block, block + 1)
+    proof blank_after_part(volume, before, file, offset, size, before.end_block(file))
     return
   }
 
   if count > 0 { zero_part(edit volume, file, offset, count, stored) }
-  if is_blank and block == geometry.block_of(volume.size(file)) {
+  proof blank_after_part(volume, before, file, offset, size, before.end_block(file))
+  prove volume.end_block(file) == before.end_block(file)
+  prove if block == before.end_block(file) { volume.has_blank(file, block) == is_blank }
+  spare_if_blank(edit volume, file, block, is_blank)
+}
+
+// Zeroing part of one block leaves it blank if the rest was, and doesn't affect another.
+proof fn blank_after_part(
+  volume: Volume,
+  before: Volume,
+  file: FileId,
+  offset: Int,
+  size: Size,
+  block: Int,
+) {
+  spec geometry = before.store.geometry
+
+  require identical(volume.store.geometry, geometry) and 0 <= offset <= Int.max_value()
+  require geometry.is_in_one_block(offset, size)
+  require volume.store.has_zeroed(before.store, file.id, offset, offset + size)
+
+  claim volume.is_blank_outside(file, 0, 0, block)
+    == if block == geometry.block_of(offset) {
+      before.is_blank_outside(file, offset, offset + size, block)
+    } else {
+      before.is_blank_outside(file, 0, 0, block)
+    }
+}
+
+// Notes whether an edge that has stayed is a block of zeros at the file's end.
+fn spare_if_blank(edit volume: Volume, file: FileId, block: Int, is_blank: Bool) {
+  spec before = old volume
+  spec end = before.end_block(file)
+
+  proved require volume.store.files.has(file.id) and 0 <= block < Int.max_value()
+  claim identical(volume, Volume { ..before, set_aside_bytes: volume.set_aside_bytes })
+  claim volume.has_released(before, file, 0, 0)
+  claim volume.set_aside_bytes.is_spared(file.id, end)
+    == if block == end { is_blank } else { before.set_aside_bytes.is_spared(file.id, end) }
+
+  if is_blank and block == volume.store.geometry.block_of(volume.store.files.at(file.id).size) {
     volume.set_aside_bytes.spare(file.id, block)
   } else {
     volume.set_aside_bytes.unspare(file.id, block, block + 1)
@@ -877,16 +1082,17 @@ fn zero_part(edit volume: Volume, file: FileId, offset: Int, size: Size, take st
   _ = volume.store.rewrite_page(file.id, offset, List.filled(size, u8(0)))
 }
 
-// Whether any byte is set aside in the block that holds an offset. The last block that a file can
-// have ends past the largest Int.
-fn Volume.has_set_aside_near(self, file: FileId, offset: Int) -> Bool {
-  proved require offset >= 0 and @store.geometry.block_size() > 1
-  claim result == @is_wanted_outside(file, 0, 0, @store.geometry.block_of(offset))
+// Whether any byte is set aside in the block that holds an offset, outside a range of bytes. The
+// last block that a file can have ends past the largest Int.
+fn Volume.has_set_aside_near(self, file: FileId, from: Int, to: Int, offset: Int) -> Bool {
+  proved require offset >= 0
+  claim result == @is_wanted_outside(file, from, to, @store.geometry.block_of(offset))
 
   proof block_ends_in_range(@store.geometry, offset)
   start = offset - @store.geometry.within_block(offset)
-  size = min(@store.geometry.block_size(), Int.max_value() - start)
-  @set_aside_bytes.has_any(file.id, start, start + size)
+  stop = start + min(@store.geometry.block_size(), Int.max_value() - start)
+  @set_aside_bytes.has_any(file.id, start, min(from, stop))
+    or @set_aside_bytes.has_any(file.id, max(to, start), stop)
 }
 
 // Copies an accepted write into pages, and returns how many are then in memory. It makes room for
@@ -915,6 +1121,7 @@ fn copy_to_pages(
   claim store.has_written(old store, id, offset, bytes)
   claim result == store.pages() and result <= cache_blocks
   claim store.has_same_space(old store) and store.expects_only(id, 0, 0)
+  claim store.has_no_more_unwritten(old store)
   claim store.waiting.follows(old store.waiting)
 
   geometry = store.geometry
@@ -934,6 +1141,7 @@ fn copy_to_pages(
       <= old store.disk.writes.blocks + in_memory + next - first
 
     invariant store.has_same_space(old store) and store.expects_only(id, next, last + 1)
+    invariant store.has_no_more_unwritten(old store)
 
     at = offset + done
     size = min(geometry.block_size() - geometry.within_block(at), bytes.size - done)
@@ -965,6 +1173,7 @@ fn copy_to_page(
   claim store.has_written(old store, id, offset, bytes)
   claim result == store.pages() and result <= cache_blocks
   claim store.has_same_space(old store) and store.expects_no_more(old store)
+  claim store.has_no_more_unwritten(old store)
   claim result <= in_memory + 1
     and store.disk.writes.blocks + result <= old store.disk.writes.blocks + in_memory + 1
   claim if in_memory < cache_blocks {
@@ -995,6 +1204,7 @@ fn relieve_pressure(edit store: Store, cache_blocks: Size) -> Size {
   }
 
   claim store.has_same_space(old store) and store.expects_no_more(old store)
+  claim store.has_no_more_unwritten(old store)
   claim every id: Id<File> {
     every block: Int {
       if store.has_page(id, block) { (old store).has_page(id, block) }

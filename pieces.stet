@@ -1,5 +1,5 @@
-// Proves that freeing a range in pieces gives back every written block that one call would. A rule
-// about several calls needs a function that makes them, and nothing else uses this one.
+// Proves that freeing a range in pieces gives back every block that one call would. A rule about
+// several calls needs a function that makes them, and nothing else uses this one.
 
 part of delalloc
 
@@ -25,10 +25,10 @@ spec fn Volume.looks_at_byte(self, file: FileId, at: Int) -> Bool {
     and (at < (@store.size(file.id) else 0) or @set_aside_bytes.is_spared(file.id, block))
 }
 
-// Whether a block is written, and `free_range` claims to give it back.
-spec fn Volume.loses_written(self, file: FileId, from: Int, to: Int, block: Int) -> Bool {
+// Whether `free_range` claims to give a block back.
+spec fn Volume.loses(self, file: FileId, from: Int, to: Int, block: Int) -> Bool {
   is_inside = @store.geometry.block_from(from) <= block < @store.geometry.block_of(to)
-  @store.is_written(file.id, block) and (is_inside or @loses_edge(file, from, to, block))
+  is_inside or @loses_edge(file, from, to, block)
 }
 
 // The pieces may come in any order, and may overlap.
@@ -46,7 +46,7 @@ internal fn free_in_pieces(edit volume: Volume, file: FileId, from: Int, to: Int
   claim succeeds
 
   claim every block: Int {
-    if before.loses_written(file, from, to, block) { not volume.store.has_space(file.id, block) }
+    if before.loses(file, from, to, block) { not volume.store.has_space(file.id, block) }
   }
 
   for done, piece in pieces {
@@ -75,16 +75,14 @@ internal fn free_in_pieces(edit volume: Volume, file: FileId, from: Int, to: Int
   }
 
   prove every block: Int {
-    if before.loses_written(file, from, to, block) { not volume.store.has_space(file.id, block) }
+    if before.loses(file, from, to, block) { not volume.store.has_space(file.id, block) }
   } by {
-    if before.loses_written(file, from, to, block) {
-      block_has_gone(volume, before, file, from, to, block)
-    }
+    if before.loses(file, from, to, block) { block_has_gone(volume, before, file, from, to, block) }
   }
 }
 
-// A block that one call would give back is left all zeros and unwanted, and some piece looked at
-// it.
+// A block that one call would give back is left unwanted, so an unwritten one can't have stayed. A
+// written one is also left all zeros, and some piece looked at it.
 proof fn block_has_gone(
   volume: Volume,
   before: Volume,
@@ -95,7 +93,7 @@ proof fn block_has_gone(
 ) {
   spec geometry = before.store.geometry
 
-  require 0 <= from <= to <= Int.max_value() and before.loses_written(file, from, to, block)
+  require 0 <= from <= to <= Int.max_value() and before.loses(file, from, to, block)
   require volume.has_only_lost_blocks(before)
   require every at: Int {
     (volume.store.byte(file.id, at) == 0
@@ -111,12 +109,14 @@ proof fn block_has_gone(
 
   claim not volume.store.has_space(file.id, block)
 
-  first = max(from, geometry.start_of(block))
-  prove first < to and geometry.block_of(first) == block and before.looks_at_byte(file, first)
-  prove before.is_blank_outside(file, from, to, block)
-    and not before.is_wanted_outside(file, from, to, block)
-  prove volume.is_blank_outside(file, 0, 0, block)
-    and not volume.is_wanted_outside(file, 0, 0, block)
+  prove not before.is_wanted_outside(file, from, to, block)
+  prove not volume.is_wanted_outside(file, 0, 0, block)
+  if before.store.is_written(file.id, block) {
+    first = max(from, geometry.start_of(block))
+    prove first < to and geometry.block_of(first) == block and before.looks_at_byte(file, first)
+    prove before.is_blank_outside(file, from, to, block)
+    prove volume.is_blank_outside(file, 0, 0, block)
+  }
 }
 
 fn free_piece(edit volume: Volume, file: FileId, offset: Int, size: Int) fails Error {

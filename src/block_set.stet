@@ -38,6 +38,12 @@ fn BlockSet.range_up_to(self, block: Int) -> Entry<Int, Int>? {
   try @end_by_first.iter().at_most(block).descending().next()
 }
 
+pub fn BlockSet.contains(self, block: Int) -> Bool {
+  claim result == @has(block)
+
+  not @is_empty() and @range_up_to(block) is some(range) and block < range.value
+}
+
 // Says whether the set has the block `first`, and how far that stays so, stopping at `end`.
 pub fn BlockSet.stretch(self, first: Int, end: Int) -> (Bool, Int) {
   proved require first < end

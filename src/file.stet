@@ -288,6 +288,13 @@ pub fn File.is_written(self, block: Int) -> Bool {
   @pages.has(block) or @stored_span(block, block + 1) is :placed(_)
 }
 
+// Whether a block is set aside, and hasn't been written.
+pub fn File.has_unwritten(self, block: Int) -> Bool {
+  claim result == @is_unwritten(block)
+
+  @unwritten.contains(block)
+}
+
 // Whether the file has nothing left in a range of blocks, and all that it had elsewhere.
 pub spec fn File.has_freed(self, before: File, first: Int, end: Int) -> Bool {
   @size == before.size and every block: Int {

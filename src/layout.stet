@@ -73,6 +73,22 @@ pub spec fn Layout.owned(self, first: Int, end: Int) -> Int {
   range_list(first, end).count(block => @has_space(block))
 }
 
+// Widening a range by a block at either end adds just that block.
+pub proof fn owned_with_edges(layout: Layout, first: Int, end: Int) {
+  spec lower = Int(layout.has_space(first - 1))
+  spec upper = Int(layout.has_space(end))
+
+  require first >= 0 and end <= Int.max_value()
+
+  claim if first <= end {
+    layout.owned(first - 1, end) == layout.owned(first, end) + lower
+      and layout.owned(first, end + 1) == layout.owned(first, end) + upper
+      and layout.owned(first - 1, end + 1) == layout.owned(first, end) + lower + upper
+  } else {
+    layout.owned(first, end) == 0 and layout.owned(first - 1, first) == lower
+  }
+}
+
 pub spec fn Layout.placed(self) -> Int { @extents.entries().sum(extent => extent.value.count) }
 
 // The blocks that are placed or reserved.

@@ -27,9 +27,9 @@ pub fn SetAsideBytes.new() -> SetAsideBytes {
 }
 
 pub fn SetAsideBytes.has_any(self, file: Id<File>, from: Int, to: Int) -> Bool {
-  proved require from < to
   claim result == any at in from..to { @has(file, at) }
 
+  if from >= to { return false }
   offsets = @by_file.get(file) else return false
   (has_first, stop) = offsets.stretch(from, to)
   has_first or stop < to

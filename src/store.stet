@@ -51,6 +51,7 @@ pub type Store {
   claim every method {
     identical(@geometry, old @geometry) and @space.size == old @space.size
   }
+  claim every method except [set_aside] { @has_no_more_unwritten(old self) }
   // A file can only lose its place or its age by first having nothing to flush.
   claim every method except [advance] {
     every id: Id<File> {
@@ -213,6 +214,19 @@ pub spec fn Store.is_written(self, id: Id<File>, block: Int) -> Bool {
 pub spec fn Store.has_same_written(self, before: Store) -> Bool {
   every id: Id<File> {
     every block: Int { @is_written(id, block) == before.is_written(id, block) }
+  }
+}
+
+// Whether a block of a file is set aside, and hasn't been written.
+pub spec fn Store.is_unwritten(self, id: Id<File>, block: Int) -> Bool {
+  @files.get(id) is some(file) and file.is_unwritten(block)
+}
+
+pub spec fn Store.has_no_more_unwritten(self, before: Store) -> Bool {
+  every id: Id<File> {
+    every block: Int {
+      if @is_unwritten(id, block) { before.is_unwritten(id, block) }
+    }
   }
 }
 
@@ -407,7 +421,7 @@ pub fn Store.accept(edit self, id: Id<File>, first: Int, end: Int, needed: Size)
 pub fn Store.set_aside(edit self, id: Id<File>, first: Int, end: Int, needed: Size) {
   proved require @files.has(id) and 0 <= first < end and needed > 0
   proved require needed == @files.at(id).layout.lacking(first, end) and needed <= @space.available()
-  claim @has_same_files(old self) and @expects_no_more(old self)
+  claim @has_same_files(old self) and @expects_no_more(old self) and @has_same_written(old self)
   claim @space.available() == (old @space).available() - needed
   claim @files.has(id) and every other: Id<File> {
     other == id or identical(@files.get(other), (old @files).get(other))
