@@ -5,6 +5,7 @@ import ./blocks { Geometry, block_ends_in_range, blocks_follow_each_other }
 import ./disk { BlockWrite, Disk, Page, Run, has_write_to, max_blocks }
 import ./immediate { Immediate }
 import ./layout { Layout, Span, reserved_is_for_blocks }
+import ./owned_blocks { OwnedBlocks }
 import ./space { Space }
 
 // A block with no page reads as zeros if it has no position, or is set aside and unwritten.
@@ -13,6 +14,9 @@ pub type File {
   pub readonly layout: Layout = Layout.new(),
   pub readonly immediate_layout: Layout = Layout.new(),  // Where it would be without the delay.
   pages: Map<Int, Page> = Map(),                         // Keyed by their block in the file.
+
+  // The blocks that have space, which both layouts may have in any number of extents.
+  owned: OwnedBlocks = OwnedBlocks.new(),
 
   // The blocks that are set aside and haven't been written. What the disk has there isn't theirs.
   unwritten: BlockSet = BlockSet.new(),
@@ -38,6 +42,9 @@ pub type File {
     if @unplaced.has(block) {
       @layout.position(block) is none and (@unwritten.has(block) or @pages.has(block))
     }
+  }
+  claim every block: Int {
+    if block >= 0 { @owned.has(block) == @layout.has_space(block) }
   }
   // Immediate placement has placed just the blocks that have space here.
   claim every block: Int {
@@ -161,22 +168,20 @@ pub spec fn File.is_expecting(self, block: Int) -> Bool {
     and not @is_unwritten(block)
 }
 
-// Counts the blocks in a range that the file has no space for yet. They're the holes in the
-// immediate layout, where every block that has space also has a position.
+// Counts the blocks in a range that the file has no space for yet.
 pub fn File.new_blocks(self, first: Int, end: Int) -> Int {
   require 0 <= first <= end
   claim result == @layout.lacking(first, end)
   claim (result == 0) == every block in first..end { @layout.has_space(block) }
 
-  proof reserved_is_for_blocks(@immediate_layout)
   var count = 0, at = first
   while at < end {
     decreases end - at
     invariant first <= at <= end and count == @layout.lacking(first, at)
 
-    span = @immediate_layout.span(at, end)
-    if span is :hole(size) { count += size }
-    at += span.count()
+    (is_owned, stop) = @owned.stretch(at, end)
+    if not is_owned { count += stop - at }
+    at = stop
   }
 
   count
@@ -215,8 +220,10 @@ pub fn File.accept(
     and space.size == old space.size
   claim immediate.space.available() == (old immediate.space).available() - needed
 
+  prove @new_blocks(first, end) == needed
   @layout.reserve(edit space, first, end, needed)
   immediate.write(edit @immediate_layout, first, end, needed)
+  if needed > 0 { @owned.add(first, end) }
 }
 
 // Reserves the blocks in a range that the file has no space for, of which there are `needed`.
@@ -266,17 +273,18 @@ pub fn File.set_aside(
         and @unplaced.has(block) == (is_new or (old @unplaced).has(block))
     }
 
-    span = @immediate_layout.span(at, end)
-    if span is :hole(count) {
-      @unwritten.add(at, at + count)
-      @unplaced.add(at, at + count)
+    (is_owned, stop) = @owned.stretch(at, end)
+    if not is_owned {
+      @unwritten.add(at, stop)
+      @unplaced.add(at, stop)
     }
 
-    at += span.count()
+    at = stop
   }
 
   @layout.reserve(edit space, first, end, needed)
-  _ = immediate.place(edit @immediate_layout, first, end, needed)
+  immediate.set_aside(edit @immediate_layout, @owned, first, end, needed)
+  @owned.add(first, end)
 }
 
 // Whether a block has been written, and not freed since.
@@ -412,6 +420,7 @@ fn File.free_blocks(
   }
 
   @unplaced.remove(first, end)
+  @owned.remove(first, end)
   @layout.free(edit space, first, end)
   immediate.free(edit @immediate_layout, first, end)
 }

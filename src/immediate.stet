@@ -3,6 +3,7 @@
 
 import ./disk { Traffic, max_blocks }
 import ./layout { Layout, reserved_is_for_blocks }
+import ./owned_blocks { OwnedBlocks }
 import ./space { Space }
 
 // It has the same blocks in use as the volume has used or reserved, so it has room for any write
@@ -12,16 +13,47 @@ pub type Immediate { pub readonly space: Space, pub readonly writes: Traffic = T
 
 pub fn Immediate.new(disk_blocks: Size) -> Immediate { Immediate { space: Space.new(disk_blocks) } }
 
-// Gives positions to a range of a file's blocks, of which `new_blocks` have none, and returns how
-// many extents the range is in. It sends nothing.
-pub fn Immediate.place(
+// Gives positions to the blocks in a range that a file doesn't own, of which there are
+// `new_blocks`. It sends nothing, so it has no need to look at the others.
+pub fn Immediate.set_aside(
   edit self,
   edit layout: Layout,
+  owned: OwnedBlocks,
   first: Int,
   end: Int,
   new_blocks: Size,
-) -> Int {
+) {
   proved require 0 <= first < end and layout.reserved == 0
+  proved require new_blocks == layout.lacking(first, end) and new_blocks <= @space.available()
+  proved require every block in first..end { owned.has(block) == layout.has_space(block) }
+  claim every block: Int {
+    layout.has_space(block) == (first <= block < end or (old layout).has_space(block))
+  }
+
+  claim layout.only_took_free(@space, old layout, old @space)
+  claim layout.reserved == 0 and layout.total() == (old layout).total() + new_blocks
+  claim @space.available() == (old @space).available() - new_blocks
+
+  proof reserved_is_for_blocks(layout)
+  layout.reserve(edit @space, first, end, new_blocks)
+  spec (reserving, space) = (layout, @space)
+  var block = first
+  while block < end {
+    decreases end - block
+    invariant first <= block and layout.has_only_placed(@space, reserving, space)
+    invariant every each in first..block { layout.position(each) is not none }
+
+    (is_owned, stop) = owned.stretch(block, end)
+    block = if is_owned { stop } else { block + layout.place(edit @space, block, end).count }
+  }
+
+  proof reserved_is_for_blocks(layout)
+}
+
+// Counts a write to a range of a file's blocks, of which `new_blocks` have no position yet. It
+// takes a request for each extent that it touches.
+pub fn Immediate.write(edit self, edit layout: Layout, first: Int, end: Int, new_blocks: Size) {
+  proved require 0 <= first < end and end - first <= max_blocks and layout.reserved == 0
   proved require new_blocks == layout.lacking(first, end) and new_blocks <= @space.available()
   claim every block: Int {
     layout.has_space(block) == (first <= block < end or (old layout).has_space(block))
@@ -30,7 +62,6 @@ pub fn Immediate.place(
   claim layout.only_took_free(@space, old layout, old @space)
   claim layout.reserved == 0 and layout.total() == (old layout).total() + new_blocks
   claim @space.available() == (old @space).available() - new_blocks
-  claim 0 <= result <= end - first
 
   proof reserved_is_for_blocks(layout)
   layout.reserve(edit @space, first, end, new_blocks)
@@ -53,23 +84,6 @@ pub fn Immediate.place(
   }
 
   proof reserved_is_for_blocks(layout)
-  extents
-}
-
-// Counts a write to a range of a file's blocks, of which `new_blocks` have no position yet. It
-// takes a request for each extent that it touches.
-pub fn Immediate.write(edit self, edit layout: Layout, first: Int, end: Int, new_blocks: Size) {
-  proved require 0 <= first < end and end - first <= max_blocks and layout.reserved == 0
-  proved require new_blocks == layout.lacking(first, end) and new_blocks <= @space.available()
-  claim every block: Int {
-    layout.has_space(block) == (first <= block < end or (old layout).has_space(block))
-  }
-
-  claim layout.only_took_free(@space, old layout, old @space)
-  claim layout.reserved == 0 and layout.total() == (old layout).total() + new_blocks
-  claim @space.available() == (old @space).available() - new_blocks
-
-  extents = @place(edit layout, first, end, new_blocks)
   @writes.add(extents, end - first)
 }
 
