@@ -270,3 +270,19 @@ test "an immediate write takes a request for each extent that it touches" {
   volume.write(a, 0, "0123456789")  // The new block carries on from the second extent.
   expect volume.stats().immediate == Cost { extents: 3, write_requests: 5, blocks_written: 6 }
 }
+
+test "a log that's trimmed only takes the disk's memory for what's in use" {
+  set_time_limit(120s)
+  var volume = Volume(Options { disk_blocks: 1 << 40 })
+  (log, page) = (volume.create(), List.filled(4096, u8(7)))
+  for i in 0..524_288 {
+    volume.append(log, page)
+    if i % 100 == 99 { volume.flush(log) }
+    if i >= 1000 { volume.free_range(log, 4096 * (i - 1000), 4096) }
+    expect volume.store.disk.held_blocks() <= 1000
+  }
+
+  volume.flush_all()
+  expect volume.stats().delayed
+    == Cost { extents: 1, write_requests: 5243, blocks_written: 524_288 }
+}

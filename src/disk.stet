@@ -50,6 +50,9 @@ pub type Disk {
 
 pub fn Disk.new() -> Disk { Disk {} }
 
+// How many blocks it takes memory for.
+pub fn Disk.held_blocks(self) -> Int { @front.size + @past_gap.size }
+
 // What a block holds, which is nothing if it has never been written.
 pub spec fn Disk.page(self, position: Int) -> [u8] {
   if 0 <= position < @front.size { return @front[position] }
