@@ -286,3 +286,36 @@ test "a log that's trimmed only takes the disk's memory for what's in use" {
   expect volume.stats().delayed
     == Cost { extents: 1, write_requests: 5243, blocks_written: 524_288 }
 }
+
+type Pick = Int where 0 <= it < 3
+type Bytes = Int where 0 <= it <= 40
+type Step = write | set_aside | free_range | set_length | delete | flush
+
+test "the disk's memory goes by the most written blocks that files have had at once" (
+  steps: List<(Step, Pick, Bytes, Bytes)>,
+) {
+  var volume = small(disk_blocks: 1 << 40, cache_blocks: 2), most_written = 0
+  var files = List.filled_by(3, _ => volume.create())
+  for (step, pick, offset, size) in steps {
+    file = files[pick]
+    match step {
+      :write => volume.write(file, offset, List.filled(size, u8(7)))
+      :set_aside => volume.set_aside(file, offset, size)
+      :free_range => volume.free_range(file, offset, size)
+      :set_length => volume.set_length(file, size)
+      :delete => {
+        volume.delete(file)
+        files[pick] = volume.create()
+      }
+      :flush => volume.flush(file)
+    }
+
+    var written = 0
+    for each_file in volume.store.files.values {
+      for block in 0..20 { written += Int(each_file.is_written(block)) }
+    }
+
+    most_written = max(most_written, written)
+    expect volume.store.disk.held_blocks() <= most_written
+  }
+}

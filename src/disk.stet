@@ -53,6 +53,10 @@ pub fn Disk.new() -> Disk { Disk {} }
 // How many blocks it takes memory for.
 pub fn Disk.held_blocks(self) -> Int { @front.size + @past_gap.size }
 
+pub spec fn Disk.holds(self, position: Int) -> Bool {
+  0 <= position < @front.size or @past_gap.has(position)
+}
+
 // What a block holds, which is nothing if it has never been written.
 pub spec fn Disk.page(self, position: Int) -> [u8] {
   if 0 <= position < @front.size { return @front[position] }

@@ -35,6 +35,8 @@ pub type Store {
   claim every id: Id<File> {
     if @files.get(id) is some(file) { file.has_whole_blocks(@disk, @geometry) }
   }
+  // And the disk takes memory for no others.
+  claim holds_only_written(@disk, @files)
   // No written block is wholly past the end of its file.
   claim every id: Id<File> {
     every block: Int {
@@ -63,6 +65,20 @@ spec fn is_shared_out(files: IdMap<File>, space: Space) -> Bool {
   every position: Int {
     files.values.sum(file => file.layout.times_used(position)) + space.times_free(position)
       == Int(0 <= position < space.size)
+  }
+}
+
+// Whether each block that the disk holds is a written block of some file.
+spec fn holds_only_written(disk: Disk, files: IdMap<File>) -> Bool {
+  opaque
+  every position: Int {
+    if disk.holds(position) {
+      any id: Id<File> {
+        any block: Int {
+          position_in(files, id, block) == position and not files.at(id).is_unwritten(block)
+        }
+      }
+    }
   }
 }
 
