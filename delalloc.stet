@@ -456,7 +456,7 @@ pub fn Volume.delete(edit self, file: FileId) fails Error {
     fails :no_such_file
   }
 
-  claim identical(@store.disk, old @store.disk)
+  claim @store.disk.has_same_traffic(old @store.disk)
   claim @has_released(old self, file, Int.min_value(), Int.max_value())
   claim if fails { identical(self, old self) }
 
@@ -799,7 +799,7 @@ fn free_blocks(edit volume: Volume, file: FileId, from: Int, to: Int, end: Int) 
         == before.set_aside_bytes.is_spared(file.id, block)
   }
 
-  claim identical(volume.store.disk, before.store.disk)
+  claim volume.store.disk.has_same_traffic(before.store.disk)
   claim volume.only_flushed_for_edges(before, 0) and volume.has_only_lost_blocks(before)
 
   geometry = volume.store.geometry
@@ -871,7 +871,7 @@ fn give_back(edit volume: Volume, file: FileId, from: Int, to: Int, first: Int, 
         == before.set_aside_bytes.is_spared(file.id, block)
   }
 
-  claim identical(volume.store.disk, before.store.disk)
+  claim volume.store.disk.has_same_traffic(before.store.disk)
   claim volume.only_flushed_for_edges(before, 0) and volume.has_only_lost_blocks(before)
 
   volume.set_aside_bytes.remove(file.id, from, to)

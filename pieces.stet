@@ -74,11 +74,31 @@ internal fn free_in_pieces(edit volume: Volume, file: FileId, from: Int, to: Int
     free_piece(edit volume, file, piece.offset, piece.size)
   }
 
+  prove every at in from..to { is_covered(pieces[..pieces.size], at) }
+  prove volume.is_cleared(before, file, from, to)
   prove every block: Int {
     if before.loses(file, from, to, block) { not volume.store.has_space(file.id, block) }
   } by {
-    if before.loses(file, from, to, block) { block_has_gone(volume, before, file, from, to, block) }
+    block_has_gone(volume, before, file, from, to, block)
   }
+}
+
+// Whether a range has been left with only zeros and nothing set aside, and each block of it that a
+// free would look at is settled.
+spec fn Volume.is_cleared(self, before: Volume, file: FileId, from: Int, to: Int) -> Bool {
+  opaque
+  0 <= from <= to <= Int.max_value()
+    and @has_only_lost_blocks(before)
+    and (every at: Int {
+      (@store.byte(file.id, at) == 0
+          or (not from <= at < to and before.store.byte(file.id, at) != 0))
+        and if @set_aside_bytes.has(file.id, at) {
+          not from <= at < to and before.set_aside_bytes.has(file.id, at)
+        }
+    })
+    and every at in from..to {
+      if before.looks_at_byte(file, at) { @is_settled(file, before.store.geometry.block_of(at)) }
+    }
 }
 
 // A block that one call would give back is left unwanted, so an unwritten one can't have stayed. A
@@ -93,29 +113,19 @@ proof fn block_has_gone(
 ) {
   spec geometry = before.store.geometry
 
-  require 0 <= from <= to <= Int.max_value() and before.loses(file, from, to, block)
-  require volume.has_only_lost_blocks(before)
-  require every at: Int {
-    (volume.store.byte(file.id, at) == 0
-        or (not from <= at < to and before.store.byte(file.id, at) != 0))
-      and if volume.set_aside_bytes.has(file.id, at) {
-        not from <= at < to and before.set_aside_bytes.has(file.id, at)
-      }
-  }
+  require volume.is_cleared(before, file, from, to)
 
-  require every at in from..to {
-    if before.looks_at_byte(file, at) { volume.is_settled(file, geometry.block_of(at)) }
-  }
+  claim if before.loses(file, from, to, block) { not volume.store.has_space(file.id, block) }
 
-  claim not volume.store.has_space(file.id, block)
-
-  prove not before.is_wanted_outside(file, from, to, block)
-  prove not volume.is_wanted_outside(file, 0, 0, block)
-  if before.store.is_written(file.id, block) {
-    first = max(from, geometry.start_of(block))
-    prove first < to and geometry.block_of(first) == block and before.looks_at_byte(file, first)
-    prove before.is_blank_outside(file, from, to, block)
-    prove volume.is_blank_outside(file, 0, 0, block)
+  if before.loses(file, from, to, block) {
+    prove not before.is_wanted_outside(file, from, to, block)
+    prove not volume.is_wanted_outside(file, 0, 0, block)
+    if before.store.is_written(file.id, block) {
+      first = max(from, geometry.start_of(block))
+      prove first < to and geometry.block_of(first) == block and before.looks_at_byte(file, first)
+      prove before.is_blank_outside(file, from, to, block)
+      prove volume.is_blank_outside(file, 0, 0, block)
+    }
   }
 }
 

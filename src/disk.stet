@@ -38,12 +38,10 @@ fn add_to_count(count: Size, more: Size) -> Size {
   Size.of(count + more) else panic("a count of requests or blocks has passed 2^56")
 }
 
-// Memory is only taken for the blocks that have been written, so a huge disk costs nothing until it
-// fills. As on a real disk, a block keeps its bytes after its file is deleted.
+// Memory is only taken for the blocks that have been written and not discarded since, so a huge
+// disk costs nothing until it fills.
 pub type Disk {
-  // A disk fills from its start, unless space is set aside, and a list is faster than a map.
-  front: List<Page> = [],
-  past_gap: Map<Int, Page> = Map(),
+  pages: Map<Int, Page> = Map(),  // Keyed by their position.
   pub readonly reads: Traffic = Traffic {},
   pub readonly writes: Traffic = Traffic {},
 }
@@ -51,41 +49,42 @@ pub type Disk {
 pub fn Disk.new() -> Disk { Disk {} }
 
 // How many blocks it takes memory for.
-pub fn Disk.held_blocks(self) -> Int { @front.size + @past_gap.size }
+pub fn Disk.held_blocks(self) -> Size { @pages.size }
 
-pub spec fn Disk.holds(self, position: Int) -> Bool {
-  0 <= position < @front.size or @past_gap.has(position)
-}
+pub spec fn Disk.holds(self, position: Int) -> Bool { @pages.has(position) }
 
-// What a block holds, which is nothing if it has never been written.
+// What a block holds, which is nothing unless it has been written.
 pub spec fn Disk.page(self, position: Int) -> [u8] {
-  if 0 <= position < @front.size { return @front[position] }
-  if @past_gap.get(position) is some(page) { page } else { [] }
+  if @pages.get(position) is some(page) { page } else { [] }
 }
 
-pub spec fn Disk.has_same_pages(self, before: Disk) -> Bool {
-  identical(@front, before.front) and identical(@past_gap, before.past_gap)
+pub spec fn Disk.has_same_pages(self, before: Disk) -> Bool { identical(@pages, before.pages) }
+
+// Whether it has had no request since.
+pub spec fn Disk.has_same_traffic(self, before: Disk) -> Bool {
+  @reads == before.reads and @writes == before.writes
 }
 
-inline fn Disk.stored(self, position: Int) -> [u8] {
-  proved require position >= 0 and @page(position).size > 0
-  claim result == @page(position)
-
-  if position < @front.size { @front[position] } else { @past_gap[position] }
-}
-
-fn Disk.store(edit self, position: Size, take page: Page) {
-  claim every other: Int {
-    @page(other) == if other == position { old page } else { (old self).page(other) }
-  }
-
-  if position < @front.size {
-    @front[position] = page
-  } else if position == @front.size {
-    @front.push(page)
-    @past_gap.swap_remove(position)
+// Whether a block is either gone, or as it was before.
+pub spec fn Disk.has_discarded(self, before: Disk, position: Int, is_gone: Bool) -> Bool {
+  if is_gone {
+    not @holds(position)
   } else {
-    @past_gap[position] = page
+    @holds(position) == before.holds(position) and @page(position) == before.page(position)
+  }
+}
+
+// Forgets what a run of blocks holds. That's no request.
+pub fn Disk.discard(edit self, run: Run) {
+  claim every position: Int { @has_discarded(old self, position, run.has(position)) }
+  claim @has_same_traffic(old self)
+
+  for next in run.start..run.end() {
+    invariant every position: Int {
+      @has_discarded(old self, position, run.start <= position < next)
+    }
+
+    @pages.swap_remove(next)
   }
 }
 
@@ -95,7 +94,7 @@ pub inline fn Disk.read(edit self, run: Run, receive: fn(Int, [u8])) {
   proved require every position in run.start..run.end() { @page(position).size > 0 }
 
   @reads.add(1, run.count)
-  for i in 0..run.count { receive(i, @stored(run.start + i)) }
+  for i in 0..run.count { receive(i, @pages[run.start + i]) }
 }
 
 // Reads a copy of one block that has been written.
@@ -103,7 +102,7 @@ pub fn Disk.read_block(edit self, position: Size) -> Page {
   proved require @page(position).size > 0
 
   @reads.add(1, 1)
-  @stored(position).list()
+  @pages[position].list()
 }
 
 // A page on its way to a block of the disk.
@@ -126,6 +125,10 @@ pub spec fn Disk.has_applied(self, before: Disk, batch: [BlockWrite], position: 
 // are moved to the disk, and not copied.
 pub fn Disk.write(edit self, take batch: List<BlockWrite>) {
   claim every position: Int { @has_applied(old self, batch, position) }
+  claim every position: Int {
+    if @holds(position) { (old self).holds(position) or has_write_to(batch, position) }
+  }
+
   claim @writes.blocks == old @writes.blocks + batch.size
   claim if batch.is_empty() { @writes == old @writes }
 
@@ -136,9 +139,12 @@ pub fn Disk.write(edit self, take batch: List<BlockWrite>) {
   prove every write in sorted { (old batch).has(write) }
   for at, write in take batch {
     invariant every position: Int { @has_applied(old self, sorted[..at], position) }
+    invariant every position: Int {
+      if @holds(position) { (old self).holds(position) or has_write_to(sorted, position) }
+    }
 
     @writes.add(Int(run_end != write.block), 1)
     run_end = write.block + 1
-    @store(write.block, take write.page)
+    @pages[write.block] = take write.page
   }
 }

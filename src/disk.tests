@@ -50,5 +50,13 @@ test "blocks keep their latest bytes as the gap before them fills" {
   disk.write(numbered([2, 3]))
   disk.write(numbered([0, 1]))
   disk.write([BlockWrite { block: 2, page: [9] }])
-  expect disk.read_pages(0, 4) == [[0], [1], [9], [3]] and disk.past_gap.size == 1
+  expect disk.read_pages(0, 4) == [[0], [1], [9], [3]] and disk.held_blocks() == 4
+}
+
+test "a discarded run takes no memory and no request, and its neighbors stay" {
+  var disk = Disk.new()
+  disk.write(numbered([0, 1, 2, 4]))
+  disk.discard(Run { start: 1, count: 3 })
+  expect disk.held_blocks() == 2 and disk.writes.requests == 2 and disk.reads.requests == 0
+  expect disk.read_block(0) == [0] and disk.read_block(4) == [4]
 }

@@ -533,6 +533,44 @@ fn File.stored_span(self, first: Int, end: Int) -> Span {
   if is_unwritten { :hole(stop - first) } else { @layout.span(first, stop) }
 }
 
+// Whether a position on the disk is that of a written block in a range.
+pub spec fn File.is_stored_at(self, first: Int, end: Int, position: Int) -> Bool {
+  any block in first..end {
+    @layout.position(block) == position and not @is_unwritten(block)
+  }
+}
+
+// Has the disk forget the written blocks in a range, which the file is about to give back.
+pub fn File.discard(self, edit disk: Disk, first: Int, end: Int) {
+  proved require 0 <= first < end
+  claim every position: Int {
+    disk.has_discarded(old disk, position, @is_stored_at(first, end, position))
+  }
+
+  claim disk.has_same_traffic(old disk)
+
+  var at = first
+  while at < end {
+    decreases end - at
+    invariant first <= at <= end and disk.has_same_traffic(old disk)
+    invariant every position: Int {
+      disk.has_discarded(old disk, position, @is_stored_at(first, at, position))
+    }
+
+    span = @stored_span(at, end)
+    if span is :placed(run) {
+      prove every position in run.start..run.end() {
+        @layout.position(at + position - run.start) == position
+          and @is_stored_at(first, at + run.count, position)
+      }
+
+      disk.discard(run)
+    }
+
+    at += span.count()
+  }
+}
+
 // Writes bytes that lie in one block, which has no page yet. The disk is only read if it has the
 // rest of that block.
 pub fn File.add_page(edit self, edit disk: Disk, geometry: Geometry, offset: Int, bytes: [u8]) {

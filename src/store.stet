@@ -68,17 +68,19 @@ spec fn is_shared_out(files: IdMap<File>, space: Space) -> Bool {
   }
 }
 
-// Whether each block that the disk holds is a written block of some file.
+// Whether a position on the disk is that of a written block of some file.
+spec fn is_written_at(files: IdMap<File>, position: Int) -> Bool {
+  any id: Id<File> {
+    any block: Int {
+      position_in(files, id, block) == position and not files.at(id).is_unwritten(block)
+    }
+  }
+}
+
 spec fn holds_only_written(disk: Disk, files: IdMap<File>) -> Bool {
   opaque
   every position: Int {
-    if disk.holds(position) {
-      any id: Id<File> {
-        any block: Int {
-          position_in(files, id, block) == position and not files.at(id).is_unwritten(block)
-        }
-      }
-    }
+    if disk.holds(position) { is_written_at(files, position) }
   }
 }
 
@@ -138,6 +140,63 @@ pub proof fn no_block_is_shared(
 
   if store.position(a, block_a) is some(position) {
     position_has_one_owner(store.files, store.space, a, block_a, b, block_b, position)
+  }
+}
+
+// Since no position has two owners, discarding some of a file's blocks harms no others.
+proof fn discard_spares_others(store: Store, disk: Disk, id: Id<File>, first: Int, end: Int) {
+  require store.files.has(id) and every position: Int {
+    disk.has_discarded(store.disk, position, store.files.at(id).is_stored_at(first, end, position))
+  }
+
+  claim every other: Id<File> {
+    every block: Int {
+      if store.position(other, block) is some(position)
+          and not (other == id and first <= block < end) {
+        disk.page(position) == store.disk.page(position)
+      }
+    }
+  } by {
+    if store.position(other, block) is some(position)
+        and not (other == id and first <= block < end) {
+      prove every freed in first..end { store.position(id, freed) != position } by {
+        if store.position(id, freed) == position {
+          no_block_is_shared(store, id, freed, other, block)
+        }
+      }
+    }
+  }
+}
+
+// Once the file has given those blocks back, the disk again holds only what's written.
+proof fn discard_leaves_written(
+  store: Store,
+  disk: Disk,
+  files: IdMap<File>,
+  id: Id<File>,
+  first: Int,
+  end: Int,
+) {
+  require store.files.has(id) and every position: Int {
+    disk.has_discarded(store.disk, position, store.files.at(id).is_stored_at(first, end, position))
+  }
+
+  require every other: Id<File> {
+    every block: Int {
+      if store.position(other, block) is not none and not (other == id and first <= block < end) {
+        position_in(files, other, block) == store.position(other, block)
+          and files.at(other).is_unwritten(block) == store.is_unwritten(other, block)
+      }
+    }
+  }
+
+  claim holds_only_written(disk, files)
+
+  prove every position: Int {
+    if disk.holds(position) {
+      is_written_at(store.files, position)
+        and not store.files.at(id).is_stored_at(first, end, position)
+    }
   }
 }
 
@@ -343,7 +402,7 @@ pub fn Store.delete(edit self, id: Id<File>) -> Size? {
     @space.available() == (old @space).available() + file.layout.total()
   }
 
-  claim (result is not none) == (old @files).has(id)
+  claim (result is not none) == (old @files).has(id) and @disk.has_same_traffic(old @disk)
   claim if result is some(pages) {
     @pages() == (old self).pages() - pages
   } else {
@@ -361,6 +420,9 @@ pub fn Store.delete(edit self, id: Id<File>) -> Size? {
   proof if @files.has(id) { file_fits(self, id) }
   removed = try @files.remove(id)
   proof sums_after_removal(@files, old @files, id)
+  removed.discard(edit @disk, 0, Int.max_value())
+  proof discard_spares_others(old self, @disk, id, 0, Int.max_value())
+  proof discard_leaves_written(old self, @disk, @files, id, 0, Int.max_value())
   pages = removed.waiting_blocks()
   @waiting.remove(id)
   removed.release(edit @space, edit @immediate)
@@ -473,7 +535,7 @@ pub fn Store.free(edit self, id: Id<File>, first: Int, end: Int) -> Size {
   claim @space.available()
     == (old @space).available() + (old @files).at(id).layout.owned(first, end)
   claim @pages() == (old self).pages() - result and @expects_no_more(old self)
-  claim identical(@disk, old @disk)
+  claim @disk.has_same_traffic(old @disk)
   claim every other: Id<File> {
     every block: Int {
       if (old self).needs_flush(other, block) and not (other == id and first <= block < end) {
@@ -491,9 +553,19 @@ pub fn Store.free(edit self, id: Id<File>, first: Int, end: Int) -> Size {
   proof file_fits(self, id)
   edit file = @files.at(id)
   pages = file.waiting_blocks()
+  file.discard(edit @disk, first, end)
+  proof discard_spares_others(old self, @disk, id, first, end)
   file.free(edit @space, edit @immediate, first, end)
+  prove every block: Int {
+    first <= block < end
+      or file.block(@disk, @geometry, block)
+        == (old @files).at(id).block(old @disk, @geometry, block)
+  }
+
   if not file.is_waiting() { @waiting.remove(id) }
-  pages - file.waiting_blocks()
+  dropped = pages - file.waiting_blocks()
+  proof discard_leaves_written(old self, @disk, @files, id, first, end)
+  dropped
 }
 
 pub fn Store.set_size(edit self, id: Id<File>, size: Int) {
@@ -681,7 +753,7 @@ pub fn Store.flush(edit self, ids: [Id<File>]) -> Size {
   var batch = List<BlockWrite>()
   for at, id in ids {
     invariant is_partly_flushed(@files, old @files, batch)
-    invariant is_shared_out(@files, @space)
+    invariant is_shared_out(@files, @space) and keeps_positions(@files, old @files)
     invariant @space.reserved == @files.values.sum(file => file.layout.reserved)
     invariant @space.available() == @space.size - @files.values.sum(file => file.layout.total())
     invariant @has_same_space(old self)
@@ -701,6 +773,7 @@ pub fn Store.flush(edit self, ids: [Id<File>]) -> Size {
   pages = batch.size
   spec sent = batch
   @disk.write(batch)
+  proof batch_is_written(@files, old @files, @disk, old @disk, sent)
   prove every id: Id<File> {
     every block: Int {
       if @files.has(id) {
@@ -765,6 +838,16 @@ spec fn is_partly_flushed(files: IdMap<File>, before: IdMap<File>, batch: [Block
   }) and every write in batch { was_sent(files, before, write) }
 }
 
+// Whether each block that had a position is still there.
+spec fn keeps_positions(files: IdMap<File>, before: IdMap<File>) -> Bool {
+  every id: Id<File> {
+    every block: Int {
+      position_in(before, id, block) is none
+        or position_in(files, id, block) == position_in(before, id, block)
+    }
+  }
+}
+
 spec fn was_sent(files: IdMap<File>, before: IdMap<File>, write: BlockWrite) -> Bool {
   any id: Id<File> {
     files.has(id) and before.has(id) and files.at(id).has_sent(before.at(id), write)
@@ -804,6 +887,36 @@ proof fn one_more_flushed(
     } else {
       prove files.at(id).has_sent(first.at(id), batch[i])
     }
+  }
+}
+
+// A flush only adds written blocks to the disk, and moves none.
+proof fn batch_is_written(
+  files: IdMap<File>,
+  before: IdMap<File>,
+  disk: Disk,
+  disk_before: Disk,
+  batch: [BlockWrite],
+) {
+  require holds_only_written(disk_before, before)
+  require is_partly_flushed(files, before, batch) and keeps_positions(files, before)
+  require every position: Int {
+    if disk.holds(position) { disk_before.holds(position) or has_write_to(batch, position) }
+  }
+
+  claim holds_only_written(disk, files)
+
+  prove every id: Id<File> {
+    every block: Int {
+      if files.has(id) {
+        files.at(id).is_unwritten(block) == before.at(id).is_unwritten(block)
+      }
+    }
+  }
+
+  prove every write in batch { is_written_at(files, write.block) }
+  prove every position: Int {
+    if is_written_at(before, position) { is_written_at(files, position) }
   }
 }
 
