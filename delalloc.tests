@@ -279,7 +279,7 @@ test "a log that's trimmed only takes the disk's memory for what's in use" {
     volume.append(log, page)
     if i % 100 == 99 { volume.flush(log) }
     if i >= 1000 { volume.free_range(log, 4096 * (i - 1000), 4096) }
-    expect volume.store.disk.held_blocks() <= 1000
+    expect volume.store.disk.held_blocks() <= 1000 and volume.store.disk.slots() <= 3001
   }
 
   volume.flush_all()
@@ -317,5 +317,6 @@ test "the disk's memory goes by the most written blocks that files have had at o
 
     most_written = max(most_written, written)
     expect volume.store.disk.held_blocks() <= most_written
+    expect volume.store.disk.slots() <= 3 * most_written + 1
   }
 }

@@ -66,9 +66,14 @@ pub fn BlockSet.add(edit self, first: Int, end: Int) {
     @has(block) == (first <= block < end or (old self).has(block))
   }
 
-  var low = first, high = end
+  // Most ranges touch no other, or just carry on from one.
+  last = @range_up_to(end) else return @put_range(first, end)
+  if last.value < first { return @put_range(first, end) }
+  if last.key <= first { return @move_end(last, max(last.value, end)) }
+
+  var low = first
   if @range_up_to(first) is some(range) and range.value >= first { low = range.key }
-  if @range_up_to(end) is some(range) and range.value > end { high = range.value }
+  high = max(last.value, end)
   @remove(low, high)
   @put_range(low, high)
 }
@@ -86,8 +91,7 @@ pub fn BlockSet.remove(edit self, first: Int, end: Int) {
       @has(block) == ((old self).has(block) and not max(first, left) <= block < end)
     }
 
-    @remove_range(range)
-    if range.key < first { @put_range(range.key, first) }
+    if range.key < first { @move_end(range, first) } else { @remove_range(range) }
     if range.value > end { @put_range(end, range.value) }
     left = range.key
   }
@@ -105,6 +109,25 @@ fn BlockSet.put_range(edit self, first: Int, end: Int) {
   }
 
   _ = @end_by_first.put(first, end)
+}
+
+// Shortens a range, or lengthens it without touching another.
+fn BlockSet.move_end(edit self, range: Entry<Int, Int>, end: Int) {
+  proved require @end_by_first.entries().has(range) and range.key < end
+  proved require every block in range.value..=end { not @has(block) }
+  claim every block: Int {
+    @has(block)
+      == (range.key <= block < end
+        or ((old self).has(block) and not range.key <= block < range.value))
+  }
+
+  prove every other in @end_by_first.entries() {
+    other == range or other.value < range.key or end < other.key
+  } by {
+    prove @has(other.key)
+  }
+
+  _ = @end_by_first.put(range.key, end)
 }
 
 fn BlockSet.remove_range(edit self, range: Entry<Int, Int>) {

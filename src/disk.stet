@@ -41,24 +41,78 @@ fn add_to_count(count: Size, more: Size) -> Size {
 // Memory is only taken for the blocks that have been written and not discarded since, so a huge
 // disk costs nothing until it fills.
 pub type Disk {
-  pages: Map<Int, Page> = Map(),  // Keyed by their position.
+  // A disk mostly fills from its start, and a list is faster than a map. The list only grows while
+  // at least half of it is in use, so a log that moves along the disk soon leaves it behind.
+  front: List<Page?> = [],
+  in_front: Size = 0,
+  past_front: Map<Int, Page> = Map(),
   pub readonly reads: Traffic = Traffic {},
   pub readonly writes: Traffic = Traffic {},
 }
+  claim @in_front == @front.count(slot => slot is not none)
+  claim every position, _ in @past_front { position >= @front.size }
 
 pub fn Disk.new() -> Disk { Disk {} }
 
-// How many blocks it takes memory for.
-pub fn Disk.held_blocks(self) -> Size { @pages.size }
+// How many blocks it has the bytes of.
+pub fn Disk.held_blocks(self) -> Int { @in_front + @past_front.size }
 
-pub spec fn Disk.holds(self, position: Int) -> Bool { @pages.has(position) }
+// How many blocks it keeps a place for, with or without their bytes.
+pub fn Disk.slots(self) -> Int { @front.size + @past_front.size }
+
+spec fn Disk.slot(self, position: Int) -> Page? {
+  if 0 <= position < @front.size { @front[position] } else { @past_front.get(position) }
+}
+
+pub spec fn Disk.holds(self, position: Int) -> Bool { @slot(position) is not none }
 
 // What a block holds, which is nothing unless it has been written.
 pub spec fn Disk.page(self, position: Int) -> [u8] {
-  if @pages.get(position) is some(page) { page } else { [] }
+  if @slot(position) is some(page) { page } else { [] }
 }
 
-pub spec fn Disk.has_same_pages(self, before: Disk) -> Bool { identical(@pages, before.pages) }
+pub spec fn Disk.has_same_pages(self, before: Disk) -> Bool {
+  identical(@front, before.front) and identical(@past_front, before.past_front)
+}
+
+inline fn Disk.stored(self, position: Int) -> [u8] {
+  proved require position >= 0 and @page(position).size > 0
+  claim result == @page(position)
+
+  if position >= @front.size { return @past_front[position] }
+  @front[position] else never
+}
+
+fn Disk.store(edit self, position: Size, take page: Page) {
+  claim every other: Int {
+    @slot(other) == if other == position { some(old page) } else { (old self).slot(other) }
+  }
+
+  if position < @front.size {
+    @in_front += Int(@front[position] is none)
+    @front[position] = page
+  } else if position == @front.size and @in_front * 2 >= @front.size {
+    @front.push(page)
+    @in_front += 1
+    @past_front.swap_remove(position)
+  } else {
+    @past_front[position] = page
+  }
+}
+
+fn Disk.forget(edit self, position: Int) {
+  proved require position >= 0
+  claim every other: Int {
+    @slot(other) == if other == position { none } else { (old self).slot(other) }
+  }
+
+  if position >= @front.size {
+    @past_front.swap_remove(position)
+  } else if @front[position] is not none {
+    @front[position] = none
+    @in_front -= 1
+  }
+}
 
 // Whether it has had no request since.
 pub spec fn Disk.has_same_traffic(self, before: Disk) -> Bool {
@@ -84,7 +138,7 @@ pub fn Disk.discard(edit self, run: Run) {
       @has_discarded(old self, position, run.start <= position < next)
     }
 
-    @pages.swap_remove(next)
+    @forget(next)
   }
 }
 
@@ -94,7 +148,7 @@ pub inline fn Disk.read(edit self, run: Run, receive: fn(Int, [u8])) {
   proved require every position in run.start..run.end() { @page(position).size > 0 }
 
   @reads.add(1, run.count)
-  for i in 0..run.count { receive(i, @pages[run.start + i]) }
+  for i in 0..run.count { receive(i, @stored(run.start + i)) }
 }
 
 // Reads a copy of one block that has been written.
@@ -102,7 +156,7 @@ pub fn Disk.read_block(edit self, position: Size) -> Page {
   proved require @page(position).size > 0
 
   @reads.add(1, 1)
-  @pages[position].list()
+  @stored(position).list()
 }
 
 // A page on its way to a block of the disk.
@@ -145,6 +199,6 @@ pub fn Disk.write(edit self, take batch: List<BlockWrite>) {
 
     @writes.add(Int(run_end != write.block), 1)
     run_end = write.block + 1
-    @pages[write.block] = take write.page
+    @store(write.block, take write.page)
   }
 }

@@ -50,7 +50,7 @@ test "blocks keep their latest bytes as the gap before them fills" {
   disk.write(numbered([2, 3]))
   disk.write(numbered([0, 1]))
   disk.write([BlockWrite { block: 2, page: [9] }])
-  expect disk.read_pages(0, 4) == [[0], [1], [9], [3]] and disk.held_blocks() == 4
+  expect disk.read_pages(0, 4) == [[0], [1], [9], [3]] and disk.past_front.size == 1
 }
 
 test "a discarded run takes no memory and no request, and its neighbors stay" {

@@ -369,14 +369,13 @@ pub fn File.free(edit self, edit space: Space, edit immediate: Immediate, first:
       (old @layout).owned(first, at),
     )
 
-    proof reserved_is_for_blocks(@immediate_layout)
-    (is_unwritten, stop) = @unwritten.stretch(at, end)
-    span = @immediate_layout.span(at, stop)
-    if span is :placed(run) {
-      @free_blocks(edit space, edit immediate, at, at + run.count, is_unwritten)
+    (is_unwritten, limit) = @unwritten.stretch(at, end)
+    (is_owned, stop) = @owned.stretch(at, limit)
+    if is_owned {
+      @free_blocks(edit space, edit immediate, at, stop, is_unwritten)
     }
 
-    at += span.count()
+    at = stop
   }
 
   // The cache's limit only counts pages, so their index mustn't keep room for many that are gone.

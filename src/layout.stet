@@ -266,7 +266,8 @@ inline fn Layout.span_after(self, previous: Entry<Int, Run>?, first: Int, end: I
     return :placed(Run { start: extent.value.start + skipped, count })
   }
 
-  // As in `extent_up_to`, the file's end needs no search.
+  // One block needs no search, and as in `extent_up_to`, nor does the file's end.
+  if end - first == 1 { return :hole(1) }
   if not (@extents.last() is some(last) and first < last.key) { return :hole(end - first) }
   next = @extents.iter().greater_than(first).next() else return :hole(end - first)
   :hole(min(next.key, end) - first)
