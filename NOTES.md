@@ -1,7 +1,10 @@
 # Notes
 
 ## Open questions about the spec
-None.
+- **May a refused `set_aside` take a step for each hole in its range?** Here it does, since the
+  error gives the exact number of blocks needed. It shows only if I keep retrying a refused range of
+  a file with many thousands of holes, at about a millisecond for each 10,000. Avoiding it would
+  take a tree of counts, which every write of a new block would pay for.
 
 ## Rules that must always hold
 1. A write that was accepted never fails later for lack of space.
@@ -21,12 +24,18 @@ None.
 10. No space is lost: what's available is always the disk's size less the blocks that files still
     have, written or set aside.
 11. Freeing a range and setting a length never fail for space.
-12. Setting aside, freeing and setting a length take time and memory for what's written and for the
-    extents, never for a range's length. The same goes for the simulated disk.
+12. Setting aside, freeing and setting a length take time and memory for the written blocks that
+    they give back, and for each extent that they add or remove, in immediate placement too. So a
+    long range is slow where either one's free space is in many pieces, as on a disk that has been
+    full. Otherwise its length costs nothing. The blocks that a file already has add no time to
+    setting aside, however many extents they're in.
 13. Freeing a range in pieces, with no write or setting aside between them, gives back every block
     that one call would, written or not.
 14. A free changes no byte outside its range.
 15. A block that I haven't written stays taken just as long as some byte of it is set aside.
+16. The simulated disk's memory goes by the most written blocks that files have had at once, and
+    never by how much has passed through.
+17. A program that adds the package can be released, whichever of its calls it makes.
 
 ## Other rules
 - Immediate placement is the same allocator on a disk of the same size, with no cache: each write is

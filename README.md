@@ -34,7 +34,7 @@ demo/main.stet is a longer example. Build it with `stet build demo/main.stet -o 
 
 | Option | Default | What it sets |
 |-|-|-|
-| `disk_blocks` | | The disk's size. It takes memory only for the blocks that have been written. |
+| `disk_blocks` | | The disk's size. Its memory goes by the most written blocks that files have had at once, and not by how much has passed through. |
 | `block_size` | 4096 | The bytes in a block, which is a power of two. |
 | `cache_bytes` | 64 MiB | The memory for waiting blocks, not counting their index. At least one block. |
 | `max_age` | 30s | How long a file may wait, from when it began to. More than zero. |
@@ -59,8 +59,9 @@ caller's mistakes, and panic. So does a `read` of a size that's negative or over
 `FileId` only with the volume that made it, since in another it may name some other file.
 
 In the statistics, `delayed` is what the disk has done so far, and `once_flushed` is what that would
-be after `flush_all()`. Working that out takes time for each waiting block, so don't call `stats()`
-after every write. `requests_saved()` compares write requests only.
+be after `flush_all()`. The statistics take time for each file, even when nothing is waiting, and
+for each waiting block, so don't call `stats()` after every write. `requests_saved()` compares write
+requests only.
 
 ## How it decides
 - **When.** A file is flushed when it reaches `max_age`. When a write needs memory and the cache is
@@ -75,10 +76,11 @@ after every write. `requests_saved()` compares write requests only.
   its flush places those blocks together with its waiting ones, in the file's order. Until such a
   block is written, it's neither sent to the disk nor read from it.
 - **The edges of a freed range.** A written block that's partly inside is given back if that would
-  leave it all zeros, with no write and no cache. So a log can be trimmed a record at a time, however
-  small its records are. Otherwise those bytes are zeroed, which costs what that write would. Either
-  way, a block that's only on the disk is read once. An unwritten edge goes first, with the
-  blocks that are wholly inside, and costs no read, write or cache. A write never gives a block back.
+  leave it all zeros, with no write and no cache. So a log can be trimmed a record at a time,
+  however small its records are. Otherwise those bytes are zeroed, which costs what that write
+  would. Either way, a block that's only on the disk is read once. An unwritten edge goes first,
+  with the blocks that are wholly inside, and costs no read, write or cache. A write never gives a
+  block back.
 - **An edge that's still set aside.** A block that's unwritten or all zeros stays while any of its
   bytes are set aside and haven't been freed, so that a write there is never refused. Remembering
   those bytes takes an entry for each separate stretch of them.
@@ -99,8 +101,20 @@ include the simulated disk and the statistics.
 Setting space aside trades requests for extents here. Each block goes to its own place in the file's
 one run, so the random blocks in a flush are seldom neighbors.
 
-The length of a range costs nothing. Setting aside 2^50 bytes, writing the last one, flushing and
-cutting the file back to nothing takes a few milliseconds in all.
+**Setting aside, freeing and setting a length take time for each extent that they add or remove,**
+on the disk and in immediate placement, and for each written block that they give back. Beyond that,
+a range's length costs nothing. On a new disk, setting aside 2^50 bytes, writing the last one,
+flushing and cutting the file back to nothing takes a few milliseconds in all.
+
+- **You meet that limit when the free space is in many pieces,** as on a disk that has been full.
+  Immediate placement's can be in pieces though the disk's own isn't, and it places a range at once
+  to keep the statistics exact. Say that two logs fill 512 MiB in turns, and one is deleted. Setting
+  aside 200 MiB then adds 51,200 extents there, and cutting back removes them, which takes about 20
+  ms in all. So set aside little more than you'll use on such a disk.
+- **The blocks that a file already has add no time to `set_aside`,** however many extents they're
+  in, so you can set aside from offset 0 as a file grows. It does take a step for each hole in the
+  range, even if it's then refused.
+- **A free may look at the whole of a written edge block,** which shows with very large blocks.
 
 ## What's proved
 These hold for any options and any series of calls. The claims are in delalloc.stet, pieces.stet and
@@ -122,14 +136,14 @@ src/store.stet.
   the only other calls that give back any are `free_range` and `set_length`.
 - **An unwritten block stays taken just as long as some byte of it is set aside.**
 - **A free gives back the blocks that are wholly inside its range,** at once, and an unwritten edge
-  that it leaves with nothing set aside. It also gives back a
-  written block at either edge, if the range has some of the file's bytes there, and leaves that
-  block with only zeros and nothing set aside. A block of zeros that stayed for set-aside bytes can
-  also go in a free that's past the file's end. `set_length` to an equal or smaller size does the
-  same, for everything from there on. Neither call gives back any other block.
+  that it leaves with nothing set aside. It also gives back a written block at either edge, if the
+  range has some of the file's bytes there, and leaves that block with only zeros and nothing set
+  aside. A block of zeros that stayed for set-aside bytes can also go in a free that's past the
+  file's end. `set_length` to an equal or smaller size does the same, for everything from there on.
+  Neither call gives back any other block.
 - **Freeing a range in pieces gives back every block that one call would,** written or not. The
-  pieces may overlap and come in any order. With other calls between them, such as flushes, it's only
-  tested.
+  pieces may overlap and come in any order. With other calls between them, such as flushes, it's
+  only tested.
 - **A read gives the latest bytes,** as many as were asked for or as the file has. A new file is
   empty and its holes are zeros. A write or an append changes just its own bytes and the file's
   size. `free_range` turns just its range to zeros, and `set_length` sets the size and keeps the
@@ -138,10 +152,12 @@ src/store.stet.
   zero, even after its block is set aside or the file grows over it.
 - **No block belongs to two files.** Each block of the disk is either free, or in one place in one
   file. `extents` reports just those places.
-- **A file that's deleted before any flush causes no data writes.** Deleting it drops its pages
-  without touching the disk, and a flush only sends the pages that leave memory. `create` and reads
-  write nothing, and nor does a write or an append if the cache has room for all the blocks that it
-  touches. That it needs no room for those that are already in memory is only tested.
+- **The disk only holds the bytes of written blocks that files still have.** It forgets a block as
+  that's freed, cut off or deleted.
+- **A file that's deleted before any flush causes no data writes.** Deleting it drops its pages with
+  no request, and a flush only sends the pages that leave memory. `create` and reads write nothing,
+  and nor does a write or an append if the cache has room for all the blocks that it touches. That
+  it needs no room for those that are already in memory is only tested.
 - **The pages in memory never exceed `cache_bytes`,** even partway through a write. `waiting_blocks`
   is the number that the files really hold. The indexes and the lists' spare room aren't counted.
 - **Memory pressure flushes the oldest files first.** No file is flushed to make room while an older
@@ -175,13 +191,20 @@ again. So are these:
 - That an unwritten edge goes before a written one is looked at.
 - That a free past the file's end only looks at an edge block if it has stayed for set-aside bytes.
 - That an unwritten block is never read from the disk.
-- That time doesn't go by a range's length. That memory doesn't was measured by hand.
+- That time doesn't go by a range's length, or by the blocks that a file already has.
+- That the disk's index goes by the most written blocks at once. The program's own memory, for long
+  ranges and for a trimmed log, was measured by hand.
 
 tests/model.tests runs generated calls on both the package and a plain version that shares none of
 its code. After each call it compares the contents, block positions, flush order, counts and
 savings. It uses blocks of 1 to 4096 bytes, up to 24 files, offsets up to the largest Int, bad
 offsets and the ids of deleted files. tests/set_aside.tests has examples of setting space aside and
 giving it back, tests/edges.tests of blocks that are left all zeros, and tests/unwritten.tests of
-unwritten edges. tests/pieces.tests compares
-freeing in pieces with one call, on random files. test/large.sh runs the benchmark on 256 MiB, and
-checks every byte that's read back.
+unwritten edges. tests/pieces.tests compares freeing in pieces with one call, on random files.
+test/large.sh runs the benchmark on 256 MiB, and checks every byte that's read back.
+tests/time.tests sets space aside in scattered files.
+
+A program's release proves the claims that it relies on again, which takes a minute or two the first
+time. slow/release.sh checks from outside that this works, for the example above and for a program
+that makes every call. It takes some minutes and isn't part of `stet test`, so run it after changing
+any code or proof.

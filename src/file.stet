@@ -339,7 +339,7 @@ pub spec fn File.has_given_back(
 }
 
 // Gives back whatever the file has in a range of blocks, and drops its pages there. It takes time
-// for the extents and the written blocks that it frees, and none for holes or unwritten blocks.
+// for the extents and the written blocks that it frees, and not for the range's length.
 pub fn File.free(edit self, edit space: Space, edit immediate: Immediate, first: Int, end: Int) {
   proved require 0 <= first < end
     and @layout.fits(space)
