@@ -1088,7 +1088,6 @@ fn Volume.has_set_aside_near(self, file: FileId, from: Int, to: Int, offset: Int
   proved require offset >= 0
   claim result == @is_wanted_outside(file, from, to, @store.geometry.block_of(offset))
 
-  proof block_ends_in_range(@store.geometry, offset)
   start = offset - @store.geometry.within_block(offset)
   stop = start + min(@store.geometry.block_size(), Int.max_value() - start)
   @set_aside_bytes.has_any(file.id, start, min(from, stop))
@@ -1140,8 +1139,9 @@ fn copy_to_pages(
     invariant store.disk.writes.blocks + pages
       <= old store.disk.writes.blocks + in_memory + next - first
 
-    invariant store.has_same_space(old store) and store.expects_only(id, next, last + 1)
-    invariant store.has_no_more_unwritten(old store)
+    invariant store.has_same_space(old store)
+      and store.expects_only(id, next, last + 1)
+      and store.has_no_more_unwritten(old store)
 
     at = offset + done
     size = min(geometry.block_size() - geometry.within_block(at), bytes.size - done)

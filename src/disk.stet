@@ -134,6 +134,7 @@ pub fn Disk.discard(edit self, run: Run) {
   claim @has_same_traffic(old self)
 
   for next in run.start..run.end() {
+    // The blocks before `next` are gone, and no others.
     invariant every position: Int {
       @has_discarded(old self, position, run.start <= position < next)
     }
@@ -193,6 +194,8 @@ pub fn Disk.write(edit self, take batch: List<BlockWrite>) {
   prove every write in sorted { (old batch).has(write) }
   for at, write in take batch {
     invariant every position: Int { @has_applied(old self, sorted[..at], position) }
+
+    // No block has appeared that the batch doesn't write.
     invariant every position: Int {
       if @holds(position) { (old self).holds(position) or has_write_to(sorted, position) }
     }

@@ -4,7 +4,7 @@ import ./block_set { BlockSet }
 import ./blocks { Geometry, block_ends_in_range, blocks_follow_each_other }
 import ./disk { BlockWrite, Disk, Page, Run, has_write_to, max_blocks }
 import ./immediate { Immediate }
-import ./layout { Layout, Span, reserved_is_for_blocks }
+import ./layout { Layout, Span }
 import ./owned_blocks { OwnedBlocks }
 import ./space { Space }
 
@@ -263,7 +263,6 @@ pub fn File.set_aside(
     and space.size == old space.size
   claim immediate.space.available() == (old immediate.space).available() - needed
 
-  proof reserved_is_for_blocks(@immediate_layout)
   var at = first
   while at < end {
     decreases end - at
@@ -551,6 +550,8 @@ pub fn File.discard(self, edit disk: Disk, first: Int, end: Int) {
   var at = first
   while at < end {
     decreases end - at
+
+    // Forgetting a block is no request.
     invariant first <= at <= end and disk.has_same_traffic(old disk)
     invariant every position: Int {
       disk.has_discarded(old disk, position, @is_stored_at(first, at, position))
@@ -1018,9 +1019,12 @@ fn File.read_run(
     invariant reader.is_at(geometry, first + i, offset, out.size)
       and @starts_at(old disk, geometry, offset, out, reader.filled)
 
+    // The page is the file's next block.
     prove @block(old disk, geometry, first + i) == page
     spec (reader_before, out_before) = (reader, out)
     reader.copy_page(page, edit out)
+
+    // So the buffer now holds the file's bytes up to the block after it.
     proof one_block_read(
       self,
       old disk,

@@ -18,7 +18,11 @@ pub proof fn sum_after_removal<T>(
 
   // Where each value used to be.
   sources = range_list(0, after.values.size).map(i => Int(before.position_of(after.id_at(i))))
+
+  // Each source has its own id, so no two are the same.
   prove every i, source in sources { before.id_at(source) == after.id_at(i) }
+
+  // And that id has kept its value.
   prove every i, source in sources { identical(before.values[source], after.values[i]) }
   sum_of_moved(
     after.values + [before.at(id)],
@@ -47,6 +51,6 @@ proof fn sum_of_moved<T: Exact>(after: [T], before: [T], sources: [Int], amount:
     gap = sources[last]
     rest = sources[..last].map(source => if source > gap { source - 1 } else { source })
     sum_of_moved(after[..last], before.without(gap), rest, amount)
-    sum_without(before, gap, amount)
+    sum_without(before, gap, amount)  // The last item is the one that came from the gap.
   }
 }

@@ -203,8 +203,11 @@ pub fn WaitingFiles.oldest_holding(self, blocks: Size, files: IdMap<File>) -> Li
 
   var chosen = List<Id<File>>(), held = 0
   for entry in @by_ticket.iter() {
+    // The chosen files are the front of the queue, and the loop has the rest to go.
     invariant @starts_with(chosen) and _rest.entries() == @by_ticket.entries()[chosen.size..]
     invariant held == pages_of(chosen, files)
+
+    // The last one was needed.
     invariant chosen.is_empty() or pages_of(chosen[..chosen.size - 1], files) < blocks
 
     if held >= blocks { break }
@@ -240,12 +243,15 @@ pub fn WaitingFiles.as_old_as(self, age: Duration) -> List<Id<File>> {
   var files = List<Id<File>>()
   for entry in @by_ticket.iter() {
     invariant @starts_with(files) and _rest.entries() == @by_ticket.entries()[files.size..]
+
+    // None of those is too young.
     invariant every file in files { @age(file) >= age.micros() }
 
     if @now - entry.value.since < age.micros() { break }
     files.push(entry.value.file)
   }
 
+  // The others all have later tickets, so they're no older than the one that stopped the loop.
   proof front_of_queue(self, files)
   files
 }
