@@ -21,7 +21,7 @@ import ./src/disk { Page }
 import ./src/file { File }
 import ./src/layout { owned_with_edges }
 import ./src/set_aside_bytes { SetAsideBytes }
-import ./src/store { Store, extents_fit }
+import ./src/store { Store, extents_fit, waits_in_turn }
 import ./src/waiting { follows_in_turn }
 
 // A full cache is flushed until an eighth of it is free. If it only made room for one page, a
@@ -1073,10 +1073,19 @@ fn zero_part(edit volume: Volume, file: FileId, offset: Int, size: Size, take st
       volume.waiting_blocks -= relieve_pressure(edit volume.store, volume.cache_blocks)
     }
 
-    spec relieved = volume.store.waiting
+    spec relieved = volume.store
     volume.store.restore_page(file.id, volume.store.geometry.block_of(offset), page)
-    proof follows_in_turn(before.store.waiting, relieved, volume.store.waiting)
+    proof follows_in_turn(before.store.waiting, relieved.waiting, volume.store.waiting)
     volume.waiting_blocks += 1
+
+    // Making room has only flushed whole files.
+    proof waits_in_turn(before.store, relieved, volume.store)
+
+    // And those were the oldest.
+    prove volume.store.waiting.only_gained_youngest(before.store.waiting)
+        and volume.store.waiting.has_only_lost_oldest(before.store.waiting) by {
+      unfold volume.store.waiting.follows(before.store.waiting)
+    }
   }
 
   _ = volume.store.rewrite_page(file.id, offset, List.filled(size, u8(0)))

@@ -856,6 +856,24 @@ pub fn File.flush(edit self, edit space: Space, edit batch: List<BlockWrite>) {
       next += 1
     }
   }
+
+  // Each page is in the batch, at its block's position.
+  prove every i in 0..sorted.size {
+    @layout.position(sorted[i].0) == batch[old batch.size + i].block
+      and has_write_to(batch, batch[old batch.size + i].block)
+  }
+
+  // And those were all the pages.
+  prove every block, _ in old @pages {
+    @layout.position(block) is some(position) and has_write_to(batch, position)
+  }
+
+  // Any other block that has gained a position was set aside.
+  prove every block: Int {
+    (old @pages).has(block)
+      or @layout.position(block) == (old @layout).position(block)
+      or (old @unwritten).has(block)
+  }
 }
 
 // Returns the layout that `flush` would leave, and adds the runs that it would write to `runs`.

@@ -331,6 +331,23 @@ pub spec fn Store.keeps_what_waits(self, before: Store) -> Bool {
   }
 }
 
+// A file that has its old place at the end also had it in between.
+pub proof fn waits_in_turn(first: Store, second: Store, third: Store) {
+  require second.keeps_what_waits(first) and third.keeps_what_waits(second)
+  require second.waiting.follows(first.waiting) and third.waiting.follows(second.waiting)
+  require third.has_same_space(second)
+  claim third.keeps_what_waits(first)
+
+  prove every id: Id<File> {
+    if third.waiting.has_kept(first.waiting, id) {
+      second.waiting.has_kept(first.waiting, id) and third.waiting.has_kept(second.waiting, id)
+    }
+  } by {
+    unfold second.waiting.follows(first.waiting)
+    unfold third.waiting.follows(second.waiting)
+  }
+}
+
 // Whether all the blocks that have yet to be stored are in one range of one file.
 pub spec fn Store.expects_only(self, id: Id<File>, first: Int, end: Int) -> Bool {
   every other: Id<File> {
@@ -759,6 +776,9 @@ pub fn Store.flush(edit self, ids: [Id<File>]) -> Size {
     invariant @has_same_space(old self)
       and @expects_no_more(old self)
       and @space.size == old @space.size
+
+    // Each page that has left memory is in the batch.
+    invariant @pages() == (old self).pages() - batch.size
     invariant if ids.all_distinct(each => each) { batch.size == pages_of(ids[..at], old @files) }
     invariant every other: Id<File> {
       ids[..at].has(other) or identical(@files.get(other), (old @files).get(other))

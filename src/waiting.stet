@@ -2,7 +2,7 @@
 // wait.
 
 import idmap { Id, IdMap }
-import sorted { SortedMap }
+import sorted { Entry, SortedMap, count_below, count_up_to, with_entry }
 import ./file { File }
 
 type Waiter { file: Id<File>, since: i128 }
@@ -63,6 +63,7 @@ proof fn front_of_queue(queue: WaitingFiles, files: [Id<File>]) {
 
   claim every i, file in files { queue.has(file) and queue.ticket(file) == entries[i].key }
   claim files.all_distinct(file => file)
+  claim every i in 1..files.size { queue.ticket(files[i - 1]) < queue.ticket(files[i]) }
   claim every file in files { queue.ticket(file) <= queue.ticket(files[files.size - 1]) }
   claim every file: Id<File> {
     files.has(file)
@@ -131,12 +132,22 @@ pub fn WaitingFiles.new() -> WaitingFiles {
   WaitingFiles {}
 }
 
+// An entry whose key is above all the others is put after them.
+proof fn highest_goes_last(entries: [Entry<Int, Waiter>], new: Entry<Int, Waiter>) {
+  require every entry in entries { entry.key < new.key }
+  claim count_below(entries, new.key) == entries.size
+    and count_up_to(entries, new.key) == entries.size
+  claim with_entry(entries, new) == entries + [new]
+
+  if entries.size > 0 { highest_goes_last(entries[1..], new) }
+}
+
 // Adds a file as the youngest.
 pub fn WaitingFiles.add(edit self, file: Id<File>) {
   require not @tickets.has(file)
   claim @by_ticket.entries().map(entry => entry.value.file)
     == (old @by_ticket).entries().map(entry => entry.value.file) + [file]
-  claim @has(file) and @age(file) == 0
+  claim @has(file) and @age(file) == 0 and @follows(old self)
   claim every other: Id<File> { other == file or @has(other) == (old self).has(other) }
   claim every other: Id<File> {
     if (old self).has(other) {
@@ -148,8 +159,11 @@ pub fn WaitingFiles.add(edit self, file: Id<File>) {
   _ = @by_ticket.put(@next_ticket, Waiter { file, since: @now })
 
   // The new ticket is the highest, so the others keep their places.
-  prove @by_ticket.entries().size == (old @by_ticket).entries().size + 1
-  prove every i, entry in (old @by_ticket).entries() { @by_ticket.entries()[i] == entry }
+  proof highest_goes_last((old @by_ticket).entries(), Entry {
+    key: @next_ticket,
+    value: Waiter { file, since: @now },
+  })
+
   @next_ticket += 1
 }
 
@@ -169,7 +183,17 @@ pub fn WaitingFiles.list(self) -> List<Id<File>> {
   claim result.all_distinct(file => file)
   claim every i in 1..result.size { @ticket(result[i - 1]) < @ticket(result[i]) }
 
-  @by_ticket.iter().map((_, waiter) => waiter.file)
+  var files = List<Id<File>>()
+  for entry in @by_ticket.iter() {
+    // The list is the front of the queue, and the loop has the rest to go.
+    invariant @starts_with(files) and _rest.entries() == @by_ticket.entries()[files.size..]
+
+    files.push(entry.value.file)
+  }
+
+  // The front of the queue is now all of it.
+  proof front_of_queue(self, files)
+  files
 }
 
 // How many pages some files have between them.
