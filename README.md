@@ -36,13 +36,13 @@ demo/main.stet is a longer example. Build it with `stet build demo/main.stet -o 
 |-|-|-|
 | `disk_blocks` | | The disk's size. Its memory goes by the most written blocks that files have had at once, and not by how much has passed through. |
 | `block_size` | 4096 | The bytes in a block, which is a power of two. |
-| `cache_bytes` | 64 MiB | The memory for waiting blocks, not counting their index. At least one block. |
+| `cache_bytes` | 64 MiB | The memory for waiting blocks, not counting their index, which takes some 50 bytes for each. At least one block. |
 | `max_age` | 30s | How long a file may wait, from when it began to. More than zero. |
 
 | Call | What it does |
 |-|-|
 | `create()`, `delete(file)` | Makes a file and returns its `FileId`, or frees it and drops what it had waiting. |
-| `write(file, offset, bytes)`, `append(file, bytes)` | Accepts all of the bytes and reserves space for them, or accepts none. |
+| `write(file, offset, bytes)`, `append(file, bytes)` | Accepts all of the bytes and reserves space for them, or accepts none. A write past the end leaves a hole, which reads as zeros and takes no blocks. |
 | `set_aside(file, offset, size)` | Reserves every block that the range touches and the file lacks, or none. It takes no cache, and the file's size and bytes stay. |
 | `free_range(file, offset, size)` | Makes the range read as zeros, and gives back the blocks that are wholly inside it, and a block at either edge that's unwritten or left all zeros, unless other bytes there are still set aside. The size stays. |
 | `set_length(file, size)` | A greater size adds a hole. Any other frees everything from there on, including what's set aside past the end. |
