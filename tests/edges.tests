@@ -173,3 +173,27 @@ test "only the bytes that were set aside keep a block, even if it was already wr
   volume.free_range(a, 0, 2)
   expect volume.available_blocks() == 100
 }
+
+test "making room for the lower edge can flush the upper one before it goes" {
+  var (volume, a, _) = two_files(cache_bytes: 16)
+  volume.write(a, 0, filler(16))
+  volume.flush(a)
+  volume.append(a, filler(4))
+  volume.free_range(a, 8, 12)
+  expect volume.stats().delayed.write_requests == 2 and volume.stats().read_requests == 2
+  expect volume.available_blocks() == 99 and volume.waiting_blocks == 1
+  expect volume.extents(a) == [extent(0, 0, 1)] and volume.read(a, 0, 99) == filler(8) + zeros(12)
+}
+
+test "a free that overlaps two earlier ones gives back both of their edges" {
+  var (volume, a, _) = two_files()
+  volume.write(a, 0, filler(32))
+  volume.flush(a)
+  volume.free_range(a, 20, 12)
+  volume.free_range(a, 0, 14)
+  expect volume.available_blocks() == 98 and volume.waiting_blocks == 2
+
+  volume.free_range(a, 10, 12)
+  expect volume.available_blocks() == 100 and volume.waiting_files() == []
+  expect volume.stats().delayed.write_requests == 1 and volume.stats().read_requests == 2
+}

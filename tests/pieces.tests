@@ -98,3 +98,17 @@ test "a block that stayed is only looked at once more, if it has been written ag
   expect volume.stats().read_requests == Int(not has_gone)
   expect volume.available_blocks() == 99 and volume.waiting_files() == []
 }
+
+test "a block that stayed still goes once the file has grown past it" {
+  var (volume, a, _) = two_files()
+  volume.set_aside(a, 0, 16)
+  volume.append(a, filler(10))
+  volume.free_range(a, 0, 10)
+  volume.set_length(a, 40)
+  volume.flush(a)
+  expect volume.available_blocks() == 99
+
+  volume.free_range(a, 10, 6)
+  expect volume.available_blocks() == 100 and volume.waiting_files() == []
+  expect volume.size(a) == 40 and volume.stats().read_requests == 1
+}

@@ -258,3 +258,16 @@ test "freeing the middle of the largest file costs no more than its edges" {
   expect volume.available_blocks() == (1 << 56) - 2 and volume.waiting_blocks == 2
   expect volume.read(a, 0, 2) == ['a', 0] and volume.read(a, last - 1, 9) == [0, 'z']
 }
+
+test "setting aside over written blocks only needs the holes, and joins them in one extent" {
+  var (volume, a, _) = two_files(disk_blocks: 10)
+  for offset in [0, 32, 64] { volume.write(a, offset, filler(16)) }
+  expect volume.set_aside(a, 0, 176) fails :no_space(Shortage { needed: 8, available: 7 })
+  volume.set_aside(a, 0, 160)
+  expect volume.available_blocks() == 0
+
+  volume.flush(a)
+  stats = volume.stats()
+  expect volume.extents(a) == [extent(0, 0, 10)] and stats.delayed.write_requests == 3
+  expect stats.immediate.extents == 6 and stats.immediate.write_requests == 3
+}
