@@ -117,8 +117,8 @@ flushing and cutting the file back to nothing takes a few milliseconds in all.
 - **A free may look at the whole of a written edge block,** which shows with very large blocks.
 
 ## What's proved
-These hold for any options and any series of calls. The claims are in delalloc.stet, pieces.stet and
-src/store.stet.
+These hold for any options and any series of calls. The claims are in delalloc.stet, src/volume/pieces.stet
+and src/store.stet.
 
 - **An accepted write never fails later.** Each block that's waiting has a position or is counted
   in its file's reservation, the files' reservations add up to the volume's, and a reserved block

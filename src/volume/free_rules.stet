@@ -1,0 +1,198 @@
+// The terms in which `free_range` and `set_length` claim what they do. None of this is compiled.
+
+part of delalloc
+
+// Whether freeing the bytes from `from` up to `to` looks at what a block holds.
+spec fn Volume.looks_at(self, file: FileId, from: Int, to: Int, block: Int) -> Bool {
+  start = @store.geometry.start_of(block)
+  @store.is_written(file.id, block)
+    and max(from, start) < min(to, start + @store.geometry.block_size())
+    and (max(from, start) < (@store.size(file.id) else 0)
+      or @set_aside_bytes.is_spared(file.id, block))
+}
+
+// Whether a block has only zeros outside a range of bytes.
+spec fn Volume.is_blank_outside(self, file: FileId, from: Int, to: Int, block: Int) -> Bool {
+  every at: Int {
+    if @store.geometry.block_of(at) == block and not from <= at < to {
+      @store.byte(file.id, at) == 0
+    }
+  }
+}
+
+// Whether a block has a byte that's set aside outside a range of bytes.
+spec fn Volume.is_wanted_outside(self, file: FileId, from: Int, to: Int, block: Int) -> Bool {
+  any at: Int {
+    @store.geometry.block_of(at) == block
+      and not from <= at < to
+      and @set_aside_bytes.has(file.id, at)
+  }
+}
+
+// Whether freeing a range of bytes gives back a written block at its edge.
+spec fn Volume.loses_written_edge(self, file: FileId, from: Int, to: Int, block: Int) -> Bool {
+  @looks_at(file, from, to, block)
+    and @is_blank_outside(file, from, to, block)
+    and not @is_wanted_outside(file, from, to, block)
+}
+
+// Whether a block is unwritten, and only has space for a range of bytes.
+spec fn Volume.loses_unwritten(self, file: FileId, from: Int, to: Int, block: Int) -> Bool {
+  @store.has_space(file.id, block)
+    and not @store.is_written(file.id, block)
+    and not @is_wanted_outside(file, from, to, block)
+}
+
+spec fn Volume.loses_edge(self, file: FileId, from: Int, to: Int, block: Int) -> Bool {
+  @loses_written_edge(file, from, to, block) or @loses_unwritten(file, from, to, block)
+}
+
+// Whether the file has a written block with only zeros in it.
+spec fn Volume.has_blank(self, file: FileId, block: Int) -> Bool {
+  @store.is_written(file.id, block) and @is_blank_outside(file, 0, 0, block)
+}
+
+// The block that the file's next byte would go in.
+spec fn Volume.end_block(self, file: FileId) -> Int {
+  @store.geometry.block_of(@store.size(file.id) else 0)
+}
+
+spec fn Volume.is_end_spared_if_blank(self, file: FileId) -> Bool {
+  if @has_blank(file, @end_block(file)) { @set_aside_bytes.is_spared(file.id, @end_block(file)) }
+}
+
+// Whether a file has lost the blocks from `first` up to `end`, and perhaps the one on either side.
+// Those are all available again, and no other block has gained or lost its space.
+spec fn Volume.has_lost(
+  self,
+  before: Volume,
+  file: FileId,
+  first: Int,
+  end: Int,
+  loses_lower: Bool,
+  loses_upper: Bool,
+) -> Bool {
+  before.store.files.get(file.id) is some(target)
+    and @available_blocks()
+      == before.available_blocks()
+        + target.layout.owned(first, end)
+        + Int(loses_lower)
+        + Int(loses_upper)
+    and every id: Id<File> {
+      every block: Int {
+        is_lost = first <= block < end
+          or (block == first - 1 and loses_lower)
+          or (block == end and loses_upper)
+        @store.has_space(id, block)
+          == (before.store.has_space(id, block) and not (id == file.id and is_lost))
+      }
+    }
+}
+
+// Whether freeing a range of bytes gave back the blocks that are wholly inside it, from `first` up
+// to `end`, and the edges that it left empty.
+spec fn Volume.has_given_back(
+  self,
+  before: Volume,
+  file: FileId,
+  from: Int,
+  to: Int,
+  first: Int,
+  end: Int,
+) -> Bool {
+  loses_lower = before.loses_edge(file, from, to, first - 1)
+  loses_upper = first <= end and before.loses_edge(file, from, to, end)
+  @has_lost(before, file, first, end, loses_lower, loses_upper)
+}
+
+// Whether the same bytes are set aside, but for a range of one file.
+spec fn Volume.has_released(self, before: Volume, file: FileId, from: Int, to: Int) -> Bool {
+  every id: Id<File> {
+    every at: Int {
+      @set_aside_bytes.has(id, at)
+        == (before.set_aside_bytes.has(id, at) and not (id == file.id and from <= at < to))
+    }
+  }
+}
+
+// Whether a free added no more pages than its range has edges. Files with anything to flush that it
+// didn't give back were only flushed to make room for those, oldest first.
+spec fn Volume.only_flushed_for_edges(self, before: Volume, edges: Int) -> Bool {
+  had_room = before.waiting_blocks + edges <= @cache_blocks
+  @store.disk.writes.blocks + @waiting_blocks
+      <= before.store.disk.writes.blocks + before.waiting_blocks + edges
+    and @waiting_blocks <= before.waiting_blocks + edges
+    and (if had_room { @store.disk.writes == before.store.disk.writes })
+    and @store.waiting.only_gained_youngest(before.store.waiting)
+    and @store.keeps_what_waits(before.store)
+    and every id: Id<File> {
+      every block: Int {
+        if before.store.needs_flush(id, block) and @store.has_space(id, block) {
+          @store.waiting.has_kept(before.store.waiting, id)
+            or (not had_room and @store.waiting.is_all_after(before.store.waiting.ticket(id)))
+        }
+      }
+    }
+}
+
+// Whether no block has gained its space, and each that has kept it is as written as it was.
+spec fn Volume.has_only_lost_blocks(self, before: Volume) -> Bool {
+  opaque
+  identical(@store.geometry, before.store.geometry)
+    and @cache_blocks == before.cache_blocks
+    and @max_age == before.max_age
+    and every id: Id<File> {
+      every block: Int {
+        if @store.has_space(id, block) {
+          before.store.has_space(id, block)
+            and @store.is_written(id, block) == before.store.is_written(id, block)
+        }
+      }
+    }
+}
+
+proof fn edges_in_turn(first: Volume, second: Volume, third: Volume, a: Int, b: Int) {
+  require a >= 0
+    and b >= 0
+    and second.has_only_lost_blocks(first)
+    and third.has_only_lost_blocks(second)
+  require second.only_flushed_for_edges(first, a) and third.only_flushed_for_edges(second, b)
+  claim third.only_flushed_for_edges(first, a + b) and third.has_only_lost_blocks(first)
+}
+
+// What becomes of an edge depends only on its own block, so freeing the rest doesn't affect it.
+proof fn edge_is_unaffected(
+  volume: Volume,
+  before: Volume,
+  file: FileId,
+  from: Int,
+  to: Int,
+  offset: Int,
+  size: Int,
+) {
+  spec geometry = volume.store.geometry
+  spec block = geometry.block_of(offset)
+  spec start = geometry.start_of(block)
+
+  require 0 <= offset <= Int.max_value() and identical(geometry, before.store.geometry)
+  require offset == max(from, start) and offset + size == min(to, start + geometry.block_size())
+  require volume.has_only_lost_blocks(before) and volume.has_released(before, file, from, to)
+  require volume.store.size(file.id) == before.store.size(file.id)
+  require volume.store.is_written(file.id, block) == before.store.is_written(file.id, block)
+  require offset == start
+    or not before.store.is_written(file.id, block)
+    or volume.set_aside_bytes.is_spared(file.id, block)
+      == before.set_aside_bytes.is_spared(file.id, block)
+  require every at: Int {
+    if geometry.block_of(at) == block {
+      volume.store.byte(file.id, at) == before.store.byte(file.id, at)
+    }
+  }
+
+  claim volume.looks_at(file, offset, offset + size, block)
+    == before.looks_at(file, from, to, block)
+  claim volume.is_blank_outside(file, offset, offset + size, block)
+    == before.is_blank_outside(file, from, to, block)
+  claim volume.is_wanted_outside(file, offset, offset + size, block)
+    == before.is_wanted_outside(file, from, to, block)
+}
