@@ -188,47 +188,26 @@ pub fn Volume.delete(edit self, file: FileId) fails Error {
 // Accepts all of the bytes, or none. Once it has, there's sure to be room for them on the disk.
 // Writing past the end of the file leaves a hole, which reads as zeros and takes no blocks.
 pub fn Volume.write(edit self, file: FileId, offset: Int, bytes: [u8]) fails Error {
-  spec touched = (old self).blocks_touched(offset, bytes.size)
-  spec new = (old self).new_blocks(file, offset, bytes.size)
-  spec room = (old self).available_blocks()
+  spec before = old self
 
-  claim if fails { identical(self, old self) }
-
-  // It's refused for space just when it has more new blocks than are available.
-  claim if not (old @store.files).has(file.id) {
-    fails :no_such_file
-  } else if offset < 0 or offset + bytes.size > Int.max_value() {
-    fails :bad_offset(offset)
-  } else {
-    succeeds == (new <= room)
-      and if fails problem {
-        problem is :no_space(shortage) and shortage.needed == new and shortage.available == room
-      }
-  }
+  claim succeeds == before.accepts(file, offset, bytes.size)
+  claim if fails problem { before.refuses_with(problem, file, offset, bytes.size) }
+  claim if fails { identical(self, before) }
 
   // So a write within space that the file has, written or set aside, is never refused for space.
   claim if (every block: Int {
-    if (old self).touches(offset, bytes.size, block) { (old @store).has_space(file.id, block) }
+    if before.touches(offset, bytes.size, block) { before.store.has_space(file.id, block) }
   }) {
     never fails :no_space(_)
   }
 
-  claim if (every at in offset..offset + bytes.size { (old @set_aside_bytes).has(file.id, at) }) {
+  claim if (every at in offset..offset + bytes.size { before.set_aside_bytes.has(file.id, at) }) {
     never fails :no_space(_)
   }
 
-  claim if succeeds { @store.has_written(old @store, file.id, offset, bytes) }
-  claim if succeeds { @available_blocks() == room - new }
-  claim @only_flushed_for_room(old self, touched)
-  claim if succeeds {
-    every id: Id<File> {
-      every block: Int {
-        @store.has_space(id, block)
-          == ((old @store).has_space(id, block)
-            or (id == file.id and (old self).touches(offset, bytes.size, block)))
-      }
-    }
-  }
+  claim if succeeds { @store.has_written(before.store, file.id, offset, bytes) }
+  claim if succeeds { @has_reserved(before, file, offset, bytes.size) }
+  claim @only_flushed_for_room(before, before.blocks_touched(offset, bytes.size))
 
   @check_range(file, offset, bytes.size)
   if bytes.is_empty() { return }
@@ -245,26 +224,15 @@ pub fn Volume.write(edit self, file: FileId, offset: Int, bytes: [u8]) fails Err
 
 // Writes at the end of the file.
 pub fn Volume.append(edit self, file: FileId, bytes: [u8]) fails Error {
-  spec end = (old @store).size(file.id) else 0
-  spec touched = (old self).blocks_touched(end, bytes.size)
-  spec new = (old self).new_blocks(file, end, bytes.size)
-  spec room = (old self).available_blocks()
+  spec before = old self
+  spec end = before.store.size(file.id) else 0
 
-  claim if fails { identical(self, old self) }
-  claim if not (old @store.files).has(file.id) {
-    fails :no_such_file
-  } else if end + bytes.size > Int.max_value() {
-    fails :bad_offset(_)
-  } else {
-    succeeds == (new <= room)
-      and if fails problem {
-        problem is :no_space(shortage) and shortage.needed == new and shortage.available == room
-      }
-  }
-
-  claim if succeeds { @store.has_written(old @store, file.id, end, bytes) }
-  claim if succeeds { @available_blocks() == room - new }
-  claim @only_flushed_for_room(old self, touched)
+  claim succeeds == before.accepts(file, end, bytes.size)
+  claim if fails problem { before.refuses_with(problem, file, end, bytes.size) }
+  claim if fails { identical(self, before) }
+  claim if succeeds { @store.has_written(before.store, file.id, end, bytes) }
+  claim if succeeds { @has_reserved(before, file, end, bytes.size) }
+  claim @only_flushed_for_room(before, before.blocks_touched(end, bytes.size))
 
   @write(file, @size(file), bytes)
 }
@@ -274,34 +242,12 @@ pub fn Volume.append(edit self, file: FileId, bytes: [u8]) fails Error {
 // lie past its end. The blocks are given positions when the file is next flushed.
 pub fn Volume.set_aside(edit self, file: FileId, offset: Int, size: Int) fails Error {
   spec new = (old self).new_blocks(file, offset, size)
-  spec room = (old self).available_blocks()
 
+  claim succeeds == (old self).accepts(file, offset, size)
+  claim if fails problem { (old self).refuses_with(problem, file, offset, size) }
   claim if fails or size == 0 { identical(self, old self) }
   claim if new == 0 { identical(@store, old @store) }
-
-  // It's refused just as a write of that range would be.
-  claim if not (old @store.files).has(file.id) {
-    fails :no_such_file
-  } else if offset < 0 or size < 0 or offset + size > Int.max_value() {
-    fails :bad_offset(offset)
-  } else {
-    succeeds == (new <= room)
-      and if fails problem {
-        problem is :no_space(shortage) and shortage.needed == new and shortage.available == room
-      }
-  }
-
-  claim if succeeds { @available_blocks() == room - new }
-  claim if succeeds {
-    every id: Id<File> {
-      every block: Int {
-        @store.has_space(id, block)
-          == ((old @store).has_space(id, block)
-            or (id == file.id and (old self).touches(offset, size, block)))
-      }
-    }
-  }
-
+  claim if succeeds { @has_reserved(old self, file, offset, size) }
   claim if succeeds {
     every id: Id<File> {
       every at: Int {
@@ -345,7 +291,7 @@ pub fn Volume.free_range(edit self, file: FileId, offset: Int, size: Int) fails 
   claim if fails or size == 0 { identical(self, old self) }
   claim if not (old @store.files).has(file.id) {
     fails :no_such_file
-  } else if offset < 0 or size < 0 or offset + size > Int.max_value() {
+  } else if not is_valid_range(offset, size) {
     fails :bad_offset(offset)
   } else {
     succeeds

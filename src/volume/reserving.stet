@@ -12,6 +12,44 @@ fn Volume.check_space(self, file: FileId, first: Int, end: Int) -> Size fails Er
   needed
 }
 
+// Whether a write of a range is accepted, and so a call to set it aside. It's refused for space
+// just when it has more new blocks than are available.
+spec fn Volume.accepts(self, file: FileId, offset: Int, size: Int) -> Bool {
+  @store.files.has(file.id)
+    and is_valid_range(offset, size)
+    and @new_blocks(file, offset, size) <= @available_blocks()
+}
+
+// Whether an error is the right one for a range that isn't accepted.
+spec fn Volume.refuses_with(self, problem: Error, file: FileId, offset: Int, size: Int) -> Bool {
+  if not @store.files.has(file.id) {
+    problem is :no_such_file
+  } else if not is_valid_range(offset, size) {
+    problem is :bad_offset(at) and at == offset
+  } else {
+    problem is :no_space(shortage)
+      and shortage.needed == @new_blocks(file, offset, size)
+      and shortage.available == @available_blocks()
+  }
+}
+
+spec fn is_valid_range(offset: Int, size: Int) -> Bool {
+  offset >= 0 and size >= 0 and offset + size <= Int.max_value()
+}
+
+// Whether a file has gained space for each block that a range touches, out of what was available,
+// and no other block has gained or lost its space.
+spec fn Volume.has_reserved(self, before: Volume, file: FileId, offset: Int, size: Int) -> Bool {
+  @available_blocks() == before.available_blocks() - before.new_blocks(file, offset, size)
+    and every id: Id<File> {
+      every block: Int {
+        @store.has_space(id, block)
+          == (before.store.has_space(id, block)
+            or (id == file.id and before.touches(offset, size, block)))
+      }
+    }
+}
+
 // Whether a range touches the block.
 spec fn Volume.touches(self, offset: Int, size: Int, block: Int) -> Bool {
   geometry = @store.geometry
