@@ -1,6 +1,6 @@
 // One file: the pages that are waiting in memory, over the blocks that are on the disk.
 
-import ./block_set { BlockSet }
+import ./range_set { RangeSet }
 import ./blocks { Geometry, block_ends_in_range, blocks_follow_each_other }
 import ./disk { BlockWrite, Disk, Page, Run, has_write_to, max_blocks }
 import ./immediate { Immediate }
@@ -19,10 +19,10 @@ pub type File {
   owned: OwnedBlocks = OwnedBlocks.new(),
 
   // The blocks that are set aside and haven't been written. What the disk has there isn't theirs.
-  unwritten: BlockSet = BlockSet.new(),
+  unwritten: RangeSet = RangeSet.new(),
 
   // The blocks that are set aside and have no position, written or not. The next flush places them.
-  unplaced: BlockSet = BlockSet.new(),
+  unplaced: RangeSet = RangeSet.new(),
 
   // The most pages that a free has found here since their index was last shrunk.
   peak_pages: Size = 0,
@@ -715,7 +715,7 @@ pub fn File.restore_page(edit self, block: Int, take page: Page) {
 fn place_set_aside(
   edit layout: Layout,
   edit space: Space,
-  take blocks: BlockSet,
+  take blocks: RangeSet,
   pages: Map<Int, Page>,
 ) {
   proved require layout.reserved <= space.reserved
@@ -791,7 +791,7 @@ pub fn File.flush(edit self, edit space: Space, edit batch: List<BlockWrite>) {
   claim @waiting_blocks() == 0 and batch.size == old batch.size + (old self).waiting_blocks()
 
   if not @unplaced.is_empty() {
-    place_set_aside(edit @layout, edit space, replace(edit @unplaced, BlockSet.new()), @pages)
+    place_set_aside(edit @layout, edit space, replace(edit @unplaced, RangeSet.new()), @pages)
   }
 
   spec placed = @layout

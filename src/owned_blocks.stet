@@ -1,12 +1,12 @@
 // The blocks that a file has space for, wherever they're placed. Passing over a stretch of them
 // takes one step, however many extents it's in.
 
-import ./block_set { BlockSet }
+import ./range_set { RangeSet }
 
 // Most files have no holes, and then this takes no memory of its own and no searching.
 pub type OwnedBlocks {
   end: Int = 0,  // The file has no block from here on.
-  holes: BlockSet = BlockSet.new(),
+  holes: RangeSet = RangeSet.new(),
 }
   claim @end >= 0 and every block: Int {
     if @holes.has(block) { block < @end }

@@ -2,12 +2,12 @@
 // whole blocks, so only these can say whether the rest of a partly freed block is still wanted.
 
 import idmap { Id }
-import ./block_set { BlockSet }
+import ./range_set { RangeSet }
 import ./file { File }
 
 pub type SetAsideBytes {
-  // The sets hold offsets, and not blocks. A file that has never set space aside has none.
-  by_file: Map<Id<File>, BlockSet> = Map(),
+  // A file that has never set space aside has no entry.
+  by_file: Map<Id<File>, RangeSet> = Map(),
 
   // The block at a file's end, if a free left it all zeros and only kept it for these bytes. They
   // may all be past the end, where a free wouldn't otherwise look.
@@ -43,7 +43,7 @@ pub fn SetAsideBytes.add(edit self, file: Id<File>, from: Int, to: Int) {
     }
   }
 
-  @by_file.get_or_insert(file, BlockSet.new()).add(from, to)
+  @by_file.get_or_insert(file, RangeSet.new()).add(from, to)
 }
 
 pub fn SetAsideBytes.remove(edit self, file: Id<File>, from: Int, to: Int) {
