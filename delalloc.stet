@@ -10,7 +10,7 @@ pub module
 
 // This file has the public calls and what they promise. Its parts have the steps that they take.
 part src/volume/reserving, src/volume/paging
-part src/volume/freeing, src/volume/free_rules, src/volume/pieces
+part src/volume/freeing, src/volume/free_rules, src/volume/spared, src/volume/pieces
 
 // Every index, sum and contract in the package is proved, apart from the overflow of three
 // counters, so an accepted write can't stop at any other.
@@ -72,7 +72,12 @@ Error is Shown {
 // A simulated disk, its files, and the writes that are waiting for it.
 pub type Volume {
   store: Store,
+
+  // These two are kept by file, but outside `File`. The store works in whole blocks and has no use
+  // for them, no write or flush can change them here, and most files need no room for them.
   set_aside_bytes: SetAsideBytes = SetAsideBytes.new(),
+  spared: SparedBlocks = SparedBlocks {},
+
   cache_blocks: Size,
   max_age: Duration,
   pub readonly waiting_blocks: Size,  // The blocks that are in memory, for all files.
@@ -128,7 +133,7 @@ pub type Volume {
   // A block that hasn't been written only has space while some byte of it is set aside.
   claim is_all_wanted(@store, @set_aside_bytes)
   claim every method except [delete, set_aside, free_range, set_length] {
-    identical(@set_aside_bytes, old @set_aside_bytes)
+    identical(@set_aside_bytes, old @set_aside_bytes) and identical(@spared, old @spared)
   }
   // There are only zeros past the end of a file, so nothing old can show when it grows.
   claim every id: Id<File> {
@@ -183,6 +188,7 @@ pub fn Volume.delete(edit self, file: FileId) fails Error {
 
   @waiting_blocks -= @store.delete(file.id) else fail :no_such_file
   @set_aside_bytes.delete(file.id)
+  @spared.delete(file.id)
 }
 
 // Accepts all of the bytes, or none. Once it has, there's sure to be room for them on the disk.
@@ -392,6 +398,7 @@ pub fn Volume.set_length(edit self, file: FileId, size: Int) fails Error {
   claim if not is_cut {
     @store.has_same_space(old @store)
       and identical(@set_aside_bytes, old @set_aside_bytes)
+      and identical(@spared, old @spared)
       and identical(@store.waiting, old @store.waiting)
       and identical(@store.disk, old @store.disk)
       and @waiting_blocks == old @waiting_blocks

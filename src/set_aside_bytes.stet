@@ -5,14 +5,8 @@ import idmap { Id }
 import ./range_set { RangeSet }
 import ./file { File }
 
-pub type SetAsideBytes {
-  // A file that has never set space aside has no entry.
-  by_file: Map<Id<File>, RangeSet> = Map(),
-
-  // The block at a file's end, if a free left it all zeros and only kept it for these bytes. They
-  // may all be past the end, where a free wouldn't otherwise look.
-  spared: Map<Id<File>, Int> = Map(),
-}
+// A file that has never set space aside has no entry.
+pub type SetAsideBytes { by_file: Map<Id<File>, RangeSet> = Map() }
 
 pub spec fn SetAsideBytes.has(self, file: Id<File>, at: Int) -> Bool {
   @by_file.get(file) is some(offsets) and offsets.has(at)
@@ -63,16 +57,4 @@ pub fn SetAsideBytes.delete(edit self, file: Id<File>) {
   }
 
   @by_file.swap_remove(file)
-  @spared.swap_remove(file)
-}
-
-pub fn SetAsideBytes.is_spared(self, file: Id<File>, block: Int) -> Bool {
-  @spared.get(file) == block
-}
-
-pub fn SetAsideBytes.spare(edit self, file: Id<File>, block: Int) { @spared[file] = block }
-
-// Forgets the file's spared block, if it's in a range of blocks.
-pub fn SetAsideBytes.unspare(edit self, file: Id<File>, first: Int, end: Int) {
-  if @spared.get(file) is some(block) and first <= block < end { @spared.swap_remove(file) }
 }

@@ -2,15 +2,6 @@
 
 part of delalloc
 
-// Whether freeing the bytes from `from` up to `to` looks at what a block holds.
-spec fn Volume.looks_at(self, file: FileId, from: Int, to: Int, block: Int) -> Bool {
-  start = @store.geometry.start_of(block)
-  @store.is_written(file.id, block)
-    and max(from, start) < min(to, start + @store.geometry.block_size())
-    and (max(from, start) < (@store.size(file.id) else 0)
-      or @set_aside_bytes.is_spared(file.id, block))
-}
-
 // Whether a block has only zeros outside a range of bytes.
 spec fn Volume.is_blank_outside(self, file: FileId, from: Int, to: Int, block: Int) -> Bool {
   every at: Int {
@@ -50,15 +41,6 @@ spec fn Volume.loses_edge(self, file: FileId, from: Int, to: Int, block: Int) ->
 // Whether the file has a written block with only zeros in it.
 spec fn Volume.has_blank(self, file: FileId, block: Int) -> Bool {
   @store.is_written(file.id, block) and @is_blank_outside(file, 0, 0, block)
-}
-
-// The block that the file's next byte would go in.
-spec fn Volume.end_block(self, file: FileId) -> Int {
-  @store.geometry.block_of(@store.size(file.id) else 0)
-}
-
-spec fn Volume.is_end_spared_if_blank(self, file: FileId) -> Bool {
-  if @has_blank(file, @end_block(file)) { @set_aside_bytes.is_spared(file.id, @end_block(file)) }
 }
 
 // Whether a file has lost the blocks from `first` up to `end`, and perhaps the one on either side.
@@ -181,8 +163,7 @@ proof fn edge_is_unaffected(
   require volume.store.is_written(file.id, block) == before.store.is_written(file.id, block)
   require offset == start
     or not before.store.is_written(file.id, block)
-    or volume.set_aside_bytes.is_spared(file.id, block)
-      == before.set_aside_bytes.is_spared(file.id, block)
+    or volume.spared.has(file.id, block) == before.spared.has(file.id, block)
   require every at: Int {
     if geometry.block_of(at) == block {
       volume.store.byte(file.id, at) == before.store.byte(file.id, at)

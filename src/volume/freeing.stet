@@ -30,8 +30,7 @@ fn free_blocks(edit volume: Volume, file: FileId, from: Int, to: Int, end: Int) 
   claim volume.has_lost(before, file, first, end, loses_lower, loses_upper)
   claim volume.has_released(before, file, from, to) and every block: Int {
     not volume.store.has_space(file.id, block)
-      or volume.set_aside_bytes.is_spared(file.id, block)
-        == before.set_aside_bytes.is_spared(file.id, block)
+      or volume.spared.has(file.id, block) == before.spared.has(file.id, block)
   }
 
   claim volume.store.disk.has_same_traffic(before.store.disk)
@@ -101,9 +100,7 @@ fn give_back(edit volume: Volume, file: FileId, from: Int, to: Int, first: Int, 
   }
 
   claim volume.has_released(before, file, from, to) and every block: Int {
-    first <= block < end
-      or volume.set_aside_bytes.is_spared(file.id, block)
-        == before.set_aside_bytes.is_spared(file.id, block)
+    first <= block < end or volume.spared.has(file.id, block) == before.spared.has(file.id, block)
   }
 
   claim volume.store.disk.has_same_traffic(before.store.disk)
@@ -112,7 +109,7 @@ fn give_back(edit volume: Volume, file: FileId, from: Int, to: Int, first: Int, 
   volume.set_aside_bytes.remove(file.id, from, to)
   if first >= end { return }
   volume.waiting_blocks -= volume.store.free(file.id, first, end)
-  volume.set_aside_bytes.unspare(file.id, first, end)
+  volume.spared.remove(file.id, first, end)
 }
 
 // Frees parts of two blocks, the lower one first.
@@ -219,8 +216,8 @@ fn free_part(edit volume: Volume, file: FileId, offset: Int, size: Size) fails E
   claim if edge == before.end_block(file) and before.looks_at(file, offset, offset + size, edge) {
     volume.is_end_spared_if_blank(file)
   } else {
-    volume.set_aside_bytes.is_spared(file.id, before.end_block(file))
-        == before.set_aside_bytes.is_spared(file.id, before.end_block(file))
+    volume.spared.has(file.id, before.end_block(file))
+        == before.spared.has(file.id, before.end_block(file))
       and (not before.is_end_spared_if_blank(file) or volume.is_end_spared_if_blank(file))
   }
 
@@ -228,7 +225,7 @@ fn free_part(edit volume: Volume, file: FileId, offset: Int, size: Size) fails E
   geometry = volume.store.geometry
   block = geometry.block_of(offset)
   count = volume.readable(file, offset, size)
-  if count == 0 and not volume.set_aside_bytes.is_spared(file.id, block) { return }
+  if count == 0 and not volume.spared.has(file.id, block) { return }
   if not volume.store.files.at(file.id).is_written(block) { return }
 
   (is_blank, stored) = volume.store.inspect(file.id, offset, size)
@@ -242,7 +239,7 @@ fn free_part(edit volume: Volume, file: FileId, offset: Int, size: Size) fails E
   proof blank_after_part(volume, before, file, offset, size, before.end_block(file))
   prove volume.end_block(file) == before.end_block(file)
   prove if block == before.end_block(file) { volume.has_blank(file, block) == is_blank }
-  spare_if_blank(edit volume, file, block, is_blank)
+  update_spared(edit volume, file, block, is_blank)
 }
 
 // Zeroing part of one block leaves it blank if the rest was, and doesn't affect another.
@@ -268,24 +265,6 @@ proof fn blank_after_part(
     }
 }
 
-// Notes whether an edge that has stayed is a block of zeros at the file's end.
-fn spare_if_blank(edit volume: Volume, file: FileId, block: Int, is_blank: Bool) {
-  spec before = old volume
-  spec end = before.end_block(file)
-
-  proved require volume.store.files.has(file.id) and 0 <= block < Int.max_value()
-  claim identical(volume, Volume { ..before, set_aside_bytes: volume.set_aside_bytes })
-  claim volume.has_released(before, file, 0, 0)
-  claim volume.set_aside_bytes.is_spared(file.id, end)
-    == if block == end { is_blank } else { before.set_aside_bytes.is_spared(file.id, end) }
-
-  if is_blank and block == volume.store.geometry.block_of(volume.store.files.at(file.id).size) {
-    volume.set_aside_bytes.spare(file.id, block)
-  } else {
-    volume.set_aside_bytes.unspare(file.id, block, block + 1)
-  }
-}
-
 // Writes zeros over part of a written block, which is either in memory or has just been read.
 fn zero_part(edit volume: Volume, file: FileId, offset: Int, size: Size, take stored: Page?) {
   spec before = old volume
@@ -302,6 +281,7 @@ fn zero_part(edit volume: Volume, file: FileId, offset: Int, size: Size, take st
     and volume.store.disk.reads == before.store.disk.reads
   claim volume.only_flushed_for_edges(before, 1) and volume.has_only_lost_blocks(before)
   claim identical(volume.set_aside_bytes, before.set_aside_bytes)
+    and identical(volume.spared, before.spared)
 
   if take stored is some(page) {
     if volume.waiting_blocks == volume.cache_blocks {

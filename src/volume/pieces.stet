@@ -9,20 +9,13 @@ spec fn is_covered(pieces: [Piece], at: Int) -> Bool {
   any piece in pieces { piece.offset <= at < piece.offset + piece.size }
 }
 
-// Whether a block of zeros has only stayed for bytes that are set aside, and a free of those would
-// look at it again.
+// Whether a block is as a free leaves one that it has looked at. If it's all zeros, it has only
+// stayed for bytes that are set aside, and a free of those will look at it again.
 spec fn Volume.is_settled(self, file: FileId, block: Int) -> Bool {
   if @has_blank(file, block) {
     @is_wanted_outside(file, 0, 0, block)
       and (block != @end_block(file) or @is_end_spared_if_blank(file))
   }
-}
-
-// Whether a free of just this byte would look at its block.
-spec fn Volume.looks_at_byte(self, file: FileId, at: Int) -> Bool {
-  block = @store.geometry.block_of(at)
-  @store.is_written(file.id, block)
-    and (at < (@store.size(file.id) else 0) or @set_aside_bytes.is_spared(file.id, block))
 }
 
 // Whether `free_range` claims to give a block back.
@@ -61,13 +54,14 @@ internal fn free_in_pieces(edit volume: Volume, file: FileId, from: Int, to: Int
       }
     }
 
-    invariant if before.set_aside_bytes.is_spared(file.id, before.end_block(file)) {
+    invariant if before.spared.has(file.id, before.end_block(file)) {
       volume.is_end_spared_if_blank(file)
     }
 
     invariant every at: Int {
-      if is_covered(pieces[..done], at) and before.looks_at_byte(file, at) {
-        volume.is_settled(file, geometry.block_of(at))
+      block = geometry.block_of(at)
+      if is_covered(pieces[..done], at) and before.looks_at(file, at, at + 1, block) {
+        volume.is_settled(file, block)
       }
     }
 
@@ -97,7 +91,8 @@ spec fn Volume.is_cleared(self, before: Volume, file: FileId, from: Int, to: Int
         }
     })
     and every at in from..to {
-      if before.looks_at_byte(file, at) { @is_settled(file, before.store.geometry.block_of(at)) }
+      block = before.store.geometry.block_of(at)
+      if before.looks_at(file, at, at + 1, block) { @is_settled(file, block) }
     }
 }
 
@@ -122,7 +117,8 @@ proof fn block_has_gone(
     prove not volume.is_wanted_outside(file, 0, 0, block)
     if before.store.is_written(file.id, block) {
       first = max(from, geometry.start_of(block))
-      prove first < to and geometry.block_of(first) == block and before.looks_at_byte(file, first)
+      prove first < to and geometry.block_of(first) == block
+      prove before.looks_at(file, first, first + 1, block)
       prove before.is_blank_outside(file, from, to, block)
       prove volume.is_blank_outside(file, 0, 0, block)
     }
