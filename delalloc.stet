@@ -183,7 +183,7 @@ pub fn Volume.delete(edit self, file: FileId) fails Error {
   }
 
   claim @store.disk.has_same_traffic(old @store.disk)
-  claim @has_released(old self, file, Int.min_value(), Int.max_value())
+  claim @has_same_set_aside_except(old self, file, Int.min_value(), Int.max_value())
   claim if fails { identical(self, old self) }
 
   @waiting_blocks -= @store.delete(file.id) else fail :no_such_file
@@ -319,7 +319,10 @@ pub fn Volume.free_range(edit self, file: FileId, offset: Int, size: Int) fails 
     )
   }
 
-  claim if succeeds { @has_released(old self, file, offset, offset + size) }
+  claim if succeeds {
+    @has_same_set_aside_except(old self, file, offset, offset + size)
+  }
+
   claim @only_flushed_for_edges(old self, 2) and @has_only_lost_blocks(old self)
   claim @store.disk.reads.requests <= old @store.disk.reads.requests + 2
   claim if succeeds
@@ -333,7 +336,7 @@ pub fn Volume.free_range(edit self, file: FileId, offset: Int, size: Int) fails 
 
   geometry = @store.geometry
   end = offset + size
-  free_blocks(edit self, file, offset, end, geometry.block_of(end))
+  give_back_without_reading(edit self, file, offset, end, geometry.block_of(end))
   spec freed = self
 
   head = min(geometry.gap_to_block(offset), size)
@@ -391,7 +394,10 @@ pub fn Volume.set_length(edit self, file: FileId, size: Int) fails Error {
     )
   }
 
-  claim if succeeds and is_cut { @has_released(old self, file, size, Int.max_value()) }
+  claim if succeeds and is_cut {
+    @has_same_set_aside_except(old self, file, size, Int.max_value())
+  }
+
   claim if succeeds and is_cut { @only_flushed_for_edges(old self, 1) }
   claim @store.disk.reads.requests <= old @store.disk.reads.requests + 1
 
@@ -406,7 +412,7 @@ pub fn Volume.set_length(edit self, file: FileId, size: Int) fails Error {
 
   @check_range(file, size, 0)
   if size <= @size(file) {
-    free_blocks(edit self, file, size, Int.max_value(), Int.max_value())
+    give_back_without_reading(edit self, file, size, Int.max_value(), Int.max_value())
     head = @store.geometry.gap_to_block(size)
     spec (freed, first) = (self, @store.geometry.block_from(size))
     proof block_ends_in_range(@store.geometry, size)
@@ -419,7 +425,7 @@ pub fn Volume.set_length(edit self, file: FileId, size: Int) fails Error {
     prove (old self).loses_unwritten(file, size, past_any_block, first - 1)
       == (old self).loses_unwritten(file, size, Int.max_value(), first - 1)
     prove not (old self).loses_edge(file, size, past_any_block, Int.max_value())
-    free_part(edit self, file, size, head)
+    free_written_edge(edit self, file, size, head)
     proof edges_in_turn(old self, freed, self, 0, 1)
   }
 

@@ -318,7 +318,7 @@ pub spec fn File.has_freed(self, before: File, first: Int, end: Int) -> Bool {
 }
 
 // Whether the file's two layouts have given `count` blocks back to their disks, and lost none.
-pub spec fn File.has_given_back(
+pub spec fn File.has_returned_space(
   self,
   space: Space,
   immediate: Immediate,
@@ -344,7 +344,7 @@ pub fn File.free(edit self, edit space: Space, edit immediate: Immediate, first:
     and @layout.fits(space)
     and @immediate_layout.fits(immediate.space)
   claim @has_freed(old self, first, end) and @waiting_blocks() <= (old self).waiting_blocks()
-  claim @has_given_back(
+  claim @has_returned_space(
     space,
     immediate,
     old self,
@@ -359,7 +359,7 @@ pub fn File.free(edit self, edit space: Space, edit immediate: Immediate, first:
     decreases end - at
     invariant first <= at <= end and @layout.fits(space) and @immediate_layout.fits(immediate.space)
     invariant @has_freed(old self, first, at) and @waiting_blocks() <= (old self).waiting_blocks()
-    invariant @has_given_back(
+    invariant @has_returned_space(
       space,
       immediate,
       old self,
@@ -371,7 +371,7 @@ pub fn File.free(edit self, edit space: Space, edit immediate: Immediate, first:
     (is_unwritten, limit) = @unwritten.stretch(at, end)
     (is_owned, stop) = @owned.stretch(at, limit)
     if is_owned {
-      @free_blocks(edit space, edit immediate, at, stop, is_unwritten)
+      @free_stretch(edit space, edit immediate, at, stop, is_unwritten)
     }
 
     at = stop
@@ -386,7 +386,7 @@ pub fn File.free(edit self, edit space: Space, edit immediate: Immediate, first:
 }
 
 // Gives back a range of blocks that all have space.
-fn File.free_blocks(
+fn File.free_stretch(
   edit self,
   edit space: Space,
   edit immediate: Immediate,
@@ -403,7 +403,7 @@ fn File.free_blocks(
 
   claim @layout.fits(space) and @immediate_layout.fits(immediate.space)
   claim @has_freed(old self, first, end) and @waiting_blocks() <= (old self).waiting_blocks()
-  claim @has_given_back(space, immediate, old self, old space, old immediate, end - first)
+  claim @has_returned_space(space, immediate, old self, old space, old immediate, end - first)
 
   if is_unwritten {
     @unwritten.remove(first, end)

@@ -88,7 +88,13 @@ spec fn Volume.has_given_back(
 }
 
 // Whether the same bytes are set aside, but for a range of one file.
-spec fn Volume.has_released(self, before: Volume, file: FileId, from: Int, to: Int) -> Bool {
+spec fn Volume.has_same_set_aside_except(
+  self,
+  before: Volume,
+  file: FileId,
+  from: Int,
+  to: Int,
+) -> Bool {
   every id: Id<File> {
     every at: Int {
       @set_aside_bytes.has(id, at)
@@ -158,7 +164,8 @@ proof fn edge_is_unaffected(
 
   require 0 <= offset <= Int.max_value() and identical(geometry, before.store.geometry)
   require offset == max(from, start) and offset + size == min(to, start + geometry.block_size())
-  require volume.has_only_lost_blocks(before) and volume.has_released(before, file, from, to)
+  require volume.has_only_lost_blocks(before)
+    and volume.has_same_set_aside_except(before, file, from, to)
   require volume.store.size(file.id) == before.store.size(file.id)
   require volume.store.is_written(file.id, block) == before.store.is_written(file.id, block)
   require offset == start

@@ -4,7 +4,7 @@ part of delalloc
 
 // Does the part of a free that costs no read or write. It gives back the blocks that are wholly
 // inside a range of bytes, which stop at `end`, and each unwritten edge that's no longer wanted.
-fn free_blocks(edit volume: Volume, file: FileId, from: Int, to: Int, end: Int) {
+fn give_back_without_reading(edit volume: Volume, file: FileId, from: Int, to: Int, end: Int) {
   spec before = old volume
   spec first = before.store.geometry.block_from(from)
   spec loses_lower = before.loses_unwritten(file, from, to, first - 1)
@@ -28,7 +28,7 @@ fn free_blocks(edit volume: Volume, file: FileId, from: Int, to: Int, end: Int) 
   }
 
   claim volume.has_lost(before, file, first, end, loses_lower, loses_upper)
-  claim volume.has_released(before, file, from, to) and every block: Int {
+  claim volume.has_same_set_aside_except(before, file, from, to) and every block: Int {
     not volume.store.has_space(file.id, block)
       or volume.spared.has(file.id, block) == before.spared.has(file.id, block)
   }
@@ -99,7 +99,7 @@ fn give_back(edit volume: Volume, file: FileId, from: Int, to: Int, first: Int, 
     }
   }
 
-  claim volume.has_released(before, file, from, to) and every block: Int {
+  claim volume.has_same_set_aside_except(before, file, from, to) and every block: Int {
     first <= block < end or volume.spared.has(file.id, block) == before.spared.has(file.id, block)
   }
 
@@ -124,8 +124,7 @@ fn free_edges(edit volume: Volume, file: FileId, lower: Int, head: Size, upper: 
 
   proved require volume.store.files.has(file.id) and (head == 0 or tail == 0 or a < b)
   proved require tail == 0 or upper == volume.store.geometry.start_of(b)
-  proved require volume.is_released_part(file, lower, head)
-    and volume.is_released_part(file, upper, tail)
+  proved require volume.is_freed_edge(file, lower, head) and volume.is_freed_edge(file, upper, tail)
 
   claim succeeds and volume.store.size(file.id) == before.store.size(file.id)
   claim every id: Id<File> {
@@ -150,7 +149,7 @@ fn free_edges(edit volume: Volume, file: FileId, lower: Int, head: Size, upper: 
     }
   }
 
-  claim volume.has_released(before, file, 0, 0)
+  claim volume.has_same_set_aside_except(before, file, 0, 0)
   claim volume.only_flushed_for_edges(before, 2) and volume.has_only_lost_blocks(before)
   claim volume.store.disk.reads.requests <= before.store.disk.reads.requests + 2
   claim if before.is_end_spared_if_blank(file)
@@ -159,19 +158,19 @@ fn free_edges(edit volume: Volume, file: FileId, lower: Int, head: Size, upper: 
     volume.is_end_spared_if_blank(file)
   }
 
-  free_part(edit volume, file, lower, head)
+  free_written_edge(edit volume, file, lower, head)
   spec halfway = volume
   proof if tail > 0 {
     edge_is_unaffected(volume, before, file, upper, upper + tail, upper, tail)
   }
 
   prove volume.loses_written_edge(file, upper, upper + tail, b) == loses_upper
-  free_part(edit volume, file, upper, tail)
+  free_written_edge(edit volume, file, upper, tail)
   proof edges_in_turn(before, halfway, volume, 1, 1)
 }
 
 // Whether a range is less than a block and lies in one, and none of it is set aside.
-spec fn Volume.is_released_part(self, file: FileId, offset: Int, size: Size) -> Bool {
+spec fn Volume.is_freed_edge(self, file: FileId, offset: Int, size: Size) -> Bool {
   0 <= offset <= Int.max_value()
     and size < @store.geometry.block_size()
     and @store.geometry.is_in_one_block(offset, size)
@@ -183,12 +182,12 @@ spec fn Volume.is_released_part(self, file: FileId, offset: Int, size: Size) -> 
 // Frees part of one block, if that block has been written, and the file has bytes there or the
 // block was spared. It's given back if nothing else in it is wanted, and otherwise those bytes are
 // zeroed.
-fn free_part(edit volume: Volume, file: FileId, offset: Int, size: Size) fails Error {
+fn free_written_edge(edit volume: Volume, file: FileId, offset: Int, size: Size) fails Error {
   spec before = old volume
   spec edge = before.store.geometry.block_of(offset)
   spec goes = before.loses_written_edge(file, offset, offset + size, edge)
 
-  proved require volume.store.files.has(file.id) and volume.is_released_part(file, offset, size)
+  proved require volume.store.files.has(file.id) and volume.is_freed_edge(file, offset, size)
 
   claim succeeds and (size > 0 or identical(volume, before))
   claim volume.store.has_zeroed(before.store, file.id, offset, offset + size)
@@ -201,7 +200,7 @@ fn free_part(edit volume: Volume, file: FileId, offset: Int, size: Size) fails E
     }
   }
 
-  claim volume.has_released(before, file, 0, 0)
+  claim volume.has_same_set_aside_except(before, file, 0, 0)
   claim volume.only_flushed_for_edges(before, 1) and volume.has_only_lost_blocks(before)
 
   // An edge is read once if it's only on the disk, and one that goes costs no write and no cache.
@@ -235,7 +234,7 @@ fn free_part(edit volume: Volume, file: FileId, offset: Int, size: Size) fails E
     return
   }
 
-  if count > 0 { zero_part(edit volume, file, offset, count, stored) }
+  if count > 0 { zero_edge(edit volume, file, offset, count, stored) }
   proof blank_after_part(volume, before, file, offset, size, before.end_block(file))
   prove volume.end_block(file) == before.end_block(file)
   prove if block == before.end_block(file) { volume.has_blank(file, block) == is_blank }
@@ -266,7 +265,7 @@ proof fn blank_after_part(
 }
 
 // Writes zeros over part of a written block, which is either in memory or has just been read.
-fn zero_part(edit volume: Volume, file: FileId, offset: Int, size: Size, take stored: Page?) {
+fn zero_edge(edit volume: Volume, file: FileId, offset: Int, size: Size, take stored: Page?) {
   spec before = old volume
   spec edge = before.store.geometry.block_of(offset)
 

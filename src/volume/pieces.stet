@@ -132,7 +132,7 @@ fn free_piece(edit volume: Volume, file: FileId, offset: Int, size: Int) fails E
   proved require offset >= 0 and size >= 0 and offset + size <= Int.max_value()
   claim succeeds and volume.store.size(file.id) == before.store.size(file.id)
   claim volume.store.has_zeroed(before.store, file.id, offset, offset + size)
-  claim volume.has_released(before, file, offset, offset + size)
+  claim volume.has_same_set_aside_except(before, file, offset, offset + size)
     and volume.has_only_lost_blocks(before)
   claim if before.is_end_spared_if_blank(file) { volume.is_end_spared_if_blank(file) }
   claim every block: Int {
