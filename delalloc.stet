@@ -111,9 +111,7 @@ pub type Volume {
     @cache_blocks == old @cache_blocks and @max_age == old @max_age
   }
   // Every block that has space has been written or set aside, so none is reserved for nothing.
-  claim every id: Id<File> {
-    every block: Int { not @store.is_expecting(id, block) }
-  }
+  claim @store.expects_nothing()
   // A file only loses space when it's told to, whatever other files do.
   claim every method except [delete, free_range, set_length] {
     every id: Id<File> {

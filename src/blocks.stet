@@ -54,6 +54,17 @@ pub proof fn block_ends_in_range(geometry: Geometry, offset: Int) {
   claim start >= 0 and start + geometry.block_size() - 1 <= Int.max_value()
 }
 
+// Where the block that holds an offset starts and stops. The last block that a file can have is cut
+// short at the largest Int, where no file has a byte.
+pub fn Geometry.bounds_around(self, offset: Int) -> (Int, Int) {
+  proved require offset >= 0
+  claim result.0 == @start_of(@block_of(offset))
+  claim result.1 == min(result.0 + @block_size(), Int.max_value())
+
+  start = offset - @within_block(offset)
+  (start, start + min(@block_size(), Int.max_value() - start))
+}
+
 // The first block that starts at or after an offset.
 pub fn Geometry.block_from(self, offset: Int) -> Int {
   proved require offset >= 0

@@ -357,6 +357,13 @@ pub spec fn Store.expects_only(self, id: Id<File>, first: Int, end: Int) -> Bool
   }
 }
 
+// Whether all that has been accepted has been stored.
+pub spec fn Store.expects_nothing(self) -> Bool {
+  every id: Id<File> {
+    every block: Int { not @is_expecting(id, block) }
+  }
+}
+
 pub spec fn Store.expects_no_more(self, before: Store) -> Bool {
   every id: Id<File> {
     every block: Int {

@@ -2,12 +2,26 @@
 
 part of delalloc
 
+// Whether a block has only zeros.
+spec fn Volume.is_blank(self, file: FileId, block: Int) -> Bool {
+  every at: Int {
+    if @store.geometry.block_of(at) == block { @store.byte(file.id, at) == 0 }
+  }
+}
+
 // Whether a block has only zeros outside a range of bytes.
 spec fn Volume.is_blank_outside(self, file: FileId, from: Int, to: Int, block: Int) -> Bool {
   every at: Int {
     if @store.geometry.block_of(at) == block and not from <= at < to {
       @store.byte(file.id, at) == 0
     }
+  }
+}
+
+// Whether a block has a byte that's set aside.
+spec fn Volume.is_wanted(self, file: FileId, block: Int) -> Bool {
+  any at: Int {
+    @store.geometry.block_of(at) == block and @set_aside_bytes.has(file.id, at)
   }
 }
 
@@ -40,7 +54,7 @@ spec fn Volume.loses_edge(self, file: FileId, from: Int, to: Int, block: Int) ->
 
 // Whether the file has a written block with only zeros in it.
 spec fn Volume.has_blank(self, file: FileId, block: Int) -> Bool {
-  @store.is_written(file.id, block) and @is_blank_outside(file, 0, 0, block)
+  @store.is_written(file.id, block) and @is_blank(file, block)
 }
 
 // Whether a file has lost the blocks from `first` up to `end`, and perhaps the one on either side.
@@ -85,6 +99,31 @@ spec fn Volume.has_given_back(
   loses_lower = before.loses_edge(file, from, to, first - 1)
   loses_upper = first <= end and before.loses_edge(file, from, to, end)
   @has_lost(before, file, first, end, loses_lower, loses_upper)
+}
+
+// Whether part of one block has become zeros, and the block has been given back if `is_lost`.
+// Nothing else about the files or their space has changed.
+spec fn Volume.has_zeroed_edge(
+  self,
+  before: Volume,
+  file: FileId,
+  offset: Int,
+  size: Int,
+  is_lost: Bool,
+) -> Bool {
+  edge = before.store.geometry.block_of(offset)
+  @store.has_zeroed(before.store, file.id, offset, offset + size)
+    and @store.size(file.id) == before.store.size(file.id)
+    and identical(@set_aside_bytes, before.set_aside_bytes)
+    and @has_only_lost_blocks(before)
+    and @available_blocks() == before.available_blocks() + Int(is_lost)
+    and every id: Id<File> {
+      every block: Int {
+        @store.has_space(id, block)
+          == (before.store.has_space(id, block)
+            and not (is_lost and id == file.id and block == edge))
+      }
+    }
 }
 
 // Whether the same bytes are set aside, but for a range of one file.

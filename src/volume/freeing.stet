@@ -28,26 +28,61 @@ fn give_back_without_reading(edit volume: Volume, file: FileId, from: Int, to: I
   }
 
   claim volume.has_lost(before, file, first, end, loses_lower, loses_upper)
-  claim volume.has_same_set_aside_except(before, file, from, to) and every block: Int {
-    not volume.store.has_space(file.id, block)
-      or volume.spared.has(file.id, block) == before.spared.has(file.id, block)
-  }
-
+  claim volume.has_same_set_aside_except(before, file, from, to)
+  claim volume.has_same_spared(before, file)
   claim volume.store.disk.has_same_traffic(before.store.disk)
   claim volume.only_flushed_for_edges(before, 0) and volume.has_only_lost_blocks(before)
 
-  geometry = volume.store.geometry
-  var low = geometry.block_from(from), high = end
-  if volume.is_abandoned(file, from, to, from) { low = geometry.block_of(from) }
-  if volume.is_abandoned(file, from, to, to - 1) { high = max(end, geometry.block_of(to - 1) + 1) }
-  spec target = volume.store.files.at(file.id).layout
-  prove loses_lower == (low < first) and loses_upper == (first <= end < high)
-  prove target.owned(low, high)
-      == target.owned(first, end) + Int(loses_lower) + Int(loses_upper) by {
-    owned_with_edges(target, first, end)
+  // The bytes and the blocks go together, so no unwritten block is left with nothing set aside.
+  (low, high) = volume.with_unwritten_edges(file, from, to, end)
+  volume.set_aside_bytes.remove(file.id, from, to)
+  if low >= high { return }
+  volume.waiting_blocks -= volume.store.free(file.id, low, high)
+  volume.spared.remove(file.id, low, high)
+}
+
+// Returns the blocks that are wholly inside a range, widened by each unwritten edge that goes too.
+fn Volume.with_unwritten_edges(self, file: FileId, from: Int, to: Int, end: Int) -> (Int, Int) {
+  spec first = @store.geometry.block_from(from)
+  spec loses_lower = @loses_unwritten(file, from, to, first - 1)
+  spec loses_upper = first <= end and @loses_unwritten(file, from, to, end)
+  spec layout = @store.files.at(file.id).layout
+
+  proved require @store.files.has(file.id) and 0 <= from <= to and to > 0
+  proved require end == @store.geometry.block_of(to) or (to == Int.max_value() and end == to)
+
+  claim result.0 >= 0 and every block: Int {
+    (result.0 <= block < result.1)
+      == (first <= block < end
+        or (block == first - 1 and loses_lower)
+        or (block == end and loses_upper))
   }
 
-  give_back(edit volume, file, from, to, low, high)
+  claim layout.owned(result.0, result.1)
+    == layout.owned(first, end) + Int(loses_lower) + Int(loses_upper)
+
+  // Those are all the unwritten blocks that the range kept, and none is kept by other bytes.
+  claim every block: Int {
+    if @loses_unwritten(file, from, to, block) { result.0 <= block < result.1 }
+  }
+
+  claim every at: Int {
+    if result.0 <= @store.geometry.block_of(at) < result.1 and @set_aside_bytes.has(file.id, at) {
+      from <= at < to
+    }
+  }
+
+  geometry = @store.geometry
+  var low = geometry.block_from(from), high = end
+  if @is_abandoned(file, from, to, from) { low = geometry.block_of(from) }
+  if @is_abandoned(file, from, to, to - 1) { high = max(end, geometry.block_of(to - 1) + 1) }
+  prove loses_lower == (low < first) and loses_upper == (first <= end < high)
+  prove layout.owned(low, high)
+      == layout.owned(first, end) + Int(loses_lower) + Int(loses_upper) by {
+    owned_with_edges(layout, first, end)
+  }
+
+  (low, high)
 }
 
 // Whether the block that holds an offset is unwritten, and only has space for a range of bytes.
@@ -55,61 +90,10 @@ fn Volume.is_abandoned(self, file: FileId, from: Int, to: Int, offset: Int) -> B
   proved require @store.files.has(file.id) and offset >= 0
   claim result == @loses_unwritten(file, from, to, @store.geometry.block_of(offset))
 
-  @store.files.at(file.id).has_unwritten(@store.geometry.block_of(offset))
-    and not @has_set_aside_near(file, from, to, offset)
-}
-
-// Forgets that a range of bytes was set aside, and gives back whatever a file has in a range of
-// blocks. They're one step, so that an unwritten block is never left with nothing set aside.
-fn give_back(edit volume: Volume, file: FileId, from: Int, to: Int, first: Int, end: Int) {
-  spec before = old volume
-
-  proved require volume.store.files.has(file.id) and from >= 0 and first >= 0
-  proved require every at: Int {
-    if first <= volume.store.geometry.block_of(at) < end
-        and volume.set_aside_bytes.has(file.id, at) {
-      from <= at < to
-    }
-  }
-
-  proved require every block: Int {
-    if volume.loses_unwritten(file, from, to, block) { first <= block < end }
-  }
-
-  claim volume.store.size(file.id) == before.store.size(file.id)
-  claim every id: Id<File> {
-    id == file.id or volume.store.has_same_file(before.store, id)
-  }
-
-  claim every at: Int {
-    volume.store.byte(file.id, at)
-      == if first <= volume.store.geometry.block_of(at) < end {
-        0
-      } else {
-        before.store.byte(file.id, at)
-      }
-  }
-
-  claim volume.available_blocks()
-    == before.available_blocks() + before.store.files.at(file.id).layout.owned(first, end)
-  claim every id: Id<File> {
-    every block: Int {
-      volume.store.has_space(id, block)
-        == (before.store.has_space(id, block) and not (id == file.id and first <= block < end))
-    }
-  }
-
-  claim volume.has_same_set_aside_except(before, file, from, to) and every block: Int {
-    first <= block < end or volume.spared.has(file.id, block) == before.spared.has(file.id, block)
-  }
-
-  claim volume.store.disk.has_same_traffic(before.store.disk)
-  claim volume.only_flushed_for_edges(before, 0) and volume.has_only_lost_blocks(before)
-
-  volume.set_aside_bytes.remove(file.id, from, to)
-  if first >= end { return }
-  volume.waiting_blocks -= volume.store.free(file.id, first, end)
-  volume.spared.remove(file.id, first, end)
+  if not @store.files.at(file.id).has_unwritten(@store.geometry.block_of(offset)) { return false }
+  (start, stop) = @store.geometry.bounds_around(offset)
+  not @set_aside_bytes.has_any(file.id, start, min(from, stop))
+    and not @set_aside_bytes.has_any(file.id, max(to, start), stop)
 }
 
 // Frees parts of two blocks, the lower one first.
@@ -149,7 +133,7 @@ fn free_edges(edit volume: Volume, file: FileId, lower: Int, head: Size, upper: 
     }
   }
 
-  claim volume.has_same_set_aside_except(before, file, 0, 0)
+  claim identical(volume.set_aside_bytes, before.set_aside_bytes)
   claim volume.only_flushed_for_edges(before, 2) and volume.has_only_lost_blocks(before)
   claim volume.store.disk.reads.requests <= before.store.disk.reads.requests + 2
   claim if before.is_end_spared_if_blank(file)
@@ -190,18 +174,8 @@ fn free_written_edge(edit volume: Volume, file: FileId, offset: Int, size: Size)
   proved require volume.store.files.has(file.id) and volume.is_freed_edge(file, offset, size)
 
   claim succeeds and (size > 0 or identical(volume, before))
-  claim volume.store.has_zeroed(before.store, file.id, offset, offset + size)
-  claim volume.store.size(file.id) == before.store.size(file.id)
-  claim volume.available_blocks() == before.available_blocks() + Int(goes)
-  claim every id: Id<File> {
-    every block: Int {
-      volume.store.has_space(id, block)
-        == (before.store.has_space(id, block) and not (id == file.id and block == edge and goes))
-    }
-  }
-
-  claim volume.has_same_set_aside_except(before, file, 0, 0)
-  claim volume.only_flushed_for_edges(before, 1) and volume.has_only_lost_blocks(before)
+  claim volume.has_zeroed_edge(before, file, offset, size, goes)
+  claim volume.only_flushed_for_edges(before, 1)
 
   // An edge is read once if it's only on the disk, and one that goes costs no write and no cache.
   claim volume.store.disk.reads.requests
@@ -228,8 +202,8 @@ fn free_written_edge(edit volume: Volume, file: FileId, offset: Int, size: Size)
   if not volume.store.files.at(file.id).is_written(block) { return }
 
   (is_blank, stored) = volume.store.inspect(file.id, offset, size)
-  if is_blank and not volume.has_set_aside_near(file, 0, 0, offset) {
-    give_back(edit volume, file, 0, 0, block, block + 1)
+  if is_blank and not volume.has_set_aside_near(file, offset) {
+    give_back_edge(edit volume, file, offset, proof_only(size))
     proof blank_after_part(volume, before, file, offset, size, before.end_block(file))
     return
   }
@@ -256,12 +230,29 @@ proof fn blank_after_part(
   require geometry.is_in_one_block(offset, size)
   require volume.store.has_zeroed(before.store, file.id, offset, offset + size)
 
-  claim volume.is_blank_outside(file, 0, 0, block)
+  claim volume.is_blank(file, block)
     == if block == geometry.block_of(offset) {
       before.is_blank_outside(file, offset, offset + size, block)
     } else {
-      before.is_blank_outside(file, 0, 0, block)
+      before.is_blank(file, block)
     }
+}
+
+// Gives back a written edge that has nothing else in it.
+fn give_back_edge(edit volume: Volume, file: FileId, offset: Int, size: ProofOnly<Size>) {
+  spec before = old volume
+  spec edge = before.store.geometry.block_of(offset)
+
+  proved require volume.is_freed_edge(file, offset, size)
+    and volume.loses_written_edge(file, offset, offset + size, edge)
+  claim volume.has_zeroed_edge(before, file, offset, size, true)
+  claim volume.only_flushed_for_edges(before, 0)
+    and volume.store.disk.has_same_traffic(before.store.disk)
+  claim volume.has_same_spared(before, file)
+
+  block = volume.store.geometry.block_of(offset)
+  volume.waiting_blocks -= volume.store.free(file.id, block, block + 1)
+  volume.spared.remove(file.id, block, block + 1)
 }
 
 // Writes zeros over part of a written block, which is either in memory or has just been read.
@@ -274,13 +265,10 @@ fn zero_edge(edit volume: Volume, file: FileId, offset: Int, size: Size, take st
   proved require volume.store.is_written(file.id, edge)
     and (stored is none) == volume.store.has_page(file.id, edge)
   proved require if stored is some(page) { volume.store.is_copied_by(file.id, edge, page) }
-  claim volume.store.has_zeroed(before.store, file.id, offset, offset + size)
-  claim volume.store.size(file.id) == before.store.size(file.id)
-  claim volume.store.has_same_space(before.store)
+  claim volume.has_zeroed_edge(before, file, offset, size, false)
+  claim volume.only_flushed_for_edges(before, 1)
     and volume.store.disk.reads == before.store.disk.reads
-  claim volume.only_flushed_for_edges(before, 1) and volume.has_only_lost_blocks(before)
-  claim identical(volume.set_aside_bytes, before.set_aside_bytes)
-    and identical(volume.spared, before.spared)
+  claim identical(volume.spared, before.spared)
 
   if take stored is some(page) {
     if volume.waiting_blocks == volume.cache_blocks {
@@ -305,14 +293,11 @@ fn zero_edge(edit volume: Volume, file: FileId, offset: Int, size: Size, take st
   _ = volume.store.rewrite_page(file.id, offset, List.filled(size, u8(0)))
 }
 
-// Whether any byte is set aside in the block that holds an offset, outside a range of bytes. The
-// last block that a file can have ends past the largest Int.
-fn Volume.has_set_aside_near(self, file: FileId, from: Int, to: Int, offset: Int) -> Bool {
+// Whether any byte is set aside in the block that holds an offset.
+fn Volume.has_set_aside_near(self, file: FileId, offset: Int) -> Bool {
   proved require offset >= 0
-  claim result == @is_wanted_outside(file, from, to, @store.geometry.block_of(offset))
+  claim result == @is_wanted(file, @store.geometry.block_of(offset))
 
-  start = offset - @store.geometry.within_block(offset)
-  stop = start + min(@store.geometry.block_size(), Int.max_value() - start)
-  @set_aside_bytes.has_any(file.id, start, min(from, stop))
-    or @set_aside_bytes.has_any(file.id, max(to, start), stop)
+  (start, stop) = @store.geometry.bounds_around(offset)
+  @set_aside_bytes.has_any(file.id, start, stop)
 }

@@ -31,7 +31,7 @@ fn copy_to_pages(
 
   claim store.has_written(old store, id, offset, bytes)
   claim result == store.pages() and result <= cache_blocks
-  claim store.has_same_space(old store) and store.expects_only(id, 0, 0)
+  claim store.has_same_space(old store) and store.expects_nothing()
   claim store.has_no_more_unwritten(old store)
   claim store.waiting.follows(old store.waiting)
 

@@ -13,8 +13,7 @@ spec fn is_covered(pieces: [Piece], at: Int) -> Bool {
 // stayed for bytes that are set aside, and a free of those will look at it again.
 spec fn Volume.is_settled(self, file: FileId, block: Int) -> Bool {
   if @has_blank(file, block) {
-    @is_wanted_outside(file, 0, 0, block)
-      and (block != @end_block(file) or @is_end_spared_if_blank(file))
+    @is_wanted(file, block) and (block != @end_block(file) or @is_end_spared_if_blank(file))
   }
 }
 
@@ -114,13 +113,13 @@ proof fn block_has_gone(
 
   if before.loses(file, from, to, block) {
     prove not before.is_wanted_outside(file, from, to, block)
-    prove not volume.is_wanted_outside(file, 0, 0, block)
+    prove not volume.is_wanted(file, block)
     if before.store.is_written(file.id, block) {
       first = max(from, geometry.start_of(block))
       prove first < to and geometry.block_of(first) == block
       prove before.looks_at(file, first, first + 1, block)
       prove before.is_blank_outside(file, from, to, block)
-      prove volume.is_blank_outside(file, 0, 0, block)
+      prove volume.is_blank(file, block)
     }
   }
 }

@@ -42,6 +42,15 @@ spec fn Volume.is_end_spared_if_blank(self, file: FileId) -> Bool {
   if @has_blank(file, @end_block(file)) { @spared.has(file.id, @end_block(file)) }
 }
 
+// Whether each block that the file still has is spared just if it was before.
+spec fn Volume.has_same_spared(self, before: Volume, file: FileId) -> Bool {
+  every block: Int {
+    if @store.has_space(file.id, block) {
+      @spared.has(file.id, block) == before.spared.has(file.id, block)
+    }
+  }
+}
+
 // Records whether an edge that a free has looked at and kept is now the file's spared block.
 fn update_spared(edit volume: Volume, file: FileId, block: Int, is_blank: Bool) {
   spec before = old volume
