@@ -21,6 +21,7 @@ import idmap { Id }
 import ./src/blocks { Geometry, block_ends_in_range }
 import ./src/disk { Page }
 import ./src/file { File }
+import ./src/freed_range { Edge, FreedRange, block_limit, past_any_block }
 import ./src/layout { owned_with_edges }
 import ./src/set_aside_bytes { SetAsideBytes }
 import ./src/store { Store, extents_fit, waits_in_turn }
@@ -301,72 +302,22 @@ pub fn Volume.free_range(edit self, file: FileId, offset: Int, size: Int) fails 
     succeeds
   }
 
-  claim if succeeds {
-    @store.has_zeroed(old @store, file.id, offset, offset + size)
-      and @store.size(file.id) == (old @store).size(file.id)
-  }
-
-  claim if succeeds {
-    @has_given_back(
-      old self,
-      file,
-      offset,
-      offset + size,
-      @store.geometry.block_from(offset),
-      @store.geometry.block_of(offset + size),
-    )
-  }
-
-  claim if succeeds {
-    @has_same_set_aside_except(old self, file, offset, offset + size)
-  }
-
+  claim if succeeds { @has_freed(old self, file, offset, offset + size) }
+  claim @store.size(file.id) == (old @store).size(file.id)
   claim @only_flushed_for_edges(old self, 2) and @has_only_lost_blocks(old self)
   claim @store.disk.reads.requests <= old @store.disk.reads.requests + 2
-  claim if succeeds
-      and ((old self).is_end_spared_if_blank(file)
-        or (old self).looks_at(file, offset, offset + size, @end_block(file))) {
-    @is_end_spared_if_blank(file)
-  }
+  claim if succeeds { @has_spared(old self, file, offset, offset + size) }
 
   @check_range(file, offset, size)
-  if size == 0 { return }
-
-  geometry = @store.geometry
-  end = offset + size
-  give_back_without_reading(edit self, file, offset, end, geometry.block_of(end))
-  spec freed = self
-
-  head = min(geometry.gap_to_block(offset), size)
-  tail = min(geometry.within_block(end), size - head)
-  spec (first, last) = (geometry.block_from(offset), geometry.block_of(end))
-  proof if head > 0 {
-    edge_is_unaffected(self, old self, file, offset, end, offset, head)
+  if size > 0 {
+    free_bytes(edit self, file, FreedRange { from: offset, to: offset + size })
   }
-
-  proof if tail > 0 {
-    edge_is_unaffected(self, old self, file, offset, end, end - tail, tail)
-  }
-
-  prove @loses_written_edge(file, offset, offset + head, geometry.block_of(offset))
-    == (old self).loses_written_edge(file, offset, end, first - 1)
-  prove @loses_written_edge(file, end - tail, end, geometry.block_of(end - tail))
-    == (first <= last and (old self).loses_written_edge(file, offset, end, last))
-  prove if (old self).looks_at(file, offset, end, @end_block(file)) {
-    not @store.has_space(file.id, @end_block(file))
-      or (head > 0 and @end_block(file) == geometry.block_of(offset))
-      or (tail > 0 and @end_block(file) == geometry.block_of(end - tail))
-  }
-
-  free_edges(edit self, file, offset, head, end - tail, tail)
-  proof edges_in_turn(old self, freed, self, 0, 2)
 }
 
 // Sets the file's size. A greater one adds a hole. Any other frees everything from there on,
 // including what's set aside past the end. It never fails for space.
 pub fn Volume.set_length(edit self, file: FileId, size: Int) fails Error {
   spec is_cut = size <= ((old @store).size(file.id) else 0)
-  spec past_any_block = Int.max_value() + 1
 
   claim if fails { identical(self, old self) }
   claim if not (old @store.files).has(file.id) {
@@ -378,24 +329,10 @@ pub fn Volume.set_length(edit self, file: FileId, size: Int) fails Error {
   }
 
   claim if succeeds {
-    @store.has_zeroed(old @store, file.id, size, Int.max_value())
+    @store.has_zeroed(old @store, file.id, size, past_any_block())
   }
 
-  claim if succeeds and is_cut {
-    @has_given_back(
-      old self,
-      file,
-      size,
-      past_any_block,
-      @store.geometry.block_from(size),
-      Int.max_value(),
-    )
-  }
-
-  claim if succeeds and is_cut {
-    @has_same_set_aside_except(old self, file, size, Int.max_value())
-  }
-
+  claim if succeeds and is_cut { @has_freed(old self, file, size, past_any_block()) }
   claim if succeeds and is_cut { @only_flushed_for_edges(old self, 1) }
   claim @store.disk.reads.requests <= old @store.disk.reads.requests + 1
 
@@ -410,21 +347,7 @@ pub fn Volume.set_length(edit self, file: FileId, size: Int) fails Error {
 
   @check_range(file, size, 0)
   if size <= @size(file) {
-    give_back_without_reading(edit self, file, size, Int.max_value(), Int.max_value())
-    head = @store.geometry.gap_to_block(size)
-    spec (freed, first) = (self, @store.geometry.block_from(size))
-    proof block_ends_in_range(@store.geometry, size)
-    proof if head > 0 {
-      edge_is_unaffected(self, old self, file, size, past_any_block, size, head)
-    }
-
-    prove freed.loses_written_edge(file, size, size + head, @store.geometry.block_of(size))
-      == (old self).loses_written_edge(file, size, past_any_block, first - 1)
-    prove (old self).loses_unwritten(file, size, past_any_block, first - 1)
-      == (old self).loses_unwritten(file, size, Int.max_value(), first - 1)
-    prove not (old self).loses_edge(file, size, past_any_block, Int.max_value())
-    free_written_edge(edit self, file, size, head)
-    proof edges_in_turn(old self, freed, self, 0, 1)
+    free_bytes(edit self, file, FreedRange { from: size, to: none })
   }
 
   @store.set_size(file.id, size)

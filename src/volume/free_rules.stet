@@ -2,6 +2,17 @@
 
 part of delalloc
 
+// Whether a range of a file's bytes has been freed. It reads as zeros and isn't set aside. The file
+// has given back the blocks that are wholly inside it, and the edges that it left empty.
+spec fn Volume.has_freed(self, before: Volume, file: FileId, from: Int, to: Int) -> Bool {
+  (first, end) = (before.store.geometry.block_from(from), before.end_inside(to))
+  loses_lower = before.loses_edge(file, from, to, first - 1)
+  loses_upper = first <= end and before.loses_edge(file, from, to, end)
+  @store.has_zeroed(before.store, file.id, from, to)
+    and @has_same_set_aside_except(before, file, from, to)
+    and @has_given_back(before, file, from, to, loses_lower, loses_upper)
+}
+
 // Whether a block has only zeros.
 spec fn Volume.is_blank(self, file: FileId, block: Int) -> Bool {
   every at: Int {
@@ -57,17 +68,23 @@ spec fn Volume.has_blank(self, file: FileId, block: Int) -> Bool {
   @store.is_written(file.id, block) and @is_blank(file, block)
 }
 
-// Whether a file has lost the blocks from `first` up to `end`, and perhaps the one on either side.
-// Those are all available again, and no other block has gained or lost its space.
-spec fn Volume.has_lost(
+// The block after the last that's wholly inside a range that stops at `to`.
+spec fn Volume.end_inside(self, to: Int) -> Int {
+  if to < past_any_block() { @store.geometry.block_of(to) } else { block_limit }
+}
+
+// Whether a file has lost the blocks that are wholly inside a range of bytes, and perhaps the one
+// on either side. Those are all available again, and no other block has gained or lost its space.
+spec fn Volume.has_given_back(
   self,
   before: Volume,
   file: FileId,
-  first: Int,
-  end: Int,
+  from: Int,
+  to: Int,
   loses_lower: Bool,
   loses_upper: Bool,
 ) -> Bool {
+  (first, end) = (before.store.geometry.block_from(from), before.end_inside(to))
   before.store.files.get(file.id) is some(target)
     and @available_blocks()
       == before.available_blocks()
@@ -85,34 +102,17 @@ spec fn Volume.has_lost(
     }
 }
 
-// Whether freeing a range of bytes gave back the blocks that are wholly inside it, from `first` up
-// to `end`, and the edges that it left empty.
-spec fn Volume.has_given_back(
-  self,
-  before: Volume,
-  file: FileId,
-  from: Int,
-  to: Int,
-  first: Int,
-  end: Int,
-) -> Bool {
-  loses_lower = before.loses_edge(file, from, to, first - 1)
-  loses_upper = first <= end and before.loses_edge(file, from, to, end)
-  @has_lost(before, file, first, end, loses_lower, loses_upper)
-}
-
-// Whether part of one block has become zeros, and the block has been given back if `is_lost`.
-// Nothing else about the files or their space has changed.
+// Whether an edge has become zeros, and its block has been given back if `is_lost`. Nothing else
+// about the files or their space has changed.
 spec fn Volume.has_zeroed_edge(
   self,
   before: Volume,
   file: FileId,
-  offset: Int,
-  size: Int,
+  edge: Edge,
   is_lost: Bool,
 ) -> Bool {
-  edge = before.store.geometry.block_of(offset)
-  @store.has_zeroed(before.store, file.id, offset, offset + size)
+  lost = before.store.geometry.block_of(edge.offset)
+  @store.has_zeroed(before.store, file.id, edge.offset, edge.offset + edge.size)
     and @store.size(file.id) == before.store.size(file.id)
     and identical(@set_aside_bytes, before.set_aside_bytes)
     and @has_only_lost_blocks(before)
@@ -121,7 +121,7 @@ spec fn Volume.has_zeroed_edge(
       every block: Int {
         @store.has_space(id, block)
           == (before.store.has_space(id, block)
-            and not (is_lost and id == file.id and block == edge))
+            and not (is_lost and id == file.id and block == lost))
       }
     }
 }

@@ -2,16 +2,67 @@
 
 part of delalloc
 
-// Does the part of a free that costs no read or write. It gives back the blocks that are wholly
-// inside a range of bytes, which stop at `end`, and each unwritten edge that's no longer wanted.
-fn give_back_without_reading(edit volume: Volume, file: FileId, from: Int, to: Int, end: Int) {
+// Takes the steps of a free in their order, which decides whether the file keeps its place in the
+// queue. The file's size stays.
+fn free_bytes(edit volume: Volume, file: FileId, range: FreedRange) {
   spec before = old volume
+  spec geometry = before.store.geometry
+  spec from = range.from
+  spec to = range.exact_to()
+  spec most_edges = if range.to is none { 1 } else { 2 }
+
+  proved require volume.store.files.has(file.id)
+  claim volume.has_freed(before, file, from, to) and volume.has_spared(before, file, from, to)
+  claim volume.store.size(file.id) == before.store.size(file.id)
+  claim volume.only_flushed_for_edges(before, most_edges) and volume.has_only_lost_blocks(before)
+  claim volume.store.disk.reads.requests <= before.store.disk.reads.requests + most_edges
+
+  give_back_without_reading(edit volume, file, range)
+  spec freed = volume
+
+  (lower, upper) = range.edges(volume.store.geometry)
+  spec (first, end) = (geometry.block_from(from), before.end_inside(to))
+  proof block_ends_in_range(geometry, from)
+  proof if lower.size > 0 {
+    edge_is_unaffected(volume, before, file, from, to, lower.offset, lower.size)
+  }
+
+  proof if upper.size > 0 {
+    edge_is_unaffected(volume, before, file, from, to, upper.offset, upper.size)
+  }
+
+  prove volume.gives_back(file, lower) == before.loses_written_edge(file, from, to, first - 1)
+  prove volume.gives_back(file, upper)
+    == (first <= end and before.loses_written_edge(file, from, to, end))
+  prove if before.looks_at(file, from, to, volume.end_block(file)) {
+    not volume.store.has_space(file.id, volume.end_block(file))
+      or (lower.size > 0 and volume.end_block(file) == geometry.block_of(lower.offset))
+      or (upper.size > 0 and volume.end_block(file) == geometry.block_of(upper.offset))
+  }
+
+  free_written_edge(edit volume, file, lower)
+  spec halfway = volume
+  proof edges_in_turn(before, freed, halfway, 0, 1)
+  if upper.size == 0 { return }
+
+  proof edge_is_unaffected(volume, freed, file, upper.offset, to, upper.offset, upper.size)
+  prove volume.gives_back(file, upper) == freed.gives_back(file, upper)
+  free_written_edge(edit volume, file, upper)
+  proof edges_in_turn(before, halfway, volume, 1, 1)
+}
+
+// Forgets that a range was set aside. It gives back the blocks that are wholly inside it, and each
+// unwritten edge that's no longer wanted, since those go whatever they hold.
+fn give_back_without_reading(edit volume: Volume, file: FileId, range: FreedRange) {
+  spec before = old volume
+  spec from = range.from
+  spec to = range.exact_to()
   spec first = before.store.geometry.block_from(from)
+  spec end = before.end_inside(to)
   spec loses_lower = before.loses_unwritten(file, from, to, first - 1)
   spec loses_upper = first <= end and before.loses_unwritten(file, from, to, end)
 
-  proved require volume.store.files.has(file.id) and 0 <= from <= to and to > 0
-  proved require end == volume.store.geometry.block_of(to) or (to == Int.max_value() and end == to)
+  proved require volume.store.files.has(file.id)
 
   claim volume.store.size(file.id) == before.store.size(file.id)
   claim every id: Id<File> {
@@ -27,29 +78,31 @@ fn give_back_without_reading(edit volume: Volume, file: FileId, from: Int, to: I
       }
   }
 
-  claim volume.has_lost(before, file, first, end, loses_lower, loses_upper)
+  claim volume.has_given_back(before, file, from, to, loses_lower, loses_upper)
   claim volume.has_same_set_aside_except(before, file, from, to)
   claim volume.has_same_spared(before, file)
   claim volume.store.disk.has_same_traffic(before.store.disk)
   claim volume.only_flushed_for_edges(before, 0) and volume.has_only_lost_blocks(before)
 
   // The bytes and the blocks go together, so no unwritten block is left with nothing set aside.
-  (low, high) = volume.with_unwritten_edges(file, from, to, end)
-  volume.set_aside_bytes.remove(file.id, from, to)
+  (low, high) = volume.with_unwritten_edges(file, range)
+  volume.set_aside_bytes.remove(file.id, range.from, range.stop())
   if low >= high { return }
   volume.waiting_blocks -= volume.store.free(file.id, low, high)
   volume.spared.remove(file.id, low, high)
 }
 
 // Returns the blocks that are wholly inside a range, widened by each unwritten edge that goes too.
-fn Volume.with_unwritten_edges(self, file: FileId, from: Int, to: Int, end: Int) -> (Int, Int) {
+fn Volume.with_unwritten_edges(self, file: FileId, range: FreedRange) -> (Int, Int) {
+  spec from = range.from
+  spec to = range.exact_to()
   spec first = @store.geometry.block_from(from)
+  spec end = @end_inside(to)
   spec loses_lower = @loses_unwritten(file, from, to, first - 1)
   spec loses_upper = first <= end and @loses_unwritten(file, from, to, end)
   spec layout = @store.files.at(file.id).layout
 
-  proved require @store.files.has(file.id) and 0 <= from <= to and to > 0
-  proved require end == @store.geometry.block_of(to) or (to == Int.max_value() and end == to)
+  proved require @store.files.has(file.id)
 
   claim result.0 >= 0 and every block: Int {
     (result.0 <= block < result.1)
@@ -73,9 +126,12 @@ fn Volume.with_unwritten_edges(self, file: FileId, from: Int, to: Int, end: Int)
   }
 
   geometry = @store.geometry
-  var low = geometry.block_from(from), high = end
-  if @is_abandoned(file, from, to, from) { low = geometry.block_of(from) }
-  if @is_abandoned(file, from, to, to - 1) { high = max(end, geometry.block_of(to - 1) + 1) }
+  var (low, high) = range.whole_blocks(geometry)
+  if @is_abandoned(file, range, range.from) { low = geometry.block_of(range.from) }
+  if range.to is some(stop) and @is_abandoned(file, range, stop - 1) {
+    high = max(high, geometry.block_of(stop - 1) + 1)
+  }
+
   prove loses_lower == (low < first) and loses_upper == (first <= end < high)
   prove layout.owned(low, high)
       == layout.owned(first, end) + Int(loses_lower) + Int(loses_upper) by {
@@ -86,186 +142,126 @@ fn Volume.with_unwritten_edges(self, file: FileId, from: Int, to: Int, end: Int)
 }
 
 // Whether the block that holds an offset is unwritten, and only has space for a range of bytes.
-fn Volume.is_abandoned(self, file: FileId, from: Int, to: Int, offset: Int) -> Bool {
+fn Volume.is_abandoned(self, file: FileId, range: FreedRange, offset: Int) -> Bool {
   proved require @store.files.has(file.id) and offset >= 0
-  claim result == @loses_unwritten(file, from, to, @store.geometry.block_of(offset))
+  claim result
+    == @loses_unwritten(file, range.from, range.exact_to(), @store.geometry.block_of(offset))
 
   if not @store.files.at(file.id).has_unwritten(@store.geometry.block_of(offset)) { return false }
   (start, stop) = @store.geometry.bounds_around(offset)
-  not @set_aside_bytes.has_any(file.id, start, min(from, stop))
-    and not @set_aside_bytes.has_any(file.id, max(to, start), stop)
+  not @set_aside_bytes.has_any(file.id, start, min(range.from, stop))
+    and not @set_aside_bytes.has_any(file.id, max(range.stop(), start), stop)
 }
 
-// Frees parts of two blocks, the lower one first.
-fn free_edges(edit volume: Volume, file: FileId, lower: Int, head: Size, upper: Int, tail: Size)
-    fails Error {
-  spec before = old volume
-  spec geometry = before.store.geometry
-  spec a = geometry.block_of(lower)
-  spec b = geometry.block_of(upper)
-  spec loses_lower = before.loses_written_edge(file, lower, lower + head, a)
-  spec loses_upper = before.loses_written_edge(file, upper, upper + tail, b)
-
-  proved require volume.store.files.has(file.id) and (head == 0 or tail == 0 or a < b)
-  proved require tail == 0 or upper == volume.store.geometry.start_of(b)
-  proved require volume.is_freed_edge(file, lower, head) and volume.is_freed_edge(file, upper, tail)
-
-  claim succeeds and volume.store.size(file.id) == before.store.size(file.id)
-  claim every id: Id<File> {
-    id == file.id or volume.store.has_same_file(before.store, id)
-  }
-
-  claim every at: Int {
-    volume.store.byte(file.id, at)
-      == if lower <= at < lower + head or upper <= at < upper + tail {
-        0
-      } else {
-        before.store.byte(file.id, at)
-      }
-  }
-
-  claim volume.available_blocks() == before.available_blocks() + Int(loses_lower) + Int(loses_upper)
-  claim every id: Id<File> {
-    every block: Int {
-      is_lost = (block == a and loses_lower) or (block == b and loses_upper)
-      volume.store.has_space(id, block)
-        == (before.store.has_space(id, block) and not (id == file.id and is_lost))
-    }
-  }
-
-  claim identical(volume.set_aside_bytes, before.set_aside_bytes)
-  claim volume.only_flushed_for_edges(before, 2) and volume.has_only_lost_blocks(before)
-  claim volume.store.disk.reads.requests <= before.store.disk.reads.requests + 2
-  claim if before.is_end_spared_if_blank(file)
-      or (a == before.end_block(file) and before.looks_at(file, lower, lower + head, a))
-      or (b == before.end_block(file) and before.looks_at(file, upper, upper + tail, b)) {
-    volume.is_end_spared_if_blank(file)
-  }
-
-  free_written_edge(edit volume, file, lower, head)
-  spec halfway = volume
-  proof if tail > 0 {
-    edge_is_unaffected(volume, before, file, upper, upper + tail, upper, tail)
-  }
-
-  prove volume.loses_written_edge(file, upper, upper + tail, b) == loses_upper
-  free_written_edge(edit volume, file, upper, tail)
-  proof edges_in_turn(before, halfway, volume, 1, 1)
-}
-
-// Whether a range is less than a block and lies in one, and none of it is set aside.
-spec fn Volume.is_freed_edge(self, file: FileId, offset: Int, size: Size) -> Bool {
-  0 <= offset <= Int.max_value()
-    and size < @store.geometry.block_size()
-    and @store.geometry.is_in_one_block(offset, size)
+// Whether an edge is less than a block and lies in one, and none of it is still set aside.
+spec fn Volume.is_freed_edge(self, file: FileId, edge: Edge) -> Bool {
+  edge.size < @store.geometry.block_size()
+    and @store.geometry.is_in_one_block(edge.offset, edge.size)
     and every at: Int {
-      if offset <= at < offset + size { not @set_aside_bytes.has(file.id, at) }
+      if edge.offset <= at < edge.offset + edge.size { not @set_aside_bytes.has(file.id, at) }
     }
 }
 
-// Frees part of one block, if that block has been written, and the file has bytes there or the
-// block was spared. It's given back if nothing else in it is wanted, and otherwise those bytes are
-// zeroed.
-fn free_written_edge(edit volume: Volume, file: FileId, offset: Int, size: Size) fails Error {
+// Whether freeing an edge gives back its block, as one that's written.
+spec fn Volume.gives_back(self, file: FileId, edge: Edge) -> Bool {
+  block = @store.geometry.block_of(edge.offset)
+  @loses_written_edge(file, edge.offset, edge.offset + edge.size, block)
+}
+
+// Frees an edge, if it's one that a free looks at. Its block is given back if nothing else in it is
+// wanted, and otherwise the edge is zeroed.
+fn free_written_edge(edit volume: Volume, file: FileId, edge: Edge) {
   spec before = old volume
-  spec edge = before.store.geometry.block_of(offset)
-  spec goes = before.loses_written_edge(file, offset, offset + size, edge)
+  spec edge_block = before.store.geometry.block_of(edge.offset)
+  spec end = before.end_block(file)
+  spec is_looked_at = before.looks_at(file, edge.offset, edge.offset + edge.size, edge_block)
+  spec goes = before.gives_back(file, edge)
 
-  proved require volume.store.files.has(file.id) and volume.is_freed_edge(file, offset, size)
+  proved require volume.store.files.has(file.id) and volume.is_freed_edge(file, edge)
 
-  claim succeeds and (size > 0 or identical(volume, before))
-  claim volume.has_zeroed_edge(before, file, offset, size, goes)
-  claim volume.only_flushed_for_edges(before, 1)
+  claim edge.size > 0 or identical(volume, before)
+  claim volume.has_zeroed_edge(before, file, edge, goes)
 
   // An edge is read once if it's only on the disk, and one that goes costs no write and no cache.
   claim volume.store.disk.reads.requests
-    == before.store.disk.reads.requests + Int(
-      before.looks_at(file, offset, offset + size, edge)
-        and not before.store.has_page(file.id, edge)
-    )
+    == before.store.disk.reads.requests
+      + Int(is_looked_at and not before.store.has_page(file.id, edge_block))
+  claim volume.only_flushed_for_edges(before, 1)
   claim if goes { volume.only_flushed_for_edges(before, 0) }
 
   // The block at the file's end is spared whenever it's looked at, and stays with only zeros in it.
-  claim if edge == before.end_block(file) and before.looks_at(file, offset, offset + size, edge) {
+  claim if edge_block == end and is_looked_at {
     volume.is_end_spared_if_blank(file)
   } else {
-    volume.spared.has(file.id, before.end_block(file))
-        == before.spared.has(file.id, before.end_block(file))
+    volume.spared.has(file.id, end) == before.spared.has(file.id, end)
       and (not before.is_end_spared_if_blank(file) or volume.is_end_spared_if_blank(file))
   }
 
-  if size == 0 { return }
-  geometry = volume.store.geometry
-  block = geometry.block_of(offset)
-  count = volume.readable(file, offset, size)
-  if count == 0 and not volume.spared.has(file.id, block) { return }
+  if edge.size == 0 { return }
+  block = volume.store.geometry.block_of(edge.offset)
+  in_file = min(edge.size, max(volume.store.files.at(file.id).size - edge.offset, 0))
+  if in_file == 0 and not volume.spared.has(file.id, block) { return }
   if not volume.store.files.at(file.id).is_written(block) { return }
 
-  (is_blank, stored) = volume.store.inspect(file.id, offset, size)
-  if is_blank and not volume.has_set_aside_near(file, offset) {
-    give_back_edge(edit volume, file, offset, proof_only(size))
-    proof blank_after_part(volume, before, file, offset, size, before.end_block(file))
+  (is_blank, stored) = volume.store.inspect(file.id, edge.offset, edge.size)
+  if is_blank and not volume.has_set_aside_near(file, edge.offset) {
+    give_back_edge(edit volume, file, edge)
+    proof blank_after_zeroing(volume, before, file, edge, end)
     return
   }
 
-  if count > 0 { zero_edge(edit volume, file, offset, count, stored) }
-  proof blank_after_part(volume, before, file, offset, size, before.end_block(file))
-  prove volume.end_block(file) == before.end_block(file)
-  prove if block == before.end_block(file) { volume.has_blank(file, block) == is_blank }
+  if in_file > 0 {
+    zero_edge(edit volume, file, Edge { ..edge, size: in_file }, stored)
+  }
+
+  proof blank_after_zeroing(volume, before, file, edge, end)
+  prove volume.end_block(file) == end
+  prove if block == end { volume.has_blank(file, block) == is_blank }
   update_spared(edit volume, file, block, is_blank)
 }
 
-// Zeroing part of one block leaves it blank if the rest was, and doesn't affect another.
-proof fn blank_after_part(
-  volume: Volume,
-  before: Volume,
-  file: FileId,
-  offset: Int,
-  size: Size,
-  block: Int,
-) {
+// Zeroing an edge leaves its block blank if the rest was, and doesn't affect another.
+proof fn blank_after_zeroing(volume: Volume, before: Volume, file: FileId, edge: Edge, block: Int) {
   spec geometry = before.store.geometry
+  spec from = edge.offset
+  spec to = edge.offset + edge.size
 
-  require identical(volume.store.geometry, geometry) and 0 <= offset <= Int.max_value()
-  require geometry.is_in_one_block(offset, size)
-  require volume.store.has_zeroed(before.store, file.id, offset, offset + size)
+  require identical(volume.store.geometry, geometry) and geometry.is_in_one_block(from, edge.size)
+  require volume.store.has_zeroed(before.store, file.id, from, to)
 
   claim volume.is_blank(file, block)
-    == if block == geometry.block_of(offset) {
-      before.is_blank_outside(file, offset, offset + size, block)
+    == if block == geometry.block_of(from) {
+      before.is_blank_outside(file, from, to, block)
     } else {
       before.is_blank(file, block)
     }
 }
 
-// Gives back a written edge that has nothing else in it.
-fn give_back_edge(edit volume: Volume, file: FileId, offset: Int, size: ProofOnly<Size>) {
+// Gives back the block of a written edge, which has nothing else in it.
+fn give_back_edge(edit volume: Volume, file: FileId, edge: Edge) {
   spec before = old volume
-  spec edge = before.store.geometry.block_of(offset)
 
-  proved require volume.is_freed_edge(file, offset, size)
-    and volume.loses_written_edge(file, offset, offset + size, edge)
-  claim volume.has_zeroed_edge(before, file, offset, size, true)
+  proved require volume.is_freed_edge(file, edge) and volume.gives_back(file, edge)
+  claim volume.has_zeroed_edge(before, file, edge, true) and volume.has_same_spared(before, file)
   claim volume.only_flushed_for_edges(before, 0)
     and volume.store.disk.has_same_traffic(before.store.disk)
-  claim volume.has_same_spared(before, file)
 
-  block = volume.store.geometry.block_of(offset)
+  block = volume.store.geometry.block_of(edge.offset)
   volume.waiting_blocks -= volume.store.free(file.id, block, block + 1)
   volume.spared.remove(file.id, block, block + 1)
 }
 
-// Writes zeros over part of a written block, which is either in memory or has just been read.
-fn zero_edge(edit volume: Volume, file: FileId, offset: Int, size: Size, take stored: Page?) {
+// Writes zeros over a written edge, whose block is either in memory or has just been read.
+fn zero_edge(edit volume: Volume, file: FileId, edge: Edge, take stored: Page?) {
   spec before = old volume
-  spec edge = before.store.geometry.block_of(offset)
+  spec block = before.store.geometry.block_of(edge.offset)
 
-  proved require offset >= 0 and size > 0 and offset + size <= (volume.store.size(file.id) else 0)
-  proved require volume.store.geometry.is_in_one_block(offset, size)
-  proved require volume.store.is_written(file.id, edge)
-    and (stored is none) == volume.store.has_page(file.id, edge)
-  proved require if stored is some(page) { volume.store.is_copied_by(file.id, edge, page) }
-  claim volume.has_zeroed_edge(before, file, offset, size, false)
+  proved require edge.size > 0 and edge.offset + edge.size <= (volume.store.size(file.id) else 0)
+  proved require volume.store.geometry.is_in_one_block(edge.offset, edge.size)
+  proved require volume.store.is_written(file.id, block)
+    and (stored is none) == volume.store.has_page(file.id, block)
+  proved require if stored is some(page) { volume.store.is_copied_by(file.id, block, page) }
+  claim volume.has_zeroed_edge(before, file, edge, false)
   claim volume.only_flushed_for_edges(before, 1)
     and volume.store.disk.reads == before.store.disk.reads
   claim identical(volume.spared, before.spared)
@@ -276,7 +272,7 @@ fn zero_edge(edit volume: Volume, file: FileId, offset: Int, size: Size, take st
     }
 
     spec relieved = volume.store
-    volume.store.restore_page(file.id, volume.store.geometry.block_of(offset), page)
+    volume.store.restore_page(file.id, volume.store.geometry.block_of(edge.offset), page)
     proof follows_in_turn(before.store.waiting, relieved.waiting, volume.store.waiting)
     volume.waiting_blocks += 1
 
@@ -290,7 +286,7 @@ fn zero_edge(edit volume: Volume, file: FileId, offset: Int, size: Size, take st
     }
   }
 
-  _ = volume.store.rewrite_page(file.id, offset, List.filled(size, u8(0)))
+  _ = volume.store.rewrite_page(file.id, edge.offset, List.filled(edge.size, u8(0)))
 }
 
 // Whether any byte is set aside in the block that holds an offset.

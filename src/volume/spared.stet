@@ -42,6 +42,15 @@ spec fn Volume.is_end_spared_if_blank(self, file: FileId) -> Bool {
   if @has_blank(file, @end_block(file)) { @spared.has(file.id, @end_block(file)) }
 }
 
+// Whether freeing a range has left that so, if it was so before or the free looked at the end
+// block.
+spec fn Volume.has_spared(self, before: Volume, file: FileId, from: Int, to: Int) -> Bool {
+  if before.is_end_spared_if_blank(file)
+      or before.looks_at(file, from, to, before.end_block(file)) {
+    @is_end_spared_if_blank(file)
+  }
+}
+
 // Whether each block that the file still has is spared just if it was before.
 spec fn Volume.has_same_spared(self, before: Volume, file: FileId) -> Bool {
   every block: Int {
