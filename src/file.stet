@@ -2,15 +2,15 @@
 
 part file/reading, file/writing, file/freeing, file/flushing
 
-import ./range_set { RangeSet }
 import ./blocks { Geometry, block_ends_in_range, blocks_follow_each_other }
 import ./disk { BlockWrite, Disk, Page, Run, has_write_to, max_blocks }
 import ./immediate { Immediate }
-import ./layout { Layout, Span }
+import ./layout { Layout, Span, reserved_is_for_blocks }
 import ./owned_blocks { OwnedBlocks }
+import ./range_set { RangeSet }
 import ./space { Space }
 
-// A block with no page reads as zeros if it has no position, or is set aside and unwritten.
+// A block's state is spread over these fields, and `is_block_state` below lists what it can be.
 pub type File {
   pub readonly size: Int = 0,
   pub readonly layout: Layout = Layout.new(),
@@ -53,6 +53,47 @@ pub type File {
     @immediate_layout.has_space(block) == @layout.has_space(block)
   }
   claim @immediate_layout.total() == @layout.total() and @immediate_layout.reserved == 0
+
+// Every state that a block can be in. A block reads as its page if it has one, as what the disk has
+// if it's stored, and otherwise as zeros. A write takes a block to a state with a page, a flush
+// takes one that's waiting to a state with a position and no page, and a free makes it a hole.
+table is_block_state(
+  owned: Bool,
+  position: Bool,
+  page: Bool,
+  unwritten: Bool,
+  unplaced: Bool,
+) -> Bool {
+  false | false | false | false | false => true  // A hole.
+  true  | false | false | false | false => true  // Accepted, partway through a write.
+  true  | false | true  | false | false => true  // Written, and waiting.
+  true  | false | false | true  | true  => true  // Set aside, and waiting.
+  true  | false | true  | false | true  => true  // Set aside and then written, and waiting.
+  true  | true  | false | true  | false => true  // Set aside and placed.
+  true  | true  | true  | false | false => true  // Written since it was placed, and waiting.
+  true  | true  | false | false | false => true  // Stored.
+  _     | _     | _     | _     | _     => false
+}
+
+// The table is complete, and the two layouts add no states to it. The disk's own has space for each
+// block that's owned, and immediate placement has given each of those a position.
+pub proof fn block_has_a_state(file: File, block: Int) {
+  spec is_owned = file.owned.has(block)
+
+  require block >= 0
+
+  claim is_block_state(
+    is_owned,
+    file.layout.position(block) is not none,
+    file.has_page(block),
+    file.is_unwritten(block),
+    file.is_unplaced(block),
+  )
+  claim file.layout.has_space(block) == is_owned
+  claim (file.immediate_layout.position(block) is not none) == is_owned
+
+  reserved_is_for_blocks(file.immediate_layout)
+}
 
 pub fn File.new() -> File {
   claim result.size == 0

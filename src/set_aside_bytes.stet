@@ -2,8 +2,8 @@
 // whole blocks, so only these can say whether the rest of a partly freed block is still wanted.
 
 import idmap { Id }
-import ./range_set { RangeSet }
 import ./file { File }
+import ./range_set { RangeSet }
 
 // A file that has never set space aside has no entry.
 pub type SetAsideBytes { by_file: Map<Id<File>, RangeSet> = Map() }
