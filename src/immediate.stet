@@ -13,6 +13,40 @@ pub type Immediate { pub readonly space: Space, pub readonly writes: Traffic = T
 
 pub fn Immediate.new(disk_blocks: Size) -> Immediate { Immediate { space: Space.new(disk_blocks) } }
 
+// Whether `new_blocks` is how many blocks in a range a file lacks, and there's room for them.
+pub spec fn Immediate.can_place(
+  self,
+  layout: Layout,
+  first: Int,
+  end: Int,
+  new_blocks: Int,
+) -> Bool {
+  0 <= first < end
+    and layout.reserved == 0
+    and new_blocks == layout.lacking(first, end)
+    and new_blocks <= @space.available()
+}
+
+// Whether a file has been given free positions for the blocks that it lacked in a range, and for no
+// others.
+pub spec fn Immediate.has_placed(
+  self,
+  layout: Layout,
+  before: Immediate,
+  layout_before: Layout,
+  first: Int,
+  end: Int,
+) -> Bool {
+  new_blocks = layout_before.lacking(first, end)
+  layout.only_took_free(@space, layout_before, before.space)
+    and layout.reserved == 0
+    and layout.total() == layout_before.total() + new_blocks
+    and @space.available() == before.space.available() - new_blocks
+    and every block: Int {
+      layout.has_space(block) == (first <= block < end or layout_before.has_space(block))
+    }
+}
+
 // Gives positions to the blocks in a range that a file doesn't own, of which there are
 // `new_blocks`. It sends nothing, so it has no need to look at the others.
 pub fn Immediate.set_aside(
@@ -23,16 +57,9 @@ pub fn Immediate.set_aside(
   end: Int,
   new_blocks: Size,
 ) {
-  proved require 0 <= first < end and layout.reserved == 0
-  proved require new_blocks == layout.lacking(first, end) and new_blocks <= @space.available()
+  proved require @can_place(layout, first, end, new_blocks)
   proved require every block in first..end { owned.has(block) == layout.has_space(block) }
-  claim every block: Int {
-    layout.has_space(block) == (first <= block < end or (old layout).has_space(block))
-  }
-
-  claim layout.only_took_free(@space, old layout, old @space)
-  claim layout.reserved == 0 and layout.total() == (old layout).total() + new_blocks
-  claim @space.available() == (old @space).available() - new_blocks
+  claim @has_placed(layout, old self, old layout, first, end)
 
   proof reserved_is_for_blocks(layout)
   layout.reserve(edit @space, first, end, new_blocks)
@@ -53,15 +80,8 @@ pub fn Immediate.set_aside(
 // Counts a write to a range of a file's blocks, of which `new_blocks` have no position yet. It
 // takes a request for each extent that it touches.
 pub fn Immediate.write(edit self, edit layout: Layout, first: Int, end: Int, new_blocks: Size) {
-  proved require 0 <= first < end and end - first <= max_blocks and layout.reserved == 0
-  proved require new_blocks == layout.lacking(first, end) and new_blocks <= @space.available()
-  claim every block: Int {
-    layout.has_space(block) == (first <= block < end or (old layout).has_space(block))
-  }
-
-  claim layout.only_took_free(@space, old layout, old @space)
-  claim layout.reserved == 0 and layout.total() == (old layout).total() + new_blocks
-  claim @space.available() == (old @space).available() - new_blocks
+  proved require @can_place(layout, first, end, new_blocks) and end - first <= max_blocks
+  claim @has_placed(layout, old self, old layout, first, end)
 
   proof reserved_is_for_blocks(layout)
   layout.reserve(edit @space, first, end, new_blocks)

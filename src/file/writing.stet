@@ -21,6 +21,53 @@ pub fn File.new_blocks(self, first: Int, end: Int) -> Int {
   count
 }
 
+// Whether `needed` is how many blocks in a range the file lacks, and both disks have that many.
+pub spec fn File.can_reserve(
+  self,
+  space: Space,
+  immediate: Immediate,
+  first: Int,
+  end: Int,
+  needed: Int,
+) -> Bool {
+  0 <= first < end
+    and needed == @layout.lacking(first, end)
+    and needed <= space.available()
+    and needed <= immediate.space.available()
+    and @layout.reserved <= space.reserved
+}
+
+// Whether the file has gained space for a range of blocks, and has its old positions, pages and
+// size.
+pub spec fn File.has_gained(self, before: File, first: Int, end: Int) -> Bool {
+  identical(@pages, before.pages) and @size == before.size and every block: Int {
+    @layout.has_space(block) == (first <= block < end or before.layout.has_space(block))
+      and @layout.position(block) == before.layout.position(block)
+  }
+}
+
+// Whether the file has reserved `count` blocks of the disk, and taken as many for immediate
+// placement.
+pub spec fn File.has_taken_space(
+  self,
+  space: Space,
+  immediate: Immediate,
+  before: File,
+  space_before: Space,
+  immediate_before: Immediate,
+  count: Int,
+) -> Bool {
+  @layout.only_took_free(space, before.layout, space_before)
+    and @immediate_layout.only_took_free(
+      immediate.space, before.immediate_layout, immediate_before.space,
+    )
+    and @layout.total() == before.layout.total() + count
+    and @layout.reserved == before.layout.reserved + count
+    and space.reserved == space_before.reserved + count
+    and space.free == space_before.free
+    and immediate.space.available() == immediate_before.space.available() - count
+}
+
 // Reserves space for a write to a range of blocks, of which `needed` are new.
 pub fn File.accept(
   edit self,
@@ -30,29 +77,10 @@ pub fn File.accept(
   end: Int,
   needed: Size,
 ) {
-  proved require 0 <= first < end and end - first <= max_blocks
-  proved require needed == @layout.lacking(first, end)
-  proved require needed <= space.available() and needed <= immediate.space.available()
-  proved require @layout.reserved <= space.reserved
-  claim every block: Int {
-    @layout.has_space(block) == (first <= block < end or (old @layout).has_space(block))
-  }
-
-  claim every block: Int { @layout.position(block) == (old @layout).position(block) }
-  claim @layout.only_took_free(space, old @layout, old space)
-  claim @immediate_layout.only_took_free(
-    immediate.space,
-    old @immediate_layout,
-    old immediate.space,
-  )
-  claim identical(@pages, old @pages) and @size == old @size
+  proved require @can_reserve(space, immediate, first, end, needed) and end - first <= max_blocks
+  claim @has_gained(old self, first, end)
+  claim @has_taken_space(space, immediate, old self, old space, old immediate, needed)
   claim identical(@unwritten, old @unwritten) and identical(@unplaced, old @unplaced)
-  claim @layout.total() == (old @layout).total() + needed
-  claim @layout.reserved == old @layout.reserved + needed
-  claim space.reserved == old space.reserved + needed
-    and space.free == old space.free
-    and space.size == old space.size
-  claim immediate.space.available() == (old immediate.space).available() - needed
 
   prove @new_blocks(first, end) == needed
   @layout.reserve(edit space, first, end, needed)
@@ -69,33 +97,14 @@ pub fn File.set_aside(
   end: Int,
   needed: Size,
 ) {
-  proved require 0 <= first < end and needed == @layout.lacking(first, end)
-  proved require needed <= space.available() and needed <= immediate.space.available()
-  proved require @layout.reserved <= space.reserved
-  claim every block: Int {
-    @layout.has_space(block) == (first <= block < end or (old @layout).has_space(block))
-  }
-
+  proved require @can_reserve(space, immediate, first, end, needed)
+  claim @has_gained(old self, first, end)
+  claim @has_taken_space(space, immediate, old self, old space, old immediate, needed)
   claim every block: Int {
     is_new = first <= block < end and not (old @layout).has_space(block)
     @is_unwritten(block) == (is_new or (old self).is_unwritten(block))
       and @is_unplaced(block) == (is_new or (old self).is_unplaced(block))
   }
-
-  claim every block: Int { @layout.position(block) == (old @layout).position(block) }
-  claim @layout.only_took_free(space, old @layout, old space)
-  claim @immediate_layout.only_took_free(
-    immediate.space,
-    old @immediate_layout,
-    old immediate.space,
-  )
-  claim identical(@pages, old @pages) and @size == old @size
-  claim @layout.total() == (old @layout).total() + needed
-  claim @layout.reserved == old @layout.reserved + needed
-  claim space.reserved == old space.reserved + needed
-    and space.free == old space.free
-    and space.size == old space.size
-  claim immediate.space.available() == (old immediate.space).available() - needed
 
   var at = first
   while at < end {
