@@ -219,7 +219,11 @@ pub fn Volume.write(edit self, file: FileId, offset: Int, bytes: [u8]) fails Err
   proof set_aside_has_space(self, file, offset, bytes.size)
 
   (first, end) = @store.geometry.blocks_of(offset, bytes.size)
-  if end - first == 1 and @store.rewrite_page(file.id, offset, bytes) { return }
+
+  // Most small writes end here, inside one block that's already in memory.
+  if end - first == 1 and @store.update_page(file.id, offset, bytes) {
+    return @store.count_immediate_rewrite()
+  }
 
   needed = @check_space(file, first, end)
   @store.accept(file.id, first, end, needed)

@@ -612,30 +612,7 @@ pub fn Store.set_size(edit self, id: Id<File>, size: Int) {
   @files.at(id).set_size(size)
 }
 
-// Makes a whole write that lies in one block, if that block is in memory, and says whether it was.
-// It's inline because most small writes end here.
-pub inline fn Store.rewrite_page(edit self, id: Id<File>, offset: Int, bytes: [u8]) -> Bool {
-  proved require @files.has(id)
-    and offset >= 0
-    and bytes.size > 0
-    and offset + bytes.size <= Int.max_value()
-  proved require @geometry.is_in_one_block(offset, bytes.size)
-  claim if result { @has_written(old self, id, offset, bytes) }
-  claim identical(@waiting, old @waiting) and @disk.writes == old @disk.writes
-  claim @has_same_space(old self) and @expects_no_more(old self)
-  claim if result { (old self).has_space(id, @geometry.block_of(offset)) }
-  claim @pages() == (old self).pages()
-  claim if not result { identical(self, old self) }
-  claim result == (old self).has_page(id, @geometry.block_of(offset))
-  claim @has_same_written(old self) and @keeps_what_waits(old self) and identical(@disk, old @disk)
-
-  if not @update_page(id, offset, bytes) { return false }
-  @immediate.rewrite_block()
-  true
-}
-
-// Stores one block's part of an accepted write, if that block is in memory, and says whether it
-// was.
+// Stores one block's part of a write, if that block is in memory, and says whether it was.
 pub fn Store.update_page(edit self, id: Id<File>, offset: Int, bytes: [u8]) -> Bool {
   proved require @files.has(id)
     and offset >= 0
@@ -656,6 +633,14 @@ pub fn Store.update_page(edit self, id: Id<File>, offset: Int, bytes: [u8]) -> B
   if not @files.at(id).update_page(@geometry, offset, bytes) { return false }
   proof one_block_written(@files.at(id), before, @disk, @geometry, offset, bytes)
   true
+}
+
+// Counts immediate placement's request for a write inside one written block. Such a write needs no
+// space, so it can skip `accept`, which counts the requests for any other.
+pub fn Store.count_immediate_rewrite(edit self) {
+  claim identical(self, Store { ..old self, immediate: @immediate })
+
+  @immediate.rewrite_block()
 }
 
 // Stores one block's part of an accepted write, in a new page.

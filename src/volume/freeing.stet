@@ -286,7 +286,8 @@ fn zero_edge(edit volume: Volume, file: FileId, edge: Edge, take stored: Page?) 
     }
   }
 
-  _ = volume.store.rewrite_page(file.id, edge.offset, List.filled(edge.size, u8(0)))
+  _ = volume.store.update_page(file.id, edge.offset, List.filled(edge.size, u8(0)))
+  volume.store.count_immediate_rewrite()
 }
 
 // Whether any byte is set aside in the block that holds an offset.
