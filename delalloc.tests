@@ -1,3 +1,5 @@
+import ./src/disk { held_blocks, slots }
+
 // Blocks of four bytes keep the cases short.
 fn small(disk_blocks: Size = 100, cache_blocks: Size = 100) -> Volume {
   Volume(Options { disk_blocks, block_size: 4, cache_bytes: cache_blocks * 4 })
@@ -279,7 +281,7 @@ test "a log that's trimmed only takes the disk's memory for what's in use" {
     volume.append(log, page)
     if i % 100 == 99 { volume.flush(log) }
     if i >= 1000 { volume.free_range(log, 4096 * (i - 1000), 4096) }
-    expect volume.store.disk.held_blocks() <= 1000 and volume.store.disk.slots() <= 3001
+    expect held_blocks(volume.store.disk) <= 1000 and slots(volume.store.disk) <= 3001
   }
 
   volume.flush_all()
@@ -316,7 +318,7 @@ test "the disk's memory goes by the most written blocks that files have had at o
     }
 
     most_written = max(most_written, written)
-    expect volume.store.disk.held_blocks() <= most_written
-    expect volume.store.disk.slots() <= 3 * most_written + 1
+    expect held_blocks(volume.store.disk) <= most_written
+    expect slots(volume.store.disk) <= 3 * most_written + 1
   }
 }

@@ -54,12 +54,6 @@ pub type Disk {
 
 pub fn Disk.new() -> Disk { Disk {} }
 
-// How many blocks it has the bytes of.
-pub fn Disk.held_blocks(self) -> Int { @in_front + @past_front.size }
-
-// How many blocks it keeps a place for, with or without their bytes.
-pub fn Disk.slots(self) -> Int { @front.size + @past_front.size }
-
 spec fn Disk.slot(self, position: Int) -> Page? {
   if 0 <= position < @front.size { @front[position] } else { @past_front.get(position) }
 }

@@ -1,3 +1,9 @@
+// How many blocks the disk has the bytes of.
+pub fn held_blocks(disk: Disk) -> Int { disk.in_front + disk.past_front.size }
+
+// How many blocks it keeps a place for, with or without their bytes.
+pub fn slots(disk: Disk) -> Int { disk.front.size + disk.past_front.size }
+
 // Each page holds its own block's number.
 fn numbered(blocks: [u8]) -> List<BlockWrite> {
   blocks.map(block => BlockWrite { block, page: [block] })
@@ -57,6 +63,6 @@ test "a discarded run takes no memory and no request, and its neighbors stay" {
   var disk = Disk.new()
   disk.write(numbered([0, 1, 2, 4]))
   disk.discard(Run { start: 1, count: 3 })
-  expect disk.held_blocks() == 2 and disk.writes.requests == 2 and disk.reads.requests == 0
+  expect held_blocks(disk) == 2 and disk.writes.requests == 2 and disk.reads.requests == 0
   expect disk.read_block(0) == [0] and disk.read_block(4) == [4]
 }

@@ -144,12 +144,6 @@ pub proof fn placed_blocks_are_counted(layout: Layout, a: Int, b: Int, position:
   claim layout.times_used(position) >= if a == b { 1 } else { 2 }
 }
 
-pub proof fn two_items_in_sum<T: Exact>(items: [T], i: Int, j: Int, amount: fn(T) -> Int) {
-  require 0 <= i < items.size and 0 <= j < items.size and i != j
-  require every item in items { amount(item) >= 0 }
-  claim items.sum(amount) >= amount(items[i]) + amount(items[j])
-}
-
 spec fn Layout.promised_with(self, first: Int, end: Int) -> SpecSet<Int> {
   require first >= 0 and end <= Int.max_value()
   decreases end - first

@@ -124,7 +124,6 @@ pub fn Space.available(self) -> Size { @free - @reserved }
 
 pub fn Space.reserve(edit self, blocks: Size) {
   require blocks <= @available()
-  proved require blocks <= @available()
 
   @reserved += blocks
 }
@@ -132,7 +131,6 @@ pub fn Space.reserve(edit self, blocks: Size) {
 // Gives up reserved blocks that won't be placed after all.
 pub fn Space.cancel(edit self, blocks: Size) {
   require blocks <= @reserved
-  proved require blocks <= @reserved
 
   @reserved -= blocks
 }
@@ -141,7 +139,6 @@ pub fn Space.cancel(edit self, blocks: Size) {
 // and the rest then stay reserved.
 pub fn Space.allocate(edit self, request: Request) -> Run {
   require request.count <= @reserved
-  proved require request.count <= @reserved
 
   // Placing blocks uses up their reservation, and takes nothing that a later write could have had.
   claim 1 <= result.count <= request.count

@@ -5,10 +5,10 @@ import idmap { Id, IdMap }
 import ./blocks { Geometry }
 import ./disk { BlockWrite, Disk, Page, Run, Traffic, has_write_to, max_blocks }
 import ./file { File, flush_keeps_block, one_block_written }
-import ./id_sums { sum_after_removal }
 import ./immediate { Immediate }
-import ./layout { placed_blocks_are_counted, two_items_in_sum }
+import ./layout { placed_blocks_are_counted }
 import ./space { Space }
+import ./sums { sum_after_removal, two_items_in_sum }
 import ./waiting { WaitingFiles, pages_of }
 
 // A write is first accepted, and then stored a page at a time. What's claimed of a store also holds

@@ -101,17 +101,6 @@ pub spec fn WaitingFiles.has_only_lost_oldest(self, before: WaitingFiles) -> Boo
   }
 }
 
-// Whether the queue has only changed as writes may change it. Its oldest files may have been
-// flushed, and any that have joined it start at no age.
-pub spec fn WaitingFiles.follows(self, before: WaitingFiles) -> Bool {
-  opaque
-  @has_only_lost_oldest(before) and every file: Id<File> {
-    if @has(file) {
-      @has_kept(before, file) or (@age(file) == 0 and @ticket(file) >= before.next_ticket)
-    }
-  }
-}
-
 // Whether any files that have joined the queue did so at its back, at no age.
 pub spec fn WaitingFiles.only_gained_youngest(self, before: WaitingFiles) -> Bool {
   before.next_ticket <= @next_ticket and every file: Id<File> {
@@ -119,6 +108,12 @@ pub spec fn WaitingFiles.only_gained_youngest(self, before: WaitingFiles) -> Boo
       @has_kept(before, file) or (@age(file) == 0 and @ticket(file) >= before.next_ticket)
     }
   }
+}
+
+// Whether the queue has only changed as writes may change it.
+pub spec fn WaitingFiles.follows(self, before: WaitingFiles) -> Bool {
+  opaque
+  @has_only_lost_oldest(before) and @only_gained_youngest(before)
 }
 
 pub proof fn follows_in_turn(first: WaitingFiles, second: WaitingFiles, third: WaitingFiles) {

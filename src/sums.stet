@@ -1,8 +1,9 @@
-// How a sum over an IdMap changes when a value is removed. It's proved from the map's own claims,
-// since a caller's release doesn't find the proof that goes by its code.
+// Lemmas about sums, for the totals that a store keeps over its files.
 
 import idmap { Id, IdMap }
 
+// How a sum over an IdMap changes when a value is removed. It's proved from the map's own claims,
+// since a caller's release doesn't find the proof that goes by its code.
 pub proof fn sum_after_removal<T>(
   after: IdMap<T>,
   before: IdMap<T>,
@@ -53,4 +54,10 @@ proof fn sum_of_moved<T: Exact>(after: [T], before: [T], sources: [Int], amount:
     sum_of_moved(after[..last], before.without(gap), rest, amount)
     sum_without(before, gap, amount)  // The last item is the one that came from the gap.
   }
+}
+
+pub proof fn two_items_in_sum<T: Exact>(items: [T], i: Int, j: Int, amount: fn(T) -> Int) {
+  require 0 <= i < items.size and 0 <= j < items.size and i != j
+  require every item in items { amount(item) >= 0 }
+  claim items.sum(amount) >= amount(items[i]) + amount(items[j])
 }
