@@ -1,18 +1,8 @@
 import ./src/disk { held_blocks, slots }
-
-// Blocks of four bytes keep the cases short.
-fn small(disk_blocks: Size = 100, cache_blocks: Size = 100) -> Volume {
-  Volume(Options { disk_blocks, block_size: 4, cache_bytes: cache_blocks * 4 })
-}
-
-// Shows a zero as a dot.
-fn Volume.text(edit self, file: FileId) -> Text {
-  @read(file, 0, 1000).map(byte => if byte == 0 { u8('.') } else { byte }).into_text_lossy()
-}
+import ./tests/helpers { dotted, two_files }
 
 test "files that grow in turns each get one extent, and share one request" {
-  var volume = small()
-  (a, b) = (volume.create(), volume.create())
+  var (volume, a, b) = two_files(block_size: 4)
   for _ in 0..6 {
     volume.append(a, "aa")
     volume.append(b, "bb")
@@ -26,45 +16,42 @@ test "files that grow in turns each get one extent, and share one request" {
 }
 
 test "a read sees the latest bytes, before and after a flush" {
-  var volume = small()
-  file = volume.create()
+  var (volume, file, _) = two_files(block_size: 4)
   volume.append(file, "hello world")
   volume.flush(file)
   volume.write(file, 3, "P! W")
   volume.write(file, 17, "?")
-  expect volume.text(file) == "helP! World......?"
+  expect dotted(volume.read(file, 0, 99)) == "helP! World......?"
   volume.flush(file)
-  expect volume.text(file) == "helP! World......?"
+  expect dotted(volume.read(file, 0, 99)) == "helP! World......?"
 }
 
 test "a read stops at the end of the file" {
-  var volume = small(), buffer = [u8('-'); 5]
-  file = volume.create()
+  var (volume, file, _) = two_files(block_size: 4)
+  var buffer = [u8('-'); 5]
   volume.append(file, "abcdef")
   expect volume.read_into(file, 3, edit buffer) == 3 and buffer[..] == "def--".bytes
   expect volume.read(file, each(6, 7, Int.max_value()), 1 << 56) == []
 }
 
 test "a write that doesn't fit is refused whole, though the disk is still empty" {
-  var volume = small(disk_blocks: 3)
-  (a, b) = (volume.create(), volume.create())
+  var (volume, a, b) = two_files(disk_blocks: 3, block_size: 4)
   volume.append(a, "aaaaa")
   expect volume.append(b, "bbbbb") fails :no_space(Shortage { needed: 2, available: 1 })
   expect volume.size(b) == 0 and volume.available_blocks() == 1
 }
 
 test "a full disk still accepts writes to the blocks that a file has" {
-  var volume = small(disk_blocks: 2)
-  file = volume.create()
+  var (volume, file, _) = two_files(disk_blocks: 2, block_size: 4)
   volume.append(file, "aaaaa")
   if each(true, false) { volume.flush(file) }
   volume.write(file, 2, "bbbbbb")
   volume.flush(file)
-  expect volume.text(file) == "aabbbbbb"
+  expect dotted(volume.read(file, 0, 99)) == "aabbbbbb"
 }
 
 test "an accepted write is placed even if the free space is in crumbs" {
-  var volume = small(disk_blocks: 6)
+  var (volume, _, _) = two_files(disk_blocks: 6, block_size: 4)
   files = List.filled_by(6, _ => volume.create())
   for file in files { volume.append(file, "old!") }
   volume.flush_all()
@@ -73,12 +60,11 @@ test "an accepted write is placed even if the free space is in crumbs" {
   file = volume.create()
   volume.append(file, "0123456789")
   volume.flush_all()
-  expect volume.extents(file).size == 3 and volume.text(file) == "0123456789"
+  expect volume.extents(file).size == 3 and dotted(volume.read(file, 0, 99)) == "0123456789"
 }
 
 test "a file deleted before any flush causes no writes, and its reservation comes back" {
-  var volume = small()
-  file = volume.create()
+  var (volume, file, _) = two_files(block_size: 4)
   volume.append(file, "temporary")
   volume.delete(file)
   volume.flush_all()
@@ -86,8 +72,7 @@ test "a file deleted before any flush causes no writes, and its reservation come
 }
 
 test "a reused block doesn't show the deleted file's bytes" {
-  var volume = small(disk_blocks: 1)
-  secret = volume.create()
+  var (volume, secret, _) = two_files(disk_blocks: 1, block_size: 4)
   volume.append(secret, "1234")
   volume.flush(secret)
   volume.delete(secret)
@@ -96,12 +81,11 @@ test "a reused block doesn't show the deleted file's bytes" {
   volume.write(file, 1, "a")
   volume.flush(file)
   volume.write(file, 3, "b")
-  expect volume.text(file) == ".a.b"
+  expect dotted(volume.read(file, 0, 99)) == ".a.b"
 }
 
 test "a deleted file's id doesn't lead to the next file" {
-  var volume = small()
-  file = volume.create()
+  var (volume, file, _) = two_files(block_size: 4)
   volume.delete(file)
   expect volume.create() != file
   expect volume.write(file, 0, "a") fails :no_such_file
@@ -113,8 +97,7 @@ test "a deleted file's id doesn't lead to the next file" {
 }
 
 test "an empty write doesn't extend a file" {
-  var volume = small(disk_blocks: 0)
-  file = volume.create()
+  var (volume, file, _) = two_files(disk_blocks: 0, block_size: 4)
   volume.write(file, 50, "")
   expect volume.size(file) == 0
 }
@@ -142,8 +125,8 @@ test "each error says what went wrong" {
 }
 
 test "memory pressure flushes the file that has waited longest, and no other" {
-  var volume = small(cache_blocks: 4)
-  (young, oldest, middle) = (volume.create(), volume.create(), volume.create())
+  var (volume, young, oldest) = two_files(cache_bytes: 16, block_size: 4)
+  middle = volume.create()
   volume.append(oldest, "oooo")
   volume.append(middle, "mmmm")
   volume.append(oldest, "o")  // This doesn't make it any younger.
@@ -160,15 +143,14 @@ test "memory pressure flushes the file that has waited longest, and no other" {
 }
 
 test "memory pressure frees an eighth of the cache, so small files share a request" {
-  var volume = small(cache_blocks: 40)
+  var (volume, _, _) = two_files(cache_bytes: 160, block_size: 4)
   files = List.filled_by(41, _ => volume.create())
   for file in files { volume.append(file, "tiny") }
   expect volume.waiting_files() == files[5..] and volume.store.disk.writes.requests == 1
 }
 
 test "deleting a waiting file makes room in memory" {
-  var volume = small(cache_blocks: 2)
-  (kept, temporary) = (volume.create(), volume.create())
+  var (volume, kept, temporary) = two_files(cache_bytes: 8, block_size: 4)
   volume.append(kept, "kkkk")
   volume.append(temporary, "tttt")
   volume.delete(temporary)
@@ -177,30 +159,29 @@ test "deleting a waiting file makes room in memory" {
 }
 
 test "a write larger than the cache goes in a run that fits all of it" {
-  var volume = small(cache_blocks: 2)
-  (gap, fence, file) = (volume.create(), volume.create(), volume.create())
+  var (volume, gap, fence) = two_files(cache_bytes: 8, block_size: 4)
+  file = volume.create()
   volume.append(gap, "12345678")
   volume.append(fence, "|")
   volume.flush_all()
   volume.delete(gap)
 
   volume.append(file, "abcdefghijklmnopqrstuvwxyz")
-  expect volume.waiting_blocks == 1 and volume.text(file) == "abcdefghijklmnopqrstuvwxyz"
+  expect volume.waiting_blocks == 1
+    and dotted(volume.read(file, 0, 99)) == "abcdefghijklmnopqrstuvwxyz"
   volume.flush_all()
   expect volume.extents(file) == [Extent { file_block: 0, disk_block: 3, blocks: 7 }]
 }
 
 test "a refused write doesn't push other files out of memory" {
-  var volume = small(disk_blocks: 3, cache_blocks: 1)
-  (a, b) = (volume.create(), volume.create())
+  var (volume, a, b) = two_files(disk_blocks: 3, cache_bytes: 4, block_size: 4)
   volume.append(a, "a")
   expect volume.append(b, "bbbbbbbbb") fails :no_space(_)
   expect volume.waiting_files() == [a]
 }
 
 test "a file is flushed as it reaches the age limit, counted from its first waiting write" {
-  var volume = small()
-  (early, late) = (volume.create(), volume.create())
+  var (volume, early, late) = two_files(block_size: 4)
   volume.advance(1h)  // An empty file isn't waiting.
   volume.append(early, "e")
   volume.advance(10s)
@@ -218,16 +199,16 @@ test "a file is flushed as it reaches the age limit, counted from its first wait
 }
 
 test "files that come of age together share a request" {
-  var volume = small()
+  var (volume, _, _) = two_files(block_size: 4)
   for _ in 0..50 { volume.append(volume.create(), "tiny") }
   volume.advance(30s)
   expect volume.store.disk.writes.requests == 1 and volume.store.disk.writes.blocks == 50
 }
 
 test "files still age after the longest times" {
-  var volume = small()
+  var (volume, file, _) = two_files(block_size: 4)
   for _ in 0..20 { volume.advance(Duration.from_seconds(Int.max_value())) }
-  volume.append(volume.create(), "a")
+  volume.append(file, "a")
   volume.advance(29s)
   expect volume.waiting_blocks == 1
   volume.advance(1s)
@@ -235,8 +216,8 @@ test "files still age after the longest times" {
 }
 
 test "the statistics show what waiting saved" {
-  var volume = small()
-  (a, b, temporary) = (volume.create(), volume.create(), volume.create())
+  var (volume, a, b) = two_files(block_size: 4)
+  temporary = volume.create()
   for _ in 0..6 {
     for file in [a, b, temporary] { volume.append(file, "xx") }
   }
@@ -252,22 +233,21 @@ test "the statistics show what waiting saved" {
 }
 
 test "one write to one file saves nothing" {
-  var volume = small()
-  volume.append(volume.create(), "all at once")
+  var (volume, file, _) = two_files(block_size: 4)
+  volume.append(file, "all at once")
   volume.flush_all()
   expect volume.stats().delayed == volume.stats().immediate
 }
 
 test "a write that's still waiting hasn't saved its own extent and request" {
-  var volume = small()
-  volume.append(volume.create(), "tiny")
+  var (volume, file, _) = two_files(block_size: 4)
+  volume.append(file, "tiny")
   stats = volume.stats()
   expect (stats.extents_saved(), stats.requests_saved()) == (0, 0)
 }
 
 test "an immediate write takes a request for each extent that it touches" {
-  var volume = small()
-  (a, b) = (volume.create(), volume.create())
+  var (volume, a, b) = two_files(block_size: 4)
   for file in [a, b, a] { volume.append(file, "xxxx") }
   volume.write(a, 0, "0123456789")  // The new block carries on from the second extent.
   expect volume.stats().immediate == Cost { extents: 3, write_requests: 5, blocks_written: 6 }
@@ -296,7 +276,8 @@ type Step = write | set_aside | free_range | set_length | delete | flush
 test "the disk's memory goes by the most written blocks that files have had at once" (
   steps: List<(Step, Pick, Bytes, Bytes)>,
 ) {
-  var volume = small(disk_blocks: 1 << 40, cache_blocks: 2), most_written = 0
+  var (volume, _, _) = two_files(disk_blocks: 1 << 40, cache_bytes: 8, block_size: 4)
+  var most_written = 0
   var files = List.filled_by(3, _ => volume.create())
   for (step, pick, offset, size) in steps {
     file = files[pick]

@@ -1,3 +1,5 @@
+import /tests/helpers { dotted }
+
 // A file with blocks of four bytes, and a disk to itself.
 type Rig {
   file: File = File.new(),
@@ -20,11 +22,10 @@ fn Rig.flush(edit self) {
   @disk.write(batch)
 }
 
-// Shows a zero as a dot.
-fn Rig.text(edit self, offset: Int, size: Size) -> Text {
+fn Rig.read(edit self, offset: Int, size: Size) -> List<u8> {
   var out = List.filled(size, u8('?'))
   @file.read(edit @disk, @geometry, offset, edit out)
-  out.map(byte => if byte == 0 { u8('.') } else { byte }).into_text_lossy()
+  out
 }
 
 test "blocks written out of order are placed in order" {
@@ -34,7 +35,7 @@ test "blocks written out of order are placed in order" {
   rig.write(4, "bbbb")
   rig.flush()
   expect rig.file.layout.extent_count() == 1 and rig.disk.writes.requests == 1
-  expect rig.text(0, 10) == "aaaabbbbcc" and rig.disk.reads.requests == 1
+  expect dotted(rig.read(0, 10)) == "aaaabbbbcc" and rig.disk.reads.requests == 1
 }
 
 test "a read combines memory, the disk and holes" {
@@ -44,7 +45,7 @@ test "a read combines memory, the disk and holes" {
   rig.flush()
   rig.write(5, "XY")
   rig.write(13, "dd")
-  expect rig.text(2, 13) == "aabXYb.....dd"
+  expect dotted(rig.read(2, 13)) == "aabXYb.....dd"
 }
 
 test "only a write to part of a stored block reads the disk" {
