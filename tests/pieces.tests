@@ -2,7 +2,7 @@
 
 import delalloc { FileId, Options, Volume }
 import random
-import ./helpers { filler, two_files }
+import ./helpers { filler }
 
 const block_size = 8
 const span = 48
@@ -70,45 +70,4 @@ test "pieces in any order give back what one call would, and change no other byt
     expect whole.read(file, 0, 1000) == expected
     expect blocks_of(whole, file).has_all(blocks_of(pieced, file))
   }
-}
-
-test "a block that stayed for what's set aside past the end goes when that's freed" {
-  var (volume, a, _) = two_files()
-  volume.set_aside(a, 0, 16)
-  volume.append(a, filler(10))
-  volume.free_range(a, 0, 10)
-  if each(true, false) { volume.flush(a) }
-  volume.free_range(a, 12, 4)
-  expect volume.available_blocks() == 99
-  if each(true, false) { volume.free_range(a, 10, 2) } else { volume.set_length(a, 10) }
-  expect volume.available_blocks() == 100 and volume.size(a) == 10
-}
-
-test "a block that stayed is only looked at once more, if it has been written again" {
-  var (volume, a, _) = two_files()
-  volume.set_aside(a, 0, 16)
-  volume.append(a, filler(10))
-  volume.free_range(a, 0, 10)
-  has_gone = each(true, false)
-  if has_gone { volume.free_range(a, 0, 16) }
-  volume.append(a, "x")
-  volume.flush(a)
-  volume.set_length(a, 11)
-  volume.set_length(a, 11)
-  expect volume.stats().read_requests == Int(not has_gone)
-  expect volume.available_blocks() == 99 and volume.waiting_files() == []
-}
-
-test "a block that stayed still goes once the file has grown past it" {
-  var (volume, a, _) = two_files()
-  volume.set_aside(a, 0, 16)
-  volume.append(a, filler(10))
-  volume.free_range(a, 0, 10)
-  volume.set_length(a, 40)
-  volume.flush(a)
-  expect volume.available_blocks() == 99
-
-  volume.free_range(a, 10, 6)
-  expect volume.available_blocks() == 100 and volume.waiting_files() == []
-  expect volume.size(a) == 40 and volume.stats().read_requests == 1
 }

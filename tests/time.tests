@@ -1,8 +1,38 @@
-// The blocks that a file already has add no time to setting aside. Each of these tests would take
-// minutes if they did.
+// A call's time doesn't go by its range's length, or by the blocks that a file already has. Each of
+// these tests would take minutes or more if it did.
 
-import delalloc { FileId, Options, Volume }
-import ./helpers { filler }
+import delalloc { Cost, FileId, Options, Volume }
+import ./helpers { extent, filler }
+
+test "a whole disk image costs no more than a block" {
+  set_time_limit(5s)
+  var volume = Volume(Options { disk_blocks: 1 << 40, block_size: 4096, cache_bytes: 64 << 20 })
+  a = volume.create()
+  volume.set_aside(a, 0, 1 << 50)
+  volume.write(a, (1 << 50) - 1, "x")
+  expect volume.stats().once_flushed == Cost { extents: 1, write_requests: 1, blocks_written: 1 }
+  volume.flush(a)
+  expect volume.extents(a) == [extent(0, 0, 1 << 38)] and volume.stats().delayed.blocks_written == 1
+  expect volume.read(a, (1 << 50) - 2, 9) == [0, 'x']
+
+  volume.set_length(a, 0)
+  expect volume.available_blocks() == 1 << 40
+}
+
+test "freeing the middle of the largest file costs no more than its edges" {
+  set_time_limit(5s)
+  var volume = Volume(Options { disk_blocks: 1 << 56, block_size: 128 })
+  (a, last) = (volume.create(), Int.max_value() - 1)
+  volume.set_aside(a, 0, Int.max_value())
+  volume.write(a, 0, "ab")
+  volume.write(a, last - 1, "yz")
+  expect volume.available_blocks() == 0
+  if each(true, false) { volume.flush(a) }
+
+  volume.free_range(a, 1, last - 1)
+  expect volume.available_blocks() == (1 << 56) - 2 and volume.waiting_blocks == 2
+  expect volume.read(a, 0, 2) == ['a', 0] and volume.read(a, last - 1, 9) == [0, 'z']
+}
 
 test "files that grow in turns can set aside from offset 0 each time" {
   set_time_limit(60s)
