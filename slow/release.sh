@@ -55,6 +55,6 @@ printf '2 2\nthe 2 24\n1 99\n0 3\n' | diff - "$folder/every_call.out"
 # The search goes a little differently for each caller, so a proof that only just passes here can be
 # lost in another program. Starting from nothing, the ordinary search has to find every one.
 mkdir "$folder/bare"
-cp -r package.stet delalloc.stet src "$folder/bare"
+cp -r package.stet delalloc.stet src tests "$folder/bare"
 cd "$folder/bare"
 STET_CACHE="$folder/bare.cache" stet prove --time-limit none
