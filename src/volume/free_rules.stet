@@ -1,4 +1,4 @@
-// The terms in which `free_range` and `set_length` claim what they do. None of this is compiled.
+// The terms in which a free claims what it does, and the lemmas about them. None of this runs.
 
 part of delalloc
 
@@ -18,6 +18,11 @@ spec fn Volume.is_blank(self, file: FileId, block: Int) -> Bool {
   every at: Int {
     if @store.geometry.block_of(at) == block { @store.byte(file.id, at) == 0 }
   }
+}
+
+// Whether the file has a written block with only zeros in it.
+spec fn Volume.has_blank(self, file: FileId, block: Int) -> Bool {
+  @store.is_written(file.id, block) and @is_blank(file, block)
 }
 
 // Whether a block has only zeros outside a range of bytes.
@@ -63,11 +68,6 @@ spec fn Volume.loses_edge(self, file: FileId, from: Int, to: Int, block: Int) ->
   @loses_written_edge(file, from, to, block) or @loses_unwritten(file, from, to, block)
 }
 
-// Whether the file has a written block with only zeros in it.
-spec fn Volume.has_blank(self, file: FileId, block: Int) -> Bool {
-  @store.is_written(file.id, block) and @is_blank(file, block)
-}
-
 // The block after the last that's wholly inside a range that stops at `to`.
 spec fn Volume.end_inside(self, to: Int) -> Int {
   if to < past_any_block() { @store.geometry.block_of(to) } else { block_limit }
@@ -100,6 +100,21 @@ spec fn Volume.has_given_back(
           == (before.store.has_space(id, block) and not (id == file.id and is_lost))
       }
     }
+}
+
+// Whether an edge is less than a block and lies in one, and none of it is still set aside.
+spec fn Volume.is_freed_edge(self, file: FileId, edge: Edge) -> Bool {
+  edge.size < @store.geometry.block_size()
+    and @store.geometry.is_in_one_block(edge.offset, edge.size)
+    and every at: Int {
+      if edge.offset <= at < edge.offset + edge.size { not @set_aside_bytes.has(file.id, at) }
+    }
+}
+
+// Whether freeing an edge gives back its block, as one that's written.
+spec fn Volume.gives_back(self, file: FileId, edge: Edge) -> Bool {
+  block = @store.geometry.block_of(edge.offset)
+  @loses_written_edge(file, edge.offset, edge.offset + edge.size, block)
 }
 
 // Whether an edge has become zeros, and its block has been given back if `is_lost`. Nothing else
@@ -178,6 +193,7 @@ spec fn Volume.has_only_lost_blocks(self, before: Volume) -> Bool {
     }
 }
 
+// The edges of two steps add up.
 proof fn edges_in_turn(first: Volume, second: Volume, third: Volume, a: Int, b: Int) {
   require a >= 0
     and b >= 0
@@ -222,4 +238,21 @@ proof fn edge_is_unaffected(
     == before.is_blank_outside(file, from, to, block)
   claim volume.is_wanted_outside(file, offset, offset + size, block)
     == before.is_wanted_outside(file, from, to, block)
+}
+
+// Zeroing an edge leaves its block blank if the rest was, and doesn't affect another.
+proof fn blank_after_zeroing(volume: Volume, before: Volume, file: FileId, edge: Edge, block: Int) {
+  spec geometry = before.store.geometry
+  spec from = edge.offset
+  spec to = edge.offset + edge.size
+
+  require identical(volume.store.geometry, geometry) and geometry.is_in_one_block(from, edge.size)
+  require volume.store.has_zeroed(before.store, file.id, from, to)
+
+  claim volume.is_blank(file, block)
+    == if block == geometry.block_of(from) {
+      before.is_blank_outside(file, from, to, block)
+    } else {
+      before.is_blank(file, block)
+    }
 }

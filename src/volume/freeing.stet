@@ -1,4 +1,6 @@
-// Frees a range of a file's bytes, for `free_range` and `set_length`.
+// Frees a range of a file's bytes, for `free_range` and `set_length`. The blocks that can go
+// whatever they hold go first. Then each written edge is looked at, and is either given back or
+// zeroed.
 
 part of delalloc
 
@@ -153,21 +155,6 @@ fn Volume.is_abandoned(self, file: FileId, range: FreedRange, offset: Int) -> Bo
     and not @set_aside_bytes.has_any(file.id, max(range.stop(), start), stop)
 }
 
-// Whether an edge is less than a block and lies in one, and none of it is still set aside.
-spec fn Volume.is_freed_edge(self, file: FileId, edge: Edge) -> Bool {
-  edge.size < @store.geometry.block_size()
-    and @store.geometry.is_in_one_block(edge.offset, edge.size)
-    and every at: Int {
-      if edge.offset <= at < edge.offset + edge.size { not @set_aside_bytes.has(file.id, at) }
-    }
-}
-
-// Whether freeing an edge gives back its block, as one that's written.
-spec fn Volume.gives_back(self, file: FileId, edge: Edge) -> Bool {
-  block = @store.geometry.block_of(edge.offset)
-  @loses_written_edge(file, edge.offset, edge.offset + edge.size, block)
-}
-
 // Frees an edge, if it's one that a free looks at. Its block is given back if nothing else in it is
 // wanted, and otherwise the edge is zeroed.
 fn free_written_edge(edit volume: Volume, file: FileId, edge: Edge) {
@@ -220,21 +207,13 @@ fn free_written_edge(edit volume: Volume, file: FileId, edge: Edge) {
   update_spared(edit volume, file, block, is_blank)
 }
 
-// Zeroing an edge leaves its block blank if the rest was, and doesn't affect another.
-proof fn blank_after_zeroing(volume: Volume, before: Volume, file: FileId, edge: Edge, block: Int) {
-  spec geometry = before.store.geometry
-  spec from = edge.offset
-  spec to = edge.offset + edge.size
+// Whether any byte is set aside in the block that holds an offset.
+fn Volume.has_set_aside_near(self, file: FileId, offset: Int) -> Bool {
+  proved require offset >= 0
+  claim result == @is_wanted(file, @store.geometry.block_of(offset))
 
-  require identical(volume.store.geometry, geometry) and geometry.is_in_one_block(from, edge.size)
-  require volume.store.has_zeroed(before.store, file.id, from, to)
-
-  claim volume.is_blank(file, block)
-    == if block == geometry.block_of(from) {
-      before.is_blank_outside(file, from, to, block)
-    } else {
-      before.is_blank(file, block)
-    }
+  (start, stop) = @store.geometry.bounds_around(offset)
+  @set_aside_bytes.has_any(file.id, start, stop)
 }
 
 // Gives back the block of a written edge, which has nothing else in it.
@@ -242,9 +221,13 @@ fn give_back_edge(edit volume: Volume, file: FileId, edge: Edge) {
   spec before = old volume
 
   proved require volume.is_freed_edge(file, edge) and volume.gives_back(file, edge)
-  claim volume.has_zeroed_edge(before, file, edge, true) and volume.has_same_spared(before, file)
+  claim volume.has_zeroed_edge(before, file, edge, true)
   claim volume.only_flushed_for_edges(before, 0)
     and volume.store.disk.has_same_traffic(before.store.disk)
+  claim every other: Int {
+    other == before.store.geometry.block_of(edge.offset)
+      or volume.spared.has(file.id, other) == before.spared.has(file.id, other)
+  }
 
   block = volume.store.geometry.block_of(edge.offset)
   volume.waiting_blocks -= volume.store.free(file.id, block, block + 1)
@@ -288,13 +271,4 @@ fn zero_edge(edit volume: Volume, file: FileId, edge: Edge, take stored: Page?) 
 
   _ = volume.store.update_page(file.id, edge.offset, List.filled(edge.size, u8(0)))
   volume.store.count_immediate_rewrite()
-}
-
-// Whether any byte is set aside in the block that holds an offset.
-fn Volume.has_set_aside_near(self, file: FileId, offset: Int) -> Bool {
-  proved require offset >= 0
-  claim result == @is_wanted(file, @store.geometry.block_of(offset))
-
-  (start, stop) = @store.geometry.bounds_around(offset)
-  @set_aside_bytes.has_any(file.id, start, stop)
 }
