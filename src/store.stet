@@ -337,15 +337,6 @@ pub proof fn waits_in_turn(first: Store, second: Store, third: Store) {
   require second.waiting.follows(first.waiting) and third.waiting.follows(second.waiting)
   require third.has_same_space(second)
   claim third.keeps_what_waits(first)
-
-  prove every id: Id<File> {
-    if third.waiting.has_kept(first.waiting, id) {
-      second.waiting.has_kept(first.waiting, id) and third.waiting.has_kept(second.waiting, id)
-    }
-  } by {
-    unfold second.waiting.follows(first.waiting)
-    unfold third.waiting.follows(second.waiting)
-  }
 }
 
 // Whether all the blocks that have yet to be stored are in one range of one file.

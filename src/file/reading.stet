@@ -128,6 +128,7 @@ fn File.read_run(
   claim disk.has_same_pages(old disk) and disk.writes == old disk.writes
 
   disk.read(run, (i, page) => {
+    // The buffer holds all of the file's bytes up to this block.
     invariant reader.is_at(geometry, first + i, offset, out.size)
       and @starts_at(old disk, geometry, offset, out, reader.filled)
 

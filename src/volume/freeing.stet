@@ -20,9 +20,10 @@ fn free_bytes(edit volume: Volume, file: FileId, range: FreedRange) {
   claim volume.store.disk.reads.requests <= before.store.disk.reads.requests + most_edges
 
   give_back_without_reading(edit volume, file, range)
-  spec freed = volume
-
   (lower, upper) = range.edges(volume.store.geometry)
+
+  // That step hasn't changed what will become of either written edge.
+  spec freed = volume
   spec (first, end) = (geometry.block_from(from), before.end_inside(to))
   proof block_ends_in_range(geometry, from)
   proof if lower.size > 0 {
@@ -36,6 +37,8 @@ fn free_bytes(edit volume: Volume, file: FileId, range: FreedRange) {
   prove volume.gives_back(file, lower) == before.loses_written_edge(file, from, to, first - 1)
   prove volume.gives_back(file, upper)
     == (first <= end and before.loses_written_edge(file, from, to, end))
+
+  // If the free looks at the file's end block, that has either gone or is one of the edges.
   prove if before.looks_at(file, from, to, volume.end_block(file)) {
     not volume.store.has_space(file.id, volume.end_block(file))
       or (lower.size > 0 and volume.end_block(file) == geometry.block_of(lower.offset))
@@ -47,6 +50,7 @@ fn free_bytes(edit volume: Volume, file: FileId, range: FreedRange) {
   proof edges_in_turn(before, freed, halfway, 0, 1)
   if upper.size == 0 { return }
 
+  // Nor has freeing the lower edge changed what will become of the upper one.
   proof edge_is_unaffected(volume, freed, file, upper.offset, to, upper.offset, upper.size)
   prove volume.gives_back(file, upper) == freed.gives_back(file, upper)
   free_written_edge(edit volume, file, upper)
@@ -201,6 +205,7 @@ fn free_written_edge(edit volume: Volume, file: FileId, edge: Edge) {
     zero_edge(edit volume, file, Edge { ..edge, size: in_file }, stored)
   }
 
+  // What `inspect` found is still true of the end block, if this is it.
   proof blank_after_zeroing(volume, before, file, edge, end)
   prove volume.end_block(file) == end
   prove if block == end { volume.has_blank(file, block) == is_blank }
@@ -264,9 +269,7 @@ fn zero_edge(edit volume: Volume, file: FileId, edge: Edge, take stored: Page?) 
 
     // And those were the oldest.
     prove volume.store.waiting.only_gained_youngest(before.store.waiting)
-        and volume.store.waiting.has_only_lost_oldest(before.store.waiting) by {
-      unfold volume.store.waiting.follows(before.store.waiting)
-    }
+      and volume.store.waiting.has_only_lost_oldest(before.store.waiting)
   }
 
   _ = volume.store.update_page(file.id, edge.offset, List.filled(edge.size, u8(0)))

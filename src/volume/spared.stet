@@ -42,8 +42,7 @@ spec fn Volume.is_end_spared_if_blank(self, file: FileId) -> Bool {
   if @has_blank(file, @end_block(file)) { @spared.has(file.id, @end_block(file)) }
 }
 
-// Whether freeing a range has left that so, if it was so before or the free looked at the end
-// block.
+// Whether a free has left a blank end block spared, if it looked at that block or found it so.
 spec fn Volume.has_spared(self, before: Volume, file: FileId, from: Int, to: Int) -> Bool {
   if before.is_end_spared_if_blank(file)
       or before.looks_at(file, from, to, before.end_block(file)) {
