@@ -35,7 +35,8 @@
 - A file waits, and keeps its age and its place in the flush order, while it has data in memory or
   blocks without a position. With neither it stops waiting at once, even partway through a free, so
   zeroing an edge afterward makes it the youngest. A write is dated at the last call of `advance`.
-- Memory pressure takes a file that has only set space aside in its turn, though that frees no memory.
+- Memory pressure takes a file that has only set space aside in its turn, though that frees no
+  memory.
 - A free takes its written edges last, the lower one first, and only those in which its range has
   bytes of the file. What's past the file's end counts as zeros. Making room for the lower edge can
   flush the upper one, which is then read like any other.
@@ -44,7 +45,8 @@
   Rule 9 needs that.
 - Reads aren't cached, and a block leaves memory when it's flushed. Writing to part of a written
   block that's only on the disk reads that block at once, which counts in `read_requests`.
-- The disk holds only file data. Sizes and extents are kept in memory, and cost no blocks or requests.
+- The disk holds only file data. Sizes and extents are kept in memory, and cost no blocks or
+  requests.
 - Immediate placement is the same allocator on a disk of the same size, with no cache: each write is
   placed and sent as it arrives, in one request for each extent that it touches. It places set-aside
   blocks at once, with no request, and frees the same blocks.

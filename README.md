@@ -1,11 +1,13 @@
 # delalloc
-A file layer that holds new writes in memory, and chooses their positions on a simulated disk only
-when it flushes them. By then it knows how large each file became, so files that grew in small
-pieces land in long runs, and go out in large transfers. It counts what that saved against placing
-each write at once.
+Programs write files in small pieces, and placing each piece at once scatters them over the disk.
+This Stet package holds new writes in memory, and chooses their positions on a simulated disk only
+when it flushes them. By then it knows how large each file became, so the file lands in long runs of
+blocks, called extents, and goes out in large requests. The package also counts what that saved
+against immediate placement, which places and sends each write as it arrives.
 
 ## Using it
-Add the package to your project with `stet add PATH/TO/THIS/FOLDER local/delalloc`.
+Add the package to your project with `stet add PATH/TO/THIS/FOLDER local/delalloc`. Then put this
+program in src/main.stet, and run it with `stet run src/main.stet`. What it prints is shown below.
 
 ```stet
 import local/delalloc { Options, Volume }
@@ -30,7 +32,7 @@ fn main() {
 log entry 0
 saved 6 extents and 2004 requests
 ```
-demo/main.stet is a longer example. Build it with `stet build demo/main.stet -o tmp/demo`.
+For a longer example, run `stet run demo/main.stet` in this folder.
 
 | Option | Default | What it sets |
 |-|-|-|
@@ -44,7 +46,7 @@ demo/main.stet is a longer example. Build it with `stet build demo/main.stet -o 
 | `create()`, `delete(file)` | Makes a file and returns its `FileId`, or frees it and drops what it had waiting. |
 | `write(file, offset, bytes)`, `append(file, bytes)` | Accepts all of the bytes and reserves space for them, or accepts none. A write past the end leaves a hole, which reads as zeros and takes no blocks. |
 | `set_aside(file, offset, size)` | Reserves every block that the range touches and the file lacks, or none. It takes no cache, and the file's size and bytes stay. |
-| `free_range(file, offset, size)` | Makes the range read as zeros, and gives back the blocks that are wholly inside it, and a block at either edge that's unwritten or left all zeros, unless other bytes there are still set aside. The size stays. |
+| `free_range(file, offset, size)` | Makes the range read as zeros, and gives back the blocks that it leaves empty, as the section on freeing says. The size stays. |
 | `set_length(file, size)` | A greater size adds a hole. Any other frees everything from there on, including what's set aside past the end. |
 | `read(file, offset, size)`, `read_into(file, offset, edit buffer)` | Gives the latest bytes, stopping at the end of the file. |
 | `advance(elapsed)` | Lets time pass, and flushes the files that reach `max_age`. There's no other clock, so call it regularly. |
@@ -55,8 +57,9 @@ demo/main.stet is a longer example. Build it with `stet build demo/main.stet -o 
 
 A call fails with `:no_space`, `:bad_offset` or `:no_such_file`, though `free_range` and
 `set_length` never fail for space. Options outside their ranges and a negative `elapsed` are a
-caller's mistakes, and panic. So does a `read` of a size that's negative or over 2^56. Use a
-`FileId` only with the volume that made it, since in another it may name some other file.
+caller's mistakes, and panic. So does a `read` of a size that's negative or over 2^56. `read` makes
+a list of all that it returns, holes included, so read a very long file in pieces. Use a `FileId`
+only with the volume that made it, since in another it may name some other file.
 
 In the statistics, `delayed` is what the disk has done so far, and `once_flushed` is what that would
 be after `flush_all()`. The statistics take time for each file, even when nothing is waiting, and
@@ -64,26 +67,32 @@ for each waiting block, so don't call `stats()` after every write. `requests_sav
 requests only.
 
 ## How it decides
-- **When.** A file is flushed when it reaches `max_age`. When a write needs memory and the cache is
-  full, whole files are flushed, oldest first, until an eighth of it is free. A write may be larger
-  than the cache.
-- **Where.** New blocks carry on from the file's previous extent if they fit there. Otherwise they
-  go in the smallest free run that holds all that the file has reserved, or failing that, in the
-  largest runs. A block that's rewritten stays where it is.
-- **In how many requests.** Everything that's flushed together is sorted by its position on the
+- **A file is flushed when it reaches `max_age`, or memory is short.** When a write needs memory and
+  the cache is full, whole files are flushed, oldest first, until an eighth of it is free. A write
+  may be larger than the cache.
+- **A file's blocks are kept together.** New blocks carry on from the file's previous extent if they
+  fit there. Otherwise they go in the smallest free run that holds all that the file has reserved,
+  or failing that, in the largest runs. A block that's rewritten stays where it is.
+- **Neighbors share a request.** Everything that's flushed together is sorted by its position on the
   disk, and each run of neighboring blocks is one request, even across files.
 - **Space that's set aside** has no position at first. The file waits as it would after a write, and
   its flush places those blocks together with its waiting ones, in the file's order. Until such a
   block is written, it's neither sent to the disk nor read from it.
-- **The edges of a freed range.** A written block that's partly inside is given back if that would
-  leave it all zeros, with no write and no cache. So a log can be trimmed a record at a time,
-  however small its records are. Otherwise those bytes are zeroed, which costs what that write
-  would. Either way, a block that's only on the disk is read once. An unwritten edge goes first,
-  with the blocks that are wholly inside, and costs no read, write or cache. A write never gives a
-  block back.
-- **An edge that's still set aside.** A block that's unwritten or all zeros stays while any of its
-  bytes are set aside and haven't been freed, so that a write there is never refused. Remembering
-  those bytes takes an entry for each separate stretch of them.
+
+## Freeing
+`free_range`, and a `set_length` that doesn't grow the file, give back the blocks that are wholly
+inside the range. A block that's only partly inside is called an edge.
+- **An edge stays while any of its bytes are still set aside,** so that a write there is never
+  refused. Remembering those bytes takes an entry for each separate stretch of them.
+- **Otherwise an edge goes if it's unwritten,** or if the range has some of the file's bytes there
+  and leaves it all zeros. So a log can be trimmed a record at a time, however small its records
+  are. A write never gives a block back, even a write of zeros.
+- **An unwritten edge costs nothing,** and goes with the blocks that are wholly inside. A written
+  one is read once if it's only on the disk. If it goes, it takes no write and no cache. If it
+  stays, its bytes are zeroed, which costs what that write would.
+
+NOTES.md has the finer rules: the order of the edges, and when a free past the file's end gives back
+a written one.
 
 ## Speed
 bench/main.stet times these on one core, with the default options. Each wrote 4 GiB, and the times
@@ -117,92 +126,50 @@ flushing and cutting the file back to nothing takes a few milliseconds in all.
 - **A free may look at the whole of a written edge block,** which shows with very large blocks.
 
 ## What's proved
-These hold for any options and any series of calls. The claims are in delalloc.stet, src/volume/pieces.stet
-and src/store.stet.
-
-- **An accepted write never fails later.** Each block that's waiting has a position or is counted
-  in its file's reservation, the files' reservations add up to the volume's, and a reserved block
-  always finds a free run. The same goes for the space that's kept for immediate placement.
-- **A write, an append or `set_aside` is refused for space just when it has more new blocks than are
-  available,** and the error gives both numbers. Otherwise those calls, `free_range` and
-  `set_length` all succeed, if the file exists and the range is valid. A call that fails changes
-  nothing.
-- **A write within space that's set aside is never refused for space.** `set_aside` gives the file
-  every block that its range touches, and each byte of the range keeps its space until that byte is
-  freed, cut off or deleted. `set_aside` takes no cache, chooses no positions and doesn't touch the
-  disk.
-- **No space is lost.** What's available is the disk's size, less the blocks that files have. A file
-  only gets a block by writing it or setting it aside. `delete` gives back all of its blocks, and
-  the only other calls that give back any are `free_range` and `set_length`.
-- **An unwritten block stays taken just as long as some byte of it is set aside.**
-- **A free gives back the blocks that are wholly inside its range,** at once, and an unwritten edge
-  that it leaves with nothing set aside. It also gives back a written block at either edge, if the
-  range has some of the file's bytes there, and leaves that block with only zeros and nothing set
-  aside. A block of zeros that stayed for set-aside bytes can also go in a free that's past the
-  file's end. `set_length` to an equal or smaller size does the same, for everything from there on.
-  Neither call gives back any other block.
-- **Freeing a range in pieces gives back every block that one call would,** written or not. The
-  pieces may overlap and come in any order. With other calls between them, such as flushes, it's
-  only tested.
-- **A read gives the latest bytes,** as many as were asked for or as the file has. A new file is
-  empty and its holes are zeros. A write or an append changes just its own bytes and the file's
-  size. `free_range` turns just its range to zeros, and `set_length` sets the size and keeps the
-  bytes below it. No other call changes a file that it doesn't delete.
-- **Old data never shows.** A byte that was never written, or has been freed or cut off, reads as
-  zero, even after its block is set aside or the file grows over it.
-- **No block belongs to two files.** Each block of the disk is either free, or in one place in one
-  file. `extents` reports just those places.
-- **The disk only holds the bytes of written blocks that files still have.** It forgets a block as
-  that's freed, cut off or deleted.
-- **A file that's deleted before any flush causes no data writes.** Deleting it drops its pages with
-  no request, and a flush only sends the pages that leave memory. `create` and reads write nothing,
-  and nor does a write or an append if the cache has room for all the blocks that it touches. That
-  it needs no room for those that are already in memory is only tested.
-- **The pages in memory never exceed `cache_bytes`,** even partway through a write. `waiting_blocks`
-  is the number that the files really hold. The indexes and the lists' spare room aren't counted.
-- **Memory pressure flushes the oldest files first.** No file is flushed to make room while an older
-  one stays, and none loses its place while it has pages in memory or set-aside blocks without a
-  position. `waiting_files` lists just those files, in that order. The step that makes room stops at
-  the file that leaves an eighth of the cache free. That a call flushes no more than this is only
-  tested.
-- **Nothing as old as `max_age` is ever left waiting.** `advance` ages each waiting file by just the
-  time given, and flushes just those that reach the limit. No file gets younger without being
-  flushed, or having all that it had waiting freed. `flush` and `flush_all` leave nothing of their
-  files in memory or without a position.
+These hold for any options and any series of calls. The proofs take the claims of Stet's own
+libraries as given.
+- **An accepted write never fails later.** A flush always finds room for it.
+- **A call is refused for space only when it has to be.** A write or `set_aside` is refused just
+  when it has more new blocks than are available, so a write within space that's set aside never is.
+  Freeing never fails for space, and a call that fails changes nothing.
+- **A read gives the latest bytes,** flushed or not. A byte that was never written, or has been
+  freed or cut off, reads as zero. No call changes bytes other than those that it was asked to.
+- **No space is lost or shared.** What's available is the disk's size less the blocks that files
+  have. Each block of the disk is free or in one place in one file, which `extents` reports. The
+  disk only holds the bytes of written blocks that files still have.
+- **A free gives back the blocks inside its range and the edges that it empties,** and no others.
+  Freeing a range in pieces, one straight after another, gives back every block that one call would.
+- **A file that's deleted before any flush causes no data writes.**
+- **The pages in memory never exceed `cache_bytes`,** not counting their indexes and the lists'
+  spare room. When memory is short, no file is flushed to make room while an older one stays.
+- **Nothing as old as `max_age` is left waiting,** and `advance` flushes nothing younger.
 - **Every loop ends, and no index, sum or contract in the package can fail,** apart from the checks
-  below. The proofs take the claims of Stet's own libraries as given.
+  below.
 
-## What's checked at run time
-- The options, that `elapsed` isn't negative, and that a `read`'s size is from 0 to 2^56, unless the
-  caller's own code proves them.
-- That three counters don't overflow: the requests and blocks at 2^56, the queue's tickets at 2^63,
-  and the clock at 2^127 microseconds. `stet add` counts a few more panics, guards and loops than
-  these, since it doesn't use the package's proofs.
-- Running out of memory, which no proof covers. `read` makes a list of all that it returns, holes
-  included, so read a very long file in pieces.
+The options, `elapsed` and a `read`'s size are checked at run time. So are three counters, for
+overflow: the requests and blocks at 2^56, the queue's tickets at 2^63, and the clock at 2^127
+microseconds. `stet add` counts a few more panics, guards and loops than these, since it doesn't use
+the package's proofs. No proof covers running out of memory.
 
 ## What's only tested
-Where blocks are placed, the order of the files in a flush, how blocks are joined into requests, the
-statistics, that `extents` is in order with no repeats, and that a deleted file's id isn't given out
-again. So are these:
-- What the edges of a freed range cost. It's proved that each takes a page and a read at most, and
-  that one that goes takes no page and no write of its own. Making room for the lower edge can still
-  flush the upper one before it goes.
-- That an unwritten edge goes before a written one is looked at.
-- That a free past the file's end only looks at an edge block if it has stayed for set-aside bytes.
-- That an unwritten block is never read from the disk.
-- That time doesn't go by a range's length, or by the blocks that a file already has.
-- That the disk's index goes by the most written blocks at once. The program's own memory, for long
-  ranges and for a trimmed log, was measured by hand.
+- Tests check where blocks are placed, the order of the files in a flush, how blocks are joined into
+  requests, and the statistics. They check that `extents` is in order with no repeats, and that a
+  deleted file's id isn't given out again.
+- They check that a call flushes no more than it needs to, that a write needs no room for blocks
+  that are already in memory, and that an unwritten block is never read from the disk.
+- For a free, they check the order of its edges, their exact cost, and which it looks at past the
+  file's end. They also free in pieces with other calls in between.
+- They check the limits on time, and that the disk's index goes by the most written blocks at once.
+  The program's own memory, for long ranges and for a trimmed log, was measured by hand.
 
-tests/model.tests runs generated calls on both the package and a plain version that shares none of
-its code. After each call it compares the contents, block positions, flush order, counts and
-savings. It uses blocks of 1 to 4096 bytes, up to 24 files, offsets up to the largest Int, bad
-offsets and the ids of deleted files. tests/set_aside.tests has examples of setting space aside and
-giving it back, tests/edges.tests of blocks that are left all zeros, and tests/unwritten.tests of
-unwritten edges. tests/pieces.tests compares freeing in pieces with one call, on random files.
-test/large.sh runs the benchmark on 256 MiB, and checks every byte that's read back.
-tests/time.tests sets space aside in scattered files.
+## Working on it
+delalloc.stet has the public calls and their claims, and src/volume has the steps that they take.
+Below those, src/store.stet holds all of the files, and src/file.stet lists the states of a block.
+
+Run `stet prove --thorough`, and then `stet test --thorough --scripts`. Most files in tests/ have
+the examples of one topic. tests/model.tests runs generated calls on both the package and a plain
+version that shares none of its code, and compares all that a caller can see. test/large.sh runs the
+benchmark on 256 MiB, and checks every byte that's read back.
 
 A program's release proves the claims that it relies on again, which takes a minute or two the first
 time. slow/release.sh checks from outside that this works, for the example above and for a program
